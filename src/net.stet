@@ -1,0 +1,184 @@
+// Follows wires and mated contacts to find what a pin is connected to, and by which path.
+import ./wiring { Pin, Wiring }
+
+// Whether `path` leads from `from` to `to`, by a wire or a mated contact at every step.
+pub spec fn is_chain(wiring: Wiring, path: [Pin], from: Pin, to: Pin) -> Bool {
+  path.size > 0
+    and path[0] == from
+    and path[path.size - 1] == to
+    and every i in 1..path.size { wiring.joins(path[i - 1], path[i]) }
+}
+
+pub spec data Chain { pins: List<Pin> }
+
+// What "connected" means in every claim of this program.
+pub spec fn are_connected(wiring: Wiring, from: Pin, to: Pin) -> Bool {
+  any chain: Chain { is_chain(wiring, chain.pins, from, to) }
+}
+
+// A pin that the search found, and the position of the pin that led to it.
+pub data Visit { pin: Pin, parent: Size }
+
+// All the pins that are connected to `start`, nearest first. The first is `start` itself.
+pub type Net {
+  pub readonly start: Pin,
+  pub readonly visits: List<Visit>,
+  positions: Map<Pin, Size>,
+}
+  claim @visits.size > 0 and @visits[0].pin == @start
+  claim every i in 1..@visits.size { @visits[i].parent < i }
+  claim every pin, at in @positions { at < @visits.size and @visits[at].pin == pin }
+
+// Whether each pin is joined to the one that led to it.
+pub spec fn follows(visits: [Visit], wiring: Wiring) -> Bool {
+  every i in 1..visits.size {
+    visits[i].parent < i and wiring.joins(visits[visits[i].parent].pin, visits[i].pin)
+  }
+}
+
+pub fn Net.of(wiring: Wiring, start: Pin) -> Net {
+  claim every pin: Pin { result.has(pin) == are_connected(wiring, start, pin) }
+  claim result.start == start and follows(result.visits, wiring)
+
+  var visits: List<Visit> = [Visit { pin: start, parent: 0 }], positions = Map<Pin, Size>()
+  positions[start] = 0
+  var done = 0
+  while done < visits.size {
+    invariant 0 <= done <= visits.size and visits.size > 0 and visits[0].pin == start
+    invariant positions.has(start) and follows(visits, wiring)
+    invariant every pin, at in positions { at < visits.size and visits[at].pin == pin }
+    invariant every i in 0..done {
+      every next: Pin {
+        if wiring.joins(visits[i].pin, next) { positions.has(next) }
+      }
+    }
+
+    current = visits[done].pin
+    neighbors = wiring.neighbors(current)
+    for index, neighbor in neighbors {
+      invariant done < visits.size and visits[done].pin == current and visits[0].pin == start
+      invariant positions.has(start) and follows(visits, wiring)
+      invariant every pin, at in positions { at < visits.size and visits[at].pin == pin }
+      invariant every i in 0..done {
+        every next: Pin {
+          if wiring.joins(visits[i].pin, next) { positions.has(next) }
+        }
+      }
+
+      invariant every seen in neighbors[..index] { positions.has(seen) }
+
+      if positions.has(neighbor) { continue }
+      positions[neighbor] = visits.size
+      visits.push(Visit { pin: neighbor, parent: done })
+    }
+
+    done += 1
+  }
+
+  prove every pin: Pin {
+    if positions.has(pin) { are_connected(wiring, start, pin) }
+  } by {
+    visit_is_connected(wiring, visits, positions[pin])
+  }
+
+  prove every pin: Pin {
+    if are_connected(wiring, start, pin) { positions.has(pin) }
+  } by {
+    prove every chain: Chain {
+      if is_chain(wiring, chain.pins, start, pin) { positions.has(pin) }
+    } by {
+      chain_stays_inside(wiring, positions, chain.pins, chain.pins.size - 1)
+    }
+  }
+
+  Net { start, visits, positions }
+}
+
+pub fn Net.has(self, pin: Pin) -> Bool { @positions.has(pin) }
+
+pub fn Net.pins(self) -> List<Pin> { @visits.map(visit => visit.pin) }
+
+// A shortest chain from `start` to this pin.
+pub fn Net.path_to(self, pin: Pin) -> List<Pin> {
+  require @has(pin)
+  claim result == route(@visits, @positions[pin])
+
+  var path: List<Pin> = [], at = @positions[pin]
+  while at > 0 {
+    invariant 0 <= at < @visits.size
+    invariant route(@visits, at) + path.reversed() == route(@visits, @positions[pin])
+
+    path.push(@visits[at].pin)
+    at = @visits[at].parent
+  }
+
+  path.push(@start)
+  path.reverse()
+  path
+}
+
+// The pins on the way from the first visit to this one.
+spec fn route(visits: [Visit], at: Int) -> [Pin] {
+  decreases at
+
+  if not 0 <= at < visits.size { return [] }
+  visit = visits[at]
+  if visit.parent < at { route(visits, visit.parent) + [visit.pin] } else { [visit.pin] }
+}
+
+proof fn route_is_chain(wiring: Wiring, visits: [Visit], at: Int) {
+  require 0 <= at < visits.size, follows(visits, wiring)
+  claim is_chain(wiring, route(visits, at), visits[0].pin, visits[at].pin)
+  decreases at
+
+  if at > 0 { route_is_chain(wiring, visits, visits[at].parent) }
+}
+
+proof fn visit_is_connected(wiring: Wiring, visits: [Visit], at: Int) {
+  require 0 <= at < visits.size, follows(visits, wiring)
+  claim are_connected(wiring, visits[0].pin, visits[at].pin)
+
+  route_is_chain(wiring, visits, at)
+  chain_connects(wiring, Chain { pins: route(visits, at) }, visits[0].pin, visits[at].pin)
+}
+
+proof fn chain_connects(wiring: Wiring, chain: Chain, from: Pin, to: Pin) {
+  require is_chain(wiring, chain.pins, from, to)
+  claim are_connected(wiring, from, to)
+}
+
+// No chain leaves a set of pins that has all the neighbors of its members.
+proof fn chain_stays_inside(wiring: Wiring, found: Map<Pin, Size>, path: [Pin], at: Int) {
+  require 0 <= at < path.size, found.has(path[0])
+  require every i in 1..path.size { wiring.joins(path[i - 1], path[i]) }
+  require every a: Pin {
+    every b: Pin {
+      if found.has(a) and wiring.joins(a, b) { found.has(b) }
+    }
+  }
+
+  claim found.has(path[at])
+  decreases at
+
+  if at > 0 { chain_stays_inside(wiring, found, path, at - 1) }
+}
+
+// The path that's shown for a connected pin really leads there, with no step left out.
+pub proof fn path_is_a_chain(wiring: Wiring, net: Net, pin: Pin) {
+  require follows(net.visits, wiring), net.has(pin)
+  claim is_chain(wiring, net.path_to(pin), net.start, pin)
+
+  route_is_chain(wiring, net.visits, net.positions[pin])
+}
+
+// It makes no difference which of two pins the engineer moves onto.
+pub proof fn connection_is_mutual(wiring: Wiring, a: Pin, b: Pin) {
+  require are_connected(wiring, a, b)
+  claim are_connected(wiring, b, a)
+
+  prove every chain: Chain {
+    if is_chain(wiring, chain.pins, a, b) { are_connected(wiring, b, a) }
+  } by {
+    chain_connects(wiring, Chain { pins: chain.pins.reversed() }, b, a)
+  }
+}

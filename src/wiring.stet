@@ -1,0 +1,118 @@
+// The copper: which pins exist, which are wired together and which connectors mate. There are no
+// names here, so nothing that's done to a name can change a connection.
+
+// No real connector comes near this. It keeps a mistyped number from filling the memory.
+pub const max_pins = 999
+
+pub type PinNumber = Int where 1 <= it <= max_pins
+pub type ConnectorId = distinct Int
+
+pub data Pin { connector: ConnectorId, number: PinNumber }
+
+pub type Wiring {
+  pub readonly pin_counts: Map<ConnectorId, PinNumber> = Map(),
+  pub readonly wires: Map<Pin, List<Pin>> = Map(),
+  pub readonly mates: Map<ConnectorId, ConnectorId> = Map(),
+}
+  // A wire is listed at both of its ends, and a mating at both of its connectors.
+  claim every a: Pin {
+    every b: Pin { is_listed(@wires, a, b) == is_listed(@wires, b, a) }
+  }
+  claim every plug, socket in @mates { @mates.get(socket) == plug }
+
+pub spec fn is_listed(wires: Map<Pin, List<Pin>>, from: Pin, to: Pin) -> Bool {
+  wires.get(from) is some(ends) and ends.has(to)
+}
+
+// Whether one wire or one mated contact joins these pins.
+pub spec fn Wiring.joins(self, a: Pin, b: Pin) -> Bool {
+  is_contact = @mates.get(a.connector) == b.connector
+    and a.number == b.number
+    and a.number <= (@pin_counts.get(a.connector) else 0)
+    and b.number <= (@pin_counts.get(b.connector) else 0)
+  is_listed(@wires, a, b) or is_contact
+}
+
+pub fn Wiring.new() -> Wiring { Wiring {} }
+
+pub fn Wiring.has_pin(self, pin: Pin) -> Bool {
+  @pin_counts.get(pin.connector) is some(count) and pin.number <= count
+}
+
+pub fn Wiring.pins_of(self, connector: ConnectorId) -> List<Pin> {
+  List.filled_by(@pin_counts[connector], index => Pin { connector, number: index + 1 })
+}
+
+// The far ends of the wires on this pin.
+pub fn Wiring.wired_to(self, pin: Pin) -> [Pin] {
+  if @wires.get(pin) is some(ends) { ends } else { [] }
+}
+
+// The pin that this one touches, if its connector is mated with one that has such a pin.
+pub fn Wiring.contact(self, pin: Pin) -> Pin? {
+  opposite = Pin { connector: try @mates.get(pin.connector), number: pin.number }
+  if @has_pin(pin) and @has_pin(opposite) { opposite } else { none }
+}
+
+pub fn Wiring.neighbors(self, pin: Pin) -> List<Pin> {
+  claim every other: Pin { result.has(other) == @joins(pin, other) }
+
+  var pins = copy @wired_to(pin)
+  if @contact(pin) is some(opposite) { pins.push(opposite) }
+  pins
+}
+
+// Adds the connector if it's new.
+pub fn Wiring.set_pin_count(edit self, connector: ConnectorId, count: PinNumber) {
+  @pin_counts[connector] = count
+}
+
+pub fn Wiring.add_wire(edit self, from: Pin, to: Pin) {
+  claim every a: Pin {
+    every b: Pin {
+      is_new = (a == from and b == to) or (a == to and b == from)
+      @joins(a, b) == ((old self).joins(a, b) or is_new)
+    }
+  }
+
+  @wires.get_or_insert(from, []).push_unique(to)
+  @wires.get_or_insert(to, []).push_unique(from)
+}
+
+// Removes every wire that ends at this pin.
+pub fn Wiring.cut_wires(edit self, pin: Pin) {
+  claim every a: Pin {
+    every b: Pin {
+      is_listed(@wires, a, b) == (is_listed(old @wires, a, b) and a != pin and b != pin)
+    }
+  }
+
+  ends = @wires.swap_remove(pin) else return
+  for at, end in ends {
+    invariant every a: Pin {
+      every b: Pin {
+        is_cut = a == pin or (b == pin and ends[..at].has(a))
+        is_listed(@wires, a, b) == (is_listed(old @wires, a, b) and not is_cut)
+      }
+    }
+
+    if edit @wires.get(end) is some(others) { others.retain(other => other != pin) }
+  }
+}
+
+pub fn Wiring.mate(edit self, plug: ConnectorId, socket: ConnectorId) {
+  require not @mates.has(plug), not @mates.has(socket)
+
+  @mates[plug] = socket
+  @mates[socket] = plug
+}
+
+pub fn Wiring.unmate(edit self, plug: ConnectorId) {
+  if @mates.swap_remove(plug) is some(socket) { @mates.swap_remove(socket) }
+}
+
+pub fn Wiring.remove_connector(edit self, connector: ConnectorId) {
+  for pin in @pins_of(connector) { @cut_wires(pin) }
+  @unmate(connector)
+  @pin_counts.swap_remove(connector)
+}
