@@ -1,0 +1,269 @@
+// Everything that the engineer has entered: the parts, their connectors' names, and the wiring.
+// Each edit here is either made whole, or refused with nothing changed.
+import unicode
+import ./net
+import ./wiring { ConnectorId, Pin, PinNumber, Wiring, max_pins }
+
+pub table Kind | first_connectors: [Str] {
+  cable        | ["A", "B"]
+  adapter      | ["A", "B"]
+  splice       | ["A", "B", "C"]
+  equipment    | ["J1"]
+}
+
+pub type PartId = distinct Int
+
+pub data Part { name: Text, kind: Kind }
+pub data Connector { name: Text, part: PartId }
+
+// Why an edit wasn't made, in words for the engineer.
+pub data Refusal { reason: Text }
+
+pub type Design {
+  pub readonly parts: Map<PartId, Part> = Map(),
+  pub readonly connectors: Map<ConnectorId, Connector> = Map(),
+  pub readonly wiring: Wiring = Wiring.new(),
+  last_id: Int = 0,
+}
+
+pub fn Design.new() -> Design { Design {} }
+
+pub fn refusal(reason: Str) -> Refusal { Refusal { reason } }
+
+pub fn parse_pin_number(typed: Str) -> PinNumber {
+  if typed.trim().to_int() is some(number) and PinNumber.of(number) is some(valid) { return valid }
+  fail refusal("Expected a number from 1 to {max_pins}.")
+}
+
+fn parse_name(typed: Str) -> Text {
+  name = unicode.trim(typed)
+  if name.is_empty() { fail refusal("A name can't be blank.") }
+  if name.chars.any(char => char.is_unsafe_to_print()) {
+    fail refusal("A name can't have control characters.")
+  }
+
+  name
+}
+
+// Parts
+
+pub fn Design.part_named(self, name: Str) -> PartId? {
+  for id, part in @parts {
+    if unicode.equals_no_case(part.name, name) { return id }
+  }
+
+  none
+}
+
+// Checks a name for a new part, or for the one that's being renamed.
+pub fn Design.free_part_name(self, typed: Str, renamed: PartId? = none) -> Text {
+  name = parse_name(typed)
+  if @part_named(name) is some(holder) and holder != renamed {
+    fail refusal("There's already a part called {name}.")
+  }
+
+  name
+}
+
+// A part always has a connector, so this takes the names and pin counts of its first ones.
+pub fn Design.add_part(
+  edit self,
+  typed: Str,
+  kind: Kind,
+  connectors: [(Str, PinNumber)],
+) -> PartId {
+  name = @free_part_name(typed)
+  if connectors.is_empty() { fail refusal("A part needs at least one connector.") }
+
+  @last_id += 1
+  part = PartId(@last_id)
+  @parts[part] = Part { name, kind }
+  for (connector_name, count) in connectors {
+    _ = @add_connector(part, connector_name, count) catch refused {
+      @remove_part(part)
+      fail refused
+    }
+  }
+
+  part
+}
+
+pub fn Design.rename_part(edit self, part: PartId, typed: Str) {
+  claim identical(self, Design { ..old self, parts: @parts })
+
+  @parts[part].name = @free_part_name(typed, part)
+}
+
+pub fn Design.remove_part(edit self, part: PartId) {
+  for connector in @connectors_of(part) { @drop_connector(connector) }
+  @parts.retain((id, _) => id != part)
+}
+
+// Connectors
+
+pub fn Design.connectors_of(self, part: PartId) -> List<ConnectorId> {
+  @connectors.filter_map((id, connector) => if connector.part == part { id } else { none })
+}
+
+pub fn Design.part_of(self, connector: ConnectorId) -> PartId { @connectors[connector].part }
+
+pub fn Design.connector_named(self, part: PartId, name: Str) -> ConnectorId? {
+  for id, connector in @connectors {
+    if connector.part == part and unicode.equals_no_case(connector.name, name) { return id }
+  }
+
+  none
+}
+
+// Checks a name for a new connector, or for the one that's being renamed.
+pub fn Design.free_connector_name(
+  self,
+  part: PartId,
+  typed: Str,
+  renamed: ConnectorId? = none,
+) -> Text {
+  name = parse_name(typed)
+
+  // These separate the pieces of "Tether.A:1, Tether.B:1".
+  if name.has('.') or name.has(':') or name.has(',') {
+    fail refusal("A connector's name can't have a dot, a colon or a comma.")
+  }
+
+  if @connector_named(part, name) is some(holder) and holder != renamed {
+    fail refusal("{@parts[part].name} already has a connector called {name}.")
+  }
+
+  name
+}
+
+pub fn Design.add_connector(edit self, part: PartId, typed: Str, count: PinNumber) -> ConnectorId {
+  name = @free_connector_name(part, typed)
+  @last_id += 1
+  connector = ConnectorId(@last_id)
+  @connectors[connector] = Connector { name, part }
+  @wiring.set_pin_count(connector, count)
+  connector
+}
+
+pub fn Design.rename_connector(edit self, connector: ConnectorId, typed: Str) {
+  // Nothing changes but this connector's name.
+  claim identical(self, Design { ..old self, connectors: @connectors })
+  claim every id, was in old @connectors {
+    @connectors.get(id) is some(now) and now.part == was.part and (id == connector or now == was)
+  }
+
+  // What was connected still is, and nothing else is.
+  claim every a: Pin {
+    every b: Pin {
+      net.are_connected(@wiring, a, b) == net.are_connected(old @wiring, a, b)
+    }
+  }
+
+  @connectors[connector].name = @free_connector_name(@part_of(connector), typed, connector)
+}
+
+pub fn Design.set_pin_count(edit self, connector: ConnectorId, count: PinNumber) {
+  for pin in @wiring.pins_of(connector) {
+    if pin.number > count and @is_in_use(pin) {
+      fail refusal("Pin {pin.number} is in use. Clear it first.")
+    }
+  }
+
+  @wiring.set_pin_count(connector, count)
+}
+
+fn Design.is_in_use(self, pin: Pin) -> Bool { not @wiring.wired_to(pin).is_empty() }
+
+pub fn Design.remove_connector(edit self, connector: ConnectorId) {
+  if @connectors_of(@part_of(connector)).size == 1 {
+    fail refusal("A part needs at least one connector.")
+  }
+
+  @drop_connector(connector)
+}
+
+fn Design.drop_connector(edit self, connector: ConnectorId) {
+  @wiring.remove_connector(connector)
+  @connectors.retain((id, _) => id != connector)
+}
+
+// Wires and matings
+
+// Makes `ends` the whole list of pins that `pin` is wired to.
+pub fn Design.set_wires(edit self, pin: Pin, ends: [Pin]) {
+  for end in ends { @check_wire(pin, end) }
+  @wiring.cut_wires(pin)
+  for end in ends { @wiring.add_wire(pin, end) }
+}
+
+pub fn Design.add_wire(edit self, from: Pin, to: Pin) {
+  @check_wire(from, to)
+  @wiring.add_wire(from, to)
+}
+
+// Wires 1 to 1, 2 to 2 and so on, wherever both pins exist and neither is already wired to the
+// other connector. So the crossovers can be entered first, and this fills in the rest.
+pub fn Design.wire_straight(edit self, from: ConnectorId, to: ConnectorId) {
+  for pin in @wiring.pins_of(from) {
+    opposite = Pin { ..pin, connector: to }
+    is_taken = @wiring.wired_to(pin).any(end => end.connector == to)
+      or @wiring.wired_to(opposite).any(end => end.connector == from)
+    if @wiring.has_pin(opposite) and not is_taken { @add_wire(pin, opposite) }
+  }
+}
+
+fn Design.check_wire(self, from: Pin, to: Pin) {
+  @check_pin(from)
+  @check_pin(to)
+  if from == to { fail refusal("A pin can't be wired to itself.") }
+  if @part_of(from.connector) != @part_of(to.connector) {
+    fail refusal("A wire stays inside one part. To join two parts, mate their connectors.")
+  }
+}
+
+fn Design.check_pin(self, pin: Pin) {
+  if not @wiring.has_pin(pin) {
+    fail refusal("{@connector_name(pin.connector)} has no pin {pin.number}.")
+  }
+}
+
+pub fn Design.mate(edit self, plug: ConnectorId, socket: ConnectorId) {
+  if plug == socket { fail refusal("A connector can't mate with itself.") }
+  for connector in [plug, socket] {
+    if @wiring.mates.get(connector) is some(other) {
+      fail refusal("{@connector_name(connector)} already mates with {@connector_name(other)}.")
+    }
+  }
+
+  @wiring.mate(plug, socket)
+}
+
+pub fn Design.unmate(edit self, plug: ConnectorId) { @wiring.unmate(plug) }
+
+// Names as they're shown and typed
+
+// As in "Tether.A".
+pub fn Design.connector_name(self, connector: ConnectorId) -> Text {
+  "{@parts[@part_of(connector)].name}.{@connectors[connector].name}"
+}
+
+// As in "Tether.A:3".
+pub fn Design.pin_name(self, pin: Pin) -> Text { "{@connector_name(pin.connector)}:{pin.number}" }
+
+// As in "A:3", for use within one part.
+pub fn Design.short_pin_name(self, pin: Pin) -> Text {
+  "{@connectors[pin.connector].name}:{pin.number}"
+}
+
+pub fn Design.parse_connector(self, part: PartId, typed: Str) -> ConnectorId {
+  name = unicode.trim(typed)
+  @connector_named(part, name) else fail refusal("{@parts[part].name} has no connector {name}.")
+}
+
+// Reads what `short_pin_name` writes.
+pub fn Design.parse_pin(self, part: PartId, typed: Str) -> Pin {
+  (name, some(number)) = typed.cut(':') else fail refusal("Write a pin as in B:3.")
+  pin = Pin { connector: @parse_connector(part, name), number: parse_pin_number(number) }
+  @check_pin(pin)
+  pin
+}
