@@ -1,4 +1,4 @@
-// Everything that the engineer has entered: the parts, their connectors' names, and the wiring.
+// Everything that the engineer has entered: the parts, their connectors, the labels and the wiring.
 // Each edit here is either made whole, or refused with nothing changed.
 import unicode
 import ./net
@@ -16,6 +16,16 @@ pub type PartId = distinct Int
 pub data Part { name: Text, kind: Kind }
 pub data Connector { name: Text, part: PartId }
 
+// What a pin is meant for. A supply gives power, a load takes it, and a spare expects nothing.
+pub type Role = supply | load | signal | spare
+
+// A spare's name is empty.
+pub data Label { role: Role, name: Text }
+
+pub fn Label.describe(self) -> Text {
+  if @role is :spare { "spare" } else { "{@role.name} {@name}" }
+}
+
 // Why an edit wasn't made, in words for the engineer.
 pub data Refusal { reason: Text }
 
@@ -23,6 +33,7 @@ pub type Design {
   pub readonly parts: Map<PartId, Part> = Map(),
   pub readonly connectors: Map<ConnectorId, Connector> = Map(),
   pub readonly wiring: Wiring = Wiring.new(),
+  pub readonly labels: Map<Pin, Label> = Map(),
   last_id: Int = 0,
 }
 
@@ -172,7 +183,9 @@ pub fn Design.set_pin_count(edit self, connector: ConnectorId, count: PinNumber)
   @wiring.set_pin_count(connector, count)
 }
 
-fn Design.is_in_use(self, pin: Pin) -> Bool { not @wiring.wired_to(pin).is_empty() }
+fn Design.is_in_use(self, pin: Pin) -> Bool {
+  not @wiring.wired_to(pin).is_empty() or @labels.has(pin)
+}
 
 pub fn Design.remove_connector(edit self, connector: ConnectorId) {
   if @connectors_of(@part_of(connector)).size == 1 {
@@ -185,6 +198,7 @@ pub fn Design.remove_connector(edit self, connector: ConnectorId) {
 fn Design.drop_connector(edit self, connector: ConnectorId) {
   @wiring.remove_connector(connector)
   @connectors.retain((id, _) => id != connector)
+  @labels.retain((pin, _) => pin.connector != connector)
 }
 
 // Wires and matings
@@ -239,6 +253,20 @@ pub fn Design.mate(edit self, plug: ConnectorId, socket: ConnectorId) {
 }
 
 pub fn Design.unmate(edit self, plug: ConnectorId) { @wiring.unmate(plug) }
+
+// Labels
+
+pub fn Design.set_label(edit self, pin: Pin, role: Role, typed: Str) {
+  @check_pin(pin)
+  @labels[pin] = Label { role, name: if role is :spare { "" } else { parse_name(typed) } }
+}
+
+pub fn Design.clear_label(edit self, pin: Pin) { @labels.swap_remove(pin) }
+
+// Every pin, part by part.
+pub fn Design.pins(self) -> List<Pin> {
+  @connectors.keys().sorted_by(id => Int(@part_of(id))).flat_map(id => @wiring.pins_of(id))
+}
 
 // Names as they're shown and typed
 

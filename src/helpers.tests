@@ -1,5 +1,5 @@
 // Builds designs for tests, and names their pins as the screen does.
-import ./design { Design, Kind, PartId }
+import ./design { Design, Kind, PartId, Role }
 import ./wiring { ConnectorId, Pin, PinNumber }
 
 pub fn add(edit design: Design, name: Str, kind: Kind, count: PinNumber) {
@@ -32,6 +32,14 @@ pub fn wire(edit design: Design, part_name: Str, wires: Str) {
 
 pub fn mate(edit design: Design, plug: Str, socket: Str) {
   design.mate(connector(design, plug), connector(design, socket))
+}
+
+// Takes labels such as "1=24V 2=GND".
+pub fn label(edit design: Design, connector_name: Str, role: Role, labels: Str) {
+  for entry in labels.words() {
+    (number, name) = entry.cut('=')
+    design.set_label(pin(design, "{connector_name}:{number}"), role, name else "")
+  }
 }
 
 // Top.J1 mates with Lead.A, and Lead.B with Sub.J1. Each has four pins.

@@ -28,6 +28,7 @@ pub type Net {
   claim @visits.size > 0 and @visits[0].pin == @start
   claim every i in 1..@visits.size { @visits[i].parent < i }
   claim every pin, at in @positions { at < @visits.size and @visits[at].pin == pin }
+  claim every visit in @visits { @positions.has(visit.pin) }
 
 // Whether each pin is joined to the one that led to it.
 pub spec fn follows(visits: [Visit], wiring: Wiring) -> Bool {
@@ -45,7 +46,7 @@ pub fn Net.of(wiring: Wiring, start: Pin) -> Net {
   var done = 0
   while done < visits.size {
     invariant 0 <= done <= visits.size and visits.size > 0 and visits[0].pin == start
-    invariant positions.has(start) and follows(visits, wiring)
+    invariant follows(visits, wiring) and every visit in visits { positions.has(visit.pin) }
     invariant every pin, at in positions { at < visits.size and visits[at].pin == pin }
     invariant every i in 0..done {
       every next: Pin {
@@ -57,7 +58,7 @@ pub fn Net.of(wiring: Wiring, start: Pin) -> Net {
     neighbors = wiring.neighbors(current)
     for index, neighbor in neighbors {
       invariant done < visits.size and visits[done].pin == current and visits[0].pin == start
-      invariant positions.has(start) and follows(visits, wiring)
+      invariant follows(visits, wiring) and every visit in visits { positions.has(visit.pin) }
       invariant every pin, at in positions { at < visits.size and visits[at].pin == pin }
       invariant every i in 0..done {
         every next: Pin {
@@ -96,7 +97,11 @@ pub fn Net.of(wiring: Wiring, start: Pin) -> Net {
 
 pub fn Net.has(self, pin: Pin) -> Bool { @positions.has(pin) }
 
-pub fn Net.pins(self) -> List<Pin> { @visits.map(visit => visit.pin) }
+pub fn Net.pins(self) -> List<Pin> {
+  claim every pin: Pin { result.has(pin) == @has(pin) }
+
+  @visits.map(visit => visit.pin)
+}
 
 // A shortest chain from `start` to this pin.
 pub fn Net.path_to(self, pin: Pin) -> List<Pin> {
