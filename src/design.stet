@@ -17,6 +17,7 @@ pub data Part { name: Text, kind: Kind }
 pub data Connector { name: Text, part: PartId }
 
 // What a pin is meant for. A supply gives power, a load takes it, and a spare expects nothing.
+// A net is traced from the pin whose role comes first here.
 pub type Role = supply | load | signal | spare
 
 // A spare's name is empty.
@@ -266,6 +267,17 @@ pub fn Design.clear_label(edit self, pin: Pin) { @labels.swap_remove(pin) }
 // Every pin, part by part.
 pub fn Design.pins(self) -> List<Pin> {
   @connectors.keys().sorted_by(id => Int(@part_of(id))).flat_map(id => @wiring.pins_of(id))
+}
+
+// Every net, each starting where a reader would: at its supply if it has one, or else at another
+// labeled pin, or else at one of its ends.
+pub fn Design.nets(self) -> net.Nets {
+  starts = @pins().sorted_by(pin => {
+    rank = if @labels.get(pin) is some(label) { Int(label.role) } else { Role.all.size }
+    (rank, @wiring.neighbors(pin).size)
+  })
+
+  net.Nets.of(@wiring, starts)
 }
 
 // Names as they're shown and typed

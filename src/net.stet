@@ -122,6 +122,25 @@ pub fn Net.path_to(self, pin: Pin) -> List<Pin> {
   path
 }
 
+// Some pins, sorted into their nets.
+pub type Nets { pub readonly all: List<Net>, numbers: Map<Pin, Size> }
+
+// Each net starts at whichever of its pins comes first in `pins`.
+pub fn Nets.of(wiring: Wiring, pins: [Pin]) -> Nets {
+  var nets = Nets { all: [], numbers: Map() }
+  for pin in pins {
+    if nets.numbers.has(pin) { continue }
+    found = Net.of(wiring, pin)
+    for visit in found.visits { nets.numbers[visit.pin] = nets.all.size }
+    nets.all.push(found)
+  }
+
+  nets
+}
+
+// The position in `all` of this pin's net.
+pub fn Nets.number_of(self, pin: Pin) -> Size { @numbers[pin] }
+
 // The pins on the way from the first visit to this one.
 spec fn route(visits: [Visit], at: Int) -> [Pin] {
   decreases at

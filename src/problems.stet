@@ -1,13 +1,17 @@
 // Works out everything that's wrong with a design, and says so in words.
 import ./design { Design }
-import ./net { are_connected, is_chain }
+import ./net { Net, are_connected, is_chain }
 import ./power
 import ./wiring { Pin }
 
 // These are in order of harm. A fault is sure to be wrong, while the rest may be unfinished work.
-pub table Kind | title: Str    | is_fault: Bool {
-  short        | "Short"       | true
-  wrong_power  | "Wrong power" | true
+pub table Kind | title: Str     | is_fault: Bool {
+  short        | "Short"        | true
+  wrong_power  | "Wrong power"  | true
+  wrong_signal | "Wrong signal" | true
+  pin_counts   | "Plugs differ" | true
+  no_supply    | "No supply"    | false
+  dead_end     | "Dead end"     | false
 }
 
 // `path` leads from where the trouble starts to where it shows.
@@ -55,8 +59,72 @@ pub fn find(design: Design) -> List<Problem> {
     path: fault.path,
   })
 
+  problems.append(other_problems(design))
   problems.sort_by(problem => Int(problem.kind))
   problems
+}
+
+fn other_problems(design: Design) -> List<Problem> {
+  var problems = unequal_plugs(design)
+  for traced in design.nets().all {
+    problems.append(wrong_signals(design, traced))
+    problems.append(loose_ends(design, traced))
+  }
+
+  problems
+}
+
+fn unequal_plugs(design: Design) -> List<Problem> {
+  counts = design.wiring.pin_counts
+  design.wiring.mates.filter_map((plug, socket) => {
+    if counts[plug] <= counts[socket] { return none }
+    path: List<Pin> = [Pin { connector: plug, number: 1 }, Pin { connector: socket, number: 1 }]
+    Problem { kind: :pin_counts, path }
+  })
+}
+
+// Finds the labels that disagree with the one that the net starts at.
+fn wrong_signals(design: Design, traced: Net) -> List<Problem> {
+  expected = design.labels.get(traced.start) else return []
+
+  // In a net that has a supply, those are already flagged as power faults.
+  if expected.role is :supply { return [] }
+
+  traced.pins()
+    .filter(pin => design.labels.get(pin) is some(label) and label != expected)
+    .map(pin => Problem { kind: :wrong_signal, path: traced.path_to(pin) })
+}
+
+// Finds where a net stops short, or else whether it lacks a second end or a supply.
+fn loose_ends(design: Design, traced: Net) -> List<Problem> {
+  role = design.labels.get(traced.start)?.role
+  is_live = role is some(:supply | :load | :signal)
+  pins = traced.pins()
+  ends = pins.filter(pin => is_dead_end(design, pin, is_live))
+  if not ends.is_empty() {
+    return ends.map(end => Problem { kind: :dead_end, path: path_ending_at(traced, end) })
+  }
+
+  if is_live and pins.count(pin => design.labels.has(pin)) == 1 {
+    return [Problem { kind: :dead_end, path: [traced.start] }]
+  }
+
+  if role is some(:load) { [Problem { kind: :no_supply, path: [traced.start] }] } else { [] }
+}
+
+// A chain may stop at a labeled pin. One that carries nothing may also stop at an open plug, as
+// every wire of a loose cable does, but not run into a mated contact with nothing behind it.
+fn is_dead_end(design: Design, pin: Pin, is_live: Bool) -> Bool {
+  if design.labels.has(pin) or design.wiring.neighbors(pin).size != 1 { return false }
+  is_live
+    or (design.wiring.contact(pin) is some(opposite)
+      and not design.wiring.wired_to(opposite).is_empty())
+}
+
+// A net may start at its dead end, and then the path comes from its far end.
+fn path_ending_at(traced: Net, end: Pin) -> List<Pin> {
+  if end != traced.start { return traced.path_to(end) }
+  traced.path_to(traced.visits[traced.visits.size - 1].pin).reversed()
 }
 
 pub fn Problem.start(self) -> Pin { @path[0] }
@@ -68,9 +136,18 @@ fn labeled(design: Design, pin: Pin) -> Text {
   "{design.pin_name(pin)} ({label.describe()})"
 }
 
+// As in "Top.J1 (8 pins)".
+fn with_count(design: Design, pin: Pin) -> Text {
+  count = design.wiring.pin_counts[pin.connector]
+  "{design.connector_name(pin.connector)} ({count.with_noun("pin", "pins")})"
+}
+
 pub fn Problem.describe(self, design: Design) -> Text {
   (start, end) = (labeled(design, @start()), labeled(design, @end()))
   match @kind {
-    :short | :wrong_power => "{start} reaches {end}"
+    :short | :wrong_power | :wrong_signal => "{start} reaches {end}"
+    :pin_counts => "{with_count(design, @start())} mates with {with_count(design, @end())}"
+    :no_supply => "{start} reaches no supply"
+    :dead_end => if @path.size == 1 { "{start} goes nowhere" } else { "{start} stops at {end}" }
   }
 }

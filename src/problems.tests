@@ -1,4 +1,4 @@
-import ./helpers { chain, label, wire }
+import ./helpers { add, chain, connector, label, wire }
 
 fn found(design: Design) -> List<Text> {
   find(design).map(problem => "{problem.kind.title}: {problem.describe(design)}")
@@ -45,4 +45,59 @@ test "power on a signal or a spare is flagged, even if the names match" {
   var design = powered("A:1-B:1 A:2-B:2")
   label(edit design, "Sub.J1", each(:signal, :spare), "1=24V")
   expect find(design).map(problem => problem.kind) == [:wrong_power]
+}
+
+test "a signal has to arrive at a pin of the same name" {
+  var design = chain("A:1-B:1 A:2-B:2 A:3-B:3")
+  label(edit design, "Top.J1", :signal, "1=CLK 2=DATA 3=SYNC")
+  label(edit design, "Sub.J1", :signal, "1=CLK 2=RESET")
+  label(edit design, "Sub.J1", :spare, "3")
+  expect found(design) == [
+    "Wrong signal: Top.J1:2 (signal DATA) reaches Sub.J1:2 (signal RESET)",
+    "Wrong signal: Top.J1:3 (signal SYNC) reaches Sub.J1:3 (spare)",
+  ]
+}
+
+test "a missing wire is a dead end from both sides" {
+  expect found(powered("A:1-B:1")) == [
+    "Dead end: Top.J1:2 (supply GND) stops at Lead.A:2",
+    "Dead end: Sub.J1:2 (load GND) stops at Lead.B:2",
+  ]
+}
+
+test "a live branch that stops is flagged, though the other branch arrives" {
+  expect found(powered("A:1-B:1 A:2-B:2 A:1-B:4"))
+    == ["Dead end: Top.J1:1 (supply 24V) stops at Sub.J1:4"]
+}
+
+test "an unlabeled wire may end at an open plug or a spare, but not at a bare contact" {
+  var design = chain("A:4-B:4")
+  expect found(design)
+    == ["Dead end: Sub.J1:4 stops at Top.J1:4", "Dead end: Top.J1:4 stops at Sub.J1:4"]
+  label(edit design, "Top.J1", :spare, "4")
+  design.unmate(connector(design, "Sub.J1"))
+  expect found(design).is_empty()
+}
+
+test "a signal with no second end, and loads with no supply, are flagged" {
+  var design = Design.new()
+  add(edit design, "Box", :equipment, 4)
+  label(edit design, "Box.J1", :signal, "1=TX")
+  label(edit design, "Box.J1", :load, "2=5V 3=5V")
+  label(edit design, "Box.J1", :spare, "4")
+  wire(edit design, "Box", "J1:2-J1:3")
+  expect found(design) == [
+    "No supply: Box.J1:2 (load 5V) reaches no supply",
+    "Dead end: Box.J1:1 (signal TX) goes nowhere",
+  ]
+}
+
+test "plugs with different pin counts are flagged once, and don't hide a short" {
+  var design = chain("A:1-A:2")
+  label(edit design, "Top.J1", :supply, "1=24V 2=GND")
+  design.set_pin_count(connector(design, "Top.J1"), 2)
+  expect found(design) == [
+    "Short: Top.J1:1 (supply 24V) reaches Top.J1:2 (supply GND)",
+    "Plugs differ: Lead.A (4 pins) mates with Top.J1 (2 pins)",
+  ]
 }
