@@ -35,6 +35,8 @@ pub type Design {
   pub readonly connectors: Map<ConnectorId, Connector> = Map(),
   pub readonly wiring: Wiring = Wiring.new(),
   pub readonly labels: Map<Pin, Label> = Map(),
+  // A pair is two pins of one connector, and is listed under both.
+  pub readonly partners: Map<Pin, Pin> = Map(),
   last_id: Int = 0,
 }
 
@@ -185,7 +187,7 @@ pub fn Design.set_pin_count(edit self, connector: ConnectorId, count: PinNumber)
 }
 
 fn Design.is_in_use(self, pin: Pin) -> Bool {
-  not @wiring.wired_to(pin).is_empty() or @labels.has(pin)
+  not @wiring.wired_to(pin).is_empty() or @labels.has(pin) or @partners.has(pin)
 }
 
 pub fn Design.remove_connector(edit self, connector: ConnectorId) {
@@ -200,6 +202,7 @@ fn Design.drop_connector(edit self, connector: ConnectorId) {
   @wiring.remove_connector(connector)
   @connectors.retain((id, _) => id != connector)
   @labels.retain((pin, _) => pin.connector != connector)
+  @partners.retain((pin, _) => pin.connector != connector)
 }
 
 // Wires and matings
@@ -255,7 +258,7 @@ pub fn Design.mate(edit self, plug: ConnectorId, socket: ConnectorId) {
 
 pub fn Design.unmate(edit self, plug: ConnectorId) { @wiring.unmate(plug) }
 
-// Labels
+// Labels and pairs
 
 pub fn Design.set_label(edit self, pin: Pin, role: Role, typed: Str) {
   @check_pin(pin)
@@ -263,6 +266,27 @@ pub fn Design.set_label(edit self, pin: Pin, role: Role, typed: Str) {
 }
 
 pub fn Design.clear_label(edit self, pin: Pin) { @labels.swap_remove(pin) }
+
+// Pairs this pin with another of its connector, in place of any partner that it had.
+pub fn Design.pair(edit self, pin: Pin, number: PinNumber) {
+  partner = Pin { ..pin, number }
+  @check_pin(pin)
+  @check_pin(partner)
+  if partner == pin { fail refusal("A pin can't be paired with itself.") }
+  if @partners.get(partner) is some(other) and other != pin {
+    fail refusal("Pin {number} is already paired with pin {other.number}.")
+  }
+
+  @unpair(pin)
+  @partners[pin] = partner
+  @partners[partner] = pin
+}
+
+pub fn Design.unpair(edit self, pin: Pin) {
+  if @partners.swap_remove(pin) is some(partner) { @partners.swap_remove(partner) }
+}
+
+// Nets
 
 // Every pin, part by part.
 pub fn Design.pins(self) -> List<Pin> {

@@ -42,6 +42,10 @@ pub fn label(edit design: Design, connector_name: Str, role: Role, labels: Str) 
   }
 }
 
+pub fn pair(edit design: Design, connector_name: Str, pairs: [(PinNumber, PinNumber)]) {
+  for (first, second) in pairs { design.pair(pin(design, "{connector_name}:{first}"), second) }
+}
+
 // Top.J1 mates with Lead.A, and Lead.B with Sub.J1. Each has four pins.
 pub fn chain(wires: Str) -> Design {
   var design = Design.new()

@@ -1,15 +1,18 @@
 // Works out everything that's wrong with a design, and says so in words.
-import ./design { Design }
+import ./design { Design, Label }
 import ./net { Net, are_connected, is_chain }
+import ./pairs
 import ./power
-import ./wiring { Pin }
+import ./wiring { ConnectorId, Pin }
 
 // These are in order of harm. A fault is sure to be wrong, while the rest may be unfinished work.
 pub table Kind | title: Str     | is_fault: Bool {
   short        | "Short"        | true
   wrong_power  | "Wrong power"  | true
+  crossed_pair | "Crossed pair" | true
   wrong_signal | "Wrong signal" | true
   pin_counts   | "Plugs differ" | true
+  split_pair   | "Split pair"   | true
   no_supply    | "No supply"    | false
   dead_end     | "Dead end"     | false
 }
@@ -65,12 +68,12 @@ pub fn find(design: Design) -> List<Problem> {
 }
 
 fn other_problems(design: Design) -> List<Problem> {
-  var problems = unequal_plugs(design)
-  for traced in design.nets().all {
-    problems.append(wrong_signals(design, traced))
-    problems.append(loose_ends(design, traced))
-  }
-
+  nets = design.nets()
+  var problems = nets.all.flat_map(traced => wrong_signals(design, traced))
+  mark_crossed_pairs(design, edit problems)
+  problems.append(unequal_plugs(design))
+  problems.append(pairs.separations(design, nets).map(path => Problem { kind: :split_pair, path }))
+  problems.append(nets.all.flat_map(traced => loose_ends(design, traced)))
   problems
 }
 
@@ -93,6 +96,23 @@ fn wrong_signals(design: Design, traced: Net) -> List<Problem> {
   traced.pins()
     .filter(pin => design.labels.get(pin) is some(label) and label != expected)
     .map(pin => Problem { kind: :wrong_signal, path: traced.path_to(pin) })
+}
+
+// Two wrong signals are a crossed pair if they've changed places between the same two connectors.
+fn mark_crossed_pairs(design: Design, edit wrong: List<Problem>) {
+  // Each entry has a connector and its label, and then the connector and the label that it reaches.
+  var routes = Set<(ConnectorId, Label, ConnectorId, Label)>()
+  for problem in wrong {
+    for (from, to) in [(problem.start(), problem.end()), (problem.end(), problem.start())] {
+      routes.add((from.connector, design.labels[from], to.connector, design.labels[to]))
+    }
+  }
+
+  for edit problem in wrong {
+    (from, to) = (problem.start(), problem.end())
+    opposite = (from.connector, design.labels[to], to.connector, design.labels[from])
+    if from.connector != to.connector and routes.has(opposite) { problem.kind = :crossed_pair }
+  }
 }
 
 // Finds where a net stops short, or else whether it lacks a second end or a supply.
@@ -145,7 +165,8 @@ fn with_count(design: Design, pin: Pin) -> Text {
 pub fn Problem.describe(self, design: Design) -> Text {
   (start, end) = (labeled(design, @start()), labeled(design, @end()))
   match @kind {
-    :short | :wrong_power | :wrong_signal => "{start} reaches {end}"
+    :short | :wrong_power | :crossed_pair | :wrong_signal => "{start} reaches {end}"
+    :split_pair => "{start} parts from pin {design.partners[@start()].number} at {end}"
     :pin_counts => "{with_count(design, @start())} mates with {with_count(design, @end())}"
     :no_supply => "{start} reaches no supply"
     :dead_end => if @path.size == 1 { "{start} goes nowhere" } else { "{start} stops at {end}" }

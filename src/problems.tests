@@ -1,4 +1,4 @@
-import ./helpers { add, chain, connector, label, wire }
+import ./helpers { add, chain, connector, label, pair, wire }
 
 fn found(design: Design) -> List<Text> {
   find(design).map(problem => "{problem.kind.title}: {problem.describe(design)}")
@@ -100,4 +100,24 @@ test "plugs with different pin counts are flagged once, and don't hide a short" 
     "Short: Top.J1:1 (supply 24V) reaches Top.J1:2 (supply GND)",
     "Plugs differ: Lead.A (4 pins) mates with Top.J1 (2 pins)",
   ]
+}
+
+test "two signals that change places are a crossed pair, but three that rotate aren't" {
+  var design = chain("A:1-B:2 A:2-B:1 A:3-B:3")
+  for end in ["Top.J1", "Sub.J1"] { label(edit design, end, :signal, "1=TX+ 2=TX- 3=SYNC") }
+  expect found(design) == [
+    "Crossed pair: Top.J1:1 (signal TX+) reaches Sub.J1:2 (signal TX-)",
+    "Crossed pair: Top.J1:2 (signal TX-) reaches Sub.J1:1 (signal TX+)",
+  ]
+
+  label(edit design, "Sub.J1", :signal, "1=SYNC 3=TX+")
+  expect find(design).map(problem => problem.kind) == [:wrong_signal, :wrong_signal, :wrong_signal]
+}
+
+test "a split pair says where its legs part" {
+  var design = chain("A:1-B:1 A:2-B:2")
+  for end in ["Top.J1", "Sub.J1"] { label(edit design, end, :signal, "1=TX+ 2=TX-") }
+  pair(edit design, "Top.J1", [(1, 2)])
+  pair(edit design, "Lead.A", [(1, 3)])
+  expect found(design)[0] == "Split pair: Top.J1:1 (signal TX+) parts from pin 2 at Lead.A:1"
 }
