@@ -319,6 +319,11 @@ pub fn Design.short_pin_name(self, pin: Pin) -> Text {
   "{@connectors[pin.connector].name}:{pin.number}"
 }
 
+// As in "B:1, C:1".
+pub fn Design.pin_list(self, pins: [Pin]) -> Text {
+  pins.map(pin => @short_pin_name(pin)).join(", ")
+}
+
 pub fn Design.parse_connector(self, part: PartId, typed: Str) -> ConnectorId {
   name = unicode.trim(typed)
   @connector_named(part, name) else fail refusal("{@parts[part].name} has no connector {name}.")
@@ -330,4 +335,9 @@ pub fn Design.parse_pin(self, part: PartId, typed: Str) -> Pin {
   pin = Pin { connector: @parse_connector(part, name), number: parse_pin_number(number) }
   @check_pin(pin)
   pin
+}
+
+// Reads what `pin_list` writes.
+pub fn Design.parse_pins(self, part: PartId, typed: Str) -> List<Pin> {
+  typed.split(',').filter(entry => not entry.is_blank()).map(entry => @parse_pin(part, entry))
 }

@@ -57,3 +57,71 @@ pub fn chain(wires: Str) -> Design {
   mate(edit design, "Lead.B", "Sub.J1")
   design
 }
+
+// Generated edits pick from whatever the design has by then.
+pub type Pick = Int where 0 <= it < 12
+pub type Count = Int where 1 <= it <= 3
+
+pub type Step =
+  | add_part(Pick, Kind, Count)
+  | rename_part(Pick, Pick)
+  | remove_part(Pick)
+  | add_connector(Pick, Pick, Count)
+  | rename_connector(Pick, Pick)
+  | set_pin_count(Pick, Count)
+  | remove_connector(Pick)
+  | wire(Pick, Pick, Pick)
+  | wire_straight(Pick, Pick)
+  | cut(Pick, Pick)
+  | mate(Pick, Pick)
+  | unmate(Pick)
+  | label(Pick, Pick, Role, Pick)
+  | pair(Pick, Pick, Count)
+
+const odd_names = ["A", "b", "C", "a", "J 1", "3.3V", "x:y", "É", "é", "\"", "1", "Top.J1"]
+
+fn pick<T: Copy>(items: [T], choice: Pick) -> T { items[choice % items.size] }
+
+fn take_step(edit design: Design, step: Step) {
+  if step is :add_part(name, kind, count) { return add(edit design, odd_names[name], kind, count) }
+  if design.parts.is_empty() { return }
+
+  (parts, plugs) = (design.parts.keys(), design.connectors.keys())
+  match step {
+    :add_part(_, _, _) => {}
+    :rename_part(at, name) => design.rename_part(pick(parts, at), odd_names[name])
+    :remove_part(at) => design.remove_part(pick(parts, at))
+    :add_connector(at, name, count) =>
+      _ = design.add_connector(pick(parts, at), odd_names[name], count)
+    :rename_connector(at, name) => design.rename_connector(pick(plugs, at), odd_names[name])
+    :set_pin_count(at, count) => design.set_pin_count(pick(plugs, at), count)
+    :remove_connector(at) => design.remove_connector(pick(plugs, at))
+    :wire(at, from, to) => {
+      pins = design.connectors_of(pick(parts, at)).flat_map(id => design.wiring.pins_of(id))
+      design.add_wire(pick(pins, from), pick(pins, to))
+    }
+    :wire_straight(from, to) => design.wire_straight(pick(plugs, from), pick(plugs, to))
+    :cut(at, number) => design.set_wires(pick_pin(design, at, number), [])
+    :mate(plug, socket) => design.mate(pick(plugs, plug), pick(plugs, socket))
+    :unmate(plug) => design.unmate(pick(plugs, plug))
+    :label(at, number, role, name) =>
+      design.set_label(pick_pin(design, at, number), role, odd_names[name])
+    :pair(at, number, partner) => design.pair(pick_pin(design, at, number), partner)
+  }
+}
+
+fn pick_pin(design: Design, connector: Pick, number: Pick) -> Pin {
+  pick(design.wiring.pins_of(pick(design.connectors.keys(), connector)), number)
+}
+
+// Makes the edits to a wired chain. Those that are refused change nothing.
+pub fn edited(steps: [Step]) -> Design {
+  var design = chain("A:1-B:1 A:2-B:3")
+  add(edit design, "Y", :splice, 2)
+  for step in steps {
+    before = copy design
+    take_step(edit design, step) catch _ { expect design == before }
+  }
+
+  design
+}

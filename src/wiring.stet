@@ -8,6 +8,7 @@ pub type PinNumber = Int where 1 <= it <= max_pins
 pub type ConnectorId = distinct Int
 
 pub data Pin { connector: ConnectorId, number: PinNumber }
+pub Pin is Ordered
 
 pub type Wiring {
   pub readonly pin_counts: Map<ConnectorId, PinNumber> = Map(),
