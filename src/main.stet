@@ -1,23 +1,29 @@
-// pintopin
+// pintopin FILE
 //
-// Shows a screen on the terminal until the user quits.
+// Shows the wiring tables in FILE until the user quits.
 import cli
 import io
 import screen_io { ScreenIo }
 import terminal
 import extra/term_ui as ui
+import ./app { App }
+import ./saved
 import ./view
 
 // Traces signals through cables, adapters and splices.
-data Options is cli.Cli {}
+data Options { file: cli.File }
+
+Options is cli.Cli { file as "FILE" }
 
 // How long the program has to finish after a signal such as SIGTERM.
 const time_to_stop = 5s
 
 // Takes over the terminal, runs the view until it ends, and then puts the terminal back.
-fn run_on_screen() -> ui.Ending {
+fn run_on_screen(edit app: App) -> ui.Ending {
   (ending, received) = terminal.full_screen(time_to_stop, screen => with ScreenIo = screen.io() {
-    ui.run_without_undo((edit provider) => with ui.View = edit provider { view.show() })
+    ui.run(edit app, (edit draft, edit provider) => with ui.View = edit provider {
+      view.show(edit draft)
+    })
   })
 
   // If a signal stopped the program, it exits by that signal once main has returned.
@@ -26,8 +32,12 @@ fn run_on_screen() -> ui.Ending {
 }
 
 fn main() -> u8 {
-  _ = cli.read<Options>("pintopin") catch e { return cli.report(e) }
-  ending = run_on_screen() catch e { return io.report(1, "pintopin: can't use the terminal: {e}") }
+  options = cli.read<Options>("pintopin") catch e { return cli.report(e) }
+  bytes = io.read(options.file.path()) catch e { return io.report(1, "pintopin: {e}") }
+  var app = App.new(saved.decode(bytes) catch e { return io.report(1, "pintopin: {e.reason}") })
+  ending = run_on_screen(edit app) catch e {
+    return io.report(1, "pintopin: can't use the terminal: {e}")
+  }
 
   // Save the user's work however it ended, but act on what they chose only after a quit.
   match ending {

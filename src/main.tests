@@ -1,10 +1,19 @@
 // These tests run the real main on a fake terminal. Time is simulated, so waiting takes no time.
 import sockets { FakeSignals }
-import system { FakeEnv, FakeLog, FakeStdin, FakeStdout }
+import system { FakeDisk, FakeEnv, FakeLog, FakeStdin, FakeStdout }
 import unix { FakeTerminal }
 import extra/tui
 
-with Env = FakeEnv.new(),
+const lander_file: [u8] = embed "../examples/lander.json"
+
+fn disk_with_lander() -> FakeDisk {
+  var disk = FakeDisk.new()
+  disk.files["rig.json"] = copy lander_file
+  disk
+}
+
+with Env = FakeEnv { vars: Map(), arguments: ["rig.json"] },
+  Fs, Disk, FileInfo, FileControl = disk_with_lander(),
   Log = FakeLog.new(),
   Signals = FakeSignals.new(),
   Stdin = FakeStdin { input: [], stays_open: true },
@@ -23,7 +32,7 @@ test "q quits, and the terminal is put back" {
   run_as_written()
   Stdin.after(2s, "q")
   expect main() == 0 and Terminal.mode is :normal
-  expect last_screen().contains("Pin to Pin")
+  expect last_screen().contains("Problems: 4")
 }
 
 test "Ctrl-C isn't a success" {

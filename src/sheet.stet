@@ -1,0 +1,38 @@
+// A design, together with all that's worked out from it for the screen.
+import ./design { Design }
+import ./net { Net, Nets }
+import ./problems { Problem }
+import ./wiring { Pin }
+
+pub type Sheet {
+  pub readonly design: Design,
+  pub readonly problems: List<Problem>,
+  nets: Nets,
+  marks: Map<Pin, problems.Kind>,
+}
+  // Nothing here is ever left over from an earlier design.
+  claim identical(@problems, problems.find(@design))
+  claim identical(@nets, @design.nets())
+  claim identical(@marks, marks_for(@problems))
+
+pub fn Sheet.of(take design: Design) -> Sheet {
+  found = problems.find(design)
+  Sheet { nets: design.nets(), marks: marks_for(found), problems: found, design }
+}
+
+// The problems come worst first, so a pin keeps the first mark that it gets.
+fn marks_for(found: [Problem]) -> Map<Pin, problems.Kind> {
+  var marks = Map<Pin, problems.Kind>()
+  for problem in found {
+    // That one is about two connectors, and not about the pins that stand for them.
+    if problem.kind is :pin_counts { continue }
+    for pin in problem.path { _ = marks.get_or_insert(pin, problem.kind) }
+  }
+
+  marks
+}
+
+pub fn Sheet.net_of(self, pin: Pin) -> read Net { @nets.all[@nets.number_of(pin)] }
+
+// The worst problem whose path goes through this pin.
+pub fn Sheet.mark(self, pin: Pin) -> problems.Kind? { @marks.get(pin) }
