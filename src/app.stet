@@ -1,5 +1,5 @@
-// The design that's open, and where the engineer is in it.
-import ./design { Design, PartId }
+// The design that's open, its earlier versions, and where the engineer is in it.
+import ./design { Design, PartId, Refusal, refusal }
 import ./sheet { Sheet }
 import ./wiring { ConnectorId, Pin }
 
@@ -13,11 +13,21 @@ pub fn Row.connector(self) -> ConnectorId {
   }
 }
 
+// Each step holds a whole design, so this keeps a long session from filling the memory.
+const max_undo_steps = 200
+
+// A design to go back or forward to, and the row at which that edit was made.
+data Version { design: Frozen<Design>, cursor: Row? }
+
 pub type App {
   // The screen copies the App at every key, so the large part is shared.
   pub readonly sheet: Frozen<Sheet>,
   // This is none only while there are no parts.
   pub readonly cursor: Row?,
+  // This goes up whenever the design changes, even by an undo.
+  pub readonly revision: Int = 0,
+  past: Deque<Version> = Deque(),
+  future: List<Version> = [],
   pub selected_problem: Size = 0,
   // Whether the path that's shown is that problem's, and not the cursor's.
   pub shows_problem: Bool = false,
@@ -50,3 +60,50 @@ pub fn App.rows(self) -> List<Row> {
 pub fn App.move_to(edit self, row: Row) { @cursor = row }
 
 pub fn App.open_part(edit self, part: PartId) { @cursor = first_row(@design(), part) }
+
+pub fn App.move_to_next_pin(edit self) {
+  if @cursor is some(:pin(pin)) and pin.number < @design().wiring.pin_counts[pin.connector] {
+    @cursor = :pin(Pin { ..pin, number: pin.number + 1 })
+  }
+}
+
+// Makes an edit as one step to undo. If any of it is refused, none of it is made.
+pub fn App.change(edit self, make: fn(edit Design) fails Refusal) {
+  var draft = copy @design()
+  make(edit draft)
+  if draft == @design() { return }
+
+  @past.push_back(Version { design: Frozen.of(@design()), cursor: @cursor })
+  if @past.size > max_undo_steps { _ = @past.pop_front() }
+  @future.clear()
+  @show(draft, @cursor)
+}
+
+pub fn App.undo(edit self) {
+  earlier = @past.pop_back() else fail refusal("There's nothing to undo.")
+  @future.push(Version { design: Frozen.of(@design()), cursor: earlier.cursor })
+  @show(earlier.design.into_owned(), earlier.cursor)
+}
+
+pub fn App.redo(edit self) {
+  later = @future.pop() else fail refusal("There's nothing to redo.")
+  @past.push_back(Version { design: Frozen.of(@design()), cursor: later.cursor })
+  @show(later.design.into_owned(), later.cursor)
+}
+
+fn App.show(edit self, take design: Design, wanted: Row?) {
+  @cursor = nearest_row(design, wanted, @part())
+  @sheet = Frozen.of(Sheet.of(design))
+  @revision += 1
+}
+
+// An edit may have removed the row that the cursor was on, or its whole part.
+fn nearest_row(design: Design, wanted: Row?, part: PartId?) -> Row? {
+  if wanted is some(row) and design.connectors.has(row.connector()) {
+    is_gone = row is :pin(pin) and not design.wiring.has_pin(pin)
+    return if is_gone { :heading(row.connector()) } else { row }
+  }
+
+  if part is some(kept) and design.parts.has(kept) { return first_row(design, kept) }
+  design.parts.keys().first().map(first => first_row(design, first))
+}

@@ -8,7 +8,7 @@ import terminal
 import extra/term_ui as ui
 import ./app { App }
 import ./saved
-import ./view
+import ./view { Screen }
 
 // Traces signals through cables, adapters and splices.
 data Options { file: cli.File }
@@ -19,9 +19,9 @@ Options is cli.Cli { file as "FILE" }
 const time_to_stop = 5s
 
 // Takes over the terminal, runs the view until it ends, and then puts the terminal back.
-fn run_on_screen(edit app: App) -> ui.Ending {
+fn run_on_screen(edit state: Screen) -> ui.Ending {
   (ending, received) = terminal.full_screen(time_to_stop, screen => with ScreenIo = screen.io() {
-    ui.run(edit app, (edit draft, edit provider) => with ui.View = edit provider {
+    ui.run(edit state, (edit draft, edit provider) => with ui.View = edit provider {
       view.show(edit draft)
     })
   })
@@ -34,8 +34,9 @@ fn run_on_screen(edit app: App) -> ui.Ending {
 fn main() -> u8 {
   options = cli.read<Options>("pintopin") catch e { return cli.report(e) }
   bytes = io.read(options.file.path()) catch e { return io.report(1, "pintopin: {e}") }
-  var app = App.new(saved.decode(bytes) catch e { return io.report(1, "pintopin: {e.reason}") })
-  ending = run_on_screen(edit app) catch e {
+  design = saved.decode(bytes) catch e { return io.report(1, "pintopin: {e.reason}") }
+  var state = Screen { app: App.new(design) }
+  ending = run_on_screen(edit state) catch e {
     return io.report(1, "pintopin: can't use the terminal: {e}")
   }
 

@@ -9,6 +9,7 @@ import ./wiring { ConnectorId, Pin }
 
 const plain = Style {}
 pub const muted = Style { dim: true }
+pub const emphasis = Style { bold: true }
 pub const alarm = Style { color: :red, bold: true }
 
 fn style_of(kind: Kind?) -> Style {
@@ -153,7 +154,7 @@ fn path_line(sheet: Sheet, line: Line) {
     Run { text: design.pin_name(line.pin), style: style_of(sheet.mark(line.pin)) },
   ]
   if design.labels.get(line.pin) is some(label) {
-    runs.push(Run { text: " {label.describe()}", style: Style { bold: true } })
+    runs.push(Run { text: " {label.describe()}", style: emphasis })
   }
 
   for other in line.loops {

@@ -6,12 +6,13 @@ const lander_file: [u8] = embed "../examples/lander.json"
 const up = "\x1b[A"
 const down = "\x1b[B"
 const right = "\x1b[C"
+const clear = "\x15"
 const escape = "\x1b"
 
-type Desk { app: App, session: ui.Session }
+type Desk { screen: Screen, session: ui.Session }
 
 fn Desk.new(design: Design, size: (Int, Int) = (80, 24)) -> Desk {
-  Desk { app: App.new(design), session: ui.Session.new(size) }
+  Desk { screen: Screen { app: App.new(design) }, session: ui.Session.new(size) }
 }
 
 fn lander() -> Desk { Desk.new(saved.decode(lander_file)) }
@@ -19,7 +20,7 @@ fn lander() -> Desk { Desk.new(saved.decode(lander_file)) }
 // Types the keys, and returns the screen.
 fn Desk.press(edit self, keys: Str) -> ignorable Text {
   @session.send_keys(keys)
-  @session.render((edit provider) => with ui.View = edit provider { show(edit @app) }).text()
+  @session.render((edit provider) => with ui.View = edit provider { show(edit @screen) }).text()
 }
 
 fn shows(screen: Str, texts: [Str]) -> Bool { texts.all(text => screen.contains(text)) }
@@ -58,4 +59,60 @@ test "a connector's heading lists the plugs that mate" {
 test "the current part's tab is in view, however narrow the screen" {
   var desk = Desk.new(saved.decode(lander_file), (30, 24))
   expect desk.press(right.repeat(5)).lines()[0].contains("Lamp")
+}
+
+test "an edit is flagged at once, and undo and redo take the flag with them" {
+  var desk = lander()
+  screen = desk.press(right + "w, A:2\r")
+  expect screen.contains("Short: Lander.J1:1 (supply 24V) reaches Lander.J1:2 (supply GND)")
+  expect not desk.press(right + "u").contains("Short")
+  expect desk.press("").contains("Path of Tether.A:1")
+  expect desk.press("U").contains("Short")
+  expect desk.press("U").contains("nothing to redo")
+  expect not desk.press(down).contains("nothing to redo")
+}
+
+test "the example's mistakes can be mended from the keyboard" {
+  var desk = lander()
+  desk.press(right.repeat(2) + "w{clear}B:1\r" + down.repeat(5) + "\rc:1\r")
+  expect desk.press("").contains("Problems: 2")
+  expect desk.press(right + down.repeat(2) + "w{clear}1\rw{clear}2\r").contains("None found.")
+}
+
+test "a refused answer can be corrected or dropped, and its letters aren't commands" {
+  var desk = lander()
+  expect shows(desk.press(right + "w{clear}qux:1\r"), ["Tether has no connector qux.", "qux:1"])
+  expect desk.press("{clear}9\r").contains("Tether.B has no pin 9.")
+  expect not desk.press(escape).contains("is wired to")
+  expect desk.screen.app.revision == 0 and not desk.session.has_quit()
+}
+
+test "labels and pairs are set down the table, and x clears a pin" {
+  var desk = lander()
+  screen = desk.press(right + "v48V\rlRTN\rp{clear}7\rsA\r-")
+  expect shows(screen, [
+    "supply 48V",
+    "load RTN",
+    "3 B:3          7    signal A",
+    "4 B:4               spare",
+  ])
+  expect not desk.press(up + up + "x").contains("B:3          7")
+  expect desk.press("=\r").contains("8 B:8")
+}
+
+test "an answer that changes nothing isn't a step to undo" {
+  var desk = lander()
+  expect desk.press(right + "w\rs\rp\ru").contains("nothing to undo")
+}
+
+test "undo goes back 200 steps" {
+  var app = lander().screen.app
+  first = app.design().pins()[0]
+  for step in 0..=200 {
+    app.change(design => design.set_label(first, :supply, "{step}"))
+  }
+
+  for _ in 0..200 { app.undo() }
+  expect app.design().labels[first].name == "0"
+  expect app.undo() fails Refusal { .. }
 }
