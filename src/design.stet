@@ -108,6 +108,8 @@ pub fn Design.rename_part(edit self, part: PartId, typed: Str) {
   @parts[part].name = @free_part_name(typed, part)
 }
 
+pub fn Design.set_kind(edit self, part: PartId, kind: Kind) { @parts[part].kind = kind }
+
 pub fn Design.remove_part(edit self, part: PartId) {
   for connector in @connectors_of(part) { @drop_connector(connector) }
   @parts.retain((id, _) => id != part)

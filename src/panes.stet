@@ -23,6 +23,19 @@ fn mark_of(kind: Kind?) -> Str {
   if known.is_fault { "!" } else { "?" }
 }
 
+const first_steps = """
+  There are no parts yet.
+
+  1. Press n for each cable, adapter, splice and piece of equipment.
+  2. Press w on a pin to wire it, or = to wire a cable straight through.
+  3. Press m to say which plugs mate.
+  4. Label the equipment's pins: v for a supply, l for a load, s for a signal.
+  """
+
+pub fn welcome() {
+  ui.panel("Pin to Pin", height: :fill, () => ui.text(first_steps))
+}
+
 // The library's tabs squeeze every title when there are many, so these scroll instead.
 pub fn tabs(edit app: App) {
   parts = app.design().parts.keys()

@@ -1,9 +1,20 @@
 // The edits that need something typed: how each is asked, and what its answer does.
 import ./app { App }
-import ./design { Design, Role, parse_pin_number }
+import ./design { Design, Kind, PartId, Role, parse_pin_number }
 import ./wiring { ConnectorId, Pin }
 
-pub type Question = wires(Pin) | straight(ConnectorId) | label(Pin, Role) | pair(Pin)
+pub type Question =
+  | wires(Pin)
+  | straight(ConnectorId)
+  | label(Pin, Role)
+  | pair(Pin)
+  | new_part(Kind)
+  | new_part_pins(Kind, name: Text)
+  | rename_part(PartId)
+  | new_connector(PartId)
+  | new_connector_pins(PartId, name: Text)
+  | rename_connector(ConnectorId)
+  | pin_count(ConnectorId)
 
 // `suggested` is the answer that the input starts with.
 pub data Wording { title: Text, hint: Text, suggested: Text = "" }
@@ -31,7 +42,30 @@ pub fn Question.wording(self, design: Design) -> Wording {
       hint: "The number of another pin of this connector. Blank removes the pair.",
       suggested: design.partners.get(pin).map(partner => "{partner.number}") else "",
     }
+    :new_part(kind) => Wording { title: "Name of the new {kind.name}", hint: "Such as Tether." }
+    :new_part_pins(kind, name) => Wording {
+      title: "Number of pins on {name}",
+      hint: "It starts with {kind.first_connectors.join(", ")}. Later, # changes one's pins and c adds another.",
+    }
+    :rename_part(part) => rename_wording(design.parts[part].name, design.parts[part].name)
+    :new_connector(part) => Wording {
+      title: "Name of the new connector on {design.parts[part].name}",
+      hint: "Such as J2.",
+    }
+    :new_connector_pins(_, name) => Wording {
+      title: "Number of pins on {name}",
+      hint: "They're numbered from 1.",
+    }
+    :rename_connector(id) => rename_wording(design.connector_name(id), design.connectors[id].name)
+    :pin_count(id) => Wording {
+      title: "Number of pins on {design.connector_name(id)}",
+      hint: "It has {design.wiring.pin_counts[id]} now.",
+    }
   }
+}
+
+fn rename_wording(full_name: Str, name: Str) -> Wording {
+  Wording { title: "New name for {full_name}", hint: "The wiring stays as it is.", suggested: name }
 }
 
 // Returns the question that follows, if the edit takes more than one.
@@ -60,6 +94,22 @@ pub fn Question.answer(self, edit app: App, typed: Str) -> Question? {
     :pair(pin) => app.change(design => {
       if typed.is_blank() { design.unpair(pin) } else { design.pair(pin, parse_pin_number(typed)) }
     })
+    :new_part(kind) => return :new_part_pins(kind, app.design().free_part_name(typed))
+    :new_part_pins(kind, name) => {
+      count = parse_pin_number(typed)
+      connectors = kind.first_connectors.map(connector => (connector, count))
+      app.change(design => _ = design.add_part(name, kind, connectors))
+      app.open_part(app.design().part_named(name) else panic("it was just added"))
+    }
+    :rename_part(part) => app.change(design => design.rename_part(part, typed))
+    :new_connector(part) =>
+      return :new_connector_pins(part, app.design().free_connector_name(part, typed))
+    :new_connector_pins(part, name) => {
+      app.change(design => _ = design.add_connector(part, name, parse_pin_number(typed)))
+      app.move_to(:pin(Pin { connector: app.design().parse_connector(part, name), number: 1 }))
+    }
+    :rename_connector(id) => app.change(design => design.rename_connector(id, typed))
+    :pin_count(id) => app.change(design => design.set_pin_count(id, parse_pin_number(typed)))
   }
 
   none

@@ -1,8 +1,8 @@
 // How the screen is put together, and what each key does.
 import extra/term_ui as ui
 import ./app { App }
-import ./design { Design, Refusal, Role }
-import ./dialogs { Dialog }
+import ./design { Design, PartId, Refusal, Role }
+import ./dialogs { Dialog, MateChoice }
 import ./panes
 import ./questions { Question }
 import ./wiring { ConnectorId, Pin }
@@ -20,22 +20,29 @@ pub fn show(edit screen: Screen) {
   if ui.has_focus("problems") { screen.app.shows_problem = true }
   if ui.has_focus("table") { screen.app.shows_problem = false }
 
-  panes.tabs(edit screen.app)
+  if screen.app.cursor is none { panes.welcome() } else { show_panes(edit screen.app) }
+  footer(screen)
+  take_input(edit screen) catch e { screen.notice = e.reason }
+}
+
+fn show_panes(edit app: App) {
+  panes.tabs(edit app)
   ui.row(height: :fill, () => {
-    panes.pin_table(edit screen.app)
-    panes.path(edit screen.app)
+    panes.pin_table(edit app)
+    panes.path(edit app)
   })
 
-  panes.problem_list(edit screen.app)
-  footer(screen)
+  panes.problem_list(edit app)
+}
 
-  handle_keys(edit screen) catch e { screen.notice = e.reason }
+fn take_input(edit screen: Screen) {
+  handle_keys(edit screen)
   if screen.dialog.take() is some(open) { screen.dialog = dialogs.show(edit screen.app, open) }
 }
 
 fn footer(screen: Screen) {
   if not screen.notice.is_empty() { return ui.text(screen.notice, style: panes.emphasis) }
-  ui.label("↑↓ pin  ←→ part  Tab pane  w wire  u undo  q quit", style: panes.muted)
+  ui.label("? keys  ←→ part  Tab pane  w wire  m mate  n new  u undo  q quit", style: panes.muted)
 }
 
 fn is_typed(char: Char) -> Bool { ui.is_pressed(:char(char)) }
@@ -47,14 +54,28 @@ fn handle_keys(edit screen: Screen) {
   if is_typed('q') { ui.quit() }
   if is_typed('u') { screen.app.undo() }
   if is_typed('U') { screen.app.redo() }
+  if is_typed('n') { screen.dialog = :kind(none) }
+  if is_typed('?') { screen.dialog = :help }
 
   row = screen.app.cursor else return
+  part_keys(edit screen, screen.app.design().part_of(row.connector()))
   connector_keys(edit screen, row.connector())
   if row is :pin(pin) { pin_keys(edit screen, pin) }
 }
 
+fn part_keys(edit screen: Screen, part: PartId) {
+  if is_typed('c') { screen.ask(:new_connector(part)) }
+  if is_typed('k') { screen.dialog = :kind(part) }
+  if is_typed('R') { screen.ask(:rename_part(part)) }
+  if is_typed('D') { screen.dialog = :remove(:part(part)) }
+}
+
 fn connector_keys(edit screen: Screen, connector: ConnectorId) {
   if is_typed('=') { screen.ask(:straight(connector)) }
+  if is_typed('m') { screen.dialog = :mate(MateChoice { plug: connector }) }
+  if is_typed('#') { screen.ask(:pin_count(connector)) }
+  if is_typed('r') { screen.ask(:rename_connector(connector)) }
+  if is_typed('d') { screen.dialog = :remove(:connector(connector)) }
 }
 
 fn pin_keys(edit screen: Screen, pin: Pin) {

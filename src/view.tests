@@ -116,3 +116,95 @@ test "undo goes back 200 steps" {
   expect app.design().labels[first].name == "0"
   expect app.undo() fails Refusal { .. }
 }
+
+test "a rig can be entered from nothing" {
+  var desk = Desk.new(Design.new())
+  expect desk.press("").contains("There are no parts yet.")
+  desk.press("neBattery\r2\rv24V\rvGND\r")
+  desk.press("neLamp\r2\rl24V\rlGND\r")
+  expect shows(desk.press("ncLead\r2\rw2\rw1\r{up}m"), ["Lead.A mates with", "Battery.J1, 2 pins"])
+  screen = desk.press("\r" + down.repeat(3) + "mlam\r")
+  expect screen.contains("Wrong power: Battery.J1:1 (supply 24V) reaches Lamp.J1:2 (load GND)")
+  expect shows(desk.press("m\r"), ["B: 2 pins, open", "stops at Lead.B:2"])
+}
+
+test "renaming a connector or a part changes only the names on the screen" {
+  var desk = lander()
+  before = desk.press(right)
+  after = desk.press("r{clear}Z\rR{clear}Umbili\r")
+  expect after.replace("Umbili", "Tether").replace("Z", "A") == before
+  expect desk.press("r{clear}b\r").contains("Umbili already has a connector called b.")
+}
+
+test "a connector can be added, shrunk and deleted" {
+  var desk = lander()
+  expect desk.press("d" + "y").contains("A part needs at least one connector.")
+  expect shows(desk.press("cJ2\r3\r" + down + down), ["J2: 3 pins, open", "Path of Lander.J2:3"])
+  expect desk.press("#1\r").contains("J2: 1 pin, open")
+  expect desk.press("dn").contains("J2: 1 pin")
+  expect not desk.press("dy").contains("J2")
+  expect desk.press("kc").contains("Lander (cable)")
+}
+
+test "every part can be deleted, and undo brings them all back" {
+  var desk = lander()
+  before = desk.press("")
+  expect desk.press("Dy".repeat(6)).contains("There are no parts yet.")
+  expect desk.press("u".repeat(6)) == before
+}
+
+test "the help fits a small terminal" {
+  var desk = lander()
+  expect shows(desk.press("?"), ["THIS PIN", "a loose end is marked ?"])
+}
+
+const some_keys = [
+  up,
+  down,
+  right,
+  escape,
+  "\t",
+  "\r",
+  clear,
+  "u",
+  "U",
+  "x",
+  "-",
+  "y",
+  "n",
+  "d",
+  "m",
+  "w",
+  "?",
+  "w{clear}2\r",
+  "w{clear}A:1,B:3\r",
+  "v{clear}5V\r",
+  "s{clear}TX+\r",
+  "l\r",
+  "p{clear}1\r",
+  "=\r",
+  "m\r",
+  "m{down}\r",
+  "#1\r",
+  "#9\r",
+  "r1\r",
+  "R1\r",
+  "dy",
+  "Dy",
+  "cZ\r2\r",
+  "nsS\r2\r",
+  "ke",
+]
+
+test "whatever is typed, the screen agrees with a fresh copy of the file" (
+  choices: List<u8>,
+  is_tiny: Bool,
+) {
+  var desk = Desk.new(saved.decode(lander_file), if is_tiny { (9, 4) } else { (80, 24) })
+  for choice in choices.first_items(25) { desk.press(some_keys[choice % some_keys.size]) }
+
+  shown = desk.screen.app.sheet
+  reopened = App.new(saved.decode(saved.encode(shown.design))).sheet
+  expect shown.problems.map(problem => problem.kind)
+    == reopened.problems.map(problem => problem.kind)
+}
