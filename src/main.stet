@@ -1,28 +1,50 @@
 // pintopin FILE
 //
-// Shows the wiring tables in FILE until the user quits.
+// Edits the wiring tables in FILE, and saves them as they change.
 import cli
 import io
 import screen_io { ScreenIo }
 import terminal
 import extra/term_ui as ui
 import ./app { App }
+import ./design { Refusal }
 import ./saved
+import ./storage { DesignFile }
 import ./view { Screen }
 
-// Traces signals through cables, adapters and splices.
+// Traces signals through cables, adapters and splices. FILE is created if it isn't there, and every
+// edit is saved in it. Press ? for the keys.
 data Options { file: cli.File }
 
 Options is cli.Cli { file as "FILE" }
 
 // How long the program has to finish after a signal such as SIGTERM.
 const time_to_stop = 5s
+const save_interval = 250ms
+
+type State { screen: Screen, file: DesignFile, saved_revision: Int }
+
+fn State.has_unsaved_edits(self) -> Bool { @screen.app.revision != @saved_revision }
+
+fn State.save(edit self, path: Path) {
+  @file.save(path, @screen.app.design())
+  @saved_revision = @screen.app.revision
+}
+
+// Editing goes on after a save has failed, and it's tried again.
+fn autosave(edit state: State, path: Path) {
+  if state.has_unsaved_edits() and ui.every("save", save_interval) {
+    state.screen.warning.clear()
+    state.save(path) catch e { state.screen.warning = "NOT SAVED: {e}" }
+  }
+}
 
 // Takes over the terminal, runs the view until it ends, and then puts the terminal back.
-fn run_on_screen(edit state: Screen) -> ui.Ending {
+fn run_on_screen(edit state: State, path: Path) -> ui.Ending {
   (ending, received) = terminal.full_screen(time_to_stop, screen => with ScreenIo = screen.io() {
     ui.run(edit state, (edit draft, edit provider) => with ui.View = edit provider {
-      view.show(edit draft)
+      view.show(edit draft.screen)
+      autosave(edit draft, path)
     })
   })
 
@@ -31,18 +53,50 @@ fn run_on_screen(edit state: Screen) -> ui.Ending {
   ending
 }
 
-fn main() -> u8 {
-  options = cli.read<Options>("pintopin") catch e { return cli.report(e) }
-  bytes = io.read(options.file.path()) catch e { return io.report(1, "pintopin: {e}") }
-  design = saved.decode(bytes) catch e { return io.report(1, "pintopin: {e.reason}") }
-  var state = Screen { app: App.new(design) }
-  ending = run_on_screen(edit state) catch e {
-    return io.report(1, "pintopin: can't use the terminal: {e}")
+// Returns whether the edits are in their file. If not, they're left wherever they can be.
+fn save_at_exit(edit state: State, path: Path, stem: Str) -> Bool {
+  if not state.has_unsaved_edits() { return true }
+  state.save(path) catch e {
+    Log.line("pintopin: can't save: {e}")
+    name = storage.rescue(stem, state.screen.app.design()) catch _ {
+      Console.print(saved.encode(state.screen.app.design()))
+      Log.line("pintopin: no copy could be saved either, so your tables are printed")
+      return false
+    }
+
+    Log.line("pintopin: your tables are in {name}")
+    return false
   }
 
-  // Save the user's work however it ended, but act on what they chose only after a quit.
-  match ending {
-    :quit => 0
-    :interrupted => 130  // as a shell reports Ctrl-C
+  true
+}
+
+// "rigs/lander.json" gives "lander".
+fn stem_of(path: Str) -> Str {
+  (whole, last) = path.cut_last('/')
+  (last else whole).trim_suffix(".json")
+}
+
+fn main() -> u8 {
+  options = cli.read<Options>("pintopin") catch e { return cli.report(e) }
+  (path, stem) = (options.file.path(), stem_of(options.file.text()))
+  (file, design) = storage.open(path) catch e {
+    return match e {
+      io.Error(problem) => io.report(1, "pintopin: {problem}")
+      Refusal(refused) => io.report(1, "pintopin: can't open {options.file}: {refused.reason}")
+    }
   }
+
+  app = App.new(design)
+  var state = State { saved_revision: app.revision, screen: Screen { app }, file }
+  exit_code: u8 = {
+    match run_on_screen(edit state, path) {
+      :quit => 0
+      :interrupted => 130  // as a shell reports Ctrl-C
+    }
+  } catch e {
+    io.report(1, "pintopin: can't use the terminal: {e}")
+  }
+
+  if save_at_exit(edit state, path, stem) { exit_code } else { 1 }
 }

@@ -1,54 +1,133 @@
-// These tests run the real main on a fake terminal. Time is simulated, so waiting takes no time.
-import sockets { FakeSignals }
-import system { FakeDisk, FakeEnv, FakeLog, FakeStdin, FakeStdout }
-import unix { FakeTerminal }
+// These tests run the real main on a simulated machine, where waiting takes no time.
+import server/scenarios {
+  CommandResult, HostProcess, becomes_true, power_loss, read_file, run_command, set_disk_fault,
+  start_command, wait, write_file,
+}
+import unix
 import extra/tui
+
+with scenarios
 
 const lander_file: [u8] = embed "../examples/lander.json"
 
-fn disk_with_lander() -> FakeDisk {
-  var disk = FakeDisk.new()
-  disk.files["rig.json"] = copy lander_file
-  disk
+fn with_lander(scene: fn()) {
+  scenarios.run(main, autostart: false, () => {
+    write_file("rig.json", lander_file)
+    scene()
+  })
 }
 
-with Env = FakeEnv { vars: Map(), arguments: ["rig.json"] },
-  Fs, Disk, FileInfo, FileControl = disk_with_lander(),
-  Log = FakeLog.new(),
-  Signals = FakeSignals.new(),
-  Stdin = FakeStdin { input: [], stays_open: true },
-  Stdout, Console = FakeStdout.new(),
-  Terminal = FakeTerminal.new()
-
-// The last frame that the program drew, before it left the full screen.
-fn last_screen() -> Text {
+fn screen(program: HostProcess) -> Text {
   var pane = tui.Pane.new(80, 24, 0)
-  _ = pane.push(Stdout.out.cut_bytes("\x1b[?1049l").0)
+  _ = pane.push(program.terminal_output().bytes)
   pane.frame(0).text()
 }
 
-test "q quits, and the terminal is put back" {
-  // If the q were lost, the program would rightly keep running.
-  run_as_written()
-  Stdin.after(2s, "q")
-  expect main() == 0 and Terminal.mode is :normal
-  expect last_screen().contains("Problems: 4")
+// Types the keys, and waits for the screen to show the text.
+fn press(program: HostProcess, keys: Str, expected: Str) {
+  program.type_text(keys)
+  expect becomes_true(1s, () => screen(program).contains(expected))
 }
 
-test "Ctrl-C isn't a success" {
-  run_as_written()
-  Stdin.after(1s, "\x03")
-  expect main() == 130
+fn launch(file: Str = "rig.json") -> HostProcess {
+  program = start_command(file, has_terminal: true)
+  press(program, "", "q quit")
+  program
 }
 
-test "the terminal is put back after SIGTERM" {
-  run_as_written()  // If the signal were lost, the program would rightly keep running.
-  Signals.after(1s, :term)
-  _ = main()
-  expect Terminal.mode is :normal and Signals.exit_signal == :term
+fn quit(program: HostProcess) -> Int? {
+  program.type_text("q")
+  program.wait_for_exit(10s)
+}
+
+fn has(file: Str, text: Str) -> Bool { read_file(file) is some(held) and held.contains(text) }
+
+test "a new file is created by the first edit, and opens again" {
+  with_lander(() => {
+    expect quit(launch("new.json")) == 0 and read_file("new.json") is none
+    first = launch("new.json")
+    first.type_text("ncLead\r4\rw3\r")
+    expect quit(first) == 0
+    press(launch("new.json"), "", "1 B:3")
+  })
+}
+
+test "an edit is saved however the program is stopped" {
+  signal = each<unix.SignalKind?>(none, :term, :hup)
+  with_lander(() => {
+    program = launch()
+    press(program, "v!\r", "supply 24V!")
+    if signal is some(kind) { program.signal(kind) } else { program.type_text("\x03") }
+    code = program.wait_for_exit(10s)
+    expect has("rig.json", "24V!") and (signal is not none or code == 130)
+  })
+}
+
+test "an edit outlasts a power cut a moment later" {
+  with_lander(() => {
+    press(launch(), "v!\r", "supply 24V!")
+    wait(500ms)
+    power_loss()
+    expect has("rig.json", "24V!")
+  })
+}
+
+test "a failed save is shown until a later one works" {
+  // A save syncs twice. If the second fails, the file has already been replaced.
+  fault = each<scenarios.DiskFault>(:full, :error, :error_after(0), :error_after(1))
+  with_lander(() => {
+    program = launch()
+    set_disk_fault(fault, checks_next_run: false)
+    press(program, "v!\r", "NOT SAVED")
+    press(program, "v!\r", "supply GND!")
+    set_disk_fault(:ok)
+    expect becomes_true(1s, () => not screen(program).contains("NOT SAVED"))
+    expect has("rig.json", "24V!") and has("rig.json", "GND!") and quit(program) == 0
+  })
+}
+
+test "of two copies that edit at once, one has the file and the other's work is kept beside it" {
+  with_lander(() => {
+    write_file("rig-1.unsaved.json", "from last week")
+    (ann, bo) = (launch(), launch())
+    ann.type_text("v-ann\r")
+    bo.type_text("v-bo\r")
+    wait(1s)
+    did_ann_win = has("rig.json", "24V-ann")
+    (winner, loser) = if did_ann_win { (ann, bo) } else { (bo, ann) }
+    expect screen(loser).contains("NOT SAVED") and not screen(winner).contains("NOT SAVED")
+    expect quit(loser) == 1 and quit(winner) == 0
+
+    (won, lost) = if did_ann_win { ("24V-ann", "24V-bo") } else { ("24V-bo", "24V-ann") }
+    expect has("rig.json", won) and has("rig-2.unsaved.json", lost)
+    expect read_file("rig-1.unsaved.json") == "from last week"
+  })
+}
+
+test "tables that can't be saved anywhere are printed" {
+  with_lander(() => {
+    program = launch()
+    set_disk_fault(:full)
+    press(program, "v!\r", "NOT SAVED")
+    expect quit(program) == 1 and program.terminal_output().contains(`"J1:1": "supply 24V!"`)
+    expect read_file("rig.json") == lander_file.utf8()
+  })
+}
+
+test "a file that isn't a design is left alone" {
+  with_lander(() => {
+    write_file("rig.json", "shopping list")
+    ended = run_command("rig.json")
+    expect ended.exit_code == 1 and ended.stderr.contains("can't open")
+    expect read_file("rig.json") == "shopping list"
+  })
 }
 
 test "it says so if there's no terminal" {
-  Terminal.attached = false
-  expect main() == 1 and Log.lines.any(line => line.contains("can't use the terminal"))
+  with_lander(() => {
+    ended = run_command("rig.json")
+    expect ended.exit_code == 1 and ended.stderr.contains("can't use the terminal")
+  })
 }
+
+expect stem_of(each("rigs/lander.json", "lander.json", "lander")) == "lander"

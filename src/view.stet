@@ -7,8 +7,8 @@ import ./panes
 import ./questions { Question }
 import ./wiring { ConnectorId, Pin }
 
-// `notice` stays until the next key.
-pub data Screen { app: App, dialog: Dialog? = none, notice: Text = "" }
+// `notice` stays until the next key, and `warning` until its cause is gone.
+pub data Screen { app: App, dialog: Dialog? = none, notice: Text = "", warning: Text = "" }
 
 // This runs again after every key or timer.
 pub fn show(edit screen: Screen) {
@@ -41,6 +41,7 @@ fn take_input(edit screen: Screen) {
 }
 
 fn footer(screen: Screen) {
+  if not screen.warning.is_empty() { ui.text(screen.warning, style: panes.alarm) }
   if not screen.notice.is_empty() { return ui.text(screen.notice, style: panes.emphasis) }
   ui.label("? keys  ←→ part  Tab pane  w wire  m mate  n new  u undo  q quit", style: panes.muted)
 }

@@ -1,0 +1,53 @@
+// Keeps the design's file up to date, without ever saving over someone else's changes.
+import file_changes { Snapshot }
+import io
+import ./design { Design }
+import ./saved
+
+// The screen copies this at every key, so the large parts are shared.
+pub type DesignFile {
+  // What the file held when it was last read or saved.
+  known: Frozen<Snapshot>,
+  // What the failed saves since then tried to write. A save that fails may still have landed.
+  in_doubt: List<Frozen<Text>> = [],
+}
+
+// A missing file is an empty design. It's created at the first save.
+pub fn open(path: Path) -> (DesignFile, Design) {
+  found = file_changes.snapshot(path)
+  design = if found.bytes is some(bytes) { saved.decode(bytes) } else { Design.new() }
+  (DesignFile { known: Frozen.of(found) }, design)
+}
+
+// Fails with `changed` if the file holds something that this program didn't read or write.
+pub fn DesignFile.save(edit self, path: Path, design: Design) {
+  if not @in_doubt.is_empty() {
+    found = file_changes.snapshot(path)
+    is_ours = found.bytes is some(bytes) and @in_doubt.any(tried => tried.value.bytes == bytes)
+    if is_ours { @known = Frozen.of(found) }
+  }
+
+  text = saved.encode(design)
+  @known.value.replace_if_unchanged(path, text) catch e {
+    is_new = not @in_doubt.any(tried => tried.value == text)
+    if e.reason is not :changed and is_new { @in_doubt.push(Frozen.of(text)) }
+    fail e
+  }
+
+  @known = Frozen.of(Snapshot { bytes: text.into_bytes() })
+  @in_doubt.clear()
+}
+
+// Saves the design in the working folder under a name that's free, and returns that name.
+pub fn rescue(stem: Str, design: Design) -> Text {
+  var number = 1
+  loop {
+    name = "{stem}-{number}.unsaved.json"
+    io.save_new("./{name}", saved.encode(design)) catch io.Error { reason: :exists, .. } {
+      number += 1
+      continue
+    }
+
+    return name
+  }
+}
