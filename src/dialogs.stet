@@ -174,6 +174,7 @@ const help_text = """
   ANYWHERE                             k  change its kind
   n  new part                          R  rename it
   u  undo, and U redoes                D  delete it
+  b  write the bench checklist
   q  quit
 
   ↑↓ move between pins, and ←→ between parts. Tab goes to the path

@@ -7,6 +7,7 @@ import screen_io { ScreenIo }
 import terminal
 import extra/term_ui as ui
 import ./app { App }
+import ./checklist
 import ./design { Refusal }
 import ./saved
 import ./storage { DesignFile }
@@ -39,11 +40,22 @@ fn autosave(edit state: State, path: Path) {
   }
 }
 
+fn write_checklist(edit screen: Screen, stem: Str) {
+  name = "{stem}.checklist.txt"
+  io.save("./{name}", checklist.write(screen.app.design(), stem)) catch e {
+    screen.notice = "Can't write the checklist: {e}"
+    return
+  }
+
+  screen.notice = "Wrote {name}."
+}
+
 // Takes over the terminal, runs the view until it ends, and then puts the terminal back.
-fn run_on_screen(edit state: State, path: Path) -> ui.Ending {
+fn run_on_screen(edit state: State, path: Path, stem: Str) -> ui.Ending {
   (ending, received) = terminal.full_screen(time_to_stop, screen => with ScreenIo = screen.io() {
     ui.run(edit state, (edit draft, edit provider) => with ui.View = edit provider {
       view.show(edit draft.screen)
+      if ui.is_pressed(:char('b')) { write_checklist(edit draft.screen, stem) }
       autosave(edit draft, path)
     })
   })
@@ -90,7 +102,7 @@ fn main() -> u8 {
   app = App.new(design)
   var state = State { saved_revision: app.revision, screen: Screen { app }, file }
   exit_code: u8 = {
-    match run_on_screen(edit state, path) {
+    match run_on_screen(edit state, path, stem) {
       :quit => 0
       :interrupted => 130  // as a shell reports Ctrl-C
     }

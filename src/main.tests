@@ -114,6 +114,19 @@ test "tables that can't be saved anywhere are printed" {
   })
 }
 
+test "b writes the checklist for the tables as they are now, or says that it can't" {
+  with_lander(() => {
+    program = launch()
+    press(program, "vb\r", "supply 24Vb")
+    expect read_file("rig.checklist.txt") is none
+    press(program, "b", "Wrote rig.checklist.txt.")
+    expect has("rig.checklist.txt", "[ ] Tether.A:1 to Pigtail.B:6  (24Vb)")
+
+    set_disk_fault(:full)
+    press(program, "b", "Can't write the checklist")
+  })
+}
+
 test "a file that isn't a design is left alone" {
   with_lander(() => {
     write_file("rig.json", "shopping list")

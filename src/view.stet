@@ -43,7 +43,10 @@ fn take_input(edit screen: Screen) {
 fn footer(screen: Screen) {
   if not screen.warning.is_empty() { ui.text(screen.warning, style: panes.alarm) }
   if not screen.notice.is_empty() { return ui.text(screen.notice, style: panes.emphasis) }
-  ui.label("? keys  ←→ part  Tab pane  w wire  m mate  n new  u undo  q quit", style: panes.muted)
+  ui.label(
+    "? keys  ←→ part  Tab pane  w wire  m mate  n new  u undo  b bench  q quit",
+    style: panes.muted,
+  )
 }
 
 fn is_typed(char: Char) -> Bool { ui.is_pressed(:char(char)) }

@@ -33,9 +33,15 @@ fn main() {
   terminal = Exec.stream(child, :input) else panic("it has no terminal")
   var screen = tui.Pane.new(80, 24, 0)
   wait_for(terminal, edit screen, "Problems: 4")
-  terminal.add("q".bytes)
+  terminal.add("-".bytes)
+  wait_for(terminal, edit screen, "reaches Lander.J1:1 (spare)")
+  terminal.add("bq".bytes)
 
   // Read to the end, since it can't end while the terminal's buffer is full.
   while tasks.limit_waits(10s, () => terminal.next()) is not none {}
   if not exec.wait_for_end(child) is :exited(0) { panic("it didn't end cleanly") }
+  if not io.read_text("rig.json").contains(`"J1:1": "spare"`) { panic("the edit wasn't saved") }
+  if not io.read_text("rig.checklist.txt").contains("[ ] A:1 to B:1") {
+    panic("the checklist is wrong")
+  }
 }
