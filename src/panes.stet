@@ -51,8 +51,12 @@ pub fn tabs(edit app: App) {
     ui.styled_text(runs, wraps: false)
   })
 
-  if ui.is_pressed(:left) { app.open_part(parts[(current - 1).floor_mod(parts.size)]) }
-  if ui.is_pressed(:right) { app.open_part(parts[(current + 1) % parts.size]) }
+  for (key, step) in [(tui.Key.left, -1), (tui.Key.right, 1)] {
+    if ui.is_pressed(key) {
+      app.open_part(parts[(current + step).floor_mod(parts.size)])
+      ui.focus("table")
+    }
+  }
 }
 
 // The earliest tab that can be shown along with the current one.

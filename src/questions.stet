@@ -45,7 +45,7 @@ pub fn Question.wording(self, design: Design) -> Wording {
     :new_part(kind) => Wording { title: "Name of the new {kind.name}", hint: "Such as Tether." }
     :new_part_pins(kind, name) => Wording {
       title: "Number of pins on {name}",
-      hint: "It starts with {kind.first_connectors.join(", ")}. Later, # changes one's pins and c adds another.",
+      hint: "For {kind.first_connectors.join(" and ")}. Later, # resizes a connector and c adds one.",
     }
     :rename_part(part) => rename_wording(design.parts[part].name, design.parts[part].name)
     :new_connector(part) => Wording {

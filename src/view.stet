@@ -36,8 +36,12 @@ fn show_panes(edit app: App) {
 }
 
 fn take_input(edit screen: Screen) {
+  before = screen.app.revision
   handle_keys(edit screen)
   if screen.dialog.take() is some(open) { screen.dialog = dialogs.show(edit screen.app, open) }
+
+  // An edit may move the cursor, or mend the problem that was shown, so work goes on in the table.
+  if screen.app.revision != before { ui.focus("table") }
 }
 
 fn footer(screen: Screen) {
@@ -64,7 +68,10 @@ fn handle_keys(edit screen: Screen) {
   row = screen.app.cursor else return
   part_keys(edit screen, screen.app.design().part_of(row.connector()))
   connector_keys(edit screen, row.connector())
-  if row is :pin(pin) { pin_keys(edit screen, pin) }
+  match row {
+    :pin(pin) => pin_keys(edit screen, pin)
+    :heading(_) => if "wsvlp-x".chars.any(is_typed) { screen.notice = "Move onto a pin first." }
+  }
 }
 
 fn part_keys(edit screen: Screen, part: PartId) {

@@ -51,6 +51,17 @@ test "a problem shows its own path, which can be walked" {
   expect desk.press(escape).contains("Path of Tether.A:1")
 }
 
+test "leaving a problem for another part or an edit shows the cursor's path again" {
+  var desk = lander()
+  expect desk.press("\t\t" + each(right, "-", "p{clear}2\r")).contains("╭ Path of")
+  expect desk.session.focused_name() == "table"
+}
+
+test "a pin's key says so if the cursor is on a heading" {
+  var desk = lander()
+  expect desk.press(up + "w").contains("Move onto a pin first.")
+}
+
 test "a connector's heading lists the plugs that mate" {
   var desk = lander()
   expect shows(desk.press(up), ["Tether.B mates Y.A", "Y.C mates Lamp.J1"])
