@@ -298,6 +298,8 @@ pub fn Design.pins(self) -> List<Pin> {
 // Every net, each starting where a reader would: at its supply if it has one, or else at another
 // labeled pin, or else at one of its ends.
 pub fn Design.nets(self) -> net.Nets {
+  claim result.is_right_for(@wiring)
+
   starts = @pins().sorted_by(pin => {
     rank = if @labels.get(pin) is some(label) { Int(label.role) } else { Role.all.size }
     (rank, @wiring.neighbors(pin).size)

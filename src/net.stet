@@ -125,14 +125,38 @@ pub fn Net.path_to(self, pin: Pin) -> List<Pin> {
 // Some pins, sorted into their nets.
 pub type Nets { pub readonly all: List<Net>, numbers: Map<Pin, Size> }
 
+// Whether each pin is filed under a net of exactly the pins that it's connected to.
+pub spec fn Nets.is_right_for(self, wiring: Wiring) -> Bool {
+  every pin, number in @numbers { number < @all.size and is_net_of(@all[number], wiring, pin) }
+}
+
+pub spec fn is_net_of(net: Net, wiring: Wiring, pin: Pin) -> Bool {
+  every other: Pin { net.has(other) == are_connected(wiring, pin, other) }
+}
+
 // Each net starts at whichever of its pins comes first in `pins`.
 pub fn Nets.of(wiring: Wiring, pins: [Pin]) -> Nets {
+  claim result.is_right_for(wiring)
+
   var nets = Nets { all: [], numbers: Map() }
   for pin in pins {
+    invariant nets.is_right_for(wiring)
+
     if nets.numbers.has(pin) { continue }
     found = Net.of(wiring, pin)
-    for visit in found.visits { nets.numbers[visit.pin] = nets.all.size }
+    prove every visit in found.visits { is_net_of(found, wiring, visit.pin) } by {
+      prove every other: Pin { found.has(other) == are_connected(wiring, visit.pin, other) } by {
+        connected_pins_reach_the_same(wiring, pin, visit.pin, other)
+      }
+    }
+
+    number = nets.all.size
     nets.all.push(found)
+    for visit in found.visits {
+      invariant nets.is_right_for(wiring)
+
+      nets.numbers[visit.pin] = number
+    }
   }
 
   nets
@@ -205,4 +229,28 @@ pub proof fn connection_is_mutual(wiring: Wiring, a: Pin, b: Pin) {
   } by {
     chain_connects(wiring, Chain { pins: chain.pins.reversed() }, b, a)
   }
+}
+
+proof fn connections_join_up(wiring: Wiring, a: Pin, b: Pin, c: Pin) {
+  require are_connected(wiring, a, b), are_connected(wiring, b, c)
+  claim are_connected(wiring, a, c)
+
+  prove every first: Chain {
+    every second: Chain {
+      if is_chain(wiring, first.pins, a, b) and is_chain(wiring, second.pins, b, c) {
+        are_connected(wiring, a, c)
+      }
+    }
+  } by {
+    chain_connects(wiring, Chain { pins: first.pins + second.pins[1..] }, a, c)
+  }
+}
+
+proof fn connected_pins_reach_the_same(wiring: Wiring, a: Pin, b: Pin, other: Pin) {
+  require are_connected(wiring, a, b)
+  claim are_connected(wiring, a, other) == are_connected(wiring, b, other)
+
+  connection_is_mutual(wiring, a, b)
+  if are_connected(wiring, a, other) { connections_join_up(wiring, b, a, other) }
+  if are_connected(wiring, b, other) { connections_join_up(wiring, a, b, other) }
 }

@@ -13,6 +13,7 @@ pub type Sheet {
   // Nothing here is ever left over from an earlier design.
   claim identical(@problems, problems.find(@design))
   claim identical(@nets, @design.nets())
+  claim @nets.is_right_for(@design.wiring)
   claim identical(@marks, marks_for(@problems))
 
 pub fn Sheet.of(take design: Design) -> Sheet {
@@ -32,7 +33,14 @@ fn marks_for(found: [Problem]) -> Map<Pin, problems.Kind> {
   marks
 }
 
-pub fn Sheet.net_of(self, pin: Pin) -> read Net { @nets.all[@nets.number_of(pin)] }
+pub fn Sheet.net_of(self, pin: Pin) -> read Net {
+  // Two pins are reported as connected exactly when a chain of wires and mated contacts joins them.
+  claim every other: Pin {
+    result.has(other) == net.are_connected(@design.wiring, pin, other)
+  }
+
+  @nets.all[@nets.number_of(pin)]
+}
 
 // The worst problem whose path goes through this pin.
 pub fn Sheet.mark(self, pin: Pin) -> problems.Kind? { @marks.get(pin) }
