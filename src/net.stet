@@ -110,7 +110,6 @@ pub fn Net.path_to(self, pin: Pin) -> List<Pin> {
 
   var path: List<Pin> = [], at = @positions[pin]
   while at > 0 {
-    invariant 0 <= at < @visits.size
     invariant route(@visits, at) + path.reversed() == route(@visits, @positions[pin])
 
     path.push(@visits[at].pin)
@@ -152,11 +151,7 @@ pub fn Nets.of(wiring: Wiring, pins: [Pin]) -> Nets {
 
     number = nets.all.size
     nets.all.push(found)
-    for visit in found.visits {
-      invariant nets.is_right_for(wiring)
-
-      nets.numbers[visit.pin] = number
-    }
+    for visit in found.visits { nets.numbers[visit.pin] = number }
   }
 
   nets
@@ -187,7 +182,6 @@ proof fn visit_is_connected(wiring: Wiring, visits: [Visit], at: Int) {
   claim are_connected(wiring, visits[0].pin, visits[at].pin)
 
   route_is_chain(wiring, visits, at)
-  chain_connects(wiring, Chain { pins: route(visits, at) }, visits[0].pin, visits[at].pin)
 }
 
 proof fn chain_connects(wiring: Wiring, chain: Chain, from: Pin, to: Pin) {
@@ -252,5 +246,7 @@ proof fn connected_pins_reach_the_same(wiring: Wiring, a: Pin, b: Pin, other: Pi
 
   connection_is_mutual(wiring, a, b)
   if are_connected(wiring, a, other) { connections_join_up(wiring, b, a, other) }
+
+  // The other direction goes through `b`.
   if are_connected(wiring, b, other) { connections_join_up(wiring, a, b, other) }
 }

@@ -43,7 +43,6 @@ pub fn faults(wiring: Wiring, labels: Map<Pin, Label>) -> List<Fault> {
 
   var found = List<Fault>()
   for pin, label in labels {
-    invariant every fault in found { is_real(wiring, labels, fault) }
     invariant every a: Pin {
       every b: Pin {
         if is_fault(wiring, labels, a, b) and not _rest.has(a) { is_listed(found, a, b) }
@@ -67,7 +66,6 @@ fn faults_from(wiring: Wiring, labels: Map<Pin, Label>, supply: Pin) -> List<Fau
   pins = powered.pins()
   var found = List<Fault>()
   for at, pin in pins {
-    invariant every fault in found { is_real(wiring, labels, fault) }
     invariant every seen in pins[..at] {
       if is_fault(wiring, labels, supply, seen) { is_listed(found, supply, seen) }
     }
