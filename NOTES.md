@@ -20,3 +20,25 @@ SPEC.md is a short brief. These are the readings that the program takes, for the
    a missing or an extra connection can't pass it.
 6. What I see is always about the table as it is now, and not as it was before my last edit.
 7. My table is never silently lost or overwritten.
+
+## Other rules
+- A connector has 1 to 999 pins, and mates with at most one other. It can't shrink past a pin that
+  has a wire, a label or a pair. A part has at least one connector.
+- A wire stays inside one part. A pair is two pins of one connector.
+- Names of parts and connectors ignore case, and must be unique. A connector's can't have `.`, `:`
+  or `,`. Labels are compared exactly, so supplies called `5V` and `5v` are a short.
+- `=` skips pins that are already wired to the other connector, so crossovers can be entered first.
+- A chain that carries a supply, a load or a signal is a dead end wherever it stops at an unlabeled
+  pin. Any other wire may stop at an open plug, but not at a bare mated contact.
+- A pair is split where one leg reaches a connector without the other, or is paired with something
+  else there. It's also split where a signal takes an unpaired wire in a part that has pairs. A part
+  with no pairs marked isn't held to that.
+- A leg that carries power may branch off alone, as a shared ground does, as long as its partner
+  never does.
+- The checklist tests each part by itself, and then each set of parts that plug together. Equipment
+  is left out, along with any wires inside it. Writing it replaces the last one of that name.
+- Undo goes back 200 edits, and only within one session.
+- If something else changes the file while it's open, nothing more is saved over it, and the screen
+  says so. Edits that still can't be saved at exit go to `NAME-1.unsaved.json` in the working folder,
+  or are printed if that fails too. The exit code is then 1.
+- A file that isn't a valid design is refused and left alone.
