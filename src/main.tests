@@ -3,10 +3,10 @@ import server/scenarios {
   CommandResult, HostProcess, becomes_true, power_loss, read_file, run_command, set_disk_fault,
   start_command, wait, write_file,
 }
-import unix
+import sockets { FakeSignals }
+import system { FakeDisk, FakeEnv, FakeLog, FakeStdin, FakeStdout }
+import unix { FakeTerminal }
 import extra/tui
-
-with scenarios
 
 const lander_file: [u8] = embed "../examples/lander.json"
 
@@ -42,7 +42,7 @@ fn quit(program: HostProcess) -> Int? {
 
 fn has(file: Str, text: Str) -> Bool { read_file(file) is some(held) and held.contains(text) }
 
-test "a new file is created by the first edit, and opens again" {
+test "a new file is created by the first edit, and opens again" with scenarios {
   with_lander(() => {
     expect quit(launch("new.json")) == 0 and read_file("new.json") is none
     first = launch("new.json")
@@ -52,7 +52,7 @@ test "a new file is created by the first edit, and opens again" {
   })
 }
 
-test "an edit is saved however the program is stopped" {
+test "an edit is saved however the program is stopped" with scenarios {
   signal = each<unix.SignalKind?>(none, :term, :hup)
   with_lander(() => {
     program = launch()
@@ -63,7 +63,7 @@ test "an edit is saved however the program is stopped" {
   })
 }
 
-test "an edit outlasts a power cut a moment later" {
+test "an edit outlasts a power cut a moment later" with scenarios {
   with_lander(() => {
     press(launch(), "v!\r", "supply 24V!")
     wait(500ms)
@@ -72,7 +72,7 @@ test "an edit outlasts a power cut a moment later" {
   })
 }
 
-test "a failed save is shown until a later one works" {
+test "a failed save is shown until a later one works" with scenarios {
   // A save syncs twice. If the second fails, the file has already been replaced.
   fault = each<scenarios.DiskFault>(:full, :error, :error_after(0), :error_after(1))
   with_lander(() => {
@@ -86,7 +86,8 @@ test "a failed save is shown until a later one works" {
   })
 }
 
-test "of two copies that edit at once, one has the file and the other's work is kept beside it" {
+test "of two copies that edit at once, one has the file and the other's work is kept beside it"
+    with scenarios {
   with_lander(() => {
     write_file("rig-1.unsaved.json", "from last week")
     (ann, bo) = (launch(), launch())
@@ -104,7 +105,7 @@ test "of two copies that edit at once, one has the file and the other's work is 
   })
 }
 
-test "tables that can't be saved anywhere are printed" {
+test "tables that can't be saved anywhere are printed" with scenarios {
   with_lander(() => {
     program = launch()
     set_disk_fault(:full)
@@ -114,7 +115,7 @@ test "tables that can't be saved anywhere are printed" {
   })
 }
 
-test "b writes the checklist for the tables as they are now, or says that it can't" {
+test "b writes the checklist for the tables as they are now, or says that it can't" with scenarios {
   with_lander(() => {
     program = launch()
     press(program, "vb\r", "supply 24Vb")
@@ -127,7 +128,7 @@ test "b writes the checklist for the tables as they are now, or says that it can
   })
 }
 
-test "a file that isn't a design is left alone" {
+test "a file that isn't a design is left alone" with scenarios {
   with_lander(() => {
     write_file("rig.json", "shopping list")
     ended = run_command("rig.json")
@@ -136,11 +137,32 @@ test "a file that isn't a design is left alone" {
   })
 }
 
-test "it says so if there's no terminal" {
+test "it says so if there's no terminal" with scenarios {
   with_lander(() => {
     ended = run_command("rig.json")
     expect ended.exit_code == 1 and ended.stderr.contains("can't use the terminal")
   })
+}
+
+test "the terminal is put back after q or SIGTERM"
+    with Env = FakeEnv { vars: Map(), arguments: ["new.json"] },
+      Fs, Disk, FileInfo, FileControl = FakeDisk.new(),
+      Log = FakeLog.new(),
+      Signals = FakeSignals.new(),
+      Stdin = FakeStdin { input: [], stays_open: true },
+      Stdout, Console = FakeStdout.new(),
+      Terminal = FakeTerminal.new() {
+  run_as_written()  // If the key or the signal were lost, the program would rightly keep running.
+  if each(true, false) {
+    Stdin.after(1s, "q")
+    expect main() == 0
+  } else {
+    Signals.after(1s, :term)
+    _ = main()
+    expect Signals.exit_signal == :term
+  }
+
+  expect Terminal.mode is :normal
 }
 
 expect stem_of(each("rigs/lander.json", "lander.json", "lander")) == "lander"
