@@ -27,6 +27,8 @@ SPEC.md is a short brief. These are the readings that the program takes, for the
 - A wire stays inside one part. A pair is two pins of one connector.
 - Names of parts and connectors ignore case, and must be unique. A connector's can't have `.`, `:`
   or `,`. Labels are compared exactly, so supplies called `5V` and `5v` are a short.
+- Wires, plugs and problems are listed in the order of the tables, and not of the edits, so a design
+  looks the same when it's opened again.
 - `=` skips pins that are already wired to the other connector, so crossovers can be entered first.
 - A chain that carries a supply, a load or a signal is a dead end wherever it stops at an unlabeled
   pin. Any other wire may stop at an open plug, but not at a bare mated contact.

@@ -95,9 +95,10 @@ fn mated_parts(design: Design, wiring: Wiring, part: PartId) -> List<PartId> {
 fn setup(design: Design, wiring: Wiring, parts: [PartId]) -> Setup {
   var matings = List<(ConnectorId, ConnectorId)>(), probes = List<Pin>()
   for plug in parts.flat_map(part => design.connectors_of(part)) {
-    match wiring.mates.get(plug) {
-      some(socket) => if plug < socket { matings.push((plug, socket)) }
-      none => probes.append(wiring.pins_of(plug))
+    if not wiring.mates.has(plug) {
+      probes.append(wiring.pins_of(plug))
+    } else if design.later_mate(plug) is some(socket) {
+      matings.push((plug, socket))
     }
   }
 

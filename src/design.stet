@@ -121,6 +121,21 @@ pub fn Design.connectors_of(self, part: PartId) -> List<ConnectorId> {
   @connectors.filter_map((id, connector) => if connector.part == part { id } else { none })
 }
 
+// A key that sorts connectors as the tables show them. Their ids alone are in the order that they
+// were added, which a file doesn't keep.
+pub fn Design.place_of(self, connector: ConnectorId) -> (Int, Int) {
+  (Int(@part_of(connector)), Int(connector))
+}
+
+// Every connector, part by part.
+pub fn Design.plugs(self) -> List<ConnectorId> { @connectors.keys().sorted_by(id => @place_of(id)) }
+
+// The connector that this one mates with, if that comes later. So each mating is found once.
+pub fn Design.later_mate(self, plug: ConnectorId) -> ConnectorId? {
+  socket = try @wiring.mates.get(plug)
+  if @place_of(plug) < @place_of(socket) { socket } else { none }
+}
+
 pub fn Design.part_of(self, connector: ConnectorId) -> PartId { @connectors[connector].part }
 
 pub fn Design.connector_named(self, part: PartId, name: Str) -> ConnectorId? {
@@ -291,9 +306,7 @@ pub fn Design.unpair(edit self, pin: Pin) {
 // Nets
 
 // Every pin, part by part.
-pub fn Design.pins(self) -> List<Pin> {
-  @connectors.keys().sorted_by(id => Int(@part_of(id))).flat_map(id => @wiring.pins_of(id))
-}
+pub fn Design.pins(self) -> List<Pin> { @plugs().flat_map(id => @wiring.pins_of(id)) }
 
 // Every net, each starting where a reader would: at its supply if it has one, or else at another
 // labeled pin, or else at one of its ends.

@@ -94,7 +94,7 @@ fn mate_options(design: Design, choice: MateChoice) -> List<ConnectorId?> {
 
   // A part is seldom plugged into itself, so its own connectors come last.
   own_part = design.part_of(choice.plug)
-  for id in design.connectors.keys().sorted_by(id => design.part_of(id) == own_part) {
+  for id in design.plugs().sorted_by(id => design.part_of(id) == own_part) {
     is_open = id != choice.plug and not design.wiring.mates.has(id)
     if is_open and unicode.name_key(design.connector_name(id)).contains(wanted) { options.push(id) }
   }

@@ -183,13 +183,10 @@ fn path_line(sheet: Sheet, line: Line) {
 
 fn matings(sheet: Sheet) {
   design = sheet.design
-  lines = design.connectors.keys().filter_map(plug => {
-    socket = design.wiring.mates.get(plug) else return "{design.connector_name(plug)} is open"
-    if plug < socket {
-      "{design.connector_name(plug)} mates {design.connector_name(socket)}"
-    } else {
-      none
-    }
+  lines = design.plugs().filter_map(plug => {
+    name = design.connector_name(plug)
+    if not design.wiring.mates.has(plug) { return "{name} is open" }
+    design.later_mate(plug).map(socket => "{name} mates {design.connector_name(socket)}")
   })
 
   ui.panel(

@@ -57,7 +57,9 @@ pub fn find(design: Design) -> List<Problem> {
     net.connection_is_mutual(design.wiring, a, b)
   }
 
-  var problems = power.faults(design.wiring, design.labels).map(fault => Problem {
+  faults = power.faults(design.wiring, design.labels)
+    .sorted_by(fault => (design.place_of(fault.supply.connector), fault.supply.number))
+  var problems = faults.map(fault => Problem {
     kind: if design.labels[fault.reached].role is :supply { :short } else { :wrong_power },
     path: fault.path,
   })
@@ -79,7 +81,8 @@ fn other_problems(design: Design) -> List<Problem> {
 
 fn unequal_plugs(design: Design) -> List<Problem> {
   counts = design.wiring.pin_counts
-  design.wiring.mates.filter_map((plug, socket) => {
+  design.plugs().filter_map(plug => {
+    socket = try design.wiring.mates.get(plug)
     if counts[plug] <= counts[socket] { return none }
     path: List<Pin> = [Pin { connector: plug, number: 1 }, Pin { connector: socket, number: 1 }]
     Problem { kind: :pin_counts, path }

@@ -21,8 +21,8 @@ SavedDesign is Json { is_saved = true }
 
 pub fn encode(design: Design) -> Text {
   var mates = Map<Text, Text>()
-  for plug, socket in design.wiring.mates {
-    if plug < socket {
+  for plug in design.plugs() {
+    if design.later_mate(plug) is some(socket) {
       mates[design.connector_name(plug)] = design.connector_name(socket)
     }
   }

@@ -1,11 +1,14 @@
 // A Session runs the view with no terminal.
+import ./checklist
 import ./design { Design }
+import ./helpers { Step, edited }
 import ./saved
 
 const lander_file: [u8] = embed "../examples/lander.json"
 const up = "\x1b[A"
 const down = "\x1b[B"
 const right = "\x1b[C"
+const left = "\x1b[D"
 const clear = "\x15"
 const escape = "\x1b"
 
@@ -207,15 +210,77 @@ const some_keys = [
   "ke",
 ]
 
+// Each problem in words, followed by every pin of its path.
+fn Desk.problems(self) -> List<Text> {
+  design = @screen.app.design()
+  @screen.app.sheet.problems.map(problem => {
+    path = problem.path.map(pin => design.pin_name(pin)).join(" ")
+    "{problem.kind.title}: {problem.describe(design)}, by {path}"
+  })
+}
+
+// The screen with the cursor on each row of each part, tall enough that the table doesn't scroll.
+fn Desk.tour(edit self) -> List<Text> {
+  @session.resize((100, 60))
+  @screen.app.selected_problem = 0
+  var screens = List<Text>()
+  for part in @screen.app.design().parts.keys() {
+    @screen.app.open_part(part)
+    for row in @screen.app.rows() {
+      @screen.app.move_to(row)
+      screens.push(@press(""))
+    }
+  }
+
+  if screens.is_empty() { [@press("")] } else { screens }
+}
+
+// Nothing that's shown or written may depend on which edits led to the design.
+fn expect_same_when_reopened(edit desk: Desk) {
+  // These close any dialog, and then go back to the table.
+  for _ in 0..2 { desk.press(escape) }
+
+  file = saved.encode(desk.screen.app.design())
+  var fresh = Desk.new(saved.decode(file))
+  expect desk.problems() == fresh.problems()
+  expect saved.encode(fresh.screen.app.design()) == file
+  expect checklist.write(desk.screen.app.design(), "rig")
+    == checklist.write(fresh.screen.app.design(), "rig")
+
+  (screens, fresh_screens) = (desk.tour(), fresh.tour())
+  expect screens.size == fresh_screens.size
+  for at, screen in screens { expect screen == fresh_screens[at] }
+}
+
 test "whatever is typed, the screen agrees with a fresh copy of the file" (
   choices: List<u8>,
   is_tiny: Bool,
 ) {
+  set_time_limit(120s)
   var desk = Desk.new(saved.decode(lander_file), if is_tiny { (9, 4) } else { (80, 24) })
   for choice in choices.first_items(25) { desk.press(some_keys[choice % some_keys.size]) }
+  expect_same_when_reopened(edit desk)
+}
 
-  shown = desk.screen.app.sheet
-  reopened = App.new(saved.decode(saved.encode(shown.design))).sheet
-  expect shown.problems.map(problem => problem.kind)
-    == reopened.problems.map(problem => problem.kind)
+test "the order of the edits doesn't show" {
+  var desk = lander()
+  keys = each(
+    "{right}w{clear}B:8, B:7\rw{clear}B:8, B:7\r",  // two equal paths, the later typed first
+    "{right}w, A:7\r{left}xv5V\r",                  // the first supply is labeled last
+    "neBox\r3\r{right}cJ2\r2\rmbox\r",              // the first part gets the newest connector
+    "#9\rm\rmtether\r",                             // the first plug is mated last
+  )
+
+  desk.press(keys)
+  expect desk.screen.app.revision >= 2
+  expect_same_when_reopened(edit desk)
+}
+
+// Rigs that are entered in any order have many more ties between paths than the example does.
+test "however a design was entered, the screen agrees with a fresh copy of the file" (
+  steps: List<Step>,
+) {
+  set_time_limit(120s)
+  var desk = Desk.new(edited(steps))
+  expect_same_when_reopened(edit desk)
 }

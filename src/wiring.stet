@@ -76,8 +76,13 @@ pub fn Wiring.add_wire(edit self, from: Pin, to: Pin) {
     }
   }
 
-  @wires.get_or_insert(from, []).push_unique(to)
-  @wires.get_or_insert(to, []).push_unique(from)
+  add_end(edit @wires.get_or_insert(from, []), to)
+  add_end(edit @wires.get_or_insert(to, []), from)
+}
+
+// The ends are kept in order, so that a path doesn't depend on which wire was typed first.
+fn add_end(edit ends: List<Pin>, end: Pin) {
+  if not ends.has(end) { ends.insert(ends.partition_point(other => other < end), end) }
 }
 
 // Removes every wire that ends at this pin.
