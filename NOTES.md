@@ -32,11 +32,15 @@ SPEC.md is a short brief. These are the readings that the program takes, for the
 - `=` skips pins that are already wired to the other connector, so crossovers can be entered first.
 - A chain that carries a supply, a load or a signal is a dead end wherever it stops at an unlabeled
   pin. Any other wire may stop at an open plug, but not at a bare mated contact.
+- A label that reaches no other label is a dead end too. A chain isn't flagged for having no supply
+  until its dead ends are mended.
+- Two signals are a crossed pair if they've changed places between the same two connectors. A signal
+  that's swapped with a spare or a load is a wrong signal.
 - A pair is split where one leg reaches a connector without the other, or is paired with something
   else there. It's also split where a signal takes an unpaired wire in a part that has pairs. A part
   with no pairs marked isn't held to that.
-- A leg that carries power may branch off alone, as a shared ground does, as long as its partner
-  never does.
+- A leg that carries power may branch off alone or be paired with something else, as a shared ground
+  is, as long as its partner never does either. Two paired pins that are connected aren't a split.
 - The checklist tests each part by itself, and then each set of parts that plug together. Equipment
   is left out, along with any wires inside it. Writing it replaces the last one of that name.
 - Undo goes back 200 edits, and only within one session.

@@ -1,6 +1,6 @@
 // Works out everything that's wrong with a design, and says so in words.
 import ./design { Design, Label }
-import ./net { Net, are_connected, is_chain }
+import ./net { Net, Nets, are_connected, is_chain }
 import ./pairs
 import ./power
 import ./wiring { ConnectorId, Pin }
@@ -72,7 +72,7 @@ pub fn find(design: Design) -> List<Problem> {
 fn other_problems(design: Design) -> List<Problem> {
   nets = design.nets()
   var problems = nets.all.flat_map(traced => wrong_signals(design, traced))
-  mark_crossed_pairs(design, edit problems)
+  mark_crossed_pairs(design, nets, edit problems)
   problems.append(unequal_plugs(design))
   problems.append(pairs.separations(design, nets).map(path => Problem { kind: :split_pair, path }))
   problems.append(nets.all.flat_map(traced => loose_ends(design, traced)))
@@ -101,21 +101,32 @@ fn wrong_signals(design: Design, traced: Net) -> List<Problem> {
     .map(pin => Problem { kind: :wrong_signal, path: traced.path_to(pin) })
 }
 
-// Two wrong signals are a crossed pair if they've changed places between the same two connectors.
-fn mark_crossed_pairs(design: Design, edit wrong: List<Problem>) {
-  // Each entry has a connector and its label, and then the connector and the label that it reaches.
-  var routes = Set<(ConnectorId, Label, ConnectorId, Label)>()
-  for problem in wrong {
-    for (from, to) in [(problem.start(), problem.end()), (problem.end(), problem.start())] {
-      routes.add((from.connector, design.labels[from], to.connector, design.labels[to]))
+// The labeled pins, by connector and label.
+type LabelIndex = Map<(ConnectorId, Label), List<Pin>>
+
+fn mark_crossed_pairs(design: Design, nets: Nets, edit wrong: List<Problem>) {
+  if wrong.is_empty() { return }
+
+  index = design.labels.keys().group_by(pin => (pin.connector, design.labels[pin]))
+  for edit problem in wrong {
+    if have_changed_places(design, nets, index, problem.start(), problem.end()) {
+      problem.kind = :crossed_pair
     }
   }
+}
 
-  for edit problem in wrong {
-    (from, to) = (problem.start(), problem.end())
-    opposite = (from.connector, design.labels[to], to.connector, design.labels[from])
-    if from.connector != to.connector and routes.has(opposite) { problem.kind = :crossed_pair }
-  }
+// Whether another net joins the same two connectors, with these two signals the other way round.
+fn have_changed_places(design: Design, nets: Nets, index: LabelIndex, from: Pin, to: Pin) -> Bool {
+  (sent, arrived) = (design.labels[from], design.labels[to])
+  if sent.role is not :signal or arrived.role is not :signal { return false }
+  if from.connector == to.connector { return false }
+
+  candidates = index.get((from.connector, arrived)) else return false
+  candidates.any(near => {
+    other = nets.all[nets.number_of(near)]
+    not other.has(from)
+      and other.pins().any(far => far.connector == to.connector and design.labels.get(far) == sent)
+  })
 }
 
 // Finds where a net stops short, or else whether it lacks a second end or a supply.

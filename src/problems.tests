@@ -1,4 +1,5 @@
-import ./helpers { add, chain, connector, label, pair, wire }
+import ./design { Role }
+import ./helpers { add, chain, connector, label, mate, pair, part, wire }
 
 fn found(design: Design) -> List<Text> {
   find(design).map(problem => "{problem.kind.title}: {problem.describe(design)}")
@@ -120,4 +121,34 @@ test "a split pair says where its legs part" {
   pair(edit design, "Top.J1", [(1, 2)])
   pair(edit design, "Lead.A", [(1, 3)])
   expect found(design)[0] == "Split pair: Top.J1:1 (signal TX+) parts from pin 2 at Lead.A:1"
+}
+
+test "a signal swapped with a spare, or a load with a load, isn't a crossed pair" {
+  var design = chain("A:1-B:2 A:2-B:1")
+  (first, second) = each((Role.signal, Role.spare), (Role.load, Role.load))
+  for end in ["Top.J1", "Sub.J1"] {
+    label(edit design, end, first, "1=ONE")
+    label(edit design, end, second, "2=TWO")
+  }
+
+  expect find(design).filter(problem => problem.kind.is_fault).map(problem => problem.kind)
+    == [:wrong_signal, :wrong_signal]
+}
+
+test "a pair is crossed at each device, whichever end a leg is traced from" {
+  var design = chain("A:1-B:2 A:2-B:1")
+  add(edit design, "Bus", :equipment, 2)
+  _ = design.add_connector(part(design, "Lead"), "C", 2)
+  wire(edit design, "Lead", "A:1-C:1 A:2-C:2")
+  mate(edit design, "Lead.C", "Bus.J1")
+  for end in ["Top.J1", "Sub.J1", "Bus.J1"] { label(edit design, end, :signal, "1=TX+ 2=TX-") }
+
+  // This link makes Top.J1:1 the middle of its net, which is then traced from Sub.
+  wire(edit design, "Top", "J1:1-J1:3")
+  expect found(design) == [
+    "Crossed pair: Top.J1:2 (signal TX-) reaches Sub.J1:1 (signal TX+)",
+    "Crossed pair: Sub.J1:2 (signal TX-) reaches Top.J1:1 (signal TX+)",
+    "Crossed pair: Sub.J1:2 (signal TX-) reaches Bus.J1:1 (signal TX+)",
+    "Dead end: Sub.J1:2 (signal TX-) stops at Lead.A:3",
+  ]
 }

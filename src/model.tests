@@ -1,0 +1,198 @@
+// Checks every flag against a slow model of the rules in README.md and NOTES.md.
+import random
+import ./design { Design, Label, Role }
+import ./helpers { Step, edited }
+import ./problems { Kind, Problem }
+import ./rigs { Colors }
+import ./wiring { Pin }
+
+type Model { design: Design, colors: Colors, wires: List<(Pin, Pin)>, contacts: List<(Pin, Pin)> }
+
+fn Model.of(design: Design) -> Model {
+  matings = rigs.matings(design)
+  Model {
+    design,
+    colors: rigs.colors(design, matings),
+    wires: rigs.wires(design),
+    contacts: rigs.contacts(design, matings),
+  }
+}
+
+fn Model.net(self, pin: Pin) -> List<Pin> {
+  @colors.keys().filter(other => @colors[other] == @colors[pin])
+}
+
+fn Model.label(self, pin: Pin) -> Label? { @design.labels.get(pin) }
+
+fn Model.labeled(self, pin: Pin) -> List<Pin> {
+  @net(pin).filter(other => @label(other) is not none)
+}
+
+fn Model.carries(self, pin: Pin, roles: [Role]) -> Bool {
+  @net(pin).any(other => @label(other) is some(label) and roles.has(label.role))
+}
+
+fn Model.is_live(self, pin: Pin) -> Bool { @carries(pin, [:supply, :load, :signal]) }
+
+fn Model.has_power(self, pin: Pin) -> Bool { @carries(pin, [:supply, :load]) }
+
+fn Model.stops_short(self, pin: Pin) -> Bool {
+  [(_, next)] = (@wires + @contacts).filter(joint => joint.0 == pin) else return false
+  is_bare_contact = @contacts.has((pin, next)) and @wires.any(wire => wire.0 == next)
+  @label(pin) is none and (@is_live(pin) or is_bare_contact)
+}
+
+fn Model.has_a_stop(self, pin: Pin) -> Bool { @net(pin).any(other => @stops_short(other)) }
+
+fn Model.is_dead_end(self, pin: Pin) -> Bool {
+  @stops_short(pin) or (@is_live(pin) and @labeled(pin) == [pin] and not @has_a_stop(pin))
+}
+
+fn Model.lacks_a_supply(self, pin: Pin) -> Bool {
+  @carries(pin, [:load])
+    and not @carries(pin, [:supply])
+    and @labeled(pin).size > 1
+    and not @has_a_stop(pin)
+}
+
+// Whether another net joins the same two connectors, with these two signals the other way round.
+fn Model.is_crossed(self, from: Pin, to: Pin) -> Bool {
+  are_signals = [from, to].all(pin => @label(pin)?.role == :signal)
+  are_signals and from.connector != to.connector and @colors.any((near, color) => {
+    color != @colors[from]
+      and near.connector == from.connector
+      and @label(near) == @label(to)
+      and @net(near).any(far => far.connector == to.connector and @label(far) == @label(from))
+  })
+}
+
+// Whether the leg that `pin` is on has left the leg of `other` there.
+fn Model.is_apart(self, pin: Pin, other: Pin) -> Bool {
+  (pairs, leg) = (@design.partners, @net(other))
+  if leg.all(near => near.connector != pin.connector) { return true }
+  if pairs.get(pin) is some(partner) { return not leg.has(partner) }
+
+  home = @design.part_of(pin.connector)
+  @carries(pin, [:signal])
+    and not @has_power(pin)
+    and pairs.keys().any(paired => @design.part_of(paired.connector) == home)
+    and @wires.any(wire => wire.0 == pin and not pairs.has(wire.1))
+}
+
+fn Model.is_split(self, first: Pin, second: Pin) -> Bool {
+  leaving = [(first, second), (second, first)].filter(
+    ((own, other)) => @net(own).any(pin => @is_apart(pin, other))
+  )
+  @colors[first] != @colors[second]
+    and (leaving.size == 2 or leaving.any(((own, _)) => not @has_power(own)))
+}
+
+fn Model.legs(self, pin: Pin) -> (Int, Int) {
+  (own, other) = (@colors[pin], @colors[@design.partners[pin]])
+  (min(own, other), max(own, other))
+}
+
+fn of_kinds(found: [Problem], kinds: [Kind]) -> List<Problem> {
+  found.filter(problem => kinds.has(problem.kind))
+}
+
+fn Model.check_loose_ends(self, found: [Problem]) {
+  expect of_kinds(found, [:dead_end]).map(problem => problem.end()).sorted()
+    == @colors.keys().filter(pin => @is_dead_end(pin)).sorted()
+
+  unfed = Set.of(@colors.filter((pin, _) => @lacks_a_supply(pin)).values())
+  flagged = of_kinds(found, [:no_supply])
+  expect flagged.map(problem => @colors[problem.start()]).sorted() == unfed.keys().sorted()
+  expect flagged.all(problem => @label(problem.start())?.role == :load)
+}
+
+fn Model.check_power(self, found: [Problem]) {
+  var expected = List<(Str, Pin, Pin)>()
+  for from, supply in @design.labels.filter((_, label) => label.role is :supply) {
+    for to in @labeled(from) {
+      label = @design.labels[to]
+      if label.role is :supply {
+        if supply.name < label.name { expected.push(("short", from, to)) }
+      } else if label.role is not :load or label.name != supply.name {
+        expected.push(("wrong_power", from, to))
+      }
+    }
+  }
+
+  flagged = of_kinds(found, [:short, :wrong_power])
+  expect flagged.map(problem => (problem.kind.name, problem.start(), problem.end())).sorted()
+    == expected.sorted()
+}
+
+// In a net with no supply, one label is taken as right, and each that differs from it is flagged.
+fn Model.check_signals(self, found: [Problem]) {
+  flagged = of_kinds(found, [:crossed_pair, :wrong_signal])
+  for pin, _ in @design.labels {
+    own = flagged.filter(problem => @colors[problem.start()] == @colors[pin])
+    right = own.first()?.start() else pin
+    wrong = @labeled(pin).filter(other => @label(other) != @label(right))
+    expect own.all(problem => problem.start() == right)
+    expect own.map(problem => problem.end()).sorted()
+      == if @carries(pin, [:supply]) { [] } else { wrong.sorted() }
+  }
+
+  for problem in flagged {
+    expect @label(problem.start()) is not none
+    expect (problem.kind is :crossed_pair) == @is_crossed(problem.start(), problem.end())
+  }
+}
+
+fn Model.check_pairs(self, found: [Problem]) {
+  split = @design.partners.filter((pin, partner) => @is_split(pin, partner))
+  flagged = of_kinds(found, [:split_pair])
+  expect flagged.map(problem => @legs(problem.start())).sorted()
+    == Set.of(split.keys().map(pin => @legs(pin))).keys().sorted()
+
+  // A path ends at the first place where the legs are apart.
+  for problem in flagged {
+    partner = @design.partners[problem.start()]
+    expect problem.path.find_where(pin => @is_apart(pin, partner)) == problem.path.size - 1
+  }
+}
+
+fn Model.check_plugs(self, found: [Problem]) {
+  counts = @design.wiring.pin_counts
+  flagged = of_kinds(found, [:pin_counts])
+  expect flagged.map(problem => (problem.start().connector, problem.end().connector)).sorted()
+    == rigs.matings(@design).filter(((plug, socket)) => counts[plug] > counts[socket]).sorted()
+}
+
+fn check(design: Design) {
+  (model, found) = (Model.of(design), problems.find(design))
+  model.check_power(found)
+  model.check_signals(found)
+  model.check_plugs(found)
+  model.check_pairs(found)
+  model.check_loose_ends(found)
+
+  expect found.map(problem => Int(problem.kind)).is_sorted()
+  joints = model.wires + model.contacts
+  for problem in found {
+    for at in 1..problem.path.size { expect joints.has((problem.path[at - 1], problem.path[at])) }
+  }
+}
+
+test "a rig has the flags that the model gives, and no others" (seed: u64) {
+  var rng = random.new(seed)
+  for _ in 0..10 { check(rigs.rig(edit rng)) }
+}
+
+test "so does whatever is edited" (steps: List<Step>) { check(edited(steps)) }
+
+test "the made-up rigs have every kind of problem, and some have none" {
+  var rng = random.new(1), counts = Map<Kind?, Int>()
+  for _ in 0..1000 {
+    design = rigs.rig(edit rng)
+    check(design)
+    kinds = Set.of(problems.find(design).map(problem => problem.kind))
+    for kind in kinds { counts.increment(kind) }
+    if kinds.is_empty() { counts.increment(none) }
+  }
+
+  expect counts.size == Kind.all.size + 1 and counts.all((_, count) => count >= 10)
+}

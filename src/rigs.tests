@@ -1,0 +1,128 @@
+// Makes up whole rigs that are nearly right, and works out their connections in the plainest way.
+import random { Rng }
+import ./design { Design, Kind, Role }
+import ./helpers { add, part }
+import ./wiring { ConnectorId, Pin, PinNumber }
+
+// Two pins have the same color if they're connected.
+pub type Colors = Map<Pin, Int>
+
+// This shares nothing with the program's search. It repaints one side of each joint.
+pub fn colors(design: Design, matings: [(ConnectorId, ConnectorId)]) -> Colors {
+  var found = Colors()
+  for connector, count in design.wiring.pin_counts {
+    for number in 1..=count { found[Pin { connector, number }] = found.size }
+  }
+
+  for (from, to) in wires(design) + contacts(design, matings) {
+    (kept, painted) = (found[from], found[to])
+    for pin in found.keys() {
+      if found[pin] == painted { found[pin] = kept }
+    }
+  }
+
+  found
+}
+
+// Each wire, once in each direction.
+pub fn wires(design: Design) -> List<(Pin, Pin)> {
+  design.wiring.wires.entry_list().flat_map(entry => entry.value.map(end => (entry.key, end)))
+}
+
+pub fn contacts(design: Design, matings: [(ConnectorId, ConnectorId)]) -> List<(Pin, Pin)> {
+  counts = design.wiring.pin_counts
+  matings.flat_map(((plug, socket)) => List.filled_by(min(counts[plug], counts[socket]), at => {
+    (Pin { connector: plug, number: at + 1 }, Pin { connector: socket, number: at + 1 })
+  }))
+}
+
+// Each mating, once in each direction.
+pub fn matings(design: Design) -> List<(ConnectorId, ConnectorId)> {
+  design.wiring.mates.map((plug, socket) => (plug, socket))
+}
+
+const usual_labels: List<(Role, Text)> = [
+  (:signal, "TX+"),
+  (:signal, "TX-"),
+  (:supply, "24V"),
+  (:supply, "GND"),
+  (:load, "24V"),
+  (:load, "GND"),
+  (:spare, ""),
+]
+
+fn pick<T: Copy>(edit rng: Rng, items: [T]) -> T { items[rng.below(items.size)] }
+
+fn open_plugs(design: Design) -> List<ConnectorId> {
+  design.plugs().filter(plug => not design.wiring.mates.has(plug))
+}
+
+// Wires a new part straight through, and usually plugs it into the rig.
+fn attach(edit design: Design, edit rng: Rng, kind: Kind, count: PinNumber) {
+  (name, sockets) = ("P{design.parts.size}", open_plugs(design))
+  add(edit design, name, kind, count)
+  own = design.connectors_of(part(design, name))
+  for far in own[1..] { design.wire_straight(own[0], far) }
+  if not sockets.is_empty() and rng.below(8) > 0 { design.mate(own[0], pick(edit rng, sockets)) }
+}
+
+fn label_equipment(edit design: Design, edit rng: Rng) {
+  first = pick(edit rng, [0, 0, 0, 2, 3])
+  for pin in design.pins() {
+    owner = design.parts[design.part_of(pin.connector)]
+    if owner.kind is not :equipment { continue }
+    (role, name) = usual_labels[first + pin.number - 1]
+    design.set_label(pin, if role is :supply and owner.name != "P0" { :load } else { role }, name)
+  }
+}
+
+// Makes one of the slips that an engineer might.
+pub fn slip(edit design: Design, edit rng: Rng) {
+  // Most pins of the equipment have no wires, so this leans toward those that do.
+  pin = pick(edit rng, design.pins() + design.wiring.wires.keys())
+  beside = pick(edit rng, design.wiring.pins_of(pin.connector))
+  home = design.part_of(pin.connector)
+  match rng.below(12) {
+    0 => design.set_wires(pin, [])
+    1 => design.add_wire(pin, Pin {
+      ..beside,
+      connector: pick(edit rng, design.connectors_of(home)),
+    })
+    2 | 3 | 4 | 5 => {
+      (own, others) = (copy design.wiring.wired_to(pin), copy design.wiring.wired_to(beside))
+      design.set_wires(pin, others)
+      design.set_wires(beside, own)
+    }
+    6 => {
+      (role, name) = pick(edit rng, usual_labels)
+      design.set_label(pin, role, name)
+    }
+    7 => design.clear_label(pin)
+    8 => design.pair(pin, beside.number)
+    9 => design.set_pin_count(pin.connector, design.wiring.pin_counts[pin.connector] + 1)
+    10 => design.mate(pin.connector, pick(edit rng, design.plugs()))
+    else => _ = design.add_connector(home, "X", 2)
+  }
+}
+
+// A tree of cables, adapters and splices between some equipment, with up to five slips in it.
+pub fn rig(edit rng: Rng) -> Design {
+  var design = Design.new()
+  count = 2 + rng.below(3)
+  attach(edit design, edit rng, :equipment, count)
+  for _ in 0..=rng.below(3) {
+    attach(edit design, edit rng, pick(edit rng, [Kind.cable, :adapter, :splice]), count)
+  }
+
+  for _ in 0..=rng.below(3) { attach(edit design, edit rng, :equipment, count) }
+  if rng.below(6) > 0 { label_equipment(edit design, edit rng) }
+  for pin in design.pins() {
+    if pin.number is 2 | 4 and rng.below(3) == 0 { design.pair(pin, pin.number - 1) }
+  }
+
+  for _ in 0..rng.below(6) {
+    slip(edit design, edit rng) catch _ {}  // A slip that's refused leaves the rig as it was.
+  }
+
+  design
+}
