@@ -76,32 +76,42 @@ fn label_equipment(edit design: Design, edit rng: Rng) {
   }
 }
 
-// Makes one of the slips that an engineer might.
-pub fn slip(edit design: Design, edit rng: Rng) {
+// Returns a pin, and another or the same one of its connector.
+fn pick_two_pins(design: Design, edit rng: Rng) -> (Pin, Pin) {
   // Most pins of the equipment have no wires, so this leans toward those that do.
   pin = pick(edit rng, design.pins() + design.wiring.wires.keys())
-  beside = pick(edit rng, design.wiring.pins_of(pin.connector))
-  home = design.part_of(pin.connector)
-  match rng.below(12) {
+  (pin, pick(edit rng, design.wiring.pins_of(pin.connector)))
+}
+
+// Leaves a wire out, adds one, or swaps two.
+pub fn miswire(edit design: Design, edit rng: Rng) {
+  (pin, beside) = pick_two_pins(design, edit rng)
+  connector = pick(edit rng, design.connectors_of(design.part_of(pin.connector)))
+  match rng.below(4) {
     0 => design.set_wires(pin, [])
-    1 => design.add_wire(pin, Pin {
-      ..beside,
-      connector: pick(edit rng, design.connectors_of(home)),
-    })
-    2 | 3 | 4 | 5 => {
+    1 => design.add_wire(pin, Pin { ..beside, connector })
+    else => {
       (own, others) = (copy design.wiring.wired_to(pin), copy design.wiring.wired_to(beside))
       design.set_wires(pin, others)
       design.set_wires(beside, own)
     }
-    6 => {
+  }
+}
+
+// Makes one of the slips that an engineer might.
+fn slip(edit design: Design, edit rng: Rng) {
+  (pin, beside) = pick_two_pins(design, edit rng)
+  match rng.below(14) {
+    0 => {
       (role, name) = pick(edit rng, usual_labels)
       design.set_label(pin, role, name)
     }
-    7 => design.clear_label(pin)
-    8 => design.pair(pin, beside.number)
-    9 => design.set_pin_count(pin.connector, design.wiring.pin_counts[pin.connector] + 1)
-    10 => design.mate(pin.connector, pick(edit rng, design.plugs()))
-    else => _ = design.add_connector(home, "X", 2)
+    1 => design.clear_label(pin)
+    2 => design.pair(pin, beside.number)
+    3 => design.set_pin_count(pin.connector, design.wiring.pin_counts[pin.connector] + 1)
+    4 => design.mate(pin.connector, pick(edit rng, design.plugs()))
+    5 => _ = design.add_connector(design.part_of(pin.connector), "X", 2)
+    else => miswire(edit design, edit rng)
   }
 }
 
@@ -112,6 +122,11 @@ pub fn rig(edit rng: Rng) -> Design {
   attach(edit design, edit rng, :equipment, count)
   for _ in 0..=rng.below(3) {
     attach(edit design, edit rng, pick(edit rng, [Kind.cable, :adapter, :splice]), count)
+  }
+
+  // A junction box has wires of its own, and may stand between two harnesses.
+  if rng.below(4) == 0 {
+    design.set_kind(pick(edit rng, design.parts.keys()), :equipment)
   }
 
   for _ in 0..=rng.below(3) { attach(edit design, edit rng, :equipment, count) }
