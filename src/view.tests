@@ -265,10 +265,10 @@ test "whatever is typed, the screen agrees with a fresh copy of the file" (
 test "the order of the edits doesn't show" {
   var desk = lander()
   keys = each(
-    "{right}w{clear}B:8, B:7\rw{clear}B:8, B:7\r",  // two equal paths, the later typed first
-    "{right}w, A:7\r{left}xv5V\r",                  // the first supply is labeled last
-    "neBox\r3\r{right}cJ2\r2\rmbox\r",              // the first part gets the newest connector
-    "#9\rm\rmtether\r",                             // the first plug is mated last
+    "{right}w{clear}B:8, B:7\rw{clear}B:8, B:7\r",     // two equal paths, the later typed first
+    "{right}w, A:7\r{left}xv5V\r",                     // the first supply is labeled last
+    "neBox\r3\r{right}cJ2\r2\rmbox\r",                 // the first part gets the newest connector
+    "{left}{left}#7\r{right}{right}#9\rm\rmtether\r",  // the first unequal plug is mated last
   )
 
   desk.press(keys)
