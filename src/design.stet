@@ -2,7 +2,7 @@
 // Each edit here is either made whole, or refused with nothing changed.
 import unicode
 import ./net
-import ./wiring { ConnectorId, Pin, PinNumber, Wiring, max_pins }
+import ./wiring { ConnectorId, Pin, PinNumber, Wiring, is_listed, max_pins }
 
 pub table Kind | first_connectors: [Str] {
   cable        | ["A", "B"]
@@ -35,10 +35,29 @@ pub type Design {
   pub readonly connectors: Map<ConnectorId, Connector> = Map(),
   pub readonly wiring: Wiring = Wiring.new(),
   pub readonly labels: Map<Pin, Label> = Map(),
-  // A pair is two pins of one connector, and is listed under both.
   pub readonly partners: Map<Pin, Pin> = Map(),
   last_id: Int = 0,
 }
+  // Each connector has pins and belongs to a part, and no id is given out twice.
+  claim every id: ConnectorId { @connectors.has(id) == @wiring.pin_counts.has(id) }
+  claim every id, connector in @connectors { @parts.has(connector.part) and Int(id) <= @last_id }
+  claim every id, _ in @parts { Int(id) <= @last_id }
+  // Labels and pairs name only pins that exist. Wiring says the same of wires and matings.
+  claim every pin, _ in @labels { @wiring.has_pin(pin) }
+  claim every pin, _ in @partners { @wiring.has_pin(pin) }
+  // A pair is two pins of one connector, and is listed under both.
+  claim every pin, partner in @partners {
+    partner != pin and partner.connector == pin.connector and @partners.get(partner) == pin
+  }
+  // A wire joins two pins of one part, and a mating joins two connectors.
+  claim every a: Pin {
+    every b: Pin {
+      if is_listed(@wiring.wires, a, b) {
+        a != b and @connectors.get(a.connector)?.part == @connectors.get(b.connector)?.part
+      }
+    }
+  }
+  claim every plug, socket in @wiring.mates { plug != socket }
 
 pub fn Design.new() -> Design { Design {} }
 
@@ -111,13 +130,21 @@ pub fn Design.rename_part(edit self, part: PartId, typed: Str) {
 pub fn Design.set_kind(edit self, part: PartId, kind: Kind) { @parts[part].kind = kind }
 
 pub fn Design.remove_part(edit self, part: PartId) {
-  for connector in @connectors_of(part) { @drop_connector(connector) }
+  plugs = @connectors_of(part)
+  for at, plug in plugs {
+    invariant every id, connector in @connectors { connector.part != part or plugs[at..].has(id) }
+
+    @drop_connector(plug)
+  }
+
   @parts.retain((id, _) => id != part)
 }
 
 // Connectors
 
 pub fn Design.connectors_of(self, part: PartId) -> List<ConnectorId> {
+  claim every id: ConnectorId { result.has(id) == (@connectors.get(id)?.part == part) }
+
   @connectors.filter_map((id, connector) => if connector.part == part { id } else { none })
 }
 
@@ -168,6 +195,8 @@ pub fn Design.free_connector_name(
 }
 
 pub fn Design.add_connector(edit self, part: PartId, typed: Str, count: PinNumber) -> ConnectorId {
+  require @parts.has(part)
+
   name = @free_connector_name(part, typed)
   @last_id += 1
   connector = ConnectorId(@last_id)
@@ -224,11 +253,30 @@ fn Design.drop_connector(edit self, connector: ConnectorId) {
 
 // Wires and matings
 
+// Whether a wire joins `a` and `b` once `pin` is wired to just these ends.
+spec fn is_rewired(before: Wiring, pin: Pin, ends: [Pin], a: Pin, b: Pin) -> Bool {
+  if a == pin {
+    ends.has(b)
+  } else if b == pin {
+    ends.has(a)
+  } else {
+    is_listed(before.wires, a, b)
+  }
+}
+
 // Makes `ends` the whole list of pins that `pin` is wired to.
 pub fn Design.set_wires(edit self, pin: Pin, ends: [Pin]) {
   for end in ends { @check_wire(pin, end) }
   @wiring.cut_wires(pin)
-  for end in ends { @wiring.add_wire(pin, end) }
+  for at, end in ends {
+    invariant every a: Pin {
+      every b: Pin {
+        is_listed(@wiring.wires, a, b) == is_rewired(old @wiring, pin, ends[..at], a, b)
+      }
+    }
+
+    @wiring.add_wire(pin, end)
+  }
 }
 
 pub fn Design.add_wire(edit self, from: Pin, to: Pin) {
@@ -247,7 +295,16 @@ pub fn Design.wire_straight(edit self, from: ConnectorId, to: ConnectorId) {
   }
 }
 
+spec fn Design.can_wire(self, from: Pin, to: Pin) -> Bool {
+  @wiring.has_pin(from)
+    and @wiring.has_pin(to)
+    and from != to
+    and @connectors.get(from.connector)?.part == @connectors.get(to.connector)?.part
+}
+
 fn Design.check_wire(self, from: Pin, to: Pin) {
+  claim succeeds == @can_wire(from, to)
+
   @check_pin(from)
   @check_pin(to)
   if from == to { fail refusal("A pin can't be wired to itself.") }

@@ -284,3 +284,9 @@ test "however a design was entered, the screen agrees with a fresh copy of the f
   var desk = Desk.new(edited(steps))
   expect_same_when_reopened(edit desk)
 }
+
+test "clearing a pin that has already lost its wire isn't a step to undo" {
+  var desk = lander()
+  desk.press(right + "x" + down.repeat(9))
+  expect desk.press("x").contains("Path of Tether.B:1") and desk.screen.app.revision == 1
+}

@@ -20,6 +20,13 @@ pub type Wiring {
     every b: Pin { is_listed(@wires, a, b) == is_listed(@wires, b, a) }
   }
   claim every plug, socket in @mates { @mates.get(socket) == plug }
+  // They name only pins and connectors that exist.
+  claim every pin, ends in @wires { exists(@pin_counts, pin) and ends.size > 0 }
+  claim every plug, _ in @mates { @pin_counts.has(plug) }
+
+pub spec fn exists(pin_counts: Map<ConnectorId, PinNumber>, pin: Pin) -> Bool {
+  pin_counts.get(pin.connector) is some(count) and pin.number <= count
+}
 
 pub spec fn is_listed(wires: Map<Pin, List<Pin>>, from: Pin, to: Pin) -> Bool {
   wires.get(from) is some(ends) and ends.has(to)
@@ -41,7 +48,16 @@ pub fn Wiring.has_pin(self, pin: Pin) -> Bool {
 }
 
 pub fn Wiring.pins_of(self, connector: ConnectorId) -> List<Pin> {
-  List.filled_by(@pin_counts[connector], index => Pin { connector, number: index + 1 })
+  claim every pin: Pin {
+    result.has(pin) == (pin.connector == connector and @has_pin(pin))
+  }
+
+  pins = List.filled_by(@pin_counts[connector], index => Pin { connector, number: index + 1 })
+  prove every pin: Pin {
+    if pin.connector == connector and @has_pin(pin) { pins[pin.number - 1] == pin }
+  }
+
+  pins
 }
 
 // The far ends of the wires on this pin.
@@ -65,10 +81,20 @@ pub fn Wiring.neighbors(self, pin: Pin) -> List<Pin> {
 
 // Adds the connector if it's new.
 pub fn Wiring.set_pin_count(edit self, connector: ConnectorId, count: PinNumber) {
+  proved require every pin, _ in @wires { pin.connector != connector or pin.number <= count }
+
   @pin_counts[connector] = count
 }
 
 pub fn Wiring.add_wire(edit self, from: Pin, to: Pin) {
+  require @has_pin(from), @has_pin(to)
+  claim every a: Pin {
+    every b: Pin {
+      is_new = (a == from and b == to) or (a == to and b == from)
+      is_listed(@wires, a, b) == (is_listed(old @wires, a, b) or is_new)
+    }
+  }
+
   claim every a: Pin {
     every b: Pin {
       is_new = (a == from and b == to) or (a == to and b == from)
@@ -82,6 +108,8 @@ pub fn Wiring.add_wire(edit self, from: Pin, to: Pin) {
 
 // The ends are kept in order, so that a path doesn't depend on which wire was typed first.
 fn add_end(edit ends: List<Pin>, end: Pin) {
+  claim ends.has(end) and every pin: Pin { pin == end or ends.has(pin) == (old ends).has(pin) }
+
   if not ends.has(end) { ends.insert(ends.partition_point(other => other < end), end) }
 }
 
@@ -102,15 +130,29 @@ pub fn Wiring.cut_wires(edit self, pin: Pin) {
       }
     }
 
-    if edit @wires.get(end) is some(others) { others.retain(other => other != pin) }
+    invariant every other, rest in @wires { exists(@pin_counts, other) and rest.size > 0 }
+
+    edit others = @wires.get(end) else continue
+    others.retain(other => other != pin)
+    if others.is_empty() { @wires.swap_remove(end) }
   }
 }
 
 pub fn Wiring.mate(edit self, plug: ConnectorId, socket: ConnectorId) {
+  require @pin_counts.has(plug), @pin_counts.has(socket)
   require not @mates.has(plug), not @mates.has(socket)
 
   @mates[plug] = socket
   @mates[socket] = plug
+}
+
+// What `id` mates with once `unplugged` is open.
+pub spec fn mate_without(
+  mates: Map<ConnectorId, ConnectorId>,
+  unplugged: ConnectorId,
+  id: ConnectorId,
+) -> ConnectorId? {
+  if id == unplugged or mates.get(id) == unplugged { none } else { mates.get(id) }
 }
 
 pub fn Wiring.unmate(edit self, plug: ConnectorId) {
@@ -118,7 +160,31 @@ pub fn Wiring.unmate(edit self, plug: ConnectorId) {
 }
 
 pub fn Wiring.remove_connector(edit self, connector: ConnectorId) {
-  for pin in @pins_of(connector) { @cut_wires(pin) }
+  claim every a: Pin {
+    every b: Pin {
+      is_kept = a.connector != connector and b.connector != connector
+      is_listed(@wires, a, b) == (is_listed(old @wires, a, b) and is_kept)
+    }
+  }
+
+  claim every id: ConnectorId {
+    @pin_counts.get(id) == if id == connector { none } else { (old @pin_counts).get(id) }
+  }
+
+  claim every id: ConnectorId { @mates.get(id) == mate_without(old @mates, connector, id) }
+
+  pins = @pins_of(connector)
+  for at, pin in pins {
+    invariant every a: Pin {
+      every b: Pin {
+        is_cut = pins[..at].has(a) or pins[..at].has(b)
+        is_listed(@wires, a, b) == (is_listed(old @wires, a, b) and not is_cut)
+      }
+    }
+
+    @cut_wires(pin)
+  }
+
   @unmate(connector)
   @pin_counts.swap_remove(connector)
 }

@@ -46,3 +46,10 @@ test "a connector takes its wires and its mating with it" {
   expect wiring.neighbors(pin(socket, 1)).is_empty() and wiring.mates.is_empty()
   expect not wiring.has_pin(pin(plug, 1))
 }
+
+test "a pin whose last wire is cut is as if it had never had one" {
+  var wiring = two_connectors()
+  wiring.add_wire(pin(plug, 1), pin(socket, 2))
+  wiring.cut_wires(pin(plug, 1))
+  expect wiring == two_connectors()
+}
