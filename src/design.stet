@@ -58,6 +58,55 @@ pub type Design {
     }
   }
   claim every plug, socket in @wiring.mates { plug != socket }
+  // Each of these edits has its own claims. No other makes or breaks a connection.
+  claim every method except [
+    set_wires,
+    add_wire,
+    wire_straight,
+    mate,
+    unmate,
+    set_pin_count,
+    remove_connector,
+    remove_part,
+    drop_connector,
+  ] { has_same_joints(old @wiring, @wiring) }
+
+spec fn has_same_joints(before: Wiring, after: Wiring) -> Bool {
+  every a: Pin {
+    every b: Pin { after.joins(a, b) == before.joins(a, b) }
+  }
+}
+
+// Whether this design has all that `before` had on the connectors that are left, and nothing new.
+spec fn Design.is_what_remains_of(self, before: Design) -> Bool {
+  (every id, connector in @connectors {
+    before.connectors.get(id) == connector
+      and @wiring.pin_counts.get(id) == before.wiring.pin_counts.get(id)
+  })
+    and (every a: Pin {
+      is_left = @connectors.has(a.connector)
+      @labels.get(a) == (if is_left { before.labels.get(a) } else { none })
+        and @partners.get(a) == (if is_left { before.partners.get(a) } else { none })
+    })
+    and every a: Pin {
+      every b: Pin {
+        are_left = @connectors.has(a.connector) and @connectors.has(b.connector)
+        @wiring.joins(a, b) == (are_left and before.wiring.joins(a, b))
+      }
+    }
+}
+
+spec fn differs_only_in_wires(before: Design, after: Design) -> Bool {
+  identical(after, Design { ..before, wiring: after.wiring })
+    and identical(after.wiring.mates, before.wiring.mates)
+    and identical(after.wiring.pin_counts, before.wiring.pin_counts)
+}
+
+spec fn differs_only_in_matings(before: Design, after: Design) -> Bool {
+  identical(after, Design { ..before, wiring: after.wiring })
+    and identical(after.wiring.wires, before.wiring.wires)
+    and identical(after.wiring.pin_counts, before.wiring.pin_counts)
+}
 
 pub fn Design.new() -> Design { Design {} }
 
@@ -112,6 +161,9 @@ pub fn Design.add_part(
   part = PartId(@last_id)
   @parts[part] = Part { name, kind }
   for (connector_name, count) in connectors {
+    invariant @parts.has(part) and has_same_joints(old @wiring, @wiring)
+    invariant every id, was in old @connectors { @connectors.get(id) == was }
+
     _ = @add_connector(part, connector_name, count) catch refused {
       @remove_part(part)
       fail refused
@@ -130,8 +182,21 @@ pub fn Design.rename_part(edit self, part: PartId, typed: Str) {
 pub fn Design.set_kind(edit self, part: PartId, kind: Kind) { @parts[part].kind = kind }
 
 pub fn Design.remove_part(edit self, part: PartId) {
+  // The part and its connectors go, with whatever ends on them. All the rest stays.
+  claim every id: PartId {
+    @parts.get(id) == if id == part { none } else { (old @parts).get(id) }
+  }
+
+  claim every id, connector in old @connectors { @connectors.has(id) == (connector.part != part) }
+  claim @is_what_remains_of(old self)
+
   plugs = @connectors_of(part)
   for at, plug in plugs {
+    invariant @is_what_remains_of(old self) and identical(@parts, old @parts)
+    invariant every id, connector in old @connectors {
+      connector.part == part or @connectors.has(id)
+    }
+
     invariant every id, connector in @connectors { connector.part != part or plugs[at..].has(id) }
 
     @drop_connector(plug)
@@ -223,6 +288,13 @@ pub fn Design.rename_connector(edit self, connector: ConnectorId, typed: Str) {
 }
 
 pub fn Design.set_pin_count(edit self, connector: ConnectorId, count: PinNumber) {
+  // No wire, mating, label or pair is lost. Mated pins are joined if both connectors have them.
+  claim identical(self, Design { ..old self, wiring: @wiring })
+  claim identical(@wiring.wires, old @wiring.wires) and identical(@wiring.mates, old @wiring.mates)
+  claim every id, was in old @wiring.pin_counts {
+    @wiring.pin_counts.get(id) == if succeeds and id == connector { count } else { was }
+  }
+
   for pin in @wiring.pins_of(connector) {
     if pin.number > count and @is_in_use(pin) {
       fail refusal("Pin {pin.number} is in use. Clear it first.")
@@ -237,6 +309,14 @@ fn Design.is_in_use(self, pin: Pin) -> Bool {
 }
 
 pub fn Design.remove_connector(edit self, connector: ConnectorId) {
+  // The connector goes, with whatever ends on it. All the rest stays.
+  claim if succeeds {
+    every id, _ in old @connectors { @connectors.has(id) == (id != connector) }
+  }
+
+  claim @is_what_remains_of(old self) and identical(@parts, old @parts)
+  claim if fails { identical(self, old self) }
+
   if @connectors_of(@part_of(connector)).size == 1 {
     fail refusal("A part needs at least one connector.")
   }
@@ -245,6 +325,9 @@ pub fn Design.remove_connector(edit self, connector: ConnectorId) {
 }
 
 fn Design.drop_connector(edit self, connector: ConnectorId) {
+  claim every id, _ in old @connectors { @connectors.has(id) == (id != connector) }
+  claim @is_what_remains_of(old self) and identical(@parts, old @parts)
+
   @wiring.remove_connector(connector)
   @connectors.retain((id, _) => id != connector)
   @labels.retain((pin, _) => pin.connector != connector)
@@ -266,6 +349,17 @@ spec fn is_rewired(before: Wiring, pin: Pin, ends: [Pin], a: Pin, b: Pin) -> Boo
 
 // Makes `ends` the whole list of pins that `pin` is wired to.
 pub fn Design.set_wires(edit self, pin: Pin, ends: [Pin]) {
+  claim succeeds == every end in ends { (old self).can_wire(pin, end) }
+  claim if fails { identical(self, old self) }
+  claim differs_only_in_wires(old self, self)
+  claim if succeeds {
+    every a: Pin {
+      every b: Pin {
+        is_listed(@wiring.wires, a, b) == is_rewired(old @wiring, pin, ends, a, b)
+      }
+    }
+  }
+
   for end in ends { @check_wire(pin, end) }
   @wiring.cut_wires(pin)
   for at, end in ends {
@@ -280,14 +374,72 @@ pub fn Design.set_wires(edit self, pin: Pin, ends: [Pin]) {
 }
 
 pub fn Design.add_wire(edit self, from: Pin, to: Pin) {
+  claim succeeds == (old self).can_wire(from, to)
+  claim if fails { identical(self, old self) }
+  claim differs_only_in_wires(old self, self)
+  claim every a: Pin {
+    every b: Pin {
+      is_new = succeeds and ((a == from and b == to) or (a == to and b == from))
+      is_listed(@wiring.wires, a, b) == (is_listed(old @wiring.wires, a, b) or is_new)
+    }
+  }
+
   @check_wire(from, to)
   @wiring.add_wire(from, to)
+}
+
+// Whether `a` is a pin of `from`, and `b` is the pin of `to` with the same number.
+spec fn faces(wiring: Wiring, from: ConnectorId, to: ConnectorId, a: Pin, b: Pin) -> Bool {
+  a.connector == from
+    and b.connector == to
+    and a.number == b.number
+    and wiring.has_pin(a)
+    and wiring.has_pin(b)
+}
+
+// Whether these pins face each other, and neither has a wire to the other's connector.
+spec fn is_gap(wiring: Wiring, from: ConnectorId, to: ConnectorId, a: Pin, b: Pin) -> Bool {
+  faces(wiring, from, to, a, b)
+    and (every end: Pin {
+      not (end.connector == to and is_listed(wiring.wires, a, end))
+    })
+    and every end: Pin {
+      not (end.connector == from and is_listed(wiring.wires, b, end))
+    }
 }
 
 // Wires 1 to 1, 2 to 2 and so on, wherever both pins exist and neither is already wired to the
 // other connector. So the crossovers can be entered first, and this fills in the rest.
 pub fn Design.wire_straight(edit self, from: ConnectorId, to: ConnectorId) {
-  for pin in @wiring.pins_of(from) {
+  claim if from != to and (old @connectors).get(from)?.part == (old @connectors).get(to)?.part {
+    succeeds
+  }
+
+  claim if fails { identical(self, old self) }
+  claim differs_only_in_wires(old self, self)
+  claim if succeeds {
+    every a: Pin {
+      every b: Pin {
+        is_new = is_gap(old @wiring, from, to, a, b) or is_gap(old @wiring, from, to, b, a)
+        is_listed(@wiring.wires, a, b) == (is_listed(old @wiring.wires, a, b) or is_new)
+      }
+    }
+  }
+
+  for at, pin in @wiring.pins_of(from) {
+    invariant differs_only_in_wires(old self, self)
+    invariant if from == to or @connectors.get(from)?.part != @connectors.get(to)?.part {
+      identical(self, old self)
+    }
+
+    invariant every a: Pin {
+      every b: Pin {
+        is_new = is_gap(old @wiring, from, to, a, b) or is_gap(old @wiring, from, to, b, a)
+        is_listed(@wiring.wires, a, b)
+          == (is_listed(old @wiring.wires, a, b) or (is_new and a.number <= at))
+      }
+    }
+
     opposite = Pin { ..pin, connector: to }
     is_taken = @wiring.wired_to(pin).any(end => end.connector == to)
       or @wiring.wired_to(opposite).any(end => end.connector == from)
@@ -320,6 +472,22 @@ fn Design.check_pin(self, pin: Pin) {
 }
 
 pub fn Design.mate(edit self, plug: ConnectorId, socket: ConnectorId) {
+  // Any two open connectors can mate. That joins the pins that both have, and changes nothing else.
+  claim succeeds
+    == (plug != socket
+      and not (old @wiring.mates).has(plug)
+      and not (old @wiring.mates).has(socket))
+  claim if fails { identical(self, old self) }
+  claim differs_only_in_matings(old self, self)
+  claim if succeeds {
+    every a: Pin {
+      every b: Pin {
+        is_new = faces(@wiring, plug, socket, a, b) or faces(@wiring, plug, socket, b, a)
+        @wiring.joins(a, b) == ((old @wiring).joins(a, b) or is_new)
+      }
+    }
+  }
+
   if plug == socket { fail refusal("A connector can't mate with itself.") }
   for connector in [plug, socket] {
     if @wiring.mates.get(connector) is some(other) {
@@ -330,7 +498,19 @@ pub fn Design.mate(edit self, plug: ConnectorId, socket: ConnectorId) {
   @wiring.mate(plug, socket)
 }
 
-pub fn Design.unmate(edit self, plug: ConnectorId) { @wiring.unmate(plug) }
+pub fn Design.unmate(edit self, plug: ConnectorId) {
+  // Only the contacts of this plug are broken. Every wire stays, even one to the same socket.
+  claim differs_only_in_matings(old self, self)
+  claim every a: Pin {
+    every b: Pin {
+      is_elsewhere = a.connector != plug and b.connector != plug
+      is_kept = is_elsewhere or is_listed(@wiring.wires, a, b)
+      @wiring.joins(a, b) == ((old @wiring).joins(a, b) and is_kept)
+    }
+  }
+
+  @wiring.unmate(plug)
+}
 
 // Labels and pairs
 

@@ -48,6 +48,7 @@ pub fn Wiring.has_pin(self, pin: Pin) -> Bool {
 }
 
 pub fn Wiring.pins_of(self, connector: ConnectorId) -> List<Pin> {
+  claim every at, pin in result { pin.connector == connector and pin.number == at + 1 }
   claim every pin: Pin {
     result.has(pin) == (pin.connector == connector and @has_pin(pin))
   }
