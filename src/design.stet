@@ -220,7 +220,11 @@ pub fn Design.place_of(self, connector: ConnectorId) -> (Int, Int) {
 }
 
 // Every connector, part by part.
-pub fn Design.plugs(self) -> List<ConnectorId> { @connectors.keys().sorted_by(id => @place_of(id)) }
+pub fn Design.plugs(self) -> List<ConnectorId> {
+  claim every id: ConnectorId { result.has(id) == @connectors.has(id) }
+
+  @connectors.keys().sorted_by(id => @place_of(id))
+}
 
 // The connector that this one mates with, if that comes later. So each mating is found once.
 pub fn Design.later_mate(self, plug: ConnectorId) -> ConnectorId? {
@@ -543,19 +547,33 @@ pub fn Design.unpair(edit self, pin: Pin) {
 // Nets
 
 // Every pin, part by part.
-pub fn Design.pins(self) -> List<Pin> { @plugs().flat_map(id => @wiring.pins_of(id)) }
+pub fn Design.pins(self) -> List<Pin> {
+  claim every pin: Pin { result.has(pin) == @wiring.has_pin(pin) }
+
+  @plugs().flat_map(id => @wiring.pins_of(id))
+}
 
 // Every net, each starting where a reader would: at its supply if it has one, or else at another
 // labeled pin, or else at one of its ends.
 pub fn Design.nets(self) -> net.Nets {
   claim result.is_right_for(@wiring)
+  claim every traced in result.all { @starts_at_source(traced) }
 
-  starts = @pins().sorted_by(pin => {
-    rank = if @labels.get(pin) is some(label) { Int(label.role) } else { Role.all.size }
-    (rank, @wiring.neighbors(pin).size)
-  })
-
+  starts = @pins().sorted_by(pin => (@rank(pin), @wiring.neighbors(pin).size))
   net.Nets.of(@wiring, starts)
+}
+
+fn Design.rank(self, pin: Pin) -> Int {
+  if @labels.get(pin) is some(label) { Int(label.role) } else { Role.all.size }
+}
+
+// Whether no pin of the net has a role that comes before its start's.
+pub spec fn Design.starts_at_source(self, traced: net.Net) -> Bool {
+  every pin, label in @labels {
+    if traced.has(pin) {
+      @labels.get(traced.start) is some(first) and Int(first.role) <= Int(label.role)
+    }
+  }
 }
 
 // Names as they're shown and typed

@@ -121,25 +121,49 @@ pub fn Net.path_to(self, pin: Pin) -> List<Pin> {
   path
 }
 
-// Some pins, sorted into their nets.
+// The pins of a wiring, sorted into their nets.
 pub type Nets { pub readonly all: List<Net>, numbers: Map<Pin, Size> }
+  claim every _, number in @numbers { number < @all.size }
 
-// Whether each pin is filed under a net of exactly the pins that it's connected to.
+// Whether every pin that exists is filed under a net of exactly the pins that it's connected to.
 pub spec fn Nets.is_right_for(self, wiring: Wiring) -> Bool {
-  every pin, number in @numbers { number < @all.size and is_net_of(@all[number], wiring, pin) }
+  @is_right_so_far(wiring) and every pin: Pin { not wiring.has_pin(pin) or @has(pin) }
+}
+
+spec fn Nets.is_right_so_far(self, wiring: Wiring) -> Bool {
+  (every traced in @all { is_traced(traced, wiring) })
+    and every pin, number in @numbers { is_net_of(@all[number], wiring, pin) }
 }
 
 pub spec fn is_net_of(net: Net, wiring: Wiring, pin: Pin) -> Bool {
   every other: Pin { net.has(other) == are_connected(wiring, pin, other) }
 }
 
-// Each net starts at whichever of its pins comes first in `pins`.
+// Whether this is what a search from its start finds.
+pub spec fn is_traced(net: Net, wiring: Wiring) -> Bool {
+  follows(net.visits, wiring) and is_net_of(net, wiring, net.start)
+}
+
+// Whether the net starts at whichever of its pins comes first in `pins`.
+pub spec fn starts_first(net: Net, pins: [Pin]) -> Bool {
+  any at in 0..pins.size {
+    pins[at] == net.start and every i in 0..at { not net.has(pins[i]) }
+  }
+}
+
 pub fn Nets.of(wiring: Wiring, pins: [Pin]) -> Nets {
+  proved require every pin: Pin { not wiring.has_pin(pin) or pins.has(pin) }
   claim result.is_right_for(wiring)
+  claim every traced in result.all { starts_first(traced, pins) }
 
   var nets = Nets { all: [], numbers: Map() }
-  for pin in pins {
-    invariant nets.is_right_for(wiring)
+  for at, pin in pins {
+    invariant nets.is_right_so_far(wiring)
+    invariant every i in 0..at { nets.has(pins[i]) }
+    invariant every traced in nets.all { starts_first(traced, pins) }
+    invariant every filed, _ in nets.numbers {
+      every other: Pin { not are_connected(wiring, filed, other) or nets.has(other) }
+    }
 
     if nets.numbers.has(pin) { continue }
     found = Net.of(wiring, pin)
@@ -149,16 +173,40 @@ pub fn Nets.of(wiring: Wiring, pins: [Pin]) -> Nets {
       }
     }
 
+    prove every i in 0..at { not found.has(pins[i]) } by {
+      if found.has(pins[i]) { connection_is_mutual(wiring, pin, pins[i]) }
+    }
+
     number = nets.all.size
     nets.all.push(found)
-    for visit in found.visits { nets.numbers[visit.pin] = number }
+    spec earlier = nets.numbers
+    for done, visit in found.visits {
+      invariant every other: Pin {
+        nets.numbers.get(other)
+          == if any seen in found.visits[..done] { seen.pin == other } {
+            number
+          } else {
+            earlier.get(other)
+          }
+      }
+
+      nets.numbers[visit.pin] = number
+    }
+
+    prove every other: Pin {
+      nets.numbers.get(other) == if found.has(other) { number } else { earlier.get(other) }
+    }
   }
 
   nets
 }
 
+pub fn Nets.has(self, pin: Pin) -> Bool { @numbers.has(pin) }
+
 // The position in `all` of this pin's net.
 pub fn Nets.number_of(self, pin: Pin) -> Size { @numbers[pin] }
+
+pub fn Nets.net_of(self, pin: Pin) -> read Net { @all[@number_of(pin)] }
 
 // The pins on the way from the first visit to this one.
 spec fn route(visits: [Visit], at: Int) -> [Pin] {

@@ -36,9 +36,9 @@ fn is_power(design: Design, leg: Net) -> Bool {
 
 // Returns the path from this paired pin to the nearest place where it's without its partner.
 fn departure(design: Design, nets: Nets, twisted_parts: Set<PartId>, start: Pin) -> List<Pin>? {
-  other_leg = nets.all[nets.number_of(design.partners[start])]
+  other_leg = nets.net_of(design.partners[start])
   reached_by_other = Set.of(other_leg.visits.map(visit => visit.pin.connector))
-  is_signal = design.labels.get(nets.all[nets.number_of(start)].start)?.role is some(:signal)
+  is_signal = design.labels.get(nets.net_of(start).start)?.role is some(:signal)
 
   leg = Net.of(design.wiring, start)
   for pin in leg.pins() {

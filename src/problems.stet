@@ -123,7 +123,7 @@ fn have_changed_places(design: Design, nets: Nets, index: LabelIndex, from: Pin,
 
   candidates = index.get((from.connector, arrived)) else return false
   candidates.any(near => {
-    other = nets.all[nets.number_of(near)]
+    other = nets.net_of(near)
     not other.has(from)
       and other.pins().any(far => far.connector == to.connector and design.labels.get(far) == sent)
   })

@@ -34,12 +34,16 @@ fn marks_for(found: [Problem]) -> Map<Pin, problems.Kind> {
 }
 
 pub fn Sheet.net_of(self, pin: Pin) -> read Net {
+  // Every pin of the design has a net.
+  require @design.wiring.has_pin(pin)
+  claim never panics
+
   // Two pins are reported as connected exactly when a chain of wires and mated contacts joins them.
   claim every other: Pin {
     result.has(other) == net.are_connected(@design.wiring, pin, other)
   }
 
-  @nets.all[@nets.number_of(pin)]
+  @nets.net_of(pin)
 }
 
 // The worst problem whose path goes through this pin.
