@@ -556,8 +556,7 @@ pub fn Design.pins(self) -> List<Pin> {
 // Every net, each starting where a reader would: at its supply if it has one, or else at another
 // labeled pin, or else at one of its ends.
 pub fn Design.nets(self) -> net.Nets {
-  claim result.is_right_for(@wiring)
-  claim every traced in result.all { @starts_at_source(traced) }
+  claim @has_nets(result)
 
   starts = @pins().sorted_by(pin => (@rank(pin), @wiring.neighbors(pin).size))
   net.Nets.of(@wiring, starts)
@@ -565,6 +564,10 @@ pub fn Design.nets(self) -> net.Nets {
 
 fn Design.rank(self, pin: Pin) -> Int {
   if @labels.get(pin) is some(label) { Int(label.role) } else { Role.all.size }
+}
+
+pub spec fn Design.has_nets(self, nets: net.Nets) -> Bool {
+  nets.is_right_for(@wiring) and every traced in nets.all { @starts_at_source(traced) }
 }
 
 // Whether no pin of the net has a role that comes before its start's.

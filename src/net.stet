@@ -298,3 +298,39 @@ proof fn connected_pins_reach_the_same(wiring: Wiring, a: Pin, b: Pin, other: Pi
   // The other direction goes through `b`.
   if are_connected(wiring, b, other) { connections_join_up(wiring, a, b, other) }
 }
+
+// A net is the same from any of its pins.
+pub proof fn members_are_connected(wiring: Wiring, net: Net) {
+  require is_traced(net, wiring)
+  claim every a: Pin {
+    every b: Pin {
+      if net.has(a) { net.has(b) == are_connected(wiring, a, b) }
+    }
+  } by {
+    connected_pins_reach_the_same(wiring, net.start, a, b)
+  }
+}
+
+// Every path that the search gives is unbroken.
+pub proof fn paths_are_chains(wiring: Wiring, net: Net) {
+  require follows(net.visits, wiring)
+  claim every pin: Pin {
+    if net.has(pin) {
+      is_chain(wiring, route(net.visits, net.positions[pin]), net.start, pin)
+    }
+  } by {
+    route_is_chain(wiring, net.visits, net.positions[pin])
+  }
+}
+
+pub proof fn every_pin_is_in_a_net(wiring: Wiring, nets: Nets) {
+  require nets.is_right_for(wiring)
+  claim every pin: Pin {
+    if wiring.has_pin(pin) {
+      any traced in nets.all { traced.has(pin) }
+    }
+  } by {
+    chain_connects(wiring, Chain { pins: [pin] }, pin, pin)
+    prove nets.net_of(pin).has(pin)
+  }
+}

@@ -3,6 +3,7 @@ import ./design { Design, Label }
 import ./net { Net, Nets, are_connected, is_chain }
 import ./pairs
 import ./power
+import ./rules
 import ./wiring { ConnectorId, Pin }
 
 // These are in order of harm. A fault is sure to be wrong, while the rest may be unfinished work.
@@ -23,6 +24,27 @@ pub data Problem { kind: Kind, path: List<Pin> }
 spec fn is_flagged(problems: [Problem], design: Design, kind: Kind, from: Pin, to: Pin) -> Bool {
   any problem in problems {
     problem.kind == kind and is_chain(design.wiring, problem.path, from, to)
+  }
+}
+
+// Whether this problem's path is unbroken, and ends at this pin.
+spec fn ends_at(design: Design, problem: Problem, to: Pin) -> Bool {
+  problem.path.size > 0 and is_chain(design.wiring, problem.path, problem.path[0], to)
+}
+
+spec fn has_dead_end_at(problems: [Problem], design: Design, pin: Pin) -> Bool {
+  any problem in problems { problem.kind is :dead_end and ends_at(design, problem, pin) }
+}
+
+// Wherever a chain stops short, that's flagged. A label that reaches no other is flagged itself,
+// unless its chain stops short.
+spec fn flags_dead_end(problems: [Problem], design: Design, pin: Pin) -> Bool {
+  has_no_stop = every end: Pin {
+    not (are_connected(design.wiring, pin, end) and rules.stops_short(design, end))
+  }
+
+  if rules.stops_short(design, pin) or (rules.goes_nowhere(design, pin) and has_no_stop) {
+    has_dead_end_at(problems, design, pin)
   }
 }
 
@@ -49,6 +71,9 @@ pub fn find(design: Design) -> List<Problem> {
     }
   }
 
+  // Every dead end is flagged.
+  claim every pin: Pin { flags_dead_end(result, design, pin) }
+
   prove every a: Pin {
     every b: Pin {
       if are_connected(design.wiring, a, b) { are_connected(design.wiring, b, a) }
@@ -70,12 +95,14 @@ pub fn find(design: Design) -> List<Problem> {
 }
 
 fn other_problems(design: Design) -> List<Problem> {
+  claim every pin: Pin { flags_dead_end(result, design, pin) }
+
   nets = design.nets()
   var problems = nets.all.flat_map(traced => wrong_signals(design, traced))
   mark_crossed_pairs(design, nets, edit problems)
   problems.append(unequal_plugs(design))
   problems.append(pairs.separations(design, nets).map(path => Problem { kind: :split_pair, path }))
-  problems.append(nets.all.flat_map(traced => loose_ends(design, traced)))
+  problems.append(all_loose_ends(design, nets))
   problems
 }
 
@@ -129,17 +156,45 @@ fn have_changed_places(design: Design, nets: Nets, index: LabelIndex, from: Pin,
   })
 }
 
+fn all_loose_ends(design: Design, nets: Nets) -> List<Problem> {
+  proved require design.has_nets(nets)
+  claim every pin: Pin { flags_dead_end(result, design, pin) }
+
+  proof net.every_pin_is_in_a_net(design.wiring, nets)
+  prove every pin: Pin {
+    if rules.stops_short(design, pin) or rules.goes_nowhere(design, pin) {
+      design.wiring.has_pin(pin)
+    }
+  }
+
+  var found = List<Problem>()
+  for at, traced in nets.all {
+    invariant every done in nets.all[..at] {
+      every pin: Pin { not done.has(pin) or flags_dead_end(found, design, pin) }
+    }
+
+    found.append(loose_ends(design, traced))
+  }
+
+  found
+}
+
 // Finds where a net stops short, or else whether it lacks a second end or a supply.
 fn loose_ends(design: Design, traced: Net) -> List<Problem> {
+  proved require net.is_traced(traced, design.wiring), design.starts_at_source(traced)
+  claim every pin: Pin { not traced.has(pin) or flags_dead_end(result, design, pin) }
+
+  proof rules.start_tells_what_is_carried(design, traced)
+  proof net.members_are_connected(design.wiring, traced)
   role = design.labels.get(traced.start)?.role
   is_live = role is some(:supply | :load | :signal)
   pins = traced.pins()
   ends = pins.filter(pin => is_dead_end(design, pin, is_live))
   if not ends.is_empty() {
-    return ends.map(end => Problem { kind: :dead_end, path: path_ending_at(traced, end) })
+    return ends.map(end => Problem { kind: :dead_end, path: path_ending_at(design, traced, end) })
   }
 
-  if is_live and pins.count(pin => design.labels.has(pin)) == 1 {
+  if is_live and pins.all(pin => pin == traced.start or not design.labels.has(pin)) {
     return [Problem { kind: :dead_end, path: [traced.start] }]
   }
 
@@ -149,6 +204,8 @@ fn loose_ends(design: Design, traced: Net) -> List<Problem> {
 // A chain may stop at a labeled pin. One that carries nothing may also stop at an open plug, as
 // every wire of a loose cable does, but not run into a mated contact with nothing behind it.
 fn is_dead_end(design: Design, pin: Pin, is_live: Bool) -> Bool {
+  claim if is_live == rules.is_live(design, pin) { result == rules.stops_short(design, pin) }
+
   if design.labels.has(pin) or design.wiring.neighbors(pin).size != 1 { return false }
   is_live
     or (design.wiring.contact(pin) is some(opposite)
@@ -156,7 +213,11 @@ fn is_dead_end(design: Design, pin: Pin, is_live: Bool) -> Bool {
 }
 
 // A net may start at its dead end, and then the path comes from its far end.
-fn path_ending_at(traced: Net, end: Pin) -> List<Pin> {
+fn path_ending_at(design: Design, traced: Net, end: Pin) -> List<Pin> {
+  proved require net.follows(traced.visits, design.wiring), traced.has(end)
+  claim result.size > 0 and is_chain(design.wiring, result, result[0], end)
+
+  proof net.paths_are_chains(design.wiring, traced)
   if end != traced.start { return traced.path_to(end) }
   traced.path_to(traced.visits[traced.visits.size - 1].pin).reversed()
 }

@@ -20,6 +20,12 @@ pub type Wiring {
     every b: Pin { is_listed(@wires, a, b) == is_listed(@wires, b, a) }
   }
   claim every plug, socket in @mates { @mates.get(socket) == plug }
+  // No wire is listed twice at one end.
+  claim every _, ends in @wires {
+    every j in 0..ends.size {
+      every i in 0..j { ends[i] != ends[j] }
+    }
+  }
   // They name only pins and connectors that exist.
   claim every pin, ends in @wires { exists(@pin_counts, pin) and ends.size > 0 }
   claim every plug, _ in @mates { @pin_counts.has(plug) }
@@ -74,6 +80,7 @@ pub fn Wiring.contact(self, pin: Pin) -> Pin? {
 
 pub fn Wiring.neighbors(self, pin: Pin) -> List<Pin> {
   claim every other: Pin { result.has(other) == @joins(pin, other) }
+  claim result.size == @wired_to(pin).size + if @contact(pin) is none { 0 } else { 1 }
 
   var pins = copy @wired_to(pin)
   if @contact(pin) is some(opposite) { pins.push(opposite) }
