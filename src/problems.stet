@@ -48,6 +48,27 @@ spec fn flags_dead_end(problems: [Problem], design: Design, pin: Pin) -> Bool {
   }
 }
 
+// Whether this problem leads from one label to another that disagrees, and is called a crossed pair
+// exactly if it's one.
+spec fn is_signal_fault(design: Design, problem: Problem) -> Bool {
+  if problem.path.is_empty() { return false }
+  (from, to) = (problem.path[0], problem.path[problem.path.size - 1])
+  is_chain(design.wiring, problem.path, from, to)
+    and rules.disagree(design, from, to)
+    and problem.kind
+      == if rules.is_crossed(design, from, to) { :crossed_pair } else { :wrong_signal }
+}
+
+// Of two connected labels that disagree, at least one is flagged.
+spec fn flags_disagreement(problems: [Problem], design: Design, a: Pin, b: Pin) -> Bool {
+  if rules.disagree(design, a, b) {
+    any problem in problems {
+      is_signal_fault(design, problem)
+        and (ends_at(design, problem, a) or ends_at(design, problem, b))
+    }
+  }
+}
+
 // Returns the problems, the worst first.
 pub fn find(design: Design) -> List<Problem> {
   // Any connection between differently named supplies is flagged with its full path.
@@ -69,6 +90,11 @@ pub fn find(design: Design) -> List<Problem> {
         is_flagged(result, design, :wrong_power, a, b)
       }
     }
+  }
+
+  // Crossed pairs are flagged, and so are any other labels that disagree.
+  claim every a: Pin {
+    every b: Pin { flags_disagreement(result, design, a, b) }
   }
 
   // Every dead end is flagged.
@@ -96,10 +122,12 @@ pub fn find(design: Design) -> List<Problem> {
 
 fn other_problems(design: Design) -> List<Problem> {
   claim every pin: Pin { flags_dead_end(result, design, pin) }
+  claim every a: Pin {
+    every b: Pin { flags_disagreement(result, design, a, b) }
+  }
 
   nets = design.nets()
-  var problems = nets.all.flat_map(traced => wrong_signals(design, traced))
-  mark_crossed_pairs(design, nets, edit problems)
+  var problems = all_wrong_signals(design, nets)
   problems.append(unequal_plugs(design))
   problems.append(pairs.separations(design, nets).map(path => Problem { kind: :split_pair, path }))
   problems.append(all_loose_ends(design, nets))
@@ -116,8 +144,56 @@ fn unequal_plugs(design: Design) -> List<Problem> {
   })
 }
 
+fn all_wrong_signals(design: Design, nets: Nets) -> List<Problem> {
+  proved require design.has_nets(nets)
+  claim every problem in result { is_signal_fault(design, problem) }
+  claim every a: Pin {
+    every b: Pin { flags_disagreement(result, design, a, b) }
+  }
+
+  proof net.every_pin_is_in_a_net(design.wiring, nets)
+  index = design.labels.keys().group_by(pin => (pin.connector, design.labels[pin]))
+  var found = List<Problem>()
+  for at, traced in nets.all {
+    invariant every problem in found { is_signal_fault(design, problem) }
+    invariant every done in nets.all[..at] {
+      every a: Pin {
+        every b: Pin { not done.has(a) or flags_disagreement(found, design, a, b) }
+      }
+    }
+
+    found.append(wrong_signals(design, nets, index, traced))
+  }
+
+  found
+}
+
+// The labeled pins, by connector and label.
+type LabelIndex = Map<(ConnectorId, Label), List<Pin>>
+
+spec fn is_index_of(index: LabelIndex, labels: Map<Pin, Label>) -> Bool {
+  (every pin, label in labels {
+    index.get((pin.connector, label)) is some(pins) and pins.has(pin)
+  })
+    and every key, pins in index {
+      every pin in pins { pin.connector == key.0 and labels.get(pin) == key.1 }
+    }
+}
+
 // Finds the labels that disagree with the one that the net starts at.
-fn wrong_signals(design: Design, traced: Net) -> List<Problem> {
+fn wrong_signals(design: Design, nets: Nets, index: LabelIndex, traced: Net) -> List<Problem> {
+  proved require design.has_nets(nets), is_index_of(index, design.labels)
+  proved require net.is_traced(traced, design.wiring), design.starts_at_source(traced)
+  claim every problem in result { is_signal_fault(design, problem) }
+  claim every a: Pin {
+    every b: Pin {
+      not traced.has(a) or flags_disagreement(result, design, a, b)
+    }
+  }
+
+  proof rules.start_tells_what_is_carried(design, traced)
+  proof net.members_are_connected(design.wiring, traced)
+  proof net.paths_are_chains(design.wiring, traced)
   expected = design.labels.get(traced.start) else return []
 
   // In a net that has a supply, those are already flagged as power faults.
@@ -125,35 +201,44 @@ fn wrong_signals(design: Design, traced: Net) -> List<Problem> {
 
   traced.pins()
     .filter(pin => design.labels.get(pin) is some(label) and label != expected)
-    .map(pin => Problem { kind: :wrong_signal, path: traced.path_to(pin) })
-}
-
-// The labeled pins, by connector and label.
-type LabelIndex = Map<(ConnectorId, Label), List<Pin>>
-
-fn mark_crossed_pairs(design: Design, nets: Nets, edit wrong: List<Problem>) {
-  if wrong.is_empty() { return }
-
-  index = design.labels.keys().group_by(pin => (pin.connector, design.labels[pin]))
-  for edit problem in wrong {
-    if have_changed_places(design, nets, index, problem.start(), problem.end()) {
-      problem.kind = :crossed_pair
-    }
-  }
+    .map(pin => Problem {
+      kind: if have_changed_places(design, nets, index, traced.start, pin) {
+        :crossed_pair
+      } else {
+        :wrong_signal
+      },
+      path: traced.path_to(pin),
+    })
 }
 
 // Whether another net joins the same two connectors, with these two signals the other way round.
 fn have_changed_places(design: Design, nets: Nets, index: LabelIndex, from: Pin, to: Pin) -> Bool {
+  proved require design.has_nets(nets), is_index_of(index, design.labels)
+  claim result == rules.is_crossed(design, from, to)
+
   (sent, arrived) = (design.labels[from], design.labels[to])
   if sent.role is not :signal or arrived.role is not :signal { return false }
   if from.connector == to.connector { return false }
 
   candidates = index.get((from.connector, arrived)) else return false
+  prove every near, label in design.labels {
+    if near.connector == from.connector and label == arrived {
+      candidates.has(near) and net.is_net_of(nets.net_of(near), design.wiring, near)
+    }
+  }
+
   candidates.any(near => {
     other = nets.net_of(near)
-    not other.has(from)
-      and other.pins().any(far => far.connector == to.connector and design.labels.get(far) == sent)
+    not other.has(from) and has_label_at(design, other, to.connector, sent)
   })
+}
+
+fn has_label_at(design: Design, traced: Net, connector: ConnectorId, wanted: Label) -> Bool {
+  claim result == any pin, label in design.labels {
+    pin.connector == connector and label == wanted and traced.has(pin)
+  }
+
+  traced.pins().any(pin => pin.connector == connector and design.labels.get(pin) == wanted)
 }
 
 fn all_loose_ends(design: Design, nets: Nets) -> List<Problem> {

@@ -37,6 +37,34 @@ pub spec fn goes_nowhere(design: Design, pin: Pin) -> Bool {
     }
 }
 
+// Whether these connected pins have different labels, in a chain that has no supply.
+pub spec fn disagree(design: Design, a: Pin, b: Pin) -> Bool {
+  design.labels.get(a) is some(first)
+    and design.labels.get(b) is some(second)
+    and first != second
+    and are_connected(design.wiring, a, b)
+    and not carries(design, a, :supply)
+}
+
+// Whether another chain joins the connectors of these two signals, with them the other way round.
+pub spec fn is_crossed(design: Design, from: Pin, to: Pin) -> Bool {
+  design.labels.get(from) is some(sent)
+    and design.labels.get(to) is some(arrived)
+    and sent.role is :signal
+    and arrived.role is :signal
+    and from.connector != to.connector
+    and any near, near_label in design.labels {
+      near.connector == from.connector
+        and near_label == arrived
+        and not are_connected(design.wiring, near, from)
+        and any far, far_label in design.labels {
+          far.connector == to.connector
+            and far_label == sent
+            and are_connected(design.wiring, near, far)
+        }
+    }
+}
+
 // Whether `role` says what this pin carries, as the role of its net's start does.
 pub spec fn is_source_role(design: Design, pin: Pin, role: Role?) -> Bool {
   carries(design, pin, :supply) == (role is some(:supply))
