@@ -131,8 +131,10 @@ pub spec fn Nets.is_right_for(self, wiring: Wiring) -> Bool {
 }
 
 spec fn Nets.is_right_so_far(self, wiring: Wiring) -> Bool {
-  (every traced in @all { is_traced(traced, wiring) })
-    and every pin, number in @numbers { is_net_of(@all[number], wiring, pin) }
+  (every traced in @all { is_traced(traced, wiring) }) and every pin, number in @numbers {
+    is_net_of(@all[number], wiring, pin)
+      and every other: Pin { not @all[number].has(other) or @numbers.get(other) == number }
+  }
 }
 
 pub spec fn is_net_of(net: Net, wiring: Wiring, pin: Pin) -> Bool {
@@ -161,9 +163,6 @@ pub fn Nets.of(wiring: Wiring, pins: [Pin]) -> Nets {
     invariant nets.is_right_so_far(wiring)
     invariant every i in 0..at { nets.has(pins[i]) }
     invariant every traced in nets.all { starts_first(traced, pins) }
-    invariant every filed, _ in nets.numbers {
-      every other: Pin { not are_connected(wiring, filed, other) or nets.has(other) }
-    }
 
     if nets.numbers.has(pin) { continue }
     found = Net.of(wiring, pin)
@@ -173,8 +172,8 @@ pub fn Nets.of(wiring: Wiring, pins: [Pin]) -> Nets {
       }
     }
 
-    prove every i in 0..at { not found.has(pins[i]) } by {
-      if found.has(pins[i]) { connection_is_mutual(wiring, pin, pins[i]) }
+    prove every filed, _ in nets.numbers { not found.has(filed) } by {
+      if found.has(filed) { connection_is_mutual(wiring, pin, filed) }
     }
 
     number = nets.all.size
@@ -261,6 +260,12 @@ pub proof fn path_is_a_chain(wiring: Wiring, net: Net, pin: Pin) {
   route_is_chain(wiring, net.visits, net.positions[pin])
 }
 
+pub proof fn connection_is_reflexive(wiring: Wiring, pin: Pin) {
+  claim are_connected(wiring, pin, pin)
+
+  chain_connects(wiring, Chain { pins: [pin] }, pin, pin)
+}
+
 // It makes no difference which of two pins the engineer moves onto.
 pub proof fn connection_is_mutual(wiring: Wiring, a: Pin, b: Pin) {
   require are_connected(wiring, a, b)
@@ -330,7 +335,27 @@ pub proof fn every_pin_is_in_a_net(wiring: Wiring, nets: Nets) {
       any traced in nets.all { traced.has(pin) }
     }
   } by {
-    chain_connects(wiring, Chain { pins: [pin] }, pin, pin)
+    connection_is_reflexive(wiring, pin)
     prove nets.net_of(pin).has(pin)
   }
+}
+
+pub proof fn connected_pins_are_alike(wiring: Wiring, a: Pin, b: Pin) {
+  require are_connected(wiring, a, b)
+  claim every other: Pin {
+    are_connected(wiring, a, other) == are_connected(wiring, b, other)
+      and are_connected(wiring, other, a) == are_connected(wiring, other, b)
+  } by {
+    connected_pins_reach_the_same(wiring, a, b, other)
+    if are_connected(wiring, other, a) { connections_join_up(wiring, other, a, b) }
+    connection_is_mutual(wiring, a, b)
+    if are_connected(wiring, other, b) { connections_join_up(wiring, other, b, a) }
+  }
+}
+
+pub proof fn same_number_means_connected(wiring: Wiring, nets: Nets, a: Pin, b: Pin) {
+  require nets.is_right_for(wiring), nets.has(a), nets.has(b)
+  claim (nets.number_of(a) == nets.number_of(b)) == are_connected(wiring, a, b)
+
+  connection_is_reflexive(wiring, b)
 }

@@ -69,6 +69,17 @@ spec fn flags_disagreement(problems: [Problem], design: Design, a: Pin, b: Pin) 
   }
 }
 
+// One flag will do for two legs that are marked as a pair at several connectors.
+spec fn flags_split(problems: [Problem], design: Design, pin: Pin, partner: Pin) -> Bool {
+  if rules.is_split(design, pin, partner) {
+    any problem in problems {
+      problem.kind is :split_pair
+        and rules.shows_split(design, problem.path)
+        and rules.starts_on_legs(design, problem.path, pin, partner)
+    }
+  }
+}
+
 // Returns the problems, the worst first.
 pub fn find(design: Design) -> List<Problem> {
   // Any connection between differently named supplies is flagged with its full path.
@@ -96,6 +107,9 @@ pub fn find(design: Design) -> List<Problem> {
   claim every a: Pin {
     every b: Pin { flags_disagreement(result, design, a, b) }
   }
+
+  // Every pair whose legs are separated is flagged.
+  claim every pin, partner in design.partners { flags_split(result, design, pin, partner) }
 
   // Every dead end is flagged.
   claim every pin: Pin { flags_dead_end(result, design, pin) }
@@ -125,6 +139,8 @@ fn other_problems(design: Design) -> List<Problem> {
   claim every a: Pin {
     every b: Pin { flags_disagreement(result, design, a, b) }
   }
+
+  claim every pin, partner in design.partners { flags_split(result, design, pin, partner) }
 
   nets = design.nets()
   var problems = all_wrong_signals(design, nets)

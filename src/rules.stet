@@ -1,7 +1,7 @@
 // What each flag means, for claims to use. These speak only of labels, pairs and connections, and
 // call none of the code that looks for problems, so that one slip can't change both.
 import ./design { Design, Role }
-import ./net { Net, are_connected }
+import ./net { Net, are_connected, is_chain }
 import ./wiring { Pin }
 
 pub spec fn carries(design: Design, pin: Pin, role: Role) -> Bool {
@@ -65,6 +65,59 @@ pub spec fn is_crossed(design: Design, from: Pin, to: Pin) -> Bool {
     }
 }
 
+// Whether a wire on this pin is in no pair at either end, though its part has pairs marked.
+pub spec fn has_untwisted_wire(design: Design, pin: Pin) -> Bool {
+  part = design.connectors.get(pin.connector)?.part
+  (any paired, _ in design.partners { design.connectors.get(paired.connector)?.part == part })
+    and not design.partners.has(pin)
+    and any end in design.wiring.wired_to(pin) { not design.partners.has(end) }
+}
+
+// Whether this pin of one leg of a pair is away from the other leg, which `other` is on.
+pub spec fn is_apart(design: Design, pin: Pin, other: Pin) -> Bool {
+  is_alone = every near: Pin {
+    near.connector != pin.connector or not are_connected(design.wiring, other, near)
+  }
+
+  has_other_partner =
+    design.partners.get(pin) is some(partner) and not are_connected(design.wiring, other, partner)
+  is_signal = carries(design, pin, :signal) and not has_power(design, pin)
+  is_alone or has_other_partner or (is_signal and has_untwisted_wire(design, pin))
+}
+
+pub spec fn leaves(design: Design, own: Pin, other: Pin) -> Bool {
+  any pin: Pin {
+    are_connected(design.wiring, own, pin) and is_apart(design, pin, other)
+  }
+}
+
+// Whether the legs of these paired pins part. One that carries power may leave by itself.
+pub spec fn is_split(design: Design, a: Pin, b: Pin) -> Bool {
+  not are_connected(design.wiring, a, b)
+    and ((leaves(design, a, b) and leaves(design, b, a))
+      or (leaves(design, a, b) and not has_power(design, a))
+      or (leaves(design, b, a) and not has_power(design, b)))
+}
+
+// Whether this path leads from a pin of a split pair to where its leg is away from the other.
+pub spec fn shows_split(design: Design, path: [Pin]) -> Bool {
+  if path.is_empty() { return false }
+  (from, to) = (path[0], path[path.size - 1])
+  design.partners.get(from) is some(partner)
+    and is_chain(design.wiring, path, from, to)
+    and is_split(design, from, partner)
+    and is_apart(design, to, partner)
+}
+
+// Whether this path starts at a pair on the same two legs as `a` and `b`, in either order.
+pub spec fn starts_on_legs(design: Design, path: [Pin], a: Pin, b: Pin) -> Bool {
+  wiring = design.wiring
+  path.size > 0
+    and design.partners.get(path[0]) is some(partner)
+    and ((are_connected(wiring, path[0], a) and are_connected(wiring, partner, b))
+      or (are_connected(wiring, path[0], b) and are_connected(wiring, partner, a)))
+}
+
 // Whether `role` says what this pin carries, as the role of its net's start does.
 pub spec fn is_source_role(design: Design, pin: Pin, role: Role?) -> Bool {
   carries(design, pin, :supply) == (role is some(:supply))
@@ -81,4 +134,19 @@ pub proof fn start_tells_what_is_carried(design: Design, traced: Net) {
   }
 
   net.members_are_connected(design.wiring, traced)
+}
+
+// It makes no difference at which connector two legs are marked as a pair.
+pub proof fn split_is_about_legs(design: Design, a: Pin, b: Pin, c: Pin, d: Pin) {
+  require are_connected(design.wiring, a, c), are_connected(design.wiring, b, d)
+  claim is_split(design, a, b) == is_split(design, c, d)
+
+  net.connected_pins_are_alike(design.wiring, a, c)
+  net.connected_pins_are_alike(design.wiring, b, d)
+  prove has_power(design, a) == has_power(design, c)
+  prove has_power(design, b) == has_power(design, d)
+  prove every pin: Pin { is_apart(design, pin, b) == is_apart(design, pin, d) }
+  prove every pin: Pin { is_apart(design, pin, a) == is_apart(design, pin, c) }
+  prove leaves(design, a, b) == leaves(design, c, d)
+  prove leaves(design, b, a) == leaves(design, d, c)
 }
