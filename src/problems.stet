@@ -80,6 +80,33 @@ spec fn flags_split(problems: [Problem], design: Design, pin: Pin, partner: Pin)
   }
 }
 
+// A load that no supply reaches is flagged for that, or for a dead end.
+spec fn flags_unfed_load(problems: [Problem], design: Design, pin: Pin) -> Bool {
+  if rules.carries(design, pin, :load) and not rules.carries(design, pin, :supply) {
+    any problem in problems {
+      problem.kind is :no_supply | :dead_end
+        and problem.path.size > 0
+        and are_connected(design.wiring, pin, problem.path[problem.path.size - 1])
+    }
+  }
+}
+
+// Whether the path is unbroken, and what the problem says of its two ends is true.
+spec fn is_real(design: Design, problem: Problem) -> Bool {
+  if problem.path.is_empty() { return false }
+  (from, to) = (problem.path[0], problem.path[problem.path.size - 1])
+  is_chain(design.wiring, problem.path, from, to) and match problem.kind {
+    :short => rules.is_short(design, from, to)
+    :wrong_power => rules.is_wrong_power(design, from, to)
+    :crossed_pair | :wrong_signal => is_signal_fault(design, problem)
+    :pin_counts => rules.has_smaller_mate(design, from.connector)
+      and design.wiring.mates.get(from.connector) == to.connector
+    :split_pair => rules.shows_split(design, problem.path)
+    :no_supply => rules.carries(design, to, :load) and not rules.carries(design, to, :supply)
+    :dead_end => rules.stops_short(design, to) or rules.goes_nowhere(design, to)
+  }
+}
+
 // Returns the problems, the worst first.
 pub fn find(design: Design) -> List<Problem> {
   // Any connection between differently named supplies is flagged with its full path.
@@ -114,6 +141,11 @@ pub fn find(design: Design) -> List<Problem> {
   // Every dead end is flagged.
   claim every pin: Pin { flags_dead_end(result, design, pin) }
 
+  claim every pin, _ in design.labels { flags_unfed_load(result, design, pin) }
+
+  // Nothing is flagged that isn't so.
+  claim every problem in result { is_real(design, problem) }
+
   prove every a: Pin {
     every b: Pin {
       if are_connected(design.wiring, a, b) { are_connected(design.wiring, b, a) }
@@ -141,6 +173,8 @@ fn other_problems(design: Design) -> List<Problem> {
   }
 
   claim every pin, partner in design.partners { flags_split(result, design, pin, partner) }
+  claim every pin, _ in design.labels { flags_unfed_load(result, design, pin) }
+  claim every problem in result { is_real(design, problem) }
 
   nets = design.nets()
   var problems = all_wrong_signals(design, nets)
@@ -151,6 +185,8 @@ fn other_problems(design: Design) -> List<Problem> {
 }
 
 fn unequal_plugs(design: Design) -> List<Problem> {
+  claim every problem in result { is_real(design, problem) }
+
   counts = design.wiring.pin_counts
   design.plugs().filter_map(plug => {
     socket = try design.wiring.mates.get(plug)
@@ -261,6 +297,9 @@ fn all_loose_ends(design: Design, nets: Nets) -> List<Problem> {
   proved require design.has_nets(nets)
   claim every pin: Pin { flags_dead_end(result, design, pin) }
 
+  claim every pin, _ in design.labels { flags_unfed_load(result, design, pin) }
+  claim every problem in result { is_real(design, problem) }
+
   proof net.every_pin_is_in_a_net(design.wiring, nets)
   prove every pin: Pin {
     if rules.stops_short(design, pin) or rules.goes_nowhere(design, pin) {
@@ -274,6 +313,12 @@ fn all_loose_ends(design: Design, nets: Nets) -> List<Problem> {
       every pin: Pin { not done.has(pin) or flags_dead_end(found, design, pin) }
     }
 
+    invariant every done in nets.all[..at] {
+      every pin: Pin { not done.has(pin) or flags_unfed_load(found, design, pin) }
+    }
+
+    invariant every problem in found { is_real(design, problem) }
+
     found.append(loose_ends(design, traced))
   }
 
@@ -284,6 +329,8 @@ fn all_loose_ends(design: Design, nets: Nets) -> List<Problem> {
 fn loose_ends(design: Design, traced: Net) -> List<Problem> {
   proved require net.is_traced(traced, design.wiring), design.starts_at_source(traced)
   claim every pin: Pin { not traced.has(pin) or flags_dead_end(result, design, pin) }
+  claim every pin: Pin { not traced.has(pin) or flags_unfed_load(result, design, pin) }
+  claim every problem in result { is_real(design, problem) }
 
   proof rules.start_tells_what_is_carried(design, traced)
   proof net.members_are_connected(design.wiring, traced)
@@ -292,10 +339,23 @@ fn loose_ends(design: Design, traced: Net) -> List<Problem> {
   pins = traced.pins()
   ends = pins.filter(pin => is_dead_end(design, pin, is_live))
   if not ends.is_empty() {
-    return ends.map(end => Problem { kind: :dead_end, path: path_ending_at(design, traced, end) })
+    flags = ends.map(end => Problem { kind: :dead_end, path: path_ending_at(design, traced, end) })
+    prove flags[0].kind is :dead_end and traced.has(flags[0].path[flags[0].path.size - 1])
+    prove every at, flag in flags {
+      ends_at(design, flag, ends[at])
+        and rules.stops_short(design, ends[at])
+        and flag.kind is :dead_end
+    }
+
+    prove every flag in flags { is_real(design, flag) }
+    return flags
   }
 
+  prove traced.has(traced.start)
+  prove is_chain(design.wiring, [traced.start], traced.start, traced.start)
+
   if is_live and pins.all(pin => pin == traced.start or not design.labels.has(pin)) {
+    prove rules.goes_nowhere(design, traced.start)
     return [Problem { kind: :dead_end, path: [traced.start] }]
   }
 
@@ -346,5 +406,72 @@ pub fn Problem.describe(self, design: Design) -> Text {
     :pin_counts => "{with_count(design, @start())} mates with {with_count(design, @end())}"
     :no_supply => "{start} reaches no supply"
     :dead_end => if @path.size == 1 { "{start} goes nowhere" } else { "{start} stops at {end}" }
+  }
+}
+
+// What the engineer may rely on when the screen says that no problems were found. This is worded
+// without the rules for the flags, so that it doesn't share a mistake in them.
+pub proof fn a_design_with_no_problems_is_sound(design: Design) {
+  require find(design).is_empty()
+
+  // Connected labels have one name and one role, except that a supply may feed a load.
+  claim every a, first in design.labels {
+    every b, second in design.labels {
+      are_power = first.role is :supply | :load and second.role is :supply | :load
+      if are_connected(design.wiring, a, b) {
+        first.name == second.name and (first.role == second.role or are_power)
+      }
+    }
+  } by {
+    net.connected_pins_are_alike(design.wiring, a, b)
+    prove not rules.disagree(design, a, b) by {
+      prove flags_disagreement(find(design), design, a, b)
+    }
+
+    prove every source, label in design.labels {
+      if label.role is :supply and are_connected(design.wiring, a, source) {
+        are_connected(design.wiring, source, a) and are_connected(design.wiring, source, b)
+      }
+    } by {
+      net.connection_is_mutual(design.wiring, a, source)
+    }
+  }
+
+  // Every load is fed, and every supply and signal arrives at another label.
+  claim every pin, label in design.labels {
+    if label.role is not :spare {
+      any other, far in design.labels {
+        other != pin
+          and are_connected(design.wiring, pin, other)
+          and (label.role is not :load or far.role is :supply)
+      }
+    }
+  } by {
+    net.connection_is_reflexive(design.wiring, pin)
+    prove every end: Pin { not rules.stops_short(design, end) } by {
+      prove flags_dead_end(find(design), design, end)
+    }
+
+    prove flags_dead_end(find(design), design, pin)
+    prove flags_unfed_load(find(design), design, pin)
+  }
+
+  // Wherever a paired signal goes, its partner reaches the same connector.
+  claim every pin, partner in design.partners {
+    every far: Pin {
+      if design.labels.get(pin)?.role is some(:signal) and are_connected(design.wiring, pin, far) {
+        any near: Pin {
+          near.connector == far.connector and are_connected(design.wiring, partner, near)
+        }
+      }
+    }
+  } by {
+    prove not rules.is_split(design, pin, partner)
+    if are_connected(design.wiring, pin, partner) {
+      net.connected_pins_are_alike(design.wiring, pin, partner)
+    } else {
+      prove not rules.has_power(design, pin)
+      prove not rules.is_apart(design, far, partner)
+    }
   }
 }

@@ -2,7 +2,7 @@
 // call none of the code that looks for problems, so that one slip can't change both.
 import ./design { Design, Role }
 import ./net { Net, are_connected, is_chain }
-import ./wiring { Pin }
+import ./wiring { ConnectorId, Pin }
 
 pub spec fn carries(design: Design, pin: Pin, role: Role) -> Bool {
   any other, label in design.labels {
@@ -16,6 +16,29 @@ pub spec fn has_power(design: Design, pin: Pin) -> Bool {
 
 pub spec fn is_live(design: Design, pin: Pin) -> Bool {
   has_power(design, pin) or carries(design, pin, :signal)
+}
+
+// Whether these are supplies with different names.
+pub spec fn is_short(design: Design, a: Pin, b: Pin) -> Bool {
+  design.labels.get(a) is some(first)
+    and design.labels.get(b) is some(second)
+    and first.role is :supply
+    and second.role is :supply
+    and first.name != second.name
+}
+
+// Whether `from` is a supply, and `to` is a signal, a spare or a load of another name.
+pub spec fn is_wrong_power(design: Design, from: Pin, to: Pin) -> Bool {
+  design.labels.get(from) is some(source)
+    and design.labels.get(to) is some(target)
+    and source.role is :supply
+    and (target.role is :signal | :spare or (target.role is :load and target.name != source.name))
+}
+
+pub spec fn has_smaller_mate(design: Design, plug: ConnectorId) -> Bool {
+  counts = design.wiring.pin_counts
+  design.wiring.mates.get(plug) is some(socket)
+    and (counts.get(socket) else 0) < (counts.get(plug) else 0)
 }
 
 // Whether a chain stops at this unlabeled pin, and either is live or has run into a bare contact.
