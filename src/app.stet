@@ -32,6 +32,8 @@ pub type App {
   // Whether the path that's shown is that problem's, and not the cursor's.
   pub shows_problem: Bool = false,
 }
+  // Only a new revision is saved, so no change may go without one.
+  claim every method { identical(@sheet, old @sheet) or @revision > old @revision }
 
 pub fn App.new(take design: Design) -> App {
   cursor = design.parts.keys().first().map(part => first_row(design, part))
@@ -69,6 +71,8 @@ pub fn App.move_to_next_pin(edit self) {
 
 // Makes an edit as one step to undo. If any of it is refused, none of it is made.
 pub fn App.change(edit self, make: fn(edit Design) fails Refusal) {
+  claim if fails { identical(self, old self) }
+
   var draft = copy @design()
   make(edit draft)
   if draft == @design() { return }

@@ -23,11 +23,22 @@ Options is cli.Cli { file as "FILE" }
 const time_to_stop = 5s
 const save_interval = 250ms
 
+// Nothing is written but the design's file, a rescue copy and the checklist.
+claim never uses files except [files.read, DesignFile.save, storage.rescue, write_checklist]
+
 type State { screen: Screen, file: DesignFile, saved_revision: Int }
 
 fn State.has_unsaved_edits(self) -> Bool { @screen.app.revision != @saved_revision }
 
 fn State.save(edit self, path: Path) {
+  // Edits count as saved only once they're in the file.
+  claim if fails { @saved_revision == old @saved_revision }
+  claim if succeeds {
+    any DesignFile.save(_, target, design) returned _ {
+      target == path and identical(design, @screen.app.design())
+    }
+  }
+
   @file.save(path, @screen.app.design())
   @saved_revision = @screen.app.revision
 }
@@ -67,6 +78,11 @@ fn run_on_screen(edit state: State, path: Path, stem: Str) -> ui.Ending {
 
 // Returns whether the edits are in their file. If not, they're left wherever they can be.
 fn save_at_exit(edit state: State, path: Path, stem: Str) -> Bool {
+  claim if (old state).has_unsaved_edits() {
+    result == (State.save returned _)
+      and (result or storage.rescue returned _ or Console.print called)
+  }
+
   if not state.has_unsaved_edits() { return true }
   state.save(path) catch e {
     Log.line("pintopin: can't save: {e}")

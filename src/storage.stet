@@ -21,6 +21,13 @@ pub fn open(path: Path) -> (DesignFile, Design) {
 
 // Fails with `changed` if the file holds something that this program didn't read or write.
 pub fn DesignFile.save(edit self, path: Path, design: Design) {
+  claim never uses files except [file_changes.snapshot, Snapshot.replace_if_unchanged]
+  claim if succeeds {
+    any Snapshot.replace_if_unchanged(_, target, bytes) returned _ {
+      target == path and bytes == saved.encode(design).bytes
+    }
+  }
+
   if not @in_doubt.is_empty() {
     found = file_changes.snapshot(path)
     is_ours = found.bytes is some(bytes) and @in_doubt.any(tried => tried.value.bytes == bytes)
@@ -40,6 +47,9 @@ pub fn DesignFile.save(edit self, path: Path, design: Design) {
 
 // Saves the design in the working folder under a name that's free, and returns that name.
 pub fn rescue(stem: Str, design: Design) -> Text {
+  claim never uses files except [io.save_new]
+  claim if succeeds { io.save_new returned _ }
+
   var number = 1
   loop {
     name = "{stem}-{number}.unsaved.json"

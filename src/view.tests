@@ -1,7 +1,10 @@
 // A Session runs the view with no terminal.
+import random
 import ./checklist
 import ./design { Design }
 import ./helpers { Step, edited }
+import ./problems
+import ./rigs
 import ./saved
 
 const lander_file: [u8] = embed "../examples/lander.json"
@@ -289,4 +292,37 @@ test "clearing a pin that has already lost its wire isn't a step to undo" {
   var desk = lander()
   desk.press(right + "x" + down.repeat(9))
   expect desk.press("x").contains("Path of Tether.B:1") and desk.screen.app.revision == 1
+}
+
+// The pins that the path pane lists, from the top down.
+fn pins_in_path(screen: Str) -> List<Text> {
+  screen.lines().filter_map(line => {
+    pane = try line.cut_text("││").1
+    words = pane.cut_text("(also").0.words().list()
+    at = try words.find_where(word => word == "from" or word == "plug" or word == "wire")
+    Text(words[at + 1])
+  })
+}
+
+test "the screen shows each pin's connections, and each problem with its whole path" (seed: u64) {
+  set_time_limit(120s)
+  var rng = random.new(seed)
+  design = rigs.rig(edit rng)
+  colors = rigs.colors(design, rigs.matings(design))
+  var desk = Desk.new(design, (160, 64))
+  for pin, color in colors {
+    desk.screen.app.move_to(:pin(pin))
+    connected = colors.filter((_, other) => other == color).keys()
+    expect pins_in_path(desk.press("")).sorted()
+      == connected.map(other => design.pin_name(other)).sorted()
+  }
+
+  found = problems.find(design)
+  expect desk.press("")
+    .contains(if found.is_empty() { "None found." } else { "Problems: {found.size}" })
+  for at, problem in found {
+    screen = desk.press(if at == 0 { "\t\t" } else { down })
+    expect screen.contains("{problem.kind.title}: {problem.describe(design)}")
+    expect pins_in_path(screen) == problem.path.map(pin => design.pin_name(pin))
+  }
 }
