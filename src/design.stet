@@ -366,15 +366,7 @@ pub fn Design.set_wires(edit self, pin: Pin, ends: [Pin]) {
 
   for end in ends { @check_wire(pin, end) }
   @wiring.cut_wires(pin)
-  for at, end in ends {
-    invariant every a: Pin {
-      every b: Pin {
-        is_listed(@wiring.wires, a, b) == is_rewired(old @wiring, pin, ends[..at], a, b)
-      }
-    }
-
-    @wiring.add_wire(pin, end)
-  }
+  for end in ends { @wiring.add_wire(pin, end) }
 }
 
 pub fn Design.add_wire(edit self, from: Pin, to: Pin) {

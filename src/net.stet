@@ -336,7 +336,6 @@ pub proof fn every_pin_is_in_a_net(wiring: Wiring, nets: Nets) {
     }
   } by {
     connection_is_reflexive(wiring, pin)
-    prove nets.net_of(pin).has(pin)
   }
 }
 
@@ -347,9 +346,7 @@ pub proof fn connected_pins_are_alike(wiring: Wiring, a: Pin, b: Pin) {
       and are_connected(wiring, other, a) == are_connected(wiring, other, b)
   } by {
     connected_pins_reach_the_same(wiring, a, b, other)
-    if are_connected(wiring, other, a) { connections_join_up(wiring, other, a, b) }
     connection_is_mutual(wiring, a, b)
-    if are_connected(wiring, other, b) { connections_join_up(wiring, other, b, a) }
   }
 }
 

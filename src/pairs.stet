@@ -171,6 +171,7 @@ proof fn same_legs_split_alike(design: Design, nets: Nets, a: Pin, b: Pin, c: Pi
   claim (net.are_connected(design.wiring, a, c) and net.are_connected(design.wiring, b, d))
     or (net.are_connected(design.wiring, a, d) and net.are_connected(design.wiring, b, c))
 
+  // The two pairs have the same legs, either in the same order or the other way round.
   if nets.number_of(a) == nets.number_of(c) {
     net.same_number_means_connected(design.wiring, nets, a, c)
     net.same_number_means_connected(design.wiring, nets, b, d)
