@@ -100,6 +100,12 @@ fn Model.check_loose_ends(self, found: [Problem]) {
   expect of_kinds(found, [:dead_end]).map(problem => problem.end()).sorted()
     == @colors.keys().filter(pin => @is_dead_end(pin)).sorted()
 
+  // The path to where a chain stops comes from a label, if it has one.
+  for problem in of_kinds(found, [:dead_end]).filter(problem => @stops_short(problem.end())) {
+    expect problem.start() != problem.end()
+    expect @label(problem.start()) is not none or @labeled(problem.end()).is_empty()
+  }
+
   unfed = Set.of(@colors.filter((pin, _) => @lacks_a_supply(pin)).values())
   flagged = of_kinds(found, [:no_supply])
   expect flagged.map(problem => @colors[problem.start()]).sorted() == unfed.keys().sorted()

@@ -70,6 +70,17 @@ test "a supply and its return may not go separate ways" {
   expect separated(design) == ["Top.J1:1 Y.B:1"]
 }
 
+// NOTES.md has this as an open question.
+test "one leg of a power pair may be twisted with another wire, but not both" {
+  var design = chain(straight)
+  label(edit design, "Top.J1", :supply, "1=24V 2=GND")
+  pair(edit design, "Top.J1", [(1, 2)])
+  pair(edit design, "Lead.A", [(1, 3)])
+  expect separated(design).is_empty()
+  pair(edit design, "Lead.A", [(2, 4)])
+  expect separated(design) == ["Top.J1:1 Lead.A:1"]
+}
+
 test "a pin has one partner" {
   var design = chain("")
   pair(edit design, "Lead.A", [(1, 2), (1, 3)])
