@@ -10,6 +10,9 @@ SPEC.md is a short brief. These are the readings that the program takes, for the
   joined, so that no short hides behind the mismatch.
 - **Does the checklist follow the tables, or the labels?** The tables, since it checks that the
   hardware was built as written. It begins with any problems that are still flagged.
+- **Is a power pair split if just one of its legs is twisted with another wire?** No, since a shared
+  ground looks the same. So a 24V wire that's twisted with a spare, while its return runs untwisted
+  in the same cable, isn't flagged.
 
 ## Rules that must always hold
 1. Two pins are shown as connected exactly when a chain of wires and mated contacts joins them.
@@ -20,6 +23,8 @@ SPEC.md is a short brief. These are the readings that the program takes, for the
    a missing or an extra connection can't pass it.
 6. What I see is always about the table as it is now, and not as it was before my last edit.
 7. My table is never silently lost or overwritten.
+8. Every dead end, crossed pair and separated pair is flagged, and nothing is flagged that isn't so.
+9. An edit changes only the connections that it's about, and leaves nothing on a pin that's gone.
 
 ## Other rules
 - A connector has 1 to 999 pins, and mates with at most one other. It can't shrink past a pin that

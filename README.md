@@ -63,16 +63,51 @@ Label the equipment's pins from its data sheets, and give the two ends of a sign
 | Dead end | A chain stops short. If it's meant to end there, label that pin. |
 
 ## What's proved
-- The pins that are found for a pin's path are exactly those that a chain of wires and mated
-  contacts joins to it.
+**Connections**
+- Every pin has a net, and the pins in it are exactly those that a chain of wires and mated contacts
+  joins to that pin.
+
+**Flags.** NOTES.md words the rules, and src/rules.stet has them as the proofs read them.
 - Any two connected supplies with different names are in the list of problems, with an unbroken path
   from one to the other. So is any supply that reaches a signal, a spare or a load of another name.
+- Every dead end is in that list, and so is every split pair, at one of the places where it's marked.
+- Of any two connected labels that disagree and have no supply, at least one is in it. The flag says
+  "Crossed pair" exactly when the two signals that it names have changed places. With three or more
+  labels on a chain, it may name two that haven't, and then it says "Wrong signal".
+- Each problem in the list is true of the design, and its path is unbroken.
+- If the list is empty, connected labels agree, every load reaches a supply, every supply and signal
+  reaches another label, and a paired signal reaches no connector that its partner doesn't.
+
+**Edits**
+- Wires, labels, pairs and matings name only pins and connectors that exist. A wire stays inside one
+  part, and a pair is two pins of one connector, listed under both.
+- Wiring a pin, wiring straight through, mating and unplugging make and break just the connections
+  that they're asked to, and change nothing if they're refused.
+- Deleting a part or a connector takes what was on it, and leaves the rest. Resizing a connector
+  keeps every wire, mating, label and pair, though contacts come and go with its pins. No other edit
+  makes or breaks a connection.
 - Renaming a connector changes nothing but its name, and leaves the same pins connected.
-- Given the pins to probe, the checklist's plan leaves none out. The pins that it expects to ring
-  are connected, and the ones that it keeps apart aren't.
+
+**The checklist**
+- Given the pins to probe, its plan leaves none out. The pins that it expects to ring are connected,
+  and the ones that it keeps apart aren't.
+
+**The screen and the file**
 - The problems and the paths that are held for the screen belong to the design that's held with them.
+- Each edit, undo and redo gives the design a new revision. A save counts that as saved only after
+  it has written that design, by a call that refuses a file that has changed. If the save at exit
+  fails, it saves a copy under a free name, or else prints one. What those hold is only tested.
+
+The proofs are about calls that return, so they don't rule out a panic or running out of memory.
 
 ## What's only tested
-Drawing all of that on the screen, and turning keys into edits. Finding the other six kinds of
-problem. Choosing the checklist's setups and probes, and printing it. Saving and reading the file,
-including on a failing disk and with two copies open.
+- **Against a plain model, on made-up rigs:** that every pair of unequal plugs is flagged, that no
+  problem is listed twice, that a dead end's path starts at a label, and that the screen draws each
+  pin's net and each problem's path.
+- **By following the printed page with a simulated meter:** the checklist's setups, probes and text,
+  on rigs with equipment, harnesses and wrapped lines, built with missing, extra and swapped wires.
+- **Against a fresh copy of the file, after random keys and edits:** that the file reads back as the
+  same design, with the same problems, paths, screens and checklist.
+- **By examples:** turning keys into edits, which names, resizes and deletions are refused, setting
+  labels and pairs, undo, and the words of each problem. So are when a save is tried, and saving on a
+  failing disk or with two copies open.
