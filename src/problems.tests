@@ -71,6 +71,20 @@ test "a live branch that stops is flagged, though the other branch arrives" {
     == ["Dead end: Top.J1:1 (supply 24V) stops at Sub.J1:4"]
 }
 
+test "doubled power wires that end at one contact of an open plug are a dead end" {
+  var design = chain("A:1-B:1 A:2-B:1")
+  label(edit design, "Top.J1", :supply, "1=24V 2=24V")
+  design.unmate(connector(design, "Sub.J1"))
+  expect found(design) == ["Dead end: Top.J1:1 (supply 24V) stops at Lead.B:1"]
+}
+
+test "a splice's open branch is a dead end, in whatever shape its pins are joined" {
+  var design = powered("A:2-B:2")
+  _ = design.add_connector(part(design, "Lead"), "C", 1)
+  wire(edit design, "Lead", each("A:1-B:1 A:1-C:1", "A:1-C:1 C:1-B:1", "A:1-B:1 A:1-C:1 C:1-B:1"))
+  expect found(design) == ["Dead end: Top.J1:1 (supply 24V) stops at Lead.C:1"]
+}
+
 test "an unlabeled wire may end at an open plug or a spare, but not at a bare contact" {
   var design = chain("A:4-B:4")
   expect found(design)
