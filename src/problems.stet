@@ -456,6 +456,20 @@ pub proof fn a_design_with_no_problems_is_sound(design: Design) {
     prove flags_unfed_load(find(design), design, pin)
   }
 
+  // No supply, load or signal is left bare at an open plug, unless a label there says so.
+  claim every pin, label in design.labels {
+    every far: Pin {
+      is_open = not design.wiring.mates.has(far.connector)
+      if label.role is not :spare and are_connected(design.wiring, far, pin) and is_open {
+        design.labels.has(far)
+      }
+    }
+  } by {
+    prove not rules.stops_short(design, far) by { prove flags_dead_end(find(design), design, far) }
+
+    if far != pin { net.connected_pin_has_a_joint(design.wiring, far, pin) }
+  }
+
   // Wherever a paired signal goes, its partner reaches the same connector.
   claim every pin, partner in design.partners {
     every far: Pin {
