@@ -36,7 +36,8 @@ SPEC.md is a short brief. These are the readings that the program takes, for the
   looks the same when it's opened again.
 - `=` skips pins that are already wired to the other connector, so crossovers can be entered first.
 - A chain that carries a supply, a load or a signal is a dead end wherever it stops at an unlabeled
-  pin. Any other wire may stop at an open plug, but not at a bare mated contact.
+  pin. It stops at each pin of an open plug, however many wires meet there. Any other wire may stop
+  at an open plug, but not at a bare mated contact.
 - A label that reaches no other label is a dead end too. A chain isn't flagged for having no supply
   until its dead ends are mended.
 - Two signals are a crossed pair if they've changed places between the same two connectors. A signal

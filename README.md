@@ -76,7 +76,8 @@ Label the equipment's pins from its data sheets, and give the two ends of a sign
   labels on a chain, it may name two that haven't, and then it says "Wrong signal".
 - Each problem in the list is true of the design, and its path is unbroken.
 - If the list is empty, connected labels agree, every load reaches a supply, every supply and signal
-  reaches another label, and a paired signal reaches no connector that its partner doesn't.
+  reaches another label, nothing live reaches an unlabeled pin of an open plug, and a paired signal
+  reaches no connector that its partner doesn't.
 
 **Edits**
 - Wires, labels, pairs and matings name only pins and connectors that exist. A wire stays inside one

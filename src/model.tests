@@ -37,9 +37,9 @@ fn Model.is_live(self, pin: Pin) -> Bool { @carries(pin, [:supply, :load, :signa
 fn Model.has_power(self, pin: Pin) -> Bool { @carries(pin, [:supply, :load]) }
 
 fn Model.stops_short(self, pin: Pin) -> Bool {
+  if @contacts.all(contact => contact.0 != pin) { return @label(pin) is none and @is_live(pin) }
   [(_, next)] = (@wires + @contacts).filter(joint => joint.0 == pin) else return false
-  is_bare_contact = @contacts.has((pin, next)) and @wires.any(wire => wire.0 == next)
-  @label(pin) is none and (@is_live(pin) or is_bare_contact)
+  @label(pin) is none and (@is_live(pin) or @wires.any(wire => wire.0 == next))
 }
 
 fn Model.has_a_stop(self, pin: Pin) -> Bool { @net(pin).any(other => @stops_short(other)) }

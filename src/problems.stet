@@ -367,10 +367,10 @@ fn loose_ends(design: Design, traced: Net) -> List<Problem> {
 fn is_dead_end(design: Design, pin: Pin, is_live: Bool) -> Bool {
   claim if is_live == rules.is_live(design, pin) { result == rules.stops_short(design, pin) }
 
-  if design.labels.has(pin) or design.wiring.neighbors(pin).size != 1 { return false }
-  is_live
-    or (design.wiring.contact(pin) is some(opposite)
-      and not design.wiring.wired_to(opposite).is_empty())
+  if design.labels.has(pin) { return false }
+  is_wired = not design.wiring.wired_to(pin).is_empty()
+  opposite = design.wiring.contact(pin) else return is_wired and is_live
+  not is_wired and (is_live or not design.wiring.wired_to(opposite).is_empty())
 }
 
 // A net may start at its dead end, and then the path comes from its far end.

@@ -42,12 +42,13 @@ pub spec fn has_smaller_mate(design: Design, plug: ConnectorId) -> Bool {
 }
 
 // Whether a chain stops at this unlabeled pin, and either is live or has run into a bare contact.
+// It stops at any pin that touches nothing, however many wires meet there.
 pub spec fn stops_short(design: Design, pin: Pin) -> Bool {
   wires = design.wiring.wired_to(pin).size
   not design.labels.has(pin) and match design.wiring.contact(pin) {
     some(opposite) =>
       wires == 0 and (is_live(design, pin) or design.wiring.wired_to(opposite).size > 0)
-    none => wires == 1 and is_live(design, pin)
+    none => wires > 0 and is_live(design, pin)
   }
 }
 
