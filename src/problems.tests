@@ -166,3 +166,37 @@ test "a pair is crossed at each device, whichever end a leg is traced from" {
     "Dead end: Sub.J1:2 (signal TX-) stops at Lead.A:3",
   ]
 }
+
+// Lead crosses the pair, and also brings each leg out to a socket of its own on Tap.
+fn tapped(first: Str, second: Str) -> Design {
+  var design = Design.new()
+  _ = design.add_part("Tap", :equipment, [("J1", 1), ("J2", 1)])
+  add(edit design, "Top", :equipment, 2)
+  add(edit design, "Sub", :equipment, 2)
+  _ = design.add_part("Lead", :splice, [("A", 2), ("B", 2), ("C", 1), ("D", 1)])
+  wire(edit design, "Lead", "A:1-B:2 A:2-B:1 A:1-C:1 A:2-D:1")
+  for (plug, socket) in [("A", "Top.J1"), ("B", "Sub.J1"), ("C", "Tap.J1"), ("D", "Tap.J2")] {
+    mate(edit design, "Lead.{plug}", socket)
+  }
+
+  for end in ["Top.J1", "Sub.J1"] { label(edit design, end, :signal, "1=TX+ 2=TX-") }
+  label(edit design, "Tap.J1", :signal, "1={first}")
+  label(edit design, "Tap.J2", :signal, "1={second}")
+  design
+}
+
+test "a pair is crossed between two devices, though its legs are traced from a third" {
+  expect found(tapped("TX+", "TX-")) == [
+    "Crossed pair: Top.J1:1 (signal TX+) reaches Sub.J1:2 (signal TX-)",
+    "Crossed pair: Top.J1:2 (signal TX-) reaches Sub.J1:1 (signal TX+)",
+  ]
+}
+
+test "a crossed pair and a third name on the same legs are each flagged once" {
+  expect found(tapped("MON+", "MON-")) == [
+    "Crossed pair: Top.J1:1 (signal TX+) reaches Sub.J1:2 (signal TX-)",
+    "Crossed pair: Sub.J1:1 (signal TX+) reaches Top.J1:2 (signal TX-)",
+    "Wrong signal: Tap.J1:1 (signal MON+) reaches Top.J1:1 (signal TX+)",
+    "Wrong signal: Tap.J2:1 (signal MON-) reaches Sub.J1:1 (signal TX+)",
+  ]
+}
