@@ -59,12 +59,14 @@ spec fn is_signal_fault(design: Design, problem: Problem) -> Bool {
       == if rules.is_crossed(design, from, to) { :crossed_pair } else { :wrong_signal }
 }
 
-// Of two connected labels that disagree, at least one is flagged.
+// Of two connected labels that disagree, at least one is flagged, and as a crossed pair if they're
+// one.
 spec fn flags_disagreement(problems: [Problem], design: Design, a: Pin, b: Pin) -> Bool {
   if rules.disagree(design, a, b) {
     any problem in problems {
       is_signal_fault(design, problem)
         and (ends_at(design, problem, a) or ends_at(design, problem, b))
+        and (problem.kind is :crossed_pair or not rules.is_crossed(design, a, b))
     }
   }
 }
