@@ -71,9 +71,8 @@ Label the equipment's pins from its data sheets, and give the two ends of a sign
 - Any two connected supplies with different names are in the list of problems, with an unbroken path
   from one to the other. So is any supply that reaches a signal, a spare or a load of another name.
 - Every dead end is in that list, and so is every split pair, at one of the places where it's marked.
-- Of any two connected labels that disagree and have no supply, at least one is in it. The flag says
-  "Crossed pair" exactly when the two signals that it names have changed places. With three or more
-  labels on a chain, it may name two that haven't, and then it says "Wrong signal".
+- Of any two connected labels that disagree and have no supply, at least one is in it, and as a
+  "Crossed pair" if they're signals that have changed places.
 - Each problem in the list is true of the design, and its path is unbroken.
 - If the list is empty, connected labels agree, every load reaches a supply, every supply and signal
   reaches another label, nothing live reaches an unlabeled pin of an open plug, and a paired signal

@@ -135,11 +135,22 @@ fn Model.check_signals(self, found: [Problem]) {
   flagged = of_kinds(found, [:crossed_pair, :wrong_signal])
   for pin, _ in @design.labels {
     own = flagged.filter(problem => @colors[problem.start()] == @colors[pin])
-    right = own.first()?.start() else pin
+    ends = own.map(problem => problem.end())
+    right = of_kinds(own, [:wrong_signal]).first()?.start()
+      else @labeled(pin).first_where(other => not ends.has(other))
+      else panic("every label is flagged")
     wrong = @labeled(pin).filter(other => @label(other) != @label(right))
-    expect own.all(problem => problem.start() == right)
-    expect own.map(problem => problem.end()).sorted()
-      == if @carries(pin, [:supply]) { [] } else { wrong.sorted() }
+    expect of_kinds(own, [:wrong_signal]).all(problem => problem.start() == right)
+    expect ends.sorted() == if @carries(pin, [:supply]) { [] } else { wrong.sorted() }
+
+    for other in @labeled(pin).filter(other => @label(other) != @label(pin)) {
+      if @is_crossed(pin, other) and not @carries(pin, [:supply]) {
+        expect of_kinds(own, [:crossed_pair]).any(problem => [pin, other].has(problem.end()))
+        expect own.count(
+          problem => Set.of([problem.start(), problem.end()]) == Set.of([pin, other])
+        ) <= 1
+      }
+    }
   }
 
   for problem in flagged {

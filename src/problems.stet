@@ -253,16 +253,60 @@ fn wrong_signals(design: Design, nets: Nets, index: LabelIndex, traced: Net) -> 
   // In a net that has a supply, those are already flagged as power faults.
   if expected.role is :supply { return [] }
 
-  traced.pins()
-    .filter(pin => design.labels.get(pin) is some(label) and label != expected)
-    .map(pin => Problem {
-      kind: if have_changed_places(design, nets, index, traced.start, pin) {
-        :crossed_pair
-      } else {
-        :wrong_signal
-      },
-      path: traced.path_to(pin),
-    })
+  wrong = traced.pins().filter(pin => design.labels.get(pin) is some(label) and label != expected)
+  flags = wrong.map(pin => signal_fault(design, nets, index, traced, pin))
+  prove every a: Pin {
+    every b: Pin { not traced.has(a) or flags_disagreement(flags, design, a, b) }
+  } by {
+    if traced.has(a) and rules.disagree(design, a, b) {
+      rules.crossing_is_mutual(design, a, b)
+      rules.crossing_is_mutual(design, b, a)
+      prove traced.has(b) and are_connected(design.wiring, b, a)
+      is_at_b =
+        design.labels[b] != expected and is_told_from(design.labels[a], design.labels[b], expected)
+      prove if is_at_b { wrong.has(b) } else { wrong.has(a) }
+    }
+  }
+
+  flags
+}
+
+// Flags a pin whose label differs from the one at the start of its net. If it's crossed with
+// another pin, the path comes from there, since the start may be on a different branch.
+fn signal_fault(design: Design, nets: Nets, index: LabelIndex, traced: Net, to: Pin) -> Problem {
+  proved require design.has_nets(nets), is_index_of(index, design.labels)
+  proved require net.is_traced(traced, design.wiring), rules.disagree(design, traced.start, to)
+  claim is_signal_fault(design, result) and ends_at(design, result, to)
+  claim every from, sent in design.labels {
+    is_told = is_told_from(sent, design.labels[to], design.labels[traced.start])
+    if traced.has(from) and is_told and rules.is_crossed(design, from, to) {
+      result.kind is :crossed_pair
+    }
+  }
+
+  proof net.members_are_connected(design.wiring, traced)
+  (expected, arrived) = (design.labels[traced.start], design.labels[to])
+  crossed_with = traced.pins().first_where(from => {
+    design.labels.get(from) is some(sent)
+      and is_told_from(sent, arrived, expected)
+      and have_changed_places(design, nets, index, from, to)
+  })
+
+  if crossed_with is some(from) {
+    leg = Net.of(design.wiring, from)
+    proof net.connected_pins_are_alike(design.wiring, traced.start, from)
+    proof net.path_is_a_chain(design.wiring, leg, to)
+    return Problem { kind: :crossed_pair, path: leg.path_to(to) }
+  }
+
+  proof net.path_is_a_chain(design.wiring, traced, to)
+  prove traced.has(traced.start)
+  Problem { kind: :wrong_signal, path: traced.path_to(to) }
+}
+
+// Whether a crossing of these labels is reported from `sent`, so that it isn't listed both ways.
+fn is_told_from(sent: Label, arrived: Label, expected: Label) -> Bool {
+  sent == expected or sent.name < arrived.name
 }
 
 // Whether another net joins the same two connectors, with these two signals the other way round.

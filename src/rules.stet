@@ -172,3 +172,25 @@ pub proof fn split_is_about_legs(design: Design, a: Pin, b: Pin, c: Pin, d: Pin)
   prove leaves(design, a, b) == leaves(design, c, d)
   prove leaves(design, b, a) == leaves(design, d, c)
 }
+
+// It makes no difference from which end two signals are seen to have changed places.
+pub proof fn crossing_is_mutual(design: Design, a: Pin, b: Pin) {
+  claim if are_connected(design.wiring, a, b) and is_crossed(design, a, b) {
+    is_crossed(design, b, a)
+  }
+
+  if are_connected(design.wiring, a, b) {
+    net.connected_pins_are_alike(design.wiring, a, b)
+    prove every near: Pin {
+      every far: Pin {
+        if are_connected(design.wiring, near, far) {
+          are_connected(design.wiring, far, near)
+            and are_connected(design.wiring, near, a) == are_connected(design.wiring, far, b)
+        }
+      }
+    } by {
+      net.connection_is_mutual(design.wiring, near, far)
+      net.connected_pins_are_alike(design.wiring, near, far)
+    }
+  }
+}
