@@ -145,6 +145,18 @@ test "a rig can be entered from nothing" {
   expect shows(desk.press("m\r"), ["B: 2 pins, open", "stops at Lead.B:2"])
 }
 
+test "typing a plug's whole name mates that plug, though an earlier name contains it" {
+  var desk = Desk.new(Design.new())
+  desk.press("ncBattery\r2\rnsY\r2\rneLamp\r2\r")
+  expect desk.press("mY.A\r").contains("J1: 2 pins, mates Y.A")
+}
+
+test "typing the name of a plug that's taken doesn't mate another in its place" {
+  var desk = lander()
+  screen = desk.press("ncBattery\r8\rneProbe\r8\rmY.A\r")
+  expect shows(screen, ["J1: 8 pins, open", "Y.A already mates with Tether.B."])
+}
+
 test "renaming a connector or a part changes only the names on the screen" {
   var desk = lander()
   before = desk.press(right)
