@@ -157,6 +157,39 @@ test "typing the name of a plug that's taken doesn't mate another in its place" 
   expect shows(screen, ["J1: 8 pins, open", "Y.A already mates with Tether.B."])
 }
 
+// Parts and connectors whose names contain one another, in any order, with some of them mated.
+fn nested_names(edit rng: random.Rng) -> Design {
+  var design = Design.new(), parts = ["Y", "Battery", "C1", "DC1"], plugs = ["J1", "J10"]
+  rng.shuffle(edit parts)
+  for name in parts {
+    rng.shuffle(edit plugs)
+    _ = design.add_part(name, :cable, plugs.map(plug => (plug, 2)))
+  }
+
+  var ids = design.plugs()
+  rng.shuffle(edit ids)
+  for at in 0..rng.below(3) { design.mate(ids[2 * at], ids[2 * at + 1]) }
+  design
+}
+
+test "a plug that's named in full is mated if it's free, and else nothing changes" (seed: u64) {
+  set_time_limit(120s)
+  var rng = random.new(seed)
+  before = nested_names(edit rng)
+  ids = before.plugs()
+  (plug, named) = (ids[rng.below(ids.size)], ids[rng.below(ids.size)])
+  name = before.connector_name(named)
+
+  var desk = Desk.new(before)
+  desk.screen.app.move_to(:heading(plug))
+  desk.press("m{if rng.below(2) == 0 { name } else { name.lower_ascii() }}\r")
+  if named == plug or before.wiring.mates.has(named) {
+    expect desk.screen.app.design() == before
+  } else {
+    expect desk.screen.app.design().wiring.mates.get(plug) == named
+  }
+}
+
 test "renaming a connector or a part changes only the names on the screen" {
   var desk = lander()
   before = desk.press(right)
