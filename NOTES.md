@@ -34,6 +34,8 @@ SPEC.md is a short brief. These are the readings that the program takes, for the
   or `,`. Labels are compared exactly, so supplies called `5V` and `5v` are a short.
 - Wires, plugs and problems are listed in the order of the tables, and not of the edits, so a design
   looks the same when it's opened again.
+- `m` lists the open connectors whose names contain what's typed. One that's named in full comes
+  first, and is refused if it's taken.
 - `=` skips pins that are already wired to the other connector, so crossovers can be entered first.
 - A chain that carries a supply, a load or a signal is a dead end wherever it stops at an unlabeled
   pin. It stops at each pin of an open plug, however many wires meet there. Any other wire may stop

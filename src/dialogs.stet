@@ -87,6 +87,7 @@ fn show_kinds(edit app: App, changed: PartId?) -> Dialog? {
 }
 
 // Lists the open connectors that match. A plug that's mated can also be unplugged, which is none.
+// One that's named in full comes first even if it's taken, so that Enter never mates another.
 fn mate_options(design: Design, choice: MateChoice) -> List<ConnectorId?> {
   wanted = unicode.name_key(choice.filter)
   var options = List<ConnectorId?>()
@@ -95,8 +96,13 @@ fn mate_options(design: Design, choice: MateChoice) -> List<ConnectorId?> {
   // A part is seldom plugged into itself, so its own connectors come last.
   own_part = design.part_of(choice.plug)
   for id in design.plugs().sorted_by(id => design.part_of(id) == own_part) {
+    name = unicode.name_key(design.connector_name(id))
     is_open = id != choice.plug and not design.wiring.mates.has(id)
-    if is_open and unicode.name_key(design.connector_name(id)).contains(wanted) { options.push(id) }
+    if name == wanted {
+      options.insert(0, id)
+    } else if is_open and name.contains(wanted) {
+      options.push(id)
+    }
   }
 
   options
@@ -104,7 +110,8 @@ fn mate_options(design: Design, choice: MateChoice) -> List<ConnectorId?> {
 
 fn option_text(design: Design, option: ConnectorId?) -> Text {
   id = option else return "nothing: unplug it"
-  "{design.connector_name(id)}, {design.wiring.pin_counts[id].with_noun("pin", "pins")}"
+  taken = design.wiring.mates.get(id).map(other => ", mates {design.connector_name(other)}") else ""
+  "{design.connector_name(id)}, {design.wiring.pin_counts[id].with_noun("pin", "pins")}{taken}"
 }
 
 fn show_mates(edit app: App, take before: MateChoice) -> Dialog? {
