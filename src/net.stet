@@ -281,10 +281,6 @@ pub proof fn connection_is_mutual(wiring: Wiring, a: Pin, b: Pin) {
 pub proof fn connected_pin_has_a_joint(wiring: Wiring, a: Pin, b: Pin) {
   require a != b, are_connected(wiring, a, b)
   claim any next: Pin { wiring.joins(a, next) }
-
-  prove every chain: Chain {
-    if is_chain(wiring, chain.pins, a, b) { wiring.joins(a, chain.pins[1]) }
-  }
 }
 
 proof fn connections_join_up(wiring: Wiring, a: Pin, b: Pin, c: Pin) {

@@ -190,7 +190,6 @@ pub proof fn crossing_is_mutual(design: Design, a: Pin, b: Pin) {
       }
     } by {
       net.connection_is_mutual(design.wiring, near, far)
-      net.connected_pins_are_alike(design.wiring, near, far)
     }
   }
 }
