@@ -12,7 +12,15 @@ SPEC.md is a short brief. These are the readings that the program takes, for the
   hardware was built as written. It begins with any problems that are still flagged.
 - **Is a power pair split if just one of its legs is twisted with another wire?** No, since a shared
   ground looks the same. So a 24V wire that's twisted with a spare, while its return runs untwisted
-  in the same cable, isn't flagged.
+  in the same cable, isn't flagged. The other choice is to flag it, and with it any device whose one
+  ground pin is paired with a different rail.
+- **Is a branch that ends in a loop a dead end?** No, since a loopback plug looks the same. So two
+  24V wires that run into a device, and are only bridged there, aren't flagged as long as their
+  chain has another label.
+- **Does a short need a flag for every two pins, or just for every two names?** Every two pins, each
+  with its path. One short between two rails of 64 supply pins each takes 0.1 s and 55 MB. With 250
+  each it takes 2 s and 2 GB, and with 500 each, 17 s and 15 GB. A flag for every two names would
+  stay small, but wouldn't list each pin.
 
 ## Rules that must always hold
 1. Two pins are shown as connected exactly when a chain of wires and mated contacts joins them.
@@ -56,3 +64,4 @@ SPEC.md is a short brief. These are the readings that the program takes, for the
   says so. Edits that still can't be saved at exit go to `NAME-1.unsaved.json` in the working folder,
   or are printed if that fails too. The exit code is then 1.
 - A file that isn't a valid design is refused and left alone.
+- A symbolic link in the working folder that leads out of it is refused. Name the file itself.

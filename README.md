@@ -71,6 +71,8 @@ Label the equipment's pins from its data sheets, and give the two ends of a sign
 - Any two connected supplies with different names are in the list of problems, with an unbroken path
   from one to the other. So is any supply that reaches a signal, a spare or a load of another name.
 - Every dead end is in that list, and so is every split pair, at one of the places where it's marked.
+  A branch that ends in a loop of mated pins doesn't count as a dead end, and a power pair isn't
+  split if only one leg strays. NOTES.md has both as open questions.
 - Of any two connected labels that disagree and have no supply, at least one is in it, and as a
   "Crossed pair" if they're signals that have changed places.
 - Each problem in the list is true of the design, and its path is unbroken.
@@ -108,6 +110,7 @@ The proofs are about calls that return, so they don't rule out a panic or runnin
   on rigs with equipment, harnesses and wrapped lines, built with missing, extra and swapped wires.
 - **Against a fresh copy of the file, after random keys and edits:** that the file reads back as the
   same design, with the same problems, paths, screens and checklist.
+- **On made-up names that contain one another:** that `m` mates the plug that's named in full.
 - **By examples:** turning keys into edits, which names, resizes and deletions are refused, setting
   labels and pairs, undo, and the words of each problem. So are when a save is tried, and saving on a
   failing disk or with two copies open.
