@@ -58,6 +58,21 @@ pub fn chain(wires: Str) -> Design {
   design
 }
 
+// Top.J1 mates with Tether.A, and Tether.B with End.J1. Tether is wired straight through, and End
+// has a load for each of Top's supplies.
+pub fn tethered(count: PinNumber, supplies: Str) -> Design {
+  var design = Design.new()
+  add(edit design, "Top", :equipment, count)
+  add(edit design, "Tether", :cable, count)
+  add(edit design, "End", :equipment, count)
+  design.wire_straight(connector(design, "Tether.A"), connector(design, "Tether.B"))
+  mate(edit design, "Top.J1", "Tether.A")
+  mate(edit design, "Tether.B", "End.J1")
+  label(edit design, "Top.J1", :supply, supplies)
+  label(edit design, "End.J1", :load, supplies)
+  design
+}
+
 // Generated edits pick from whatever the design has by then.
 pub type Pick = Int where 0 <= it < 12
 pub type Count = Int where 1 <= it <= 3

@@ -1,5 +1,6 @@
 import ./design { Role }
-import ./helpers { add, chain, connector, label, mate, pair, part, wire }
+import ./helpers { add, chain, connector, label, mate, pair, part, tethered, wire }
+import ./wiring { PinNumber }
 
 fn found(design: Design) -> List<Text> {
   find(design).map(problem => "{problem.kind.title}: {problem.describe(design)}")
@@ -135,6 +136,32 @@ test "a split pair says where its legs part" {
   pair(edit design, "Top.J1", [(1, 2)])
   pair(edit design, "Lead.A", [(1, 3)])
   expect found(design)[0] == "Split pair: Top.J1:1 (signal TX+) parts from pin 2 at Lead.A:1"
+}
+
+test "a power pair is split if a cable twists one leg with another wire and leaves the other loose" {
+  var design = tethered(3, "1=24V 2=GND")
+  third = each(Role.spare, Role.signal)
+  for end in ["Top.J1", "End.J1"] {
+    label(edit design, end, third, "3=TRIG")
+    pair(edit design, end, [(1, 2)])
+  }
+
+  for end in ["Tether.A", "Tether.B"] { pair(edit design, end, [(1, 3)]) }
+  expect found(design) == ["Split pair: Top.J1:1 (supply 24V) parts from pin 2 at Tether.A:1"]
+  for end in ["Tether.A", "Tether.B"] { pair(edit design, end, [(1, 2)]) }
+  expect found(design).is_empty()
+}
+
+test "a ground that two rails share isn't a split" {
+  var design = tethered(4, "1=24V 2=GND 3=12V 4=GND")
+  wire(edit design, "Top", "J1:2-J1:4")
+  both: List<(PinNumber, PinNumber)> = [(1, 2), (3, 4)]
+  (in_tether, at_end) =
+    each((both[..], both[..]), (both[..1], both[..]), (both[..0], both[..]), (both[..], both[1..]))
+  pair(edit design, "Top.J1", both)
+  for end in ["Tether.A", "Tether.B"] { pair(edit design, end, in_tether) }
+  pair(edit design, "End.J1", at_end)
+  expect found(design).is_empty()
 }
 
 test "a signal swapped with a spare, or a load with a load, isn't a crossed pair" {
