@@ -79,12 +79,34 @@ fn Model.is_apart(self, pin: Pin, other: Pin) -> Bool {
     and @wires.any(wire => wire.0 == pin and not pairs.has(wire.1))
 }
 
-fn Model.is_split(self, first: Pin, second: Pin) -> Bool {
+fn Model.go_different_ways(self, first: Pin, second: Pin) -> Bool {
   leaving = [(first, second), (second, first)].filter(
     ((own, other)) => @net(own).any(pin => @is_apart(pin, other))
   )
+  leaving.size == 2 or leaving.any(((own, _)) => not @has_power(own))
+}
+
+// Whether a cable, an adapter or a splice has both legs on this pin's connector, twists all that
+// this pin's leg has there with something else, and never twists the two together.
+fn Model.is_twisted_away(self, pin: Pin, other: Pin) -> Bool {
+  (pairs, own_leg, other_leg) = (@design.partners, @net(pin), @net(other))
+  home = @design.part_of(pin.connector)
+  here = @design.wiring.pins_of(pin.connector)
+  @design.parts[home].kind is :cable | :adapter | :splice
+    and here.any(near => other_leg.has(near))
+    and here
+      .filter(near => own_leg.has(near))
+      .all(near => pairs.get(near) is some(partner) and not other_leg.has(partner))
+    and not pairs.any((a, b) => {
+      @design.part_of(a.connector) == home and own_leg.has(a) and other_leg.has(b)
+    })
+}
+
+fn Model.is_split(self, first: Pin, second: Pin) -> Bool {
   @colors[first] != @colors[second]
-    and (leaving.size == 2 or leaving.any(((own, _)) => not @has_power(own)))
+    and (@go_different_ways(first, second)
+      or @net(first).any(pin => @is_twisted_away(pin, second))
+      or @net(second).any(pin => @is_twisted_away(pin, first)))
 }
 
 fn Model.legs(self, pin: Pin) -> (Int, Int) {
@@ -165,10 +187,16 @@ fn Model.check_pairs(self, found: [Problem]) {
   expect flagged.map(problem => @legs(problem.start())).sorted()
     == Set.of(split.keys().map(pin => @legs(pin))).keys().sorted()
 
-  // A path ends at the first place where the legs are apart.
+  // A path ends at the first place where the legs are apart, or else where one is twisted away.
   for problem in flagged {
     partner = @design.partners[problem.start()]
-    expect problem.path.find_where(pin => @is_apart(pin, partner)) == problem.path.size - 1
+    shown_at = if @go_different_ways(problem.start(), partner) {
+      problem.path.find_where(pin => @is_apart(pin, partner))
+    } else {
+      problem.path.find_where(pin => @is_twisted_away(pin, partner))
+    }
+
+    expect shown_at == problem.path.size - 1
   }
 }
 
@@ -199,6 +227,11 @@ test "a rig has the flags that the model gives, and no others" (seed: u64) {
   for _ in 0..10 { check(rigs.rig(edit rng)) }
 }
 
+test "so does a rig whose supplies take several pins" (seed: u64) {
+  var rng = random.new(seed)
+  for _ in 0..5 { check(rigs.power_rig(edit rng)) }
+}
+
 test "so does whatever is edited" (steps: List<Step>) { check(edited(steps)) }
 
 test "the made-up rigs have every kind of problem, and some have none" {
@@ -212,4 +245,16 @@ test "the made-up rigs have every kind of problem, and some have none" {
   }
 
   expect counts.size == Kind.all.size + 1 and counts.all((_, count) => count >= 10)
+}
+
+test "many of those with several pins for a supply have a pair that's only twisted away" {
+  var rng = random.new(1), count = 0
+  for _ in 0..300 {
+    model = Model.of(rigs.power_rig(edit rng))
+    count += model.design.partners.count((a, b) => {
+      a < b and model.is_split(a, b) and not model.go_different_ways(a, b)
+    })
+  }
+
+  expect count >= 10
 }

@@ -534,4 +534,32 @@ pub proof fn a_design_with_no_problems_is_sound(design: Design) {
       prove not rules.is_apart(design, far, partner)
     }
   }
+
+  // Where both legs of any pair enter a cable, an adapter or a splice, neither is just twisted with
+  // something else. It has an unpaired pin there too, or that part twists the two legs together.
+  claim every pin, partner in design.partners {
+    every own: Pin {
+      every other: Pin {
+        part = design.connectors.get(own.connector)?.part
+        is_harness = part is some(id) and design.parts.get(id)?.kind != some(:equipment)
+        are_legs = are_connected(design.wiring, pin, own)
+          and are_connected(design.wiring, partner, other)
+          and not are_connected(design.wiring, pin, partner)
+        if is_harness and are_legs and own.connector == other.connector {
+          (any loose: Pin {
+            loose.connector == own.connector
+              and are_connected(design.wiring, pin, loose)
+              and not design.partners.has(loose)
+          })
+            or any a, b in design.partners {
+              design.connectors.get(a.connector)?.part == part
+                and are_connected(design.wiring, pin, a)
+                and are_connected(design.wiring, partner, b)
+            }
+        }
+      }
+    }
+  } by {
+    prove not rules.is_split(design, pin, partner)
+  }
 }

@@ -141,3 +141,57 @@ pub fn rig(edit rng: Rng) -> Design {
 
   design
 }
+
+const rail_labels: List<(Role, Text)> = [
+  (:supply, "24V"),
+  (:supply, "24V"),
+  (:supply, "GND"),
+  (:supply, "GND"),
+  (:supply, "12V"),
+  (:spare, ""),
+]
+
+// A rig whose supplies take several pins each, with pairs marked at random and a few stray wires.
+pub fn power_rig(edit rng: Rng) -> Design {
+  var design = Design.new()
+  count = 3 + rng.below(4)
+  attach(edit design, edit rng, :equipment, count)
+  for _ in 0..=rng.below(3) {
+    attach(edit design, edit rng, pick(edit rng, Kind.all), count)
+  }
+
+  // This connector comes early in the tables, though it's the last to be added.
+  top = part(design, "P0")
+  late = design.add_connector(top, "X", count)
+  if rng.below(2) == 0 {
+    design.mate(late, pick(edit rng, open_plugs(design))) catch _ {}
+  }
+
+  labels = List.filled_by(count, _ => pick(edit rng, rail_labels))
+  for pin in design.pins() {
+    owner = design.part_of(pin.connector)
+    if design.parts[owner].kind is not :equipment { continue }
+    (role, name) = labels[pin.number - 1]
+    is_load = role is :supply and owner != top and rng.below(3) > 0
+    design.set_label(pin, if is_load { :load } else { role }, name)
+  }
+
+  own = design.connectors_of(top).flat_map(id => design.wiring.pins_of(id))
+  for _ in 0..2 * own.size {
+    (from, to) = (pick(edit rng, own), pick(edit rng, own))
+    if from != to and design.labels[from] == design.labels[to] { design.add_wire(from, to) }
+  }
+
+  // An edit that's refused leaves the rig as it was.
+  for _ in 0..rng.below(12) {
+    (pin, beside) = pick_two_pins(design, edit rng)
+    design.pair(pin, beside.number) catch _ {}
+  }
+
+  for _ in 0..rng.below(4) {
+    (pin, beside) = pick_two_pins(design, edit rng)
+    design.add_wire(pin, beside) catch _ {}
+  }
+
+  design
+}
