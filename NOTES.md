@@ -10,10 +10,6 @@ SPEC.md is a short brief. These are the readings that the program takes, for the
   joined, so that no short hides behind the mismatch.
 - **Does the checklist follow the tables, or the labels?** The tables, since it checks that the
   hardware was built as written. It begins with any problems that are still flagged.
-- **Is a power pair split if just one of its legs is twisted with another wire?** No, since a shared
-  ground looks the same. So a 24V wire that's twisted with a spare, while its return runs untwisted
-  in the same cable, isn't flagged. The other choice is to flag it, and with it any device whose one
-  ground pin is paired with a different rail.
 - **Is a branch that ends in a loop a dead end?** No, since a loopback plug looks the same. So two
   24V wires that run into a device, and are only bridged there, aren't flagged as long as their
   chain has another label.
@@ -56,7 +52,12 @@ SPEC.md is a short brief. These are the readings that the program takes, for the
   else there. It's also split where a signal takes an unpaired wire in a part that has pairs. A part
   with no pairs marked isn't held to that.
 - A leg that carries power may branch off alone or be paired with something else, as a shared ground
-  is, as long as its partner never does either. Two paired pins that are connected aren't a split.
+  is, as long as its partner never does either, and it isn't twisted away. Two paired pins that are
+  connected aren't a split.
+- A leg is twisted away where both legs reach one connector of a cable, an adapter or a splice, every
+  pin that it has there is paired with something other than the other leg (even with itself), and
+  that part nowhere pairs the two legs. Equipment isn't held to that. If nothing else splits the
+  pair, the flag's path runs along that leg to the nearest such pin.
 - The checklist tests each part by itself, and then each set of parts that plug together. Equipment
   is left out, along with any wires inside it. Writing it replaces the last one of that name.
 - Undo goes back 200 edits, and only within one session.

@@ -71,14 +71,14 @@ Label the equipment's pins from its data sheets, and give the two ends of a sign
 - Any two connected supplies with different names are in the list of problems, with an unbroken path
   from one to the other. So is any supply that reaches a signal, a spare or a load of another name.
 - Every dead end is in that list, and so is every split pair, at one of the places where it's marked.
-  A branch that ends in a loop of mated pins doesn't count as a dead end, and a power pair isn't
-  split if only one leg strays. NOTES.md has both as open questions.
+  A branch that ends in a loop of mated pins doesn't count as a dead end.
 - Of any two connected labels that disagree and have no supply, at least one is in it, and as a
   "Crossed pair" if they're signals that have changed places.
 - Each problem in the list is true of the design, and its path is unbroken.
 - If the list is empty, connected labels agree, every load reaches a supply, every supply and signal
   reaches another label, nothing live reaches an unlabeled pin of an open plug, and a paired signal
-  reaches no connector that its partner doesn't.
+  reaches no connector that its partner doesn't. And where both legs of any pair reach a connector
+  of a cable, an adapter or a splice, each has an unpaired pin there, or that part pairs the two.
 
 **Edits**
 - Wires, labels, pairs and matings name only pins and connectors that exist. A wire stays inside one

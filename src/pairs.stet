@@ -84,9 +84,11 @@ fn separation(design: Design, nets: Nets, twisted_parts: Set<PartId>, pin: Pin) 
   second = departure(design, nets, twisted_parts, partner)
 
   // Power and its return also serve other circuits, so such a leg may go places without its
-  // partner, as long as the partner goes nowhere without it.
+  // partner, as long as the partner goes nowhere without it, and it isn't twisted away.
   if first is not none and (second is not none or not is_power(design, nets, pin)) { return first }
-  if is_power(design, nets, partner) { none } else { second }
+  if second is not none and not is_power(design, nets, partner) { return second }
+  if first is not none { return twisted_away(design, nets, pin) }
+  if second is not none { twisted_away(design, nets, partner) } else { none }
 }
 
 fn source_role(design: Design, nets: Nets, pin: Pin) -> Role? {
@@ -143,6 +145,48 @@ fn departure(design: Design, nets: Nets, twisted_parts: Set<PartId>, start: Pin)
   }
 
   none
+}
+
+// Returns the path from this paired pin to the nearest connector where a part twists its whole leg
+// with other wires, though the partner's leg is there too.
+fn twisted_away(design: Design, nets: Nets, start: Pin) -> List<Pin>? {
+  require design.partners.has(start)
+  proved require design.has_nets(nets)
+  claim (result is not none) == rules.strays(design, start, design.partners[start])
+  claim if result is some(path) {
+    path.size > 0
+      and is_chain(design.wiring, path, start, path[path.size - 1])
+      and rules.is_twisted_away(design, path[path.size - 1], start, design.partners[start])
+  }
+
+  suspects = unpaired_in(design, nets, start, design.partners[start])
+  if suspects.is_empty() { return none }
+
+  // A pin that's left unpaired may be the one that runs with the partner.
+  leg = Net.of(design.wiring, start)
+  pins = leg.pins().filter(pin => suspects.has(pin.connector))
+  cleared = Set.of(pins.filter(pin => not design.partners.has(pin)).map(pin => pin.connector))
+  end = try pins.first_where(pin => not cleared.has(pin.connector))
+  proof net.path_is_a_chain(design.wiring, leg, end)
+  leg.path_to(end)
+}
+
+// The connectors that the leg of `other` reaches, in each cable, adapter or splice that nowhere
+// pairs it with the leg of `own`.
+fn unpaired_in(design: Design, nets: Nets, own: Pin, other: Pin) -> Set<ConnectorId> {
+  proved require design.has_nets(nets), design.wiring.has_pin(own), design.wiring.has_pin(other)
+  claim every id: ConnectorId {
+    result.has(id) == rules.is_unpaired_in(design, id, own, other)
+  }
+
+  (own_leg, other_leg) = (nets.net_of(own), nets.net_of(other))
+  paired = other_leg.pins()
+    .filter(pin => design.partners.get(pin) is some(partner) and own_leg.has(partner))
+  pairing_parts = Set.of(paired.map(pin => design.part_of(pin.connector)))
+  connectors_on(other_leg).filter(id => {
+    part = design.part_of(id)
+    design.parts[part].kind is not :equipment and not pairing_parts.has(part)
+  })
 }
 
 fn connectors_on(leg: Net) -> Set<ConnectorId> {

@@ -1,4 +1,4 @@
-import ./helpers { add, chain, connector, label, mate, pair, pin, wire }
+import ./helpers { add, chain, connector, label, mate, pair, part, pin, wire }
 
 const straight = "A:1-B:1 A:2-B:2 A:3-B:3 A:4-B:4"
 
@@ -70,15 +70,49 @@ test "a supply and its return may not go separate ways" {
   expect separated(design) == ["Top.J1:1 Y.B:1"]
 }
 
-// NOTES.md has this as an open question.
-test "one leg of a power pair may be twisted with another wire, but not both" {
-  var design = chain(straight)
+// Top sends 24V on pin 1, paired with its return on pin 2.
+fn with_power(wires: Str) -> Design {
+  var design = chain(wires)
   label(edit design, "Top.J1", :supply, "1=24V 2=GND")
   pair(edit design, "Top.J1", [(1, 2)])
+  design
+}
+
+test "neither leg of a power pair may be twisted with another wire, nor both" {
+  var design = with_power(straight)
   pair(edit design, "Lead.A", [(1, 3)])
-  expect separated(design).is_empty()
+  expect separated(design) == ["Top.J1:1 Lead.A:1"]
   pair(edit design, "Lead.A", [(2, 4)])
   expect separated(design) == ["Top.J1:1 Lead.A:1"]
+  design.unpair(pin(design, "Lead.A:1"))
+  expect separated(design) == ["Top.J1:2 Lead.A:2"]
+}
+
+test "it may be in equipment, or in a part that also twists the two legs together" {
+  var design = with_power(straight)
+  pair(edit design, "Lead.A", [(1, 3)])
+  if each(true, false) {
+    design.set_kind(part(design, "Lead"), :equipment)
+  } else {
+    pair(edit design, "Lead.B", [(1, 2)])
+  }
+
+  expect separated(design).is_empty()
+}
+
+test "the path goes on past a connector where the leg also has an unpaired pin" {
+  var design = with_power(straight + " A:2-A:4")
+  design.set_wires(pin(design, "Lead.B:4"), [])
+  for end in ["Lead.A", "Lead.B"] { pair(edit design, end, [(2, 3)]) }
+  expect separated(design) == ["Top.J1:2 Lead.B:2"]
+}
+
+test "a leg that's twisted with itself is away from its partner, but isn't a split of its own" {
+  var design = with_power(straight + " A:1-A:3")
+  pair(edit design, "Lead.A", [(1, 3)])
+  expect separated(design) == ["Top.J1:1 Lead.A:1"]
+  design.unpair(pin(design, "Top.J1:1"))
+  expect separated(design).is_empty()
 }
 
 test "a pin has one partner" {

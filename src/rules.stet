@@ -115,15 +115,53 @@ pub spec fn leaves(design: Design, own: Pin, other: Pin) -> Bool {
   }
 }
 
-// Whether the legs of these paired pins part. One that carries power may leave by itself.
-pub spec fn is_split(design: Design, a: Pin, b: Pin) -> Bool {
-  not are_connected(design.wiring, a, b)
-    and ((leaves(design, a, b) and leaves(design, b, a))
-      or (leaves(design, a, b) and not has_power(design, a))
-      or (leaves(design, b, a) and not has_power(design, b)))
+// Whether these legs go different ways. One that carries power may leave by itself.
+pub spec fn go_different_ways(design: Design, a: Pin, b: Pin) -> Bool {
+  (leaves(design, a, b) and leaves(design, b, a))
+    or (leaves(design, a, b) and not has_power(design, a))
+    or (leaves(design, b, a) and not has_power(design, b))
 }
 
-// Whether this path leads from a pin of a split pair to where its leg is away from the other.
+// Whether this is a connector of a cable, an adapter or a splice that the leg of `other` reaches,
+// and that part nowhere pairs it with the leg of `own`.
+pub spec fn is_unpaired_in(design: Design, connector: ConnectorId, own: Pin, other: Pin) -> Bool {
+  design.connectors.get(connector)?.part is some(part)
+    and design.parts.get(part)?.kind is some(:cable | :adapter | :splice)
+    and (any near: Pin {
+      near.connector == connector and are_connected(design.wiring, other, near)
+    })
+    and not any near, partner in design.partners {
+      design.connectors.get(near.connector)?.part == part
+        and are_connected(design.wiring, other, near)
+        and are_connected(design.wiring, own, partner)
+    }
+}
+
+// Whether the leg of `own` is at `pin`, on such a connector, and every pin that it has there is
+// paired with something other than the leg of `other`.
+pub spec fn is_twisted_away(design: Design, pin: Pin, own: Pin, other: Pin) -> Bool {
+  are_connected(design.wiring, own, pin)
+    and is_unpaired_in(design, pin.connector, own, other)
+    and every near: Pin {
+      if near.connector == pin.connector and are_connected(design.wiring, own, near) {
+        design.partners.get(near) is some(partner)
+          and not are_connected(design.wiring, other, partner)
+      }
+    }
+}
+
+pub spec fn strays(design: Design, own: Pin, other: Pin) -> Bool {
+  any pin: Pin { is_twisted_away(design, pin, own, other) }
+}
+
+// Whether the legs of these paired pins part.
+pub spec fn is_split(design: Design, a: Pin, b: Pin) -> Bool {
+  not are_connected(design.wiring, a, b)
+    and (go_different_ways(design, a, b) or strays(design, a, b) or strays(design, b, a))
+}
+
+// Whether this path leads from a pin of a split pair to where its leg is away from the other. If
+// the legs don't go different ways, that's a pin where it's twisted away.
 pub spec fn shows_split(design: Design, path: [Pin]) -> Bool {
   if path.is_empty() { return false }
   (from, to) = (path[0], path[path.size - 1])
@@ -131,6 +169,7 @@ pub spec fn shows_split(design: Design, path: [Pin]) -> Bool {
     and is_chain(design.wiring, path, from, to)
     and is_split(design, from, partner)
     and is_apart(design, to, partner)
+    and (go_different_ways(design, from, partner) or is_twisted_away(design, to, from, partner))
 }
 
 // Whether this path starts at a pair on the same two legs as `a` and `b`, in either order.
@@ -171,6 +210,16 @@ pub proof fn split_is_about_legs(design: Design, a: Pin, b: Pin, c: Pin, d: Pin)
   prove every pin: Pin { is_apart(design, pin, a) == is_apart(design, pin, c) }
   prove leaves(design, a, b) == leaves(design, c, d)
   prove leaves(design, b, a) == leaves(design, d, c)
+  prove every pin: Pin {
+    is_twisted_away(design, pin, a, b) == is_twisted_away(design, pin, c, d)
+  }
+
+  prove every pin: Pin {
+    is_twisted_away(design, pin, b, a) == is_twisted_away(design, pin, d, c)
+  }
+
+  prove strays(design, a, b) == strays(design, c, d)
+  prove strays(design, b, a) == strays(design, d, c)
 }
 
 // It makes no difference from which end two signals are seen to have changed places.
