@@ -36,6 +36,38 @@ test "each two of three shorted supplies are flagged, unless they share a name" 
   expect find(design).count(problem => problem.kind is :short) == 0
 }
 
+test "a bridge between two rails is one short, and one wrong power for each load" {
+  var design = tethered(8, "1=24V 2=24V 3=24V 4=24V 5=GND 6=GND 7=GND 8=GND")
+  wire(edit design, "Top", "J1:1-J1:2 J1:1-J1:3 J1:1-J1:4 J1:5-J1:6 J1:5-J1:7 J1:5-J1:8")
+  wire(edit design, "Tether", "B:4-B:5")
+  expect found(design) == [
+    "Short: Top.J1:4 (supply 24V) reaches Top.J1:5 (supply GND)",
+    "Wrong power: Top.J1:4 (supply 24V) reaches End.J1:5 (load GND)",
+    "Wrong power: Top.J1:4 (supply 24V) reaches End.J1:6 (load GND)",
+    "Wrong power: Top.J1:4 (supply 24V) reaches End.J1:7 (load GND)",
+    "Wrong power: Top.J1:4 (supply 24V) reaches End.J1:8 (load GND)",
+    "Wrong power: Top.J1:5 (supply GND) reaches End.J1:4 (load 24V)",
+    "Wrong power: Top.J1:5 (supply GND) reaches End.J1:1 (load 24V)",
+    "Wrong power: Top.J1:5 (supply GND) reaches End.J1:2 (load 24V)",
+    "Wrong power: Top.J1:5 (supply GND) reaches End.J1:3 (load 24V)",
+  ]
+  expect find(design)[0].path.map(pin => design.pin_name(pin))
+    == ["Top.J1:4", "Tether.A:4", "Tether.B:4", "Tether.B:5", "Tether.A:5", "Top.J1:5"]
+}
+
+test "separate chains are flagged separately, though they have the same names" {
+  var design = tethered(4, "1=24V 2=GND 3=24V 4=GND")
+  wire(edit design, "Tether", "A:1-A:2 A:3-A:4")
+  expect found(design) == [
+    "Short: Top.J1:1 (supply 24V) reaches Top.J1:2 (supply GND)",
+    "Short: Top.J1:3 (supply 24V) reaches Top.J1:4 (supply GND)",
+    "Wrong power: Top.J1:1 (supply 24V) reaches End.J1:2 (load GND)",
+    "Wrong power: Top.J1:2 (supply GND) reaches End.J1:1 (load 24V)",
+    "Wrong power: Top.J1:3 (supply 24V) reaches End.J1:4 (load GND)",
+    "Wrong power: Top.J1:4 (supply GND) reaches End.J1:3 (load 24V)",
+  ]
+}
+
 test "reversed power is flagged" {
   expect found(powered("A:1-B:2 A:2-B:1")) == [
     "Wrong power: Top.J1:1 (supply 24V) reaches Sub.J1:2 (load GND)",
