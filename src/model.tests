@@ -4,6 +4,7 @@ import ./design { Design, Label, Role }
 import ./helpers { Step, edited }
 import ./problems { Kind, Problem }
 import ./rigs { Colors }
+import ./sheet { Sheet }
 import ./wiring { Pin }
 
 type Model { design: Design, colors: Colors, wires: List<(Pin, Pin)>, contacts: List<(Pin, Pin)> }
@@ -134,22 +135,63 @@ fn Model.check_loose_ends(self, found: [Problem]) {
   expect flagged.all(problem => @label(problem.start())?.role == :load)
 }
 
-fn Model.check_power(self, found: [Problem]) {
-  var expected = List<(Str, Pin, Pin)>()
+// How many wires and contacts it takes to get from this pin to each that it's connected to.
+fn Model.distances(self, from: Pin) -> Map<Pin, Int> {
+  var steps = Map.of_pairs([(from, 0)])
+  for step in 0..@net(from).size {
+    for (near, far) in @wires + @contacts {
+      if steps.get(near) == step and not steps.has(far) { steps[far] = step + 1 }
+    }
+  }
+
+  steps
+}
+
+// A flag's kind, its two ends, and how many pins are on its path.
+type PowerFlag = (Str, Pin, Pin, Int)
+
+// Lists every way from a supply pin to a pin that it mustn't reach, the shortest first and then in
+// the order of the tables. The first for each chain, supply name and target is the one to flag.
+fn Model.power_flags(self) -> List<PowerFlag> {
+  var ways = List<PowerFlag>()
   for from, supply in @design.labels.filter((_, label) => label.role is :supply) {
+    steps = @distances(from)
     for to in @labeled(from) {
       label = @design.labels[to]
       if label.role is :supply {
-        if supply.name < label.name { expected.push(("short", from, to)) }
+        if supply.name < label.name { ways.push(("short", from, to, steps[to] + 1)) }
       } else if label.role is not :load or label.name != supply.name {
-        expected.push(("wrong_power", from, to))
+        ways.push(("wrong_power", from, to, steps[to] + 1))
       }
     }
   }
 
+  tables = @design.pins()
+  ways.sort_by(((_, from, to, size)) => (size, tables.find(from) else 0, tables.find(to) else 0))
+  var told = Set<(Int, Label?, Label?, Pin?)>()
+  ways.filter(((kind, from, to, _)) => {
+    told.add((@colors[from], @label(from), @label(to), if kind == "short" { none } else { to }))
+  })
+}
+
+fn Model.check_power(self, found: [Problem]) {
   flagged = of_kinds(found, [:short, :wrong_power])
-  expect flagged.map(problem => (problem.kind.name, problem.start(), problem.end())).sorted()
-    == expected.sorted()
+  expect flagged.map(flag => (flag.kind.name, flag.start(), flag.end(), flag.path.size)).sorted()
+    == @power_flags().sorted()
+}
+
+// A pin has the mark of the worst problem that passes through it. A supply pin also has that of any
+// short or wrong power on its chain.
+fn Model.check_marks(self, sheet: Sheet) {
+  for pin, color in @colors {
+    is_supply = @label(pin)?.role == :supply
+    worst = sheet.problems.first_where(problem => {
+      is_power_fault = problem.kind is :short | :wrong_power and @colors[problem.start()] == color
+      (problem.path.has(pin) and problem.kind is not :pin_counts) or (is_supply and is_power_fault)
+    })
+
+    expect sheet.mark(pin) == worst?.kind
+  }
 }
 
 // In a net with no supply, one label is taken as right, and each that differs from it is flagged.
@@ -214,6 +256,7 @@ fn check(design: Design) {
   model.check_plugs(found)
   model.check_pairs(found)
   model.check_loose_ends(found)
+  model.check_marks(Sheet.of(design))
 
   expect found.map(problem => Int(problem.kind)).is_sorted()
   joints = model.wires + model.contacts
