@@ -13,14 +13,10 @@ SPEC.md is a short brief. These are the readings that the program takes, for the
 - **Is a branch that ends in a loop a dead end?** No, since a loopback plug looks the same. So two
   24V wires that run into a device, and are only bridged there, aren't flagged as long as their
   chain has another label.
-- **Does a short need a flag for every two pins, or just for every two names?** Every two pins, each
-  with its path. One short between two rails of 64 supply pins each takes 0.1 s and 55 MB. With 250
-  each it takes 2 s and 2 GB, and with 500 each, 17 s and 15 GB. A flag for every two names would
-  stay small, but wouldn't list each pin.
 
 ## Rules that must always hold
 1. Two pins are shown as connected exactly when a chain of wires and mated contacts joins them.
-2. Any connection between differently named supplies is flagged, with its full path.
+2. Whenever differently named supplies are connected, a Short names both, with an unbroken path.
 3. Power never reaches a pin that's labeled for something else without a flag.
 4. Renaming a connector never changes the wiring.
 5. The checklist never asks for a reading that a correctly built cable would fail, and a cable with
@@ -41,6 +37,11 @@ SPEC.md is a short brief. These are the readings that the program takes, for the
 - `m` lists the open connectors whose names contain what's typed. One that's named in full comes
   first, and is refused if it's taken.
 - `=` skips pins that are already wired to the other connector, so crossovers can be entered first.
+- A chain gets one Short for every two supply names on it. Its path is the shortest from a supply
+  pin of the name that sorts first to a supply pin of the other. A pin gets one Wrong power for each
+  supply name that's wrong for it, from the nearest supply pin of that name. Ties go to the starting
+  pin that's first in the tables, and then to the ending pin. Separate chains are flagged separately.
+- Every supply pin of a chain with a Short or a Wrong power is marked `!`, even off the listed paths.
 - A chain that carries a supply, a load or a signal is a dead end wherever it stops at an unlabeled
   pin. It stops at each pin of an open plug, however many wires meet there. Any other wire may stop
   at an open plug, but not at a bare mated contact.

@@ -53,7 +53,7 @@ Label the equipment's pins from its data sheets, and give the two ends of a sign
 
 | Flag | It means that |
 |-|-|
-| Short | Two supplies with different names are connected. Label ground as a supply too. |
+| Short | Two supplies with different names are connected, on however many pins. Label ground as a supply too. |
 | Wrong power | A supply reaches a signal, a spare or a load of another name. |
 | Crossed pair | Two signals have changed places. |
 | Wrong signal | Any other two labels that disagree are connected. |
@@ -68,8 +68,9 @@ Label the equipment's pins from its data sheets, and give the two ends of a sign
   joins to that pin.
 
 **Flags.** NOTES.md words the rules, and src/rules.stet has them as the proofs read them.
-- Any two connected supplies with different names are in the list of problems, with an unbroken path
-  from one to the other. So is any supply that reaches a signal, a spare or a load of another name.
+- Whenever differently named supplies are connected, the list of problems has a Short with an
+  unbroken path between supply pins of those two names, on that chain. Each signal, spare or load of
+  another name that a supply reaches has a Wrong power, from a supply pin of that name.
 - Every dead end is in that list, and so is every split pair, at one of the places where it's marked.
   A branch that ends in a loop of mated pins doesn't count as a dead end.
 - Of any two connected labels that disagree and have no supply, at least one is in it, and as a
@@ -104,8 +105,9 @@ The proofs are about calls that return, so they don't rule out a panic or runnin
 
 ## What's only tested
 - **Against a plain model, on made-up rigs:** that every pair of unequal plugs is flagged, that no
-  problem is listed twice, that a dead end's path starts at a label, and that the screen draws each
-  pin's net and each problem's path.
+  problem is listed twice, that a Short or a Wrong power is listed once for each name and takes the
+  shortest path, which pins are marked, that a dead end's path starts at a label, and that the screen
+  draws each pin's net and each problem's path.
 - **By following the printed page with a simulated meter:** the checklist's setups, probes and text,
   on rigs with equipment, harnesses and wrapped lines, built with missing, extra and swapped wires.
 - **Against a fresh copy of the file, after random keys and edits:** that the file reads back as the

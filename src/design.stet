@@ -219,6 +219,11 @@ pub fn Design.place_of(self, connector: ConnectorId) -> (Int, Int) {
   (Int(@part_of(connector)), Int(connector))
 }
 
+// The same for pins.
+pub fn Design.place_of_pin(self, pin: Pin) -> ((Int, Int), Int) {
+  (@place_of(pin.connector), pin.number)
+}
+
 // Every connector, part by part.
 pub fn Design.plugs(self) -> List<ConnectorId> {
   claim every id: ConnectorId { result.has(id) == @connectors.has(id) }

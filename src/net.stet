@@ -16,17 +16,18 @@ pub spec fn are_connected(wiring: Wiring, from: Pin, to: Pin) -> Bool {
   any chain: Chain { is_chain(wiring, chain.pins, from, to) }
 }
 
-// A pin that the search found, and the position of the pin that led to it.
-pub data Visit { pin: Pin, parent: Size }
+// A pin that the search found, the position of the pin that led to it, the position of the start
+// that it was reached from, and how many steps that took. A start is its own parent.
+pub data Visit { pin: Pin, parent: Size, origin: Size, steps: Int }
 
-// All the pins that are connected to `start`, nearest first. The first is `start` itself.
+// All the pins that are connected to `start`, nearest first. The first is `start` itself. If the
+// search had several starts, they all come first.
 pub type Net {
   pub readonly start: Pin,
   pub readonly visits: List<Visit>,
   positions: Map<Pin, Size>,
 }
   claim @visits.size > 0 and @visits[0].pin == @start
-  claim every i in 1..@visits.size { @visits[i].parent < i }
   claim every pin, at in @positions { at < @visits.size and @visits[at].pin == pin }
   claim every visit in @visits { @positions.has(visit.pin) }
 
@@ -37,16 +38,45 @@ pub spec fn follows(visits: [Visit], wiring: Wiring) -> Bool {
   }
 }
 
+// The same, for a search that began at all of these pins.
+pub spec fn spreads_from(visits: [Visit], wiring: Wiring, starts: [Pin]) -> Bool {
+  starts.size <= visits.size
+    and (every i in 0..starts.size { visits[i].pin == starts[i] and visits[i].parent == i })
+    and every i in starts.size..visits.size {
+      visits[i].parent < i and wiring.joins(visits[visits[i].parent].pin, visits[i].pin)
+    }
+}
+
 pub fn Net.of(wiring: Wiring, start: Pin) -> Net {
   claim every pin: Pin { result.has(pin) == are_connected(wiring, start, pin) }
   claim result.start == start and follows(result.visits, wiring)
 
-  var visits: List<Visit> = [Visit { pin: start, parent: 0 }], positions = Map<Pin, Size>()
-  positions[start] = 0
+  Net.from_nearest(wiring, [start])
+}
+
+// Reaches each pin from the nearest of these starts, or from the first of those that are as near.
+pub fn Net.from_nearest(wiring: Wiring, starts: [Pin]) -> Net {
+  require not starts.is_empty()
+  claim every pin: Pin {
+    result.has(pin) == any start in starts { are_connected(wiring, start, pin) }
+  }
+
+  claim spreads_from(result.visits, wiring, starts)
+
+  var visits = List<Visit>(), positions = Map<Pin, Size>()
+  for at, start in starts {
+    invariant visits.size == at and spreads_from(visits, wiring, starts[..at])
+    invariant every visit in visits { positions.has(visit.pin) }
+    invariant every pin, i in positions { i < visits.size and visits[i].pin == pin }
+
+    positions[start] = at
+    visits.push(Visit { pin: start, parent: at, origin: at, steps: 0 })
+  }
+
   var done = 0
   while done < visits.size {
-    invariant 0 <= done <= visits.size and visits.size > 0 and visits[0].pin == start
-    invariant follows(visits, wiring) and every visit in visits { positions.has(visit.pin) }
+    invariant 0 <= done <= visits.size and spreads_from(visits, wiring, starts)
+    invariant every visit in visits { positions.has(visit.pin) }
     invariant every pin, at in positions { at < visits.size and visits[at].pin == pin }
     invariant every i in 0..done {
       every next: Pin {
@@ -54,11 +84,12 @@ pub fn Net.of(wiring: Wiring, start: Pin) -> Net {
       }
     }
 
-    current = visits[done].pin
-    neighbors = wiring.neighbors(current)
+    current = visits[done]
+    neighbors = wiring.neighbors(current.pin)
     for index, neighbor in neighbors {
-      invariant done < visits.size and visits[done].pin == current and visits[0].pin == start
-      invariant follows(visits, wiring) and every visit in visits { positions.has(visit.pin) }
+      invariant done < visits.size and visits[done].pin == current.pin
+      invariant spreads_from(visits, wiring, starts)
+      invariant every visit in visits { positions.has(visit.pin) }
       invariant every pin, at in positions { at < visits.size and visits[at].pin == pin }
       invariant every i in 0..done {
         every next: Pin {
@@ -70,20 +101,24 @@ pub fn Net.of(wiring: Wiring, start: Pin) -> Net {
 
       if positions.has(neighbor) { continue }
       positions[neighbor] = visits.size
-      visits.push(Visit { pin: neighbor, parent: done })
+      visits.push(Visit { ..current, pin: neighbor, parent: done, steps: current.steps + 1 })
     }
 
     done += 1
   }
 
   prove every pin: Pin {
-    if positions.has(pin) { are_connected(wiring, start, pin) }
+    if positions.has(pin) {
+      any start in starts { are_connected(wiring, start, pin) }
+    }
   } by {
-    visit_is_connected(wiring, visits, positions[pin])
+    visit_is_connected(wiring, visits, starts, positions[pin])
   }
 
-  prove every pin: Pin {
-    if are_connected(wiring, start, pin) { positions.has(pin) }
+  prove every start in starts {
+    every pin: Pin {
+      if are_connected(wiring, start, pin) { positions.has(pin) }
+    }
   } by {
     prove every chain: Chain {
       if is_chain(wiring, chain.pins, start, pin) { positions.has(pin) }
@@ -92,7 +127,7 @@ pub fn Net.of(wiring: Wiring, start: Pin) -> Net {
     }
   }
 
-  Net { start, visits, positions }
+  Net { start: starts[0], visits, positions }
 }
 
 pub fn Net.has(self, pin: Pin) -> Bool { @positions.has(pin) }
@@ -103,20 +138,20 @@ pub fn Net.pins(self) -> List<Pin> {
   @visits.map(visit => visit.pin)
 }
 
-// A shortest chain from `start` to this pin.
+// A shortest chain from a start to this pin.
 pub fn Net.path_to(self, pin: Pin) -> List<Pin> {
   require @has(pin)
   claim result == route(@visits, @positions[pin])
 
   var path: List<Pin> = [], at = @positions[pin]
-  while at > 0 {
+  while @visits[at].parent < at {
     invariant route(@visits, at) + path.reversed() == route(@visits, @positions[pin])
 
     path.push(@visits[at].pin)
     at = @visits[at].parent
   }
 
-  path.push(@start)
+  path.push(@visits[at].pin)
   path.reverse()
   path
 }
@@ -207,7 +242,7 @@ pub fn Nets.number_of(self, pin: Pin) -> Size { @numbers[pin] }
 
 pub fn Nets.net_of(self, pin: Pin) -> read Net { @all[@number_of(pin)] }
 
-// The pins on the way from the first visit to this one.
+// The pins on the way from a start to this visit.
 spec fn route(visits: [Visit], at: Int) -> [Pin] {
   decreases at
 
@@ -224,11 +259,23 @@ proof fn route_is_chain(wiring: Wiring, visits: [Visit], at: Int) {
   if at > 0 { route_is_chain(wiring, visits, visits[at].parent) }
 }
 
-proof fn visit_is_connected(wiring: Wiring, visits: [Visit], at: Int) {
-  require 0 <= at < visits.size, follows(visits, wiring)
-  claim are_connected(wiring, visits[0].pin, visits[at].pin)
+proof fn route_leads_from_a_start(wiring: Wiring, visits: [Visit], starts: [Pin], at: Int) {
+  require 0 <= at < visits.size, spreads_from(visits, wiring, starts)
+  claim route(visits, at).size > 0 and starts.has(route(visits, at)[0])
+  claim is_chain(wiring, route(visits, at), route(visits, at)[0], visits[at].pin)
+  decreases at
 
-  route_is_chain(wiring, visits, at)
+  if at >= starts.size {
+    route_leads_from_a_start(wiring, visits, starts, visits[at].parent)
+  }
+}
+
+proof fn visit_is_connected(wiring: Wiring, visits: [Visit], starts: [Pin], at: Int) {
+  require 0 <= at < visits.size, spreads_from(visits, wiring, starts)
+  claim any start in starts { are_connected(wiring, start, visits[at].pin) }
+
+  route_leads_from_a_start(wiring, visits, starts, at)
+  chain_connects(wiring, Chain { pins: route(visits, at) }, route(visits, at)[0], visits[at].pin)
 }
 
 proof fn chain_connects(wiring: Wiring, chain: Chain, from: Pin, to: Pin) {
@@ -258,6 +305,14 @@ pub proof fn path_is_a_chain(wiring: Wiring, net: Net, pin: Pin) {
   claim is_chain(wiring, net.path_to(pin), net.start, pin)
 
   route_is_chain(wiring, net.visits, net.positions[pin])
+}
+
+pub proof fn path_leads_from_a_start(wiring: Wiring, net: Net, starts: [Pin], pin: Pin) {
+  require spreads_from(net.visits, wiring, starts), net.has(pin)
+  claim net.path_to(pin).size > 0 and starts.has(net.path_to(pin)[0])
+  claim is_chain(wiring, net.path_to(pin), net.path_to(pin)[0], pin)
+
+  route_leads_from_a_start(wiring, net.visits, starts, net.positions[pin])
 }
 
 pub proof fn connection_is_reflexive(wiring: Wiring, pin: Pin) {

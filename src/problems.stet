@@ -21,9 +21,15 @@ pub table Kind | title: Str     | is_fault: Bool {
 // `path` leads from where the trouble starts to where it shows.
 pub data Problem { kind: Kind, path: List<Pin> }
 
+// Whether an unbroken path leads between these pins, or between supply pins that stand for them.
 spec fn is_flagged(problems: [Problem], design: Design, kind: Kind, from: Pin, to: Pin) -> Bool {
   any problem in problems {
-    problem.kind == kind and is_chain(design.wiring, problem.path, from, to)
+    path = problem.path
+    problem.kind == kind
+      and path.size > 0
+      and is_chain(design.wiring, path, path[0], path[path.size - 1])
+      and rules.stands_for(design, path[0], from)
+      and rules.stands_for(design, path[path.size - 1], to)
   }
 }
 
@@ -111,7 +117,7 @@ spec fn is_real(design: Design, problem: Problem) -> Bool {
 
 // Returns the problems, the worst first.
 pub fn find(design: Design) -> List<Problem> {
-  // Any connection between differently named supplies is flagged with its full path.
+  // Wherever differently named supplies are connected, a short names both, with an unbroken path.
   claim every a, first in design.labels {
     every b, second in design.labels {
       are_supplies = first.role is :supply and second.role is :supply
@@ -156,19 +162,20 @@ pub fn find(design: Design) -> List<Problem> {
     net.connection_is_mutual(design.wiring, a, b)
   }
 
-  faults = power.faults(design.wiring, design.labels)
-    .sorted_by(fault => (design.place_of(fault.supply.connector), fault.supply.number))
+  nets = design.nets()
+  faults = power.faults(design, nets).sorted_by(fault => design.place_of_pin(fault.supply))
   var problems = faults.map(fault => Problem {
     kind: if design.labels[fault.reached].role is :supply { :short } else { :wrong_power },
     path: fault.path,
   })
 
-  problems.append(other_problems(design))
+  problems.append(other_problems(design, nets))
   problems.sort_by(problem => Int(problem.kind))
   problems
 }
 
-fn other_problems(design: Design) -> List<Problem> {
+fn other_problems(design: Design, nets: Nets) -> List<Problem> {
+  proved require design.has_nets(nets)
   claim every pin: Pin { flags_dead_end(result, design, pin) }
   claim every a: Pin {
     every b: Pin { flags_disagreement(result, design, a, b) }
@@ -178,7 +185,6 @@ fn other_problems(design: Design) -> List<Problem> {
   claim every pin, _ in design.labels { flags_unfed_load(result, design, pin) }
   claim every problem in result { is_real(design, problem) }
 
-  nets = design.nets()
   var problems = all_wrong_signals(design, nets)
   problems.append(unequal_plugs(design))
   problems.append(pairs.separations(design, nets).map(path => Problem { kind: :split_pair, path }))

@@ -68,6 +68,21 @@ test "separate chains are flagged separately, though they have the same names" {
   ]
 }
 
+test "of equally short paths, a short takes the first start in the tables, and then the first end" {
+  var design = Design.new()
+  add(edit design, "Top", :equipment, 1)
+  add(edit design, "Sub", :equipment, 4)
+  _ = design.add_connector(part(design, "Top"), "J2", 4)
+  mate(edit design, "Top.J2", "Sub.J1")
+  label(edit design, "Top.J2", :supply, "2=GND")
+  label(edit design, "Sub.J1", :supply, "1=24V 3=GND")
+  wire(edit design, "Sub", "J1:1-J1:2 J1:1-J1:4 J1:4-J1:3")
+  expect found(design)[0] == "Short: Sub.J1:1 (supply 24V) reaches Top.J2:2 (supply GND)"
+
+  label(edit design, "Top.J2", :supply, "4=24V")
+  expect found(design)[0] == "Short: Top.J2:4 (supply 24V) reaches Sub.J1:3 (supply GND)"
+}
+
 test "reversed power is flagged" {
   expect found(powered("A:1-B:2 A:2-B:1")) == [
     "Wrong power: Top.J1:1 (supply 24V) reaches Sub.J1:2 (load GND)",

@@ -35,6 +35,14 @@ pub spec fn is_wrong_power(design: Design, from: Pin, to: Pin) -> Bool {
     and (target.role is :signal | :spare or (target.role is :load and target.name != source.name))
 }
 
+// Whether a flag that names `named` will do for `pin`. Supply pins stand for one another if they
+// have one name and are connected. Any other pin has to be named itself.
+pub spec fn stands_for(design: Design, named: Pin, pin: Pin) -> Bool {
+  design.labels.get(pin) is some(label)
+    and design.labels.get(named) == label
+    and if label.role is :supply { are_connected(design.wiring, named, pin) } else { named == pin }
+}
+
 pub spec fn has_smaller_mate(design: Design, plug: ConnectorId) -> Bool {
   counts = design.wiring.pin_counts
   design.wiring.mates.get(plug) is some(socket)

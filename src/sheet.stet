@@ -14,20 +14,29 @@ pub type Sheet {
   claim identical(@problems, problems.find(@design))
   claim identical(@nets, @design.nets())
   claim @nets.is_right_for(@design.wiring)
-  claim identical(@marks, marks_for(@problems))
+  claim identical(@marks, marks_for(@design, @nets, @problems))
 
 pub fn Sheet.of(take design: Design) -> Sheet {
-  found = problems.find(design)
-  Sheet { nets: design.nets(), marks: marks_for(found), problems: found, design }
+  (found, nets) = (problems.find(design), design.nets())
+  Sheet { marks: marks_for(design, nets, found), nets, problems: found, design }
 }
 
 // The problems come worst first, so a pin keeps the first mark that it gets.
-fn marks_for(found: [Problem]) -> Map<Pin, problems.Kind> {
-  var marks = Map<Pin, problems.Kind>()
+fn marks_for(design: Design, nets: Nets, found: [Problem]) -> Map<Pin, problems.Kind> {
+  var marks = Map<Pin, problems.Kind>(), faulty_nets = Set<Size>()
   for problem in found {
     // That one is about two connectors, and not about the pins that stand for them.
     if problem.kind is :pin_counts { continue }
     for pin in problem.path { _ = marks.get_or_insert(pin, problem.kind) }
+
+    // One path stands for all the supply pins of its chain.
+    if problem.kind is :short | :wrong_power and faulty_nets.add(nets.number_of(problem.start())) {
+      for pin in nets.net_of(problem.start()).pins() {
+        if design.labels.get(pin)?.role is some(:supply) {
+          _ = marks.get_or_insert(pin, problem.kind)
+        }
+      }
+    }
   }
 
   marks
@@ -46,5 +55,6 @@ pub fn Sheet.net_of(self, pin: Pin) -> read Net {
   @nets.net_of(pin)
 }
 
-// The worst problem whose path goes through this pin.
+// The worst problem whose path goes through this pin, or for a supply pin, the worst short or wrong
+// power on its chain.
 pub fn Sheet.mark(self, pin: Pin) -> problems.Kind? { @marks.get(pin) }

@@ -2,7 +2,7 @@
 import random
 import ./checklist
 import ./design { Design }
-import ./helpers { Step, edited }
+import ./helpers { Step, edited, tethered, wire }
 import ./problems
 import ./rigs
 import ./saved
@@ -87,6 +87,17 @@ test "an edit is flagged at once, and undo and redo take the flag with them" {
   expect desk.press("U").contains("Short")
   expect desk.press("U").contains("nothing to redo")
   expect not desk.press(down).contains("nothing to redo")
+}
+
+test "every supply pin of a shorted chain is marked, though few are on a listed path" {
+  var design = tethered(8, "1=24V 2=24V 3=24V 4=24V 5=GND 6=GND 7=GND 8=GND")
+  wire(edit design, "Top", "J1:1-J1:2 J1:1-J1:3 J1:1-J1:4 J1:5-J1:6 J1:5-J1:7 J1:5-J1:8")
+  wire(edit design, "Tether", "B:4-B:5")
+  var desk = Desk.new(design)
+  screen = desk.press("")
+  expect screen.contains("Problems: 9")
+  for number in 1..=8 { expect screen.contains("│!   {number} ") }
+  expect checklist.write(design, "rig").contains("the tables have 9 problems.")
 }
 
 test "the example's mistakes can be mended from the keyboard" {

@@ -1,15 +1,8 @@
 #!/usr/bin/env python3
 """Opens a chain of twenty cables with the most pins allowed, shorts it, and writes its checklist."""
-import fcntl
 import json
-import os
-import pty
-import re
-import select
-import struct
-import subprocess
-import termios
-import time
+
+import session
 
 PINS, CABLES = 999, 20
 NUMBERS = range(1, PINS + 1)
@@ -33,31 +26,11 @@ plugs = ["Top.J1", *(f"{name}.{end}" for name in names for end in "AB"), "Sub.J1
 with open("large.json", "w") as file:
     json.dump(dict(parts=parts, mates=dict(zip(plugs[::2], plugs[1::2]))), file)
 
-keyboard, terminal = pty.openpty()
-fcntl.ioctl(terminal, termios.TIOCSWINSZ, struct.pack("4H", 24, 80, 0, 0))
-program = subprocess.Popen([os.environ["PROGRAM"], "large.json"], stdin=terminal, stdout=terminal)
-os.close(terminal)
-
-
-def press(keys, expected):
-    """Types the keys and waits for the text, whose spaces may be drawn as moves of the cursor."""
-    start, output = time.monotonic(), b""
-    os.write(keyboard, keys)
-    while expected.replace(b" ", b"") not in re.sub(rb"\x1b\[[0-9;?]*[a-zA-Z]| ", b"", output):
-        assert select.select([keyboard], [], [], 60)[0], f"it never showed {expected}"
-        output += os.read(keyboard, 65536)
-    print(f"{time.monotonic() - start:.3f} s until {expected.decode()}")
-
-
-try:
+with session.opened("large.json") as press:
     press(b"", b"None found.")
     press(b"\x1b[C", b"Path of C0.A:1")
     press(b"w, B:2\r", b"Top.J1:1 (supply N1) reaches Top.J1:2 (supply N2)")
     press(b"b", b"large.checklist.txt")
-    press(b"q", b"")
-    assert program.wait(60) == 0
-finally:
-    program.kill()
 
 with open("large.json") as file:
     assert json.load(file)["parts"][1]["wires"]["A:1"] == "B:1, B:2"
