@@ -2,7 +2,7 @@
 import random
 import ./checklist
 import ./design { Design }
-import ./helpers { Step, edited, tethered, wire }
+import ./helpers { Step, add, edited, label, mate, tethered, wire }
 import ./problems
 import ./rigs
 import ./saved
@@ -381,4 +381,48 @@ test "the screen shows each pin's connections, and each problem with its whole p
     expect screen.contains("{problem.kind.title}: {problem.describe(design)}")
     expect pins_in_path(screen) == problem.path.map(pin => design.pin_name(pin))
   }
+}
+
+// Top feeds 24V to a string of splices. Each has a sensor on C, and the last has End on B.
+fn sensor_string(tees: Int) -> Design {
+  var design = Design.new(), socket = "Top.J1"
+  add(edit design, "Top", :equipment, 1)
+  label(edit design, socket, :supply, "1=24V")
+  for number in 1..=tees {
+    (tee, sensor) = ("Tee{number}", "S{number}")
+    add(edit design, tee, :splice, 1)
+    wire(edit design, tee, "A:1-B:1 A:1-C:1")
+    add(edit design, sensor, :equipment, 1)
+    label(edit design, "{sensor}.J1", :load, "1=24V")
+    mate(edit design, socket, "{tee}.A")
+    mate(edit design, "{tee}.C", "{sensor}.J1")
+    socket = "{tee}.B"
+  }
+
+  add(edit design, "End", :equipment, 1)
+  label(edit design, "End.J1", :load, "1=24V")
+  mate(edit design, socket, "End.J1")
+  design
+}
+
+test "a string of twenty sensors runs straight down, and no line wraps at 80 columns" {
+  var desk = Desk.new(sensor_string(20), (80, 130))
+  lines = desk.press("")
+    .lines()
+    .filter_map(line => line.cut_text("││").1.map(pane => Text(pane.trim_suffix("│").trim_end())))
+    .filter(line => not line.is_empty())
+  expect lines[..7] == [
+    "from Top.J1:1 supply 24V",
+    "plug Tee1.A:1",
+    "├ wire Tee1.C:1",
+    "│ plug S1.J1:1 load 24V",
+    "wire Tee1.B:1",
+    "plug Tee2.A:1",
+    "├ wire Tee2.C:1",
+  ]
+
+  // The last tee's two branches are equal, so they keep their order.
+  expect lines.last_items(4)
+    == ["├ wire Tee20.B:1", "│ plug End.J1:1 load 24V", "wire Tee20.C:1", "plug S20.J1:1 load 24V"]
+  expect lines.size == desk.screen.app.design().pins().size
 }
