@@ -25,6 +25,7 @@ SPEC.md is a short brief. These are the readings that the program takes, for the
 7. My table is never silently lost or overwritten.
 8. Every dead end, crossed pair and separated pair is flagged, and nothing is flagged that isn't so.
 9. An edit changes only the connections that it's about, and leaves nothing on a pin that's gone.
+10. The path pane lists each connected pin exactly once.
 
 ## Other rules
 - A connector has 1 to 999 pins, and mates with at most one other. It can't shrink past a pin that
@@ -34,6 +35,8 @@ SPEC.md is a short brief. These are the readings that the program takes, for the
   or `,`. Labels are compared exactly, so supplies called `5V` and `5v` are a short.
 - Wires, plugs and problems are listed in the order of the tables, and not of the edits, so a design
   looks the same when it's opened again.
+- At a fork in the path pane, the branch with the most pins is drawn last, at the fork's own indent
+  and with no mark. Of equal branches, that's the last. The others keep their order, and hang from `├`.
 - `m` lists the open connectors whose names contain what's typed. One that's named in full comes
   first, and is refused if it's taken.
 - `=` skips pins that are already wired to the other connector, so crossovers can be entered first.

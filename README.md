@@ -10,12 +10,12 @@ splices, flags mistakes as you type, and writes a checklist for the bench.
 │J1: 8 pins, mates Tether.A            ││plug Tether.A:1                       │
 │!   1                   supply 24V    ││wire Tether.B:1                       │
 │    2                   supply GND    ││plug Y.A:1                            │
-│!   3              4    signal TX+    ││├ wire Y.B:1                          │
-│!   4              3    signal TX-    │││ plug Pigtail.A:1                    │
-│    5              6    signal RX+    │││ wire Pigtail.B:6                    │
-│    6              5    signal RX-    │││ plug Camera.J1:6 load 24V           │
-│?   7                   supply 12V    ││└ wire Y.C:1                          │
-│    8                   spare         ││  plug Lamp.J1:1 load 12V             │
+│!   3              4    signal TX+    ││├ wire Y.C:1                          │
+│!   4              3    signal TX-    │││ plug Lamp.J1:1 load 12V             │
+│    5              6    signal RX+    ││wire Y.B:1                            │
+│    6              5    signal RX-    ││plug Pigtail.A:1                      │
+│?   7                   supply 12V    ││wire Pigtail.B:6                      │
+│    8                   spare         ││plug Camera.J1:6 load 24V             │
 ╰──────────────────────────────────────╯╰──────────────────────────────────────╯
 ╭ Problems: 4 ─────────────────────────────────────────────────────────────────╮
 │! Wrong power: Lander.J1:1 (supply 24V) reaches Lamp.J1:1 (load 12V)          │
@@ -108,6 +108,8 @@ The proofs are about calls that return, so they don't rule out a panic or runnin
   problem is listed twice, that a Short or a Wrong power is listed once for each name and takes the
   shortest path, which pins are marked, that a dead end's path starts at a label, and that the screen
   draws each pin's net and each problem's path.
+- **Against a plain model, on made-up nets:** that the path pane lists each connected pin exactly
+  once, and how it lays out the branches.
 - **By following the printed page with a simulated meter:** the checklist's setups, probes and text,
   on rigs with equipment, harnesses and wrapped lines, built with missing, extra and swapped wires.
 - **Against a fresh copy of the file, after random keys and edits:** that the file reads back as the

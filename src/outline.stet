@@ -1,5 +1,5 @@
 // Lays out a net, or one path through it, with a line for each pin.
-import ./net { Net }
+import ./net { Net, Visit }
 import ./wiring { Pin, Wiring }
 
 // `lead` draws the branches, and says how the pin is reached from the one above it. `loops` has the
@@ -19,12 +19,11 @@ pub fn of_path(wiring: Wiring, path: [Pin]) -> List<Line> {
   })
 }
 
-// A chain runs straight down, however long it is, and is indented only where it branches.
+// A chain runs straight down, however long it is. At a fork, the branch with the most pins goes on
+// that way, and the others are indented above it.
 pub fn of_net(wiring: Wiring, traced: Net) -> List<Line> {
   visits = traced.visits
-  var children = List.filled(visits.size, List<Size>())
-  for at in 1..visits.size { children[visits[at].parent].push(at) }
-
+  children = branches(visits)
   var lines = List<Line>()
 
   // Each entry has a visit, the lead of its own line, and the margin of the lines below it.
@@ -39,7 +38,7 @@ pub fn of_net(wiring: Wiring, traced: Net) -> List<Line> {
     })
 
     for index, child in reverse below {
-      (branch, rail) = branch_marks(index, below.size)
+      (branch, rail) = if index == below.size - 1 { ("", "") } else { ("├ ", "│ ") }
       pending.push((child, margin + branch + step(wiring, pin, visits[child].pin), margin + rail))
     }
   }
@@ -47,6 +46,19 @@ pub fn of_net(wiring: Wiring, traced: Net) -> List<Line> {
   lines
 }
 
-fn branch_marks(index: Int, count: Int) -> (Str, Str) {
-  if count == 1 { ("", "") } else if index == count - 1 { ("└ ", "  ") } else { ("├ ", "│ ") }
+// For each visit, the ones that it led to, with the one that leads to the most pins moved last.
+fn branches(visits: [Visit]) -> List<List<Size>> {
+  var children = List.filled(visits.size, List<Size>()), sizes = List.filled(visits.size, 1)
+  for at in 1..visits.size { children[visits[at].parent].push(at) }
+
+  // A visit comes after its parent, so its size is complete by the time that it's added.
+  for at in reverse 1..visits.size { sizes[visits[at].parent] += sizes[at] }
+
+  for edit below in children {
+    trunk = below.max_by(child => (sizes[child], child)) else continue
+    below.retain(child => child != trunk)
+    below.push(trunk)
+  }
+
+  children
 }

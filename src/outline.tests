@@ -17,8 +17,8 @@ test "branches are indented, and a wire that closes a loop is noted at both ends
     "plug Lead.A:1",
     "├ wire Lead.B:1 +Lead.B:2",
     "│ plug Sub.J1:1",
-    "└ wire Lead.B:2 +Lead.B:1",
-    "  plug Sub.J1:2",
+    "wire Lead.B:2 +Lead.B:1",
+    "plug Sub.J1:2",
   ]
   expect drawn(design, of_path(design.wiring, traced.path_to(pin(design, "Sub.J1:2"))))
     == ["from Top.J1:1", "plug Lead.A:1", "wire Lead.B:2", "plug Sub.J1:2"]

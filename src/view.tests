@@ -45,7 +45,7 @@ test "the table has each pin's wires, its pair and what it carries" {
 
 test "the table follows the cursor along a path" {
   var desk = lander()
-  expect shows(desk.press("\t" + down.repeat(5)), ["Pigtail (adapter)", "Path of Pigtail.A:1"])
+  expect shows(desk.press("\t" + down.repeat(7)), ["Pigtail (adapter)", "Path of Pigtail.A:1"])
 }
 
 test "a problem shows its own path, which can be walked" {
