@@ -137,6 +137,27 @@ test "a file that isn't a design is left alone" with scenarios {
   })
 }
 
+// Returns what's said of a file that has to be refused, in one line, and left alone.
+fn refusal_of(contents: Str) -> Text {
+  write_file("bad.json", contents)
+  ended = run_command("bad.json")
+  expect ended.exit_code == 1 and read_file("bad.json") == contents
+  [line] = ended.stderr.lines() else panic("it isn't one line: {ended.stderr}")
+  line.strip_prefix("pintopin: can't open bad.json: ") else panic("it says {line}")
+}
+
+const lead =
+  `"name": "Lead", "kind": "cable", "connectors": {"A": 2, "B": 2}, "labels": {}, "pairs": {}`
+
+test "a refused file gets one plain line" with scenarios {
+  with_lander(() => {
+    expect refusal_of(`{}`) == "its parts are missing."
+    wires = `"wires": {"A:1": "B:1", "A:1": "B:2"}`
+    expect refusal_of(`{"parts": [{` + "{lead}, {wires}" + `}], "mates": {}}`)
+      == "Lead lists pin A:1 twice under its wires."
+  })
+}
+
 test "it says so if there's no terminal" with scenarios {
   with_lander(() => {
     ended = run_command("rig.json")
