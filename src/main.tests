@@ -1,4 +1,5 @@
 // These tests run the real main on a simulated machine, where waiting takes no time.
+import json
 import server/scenarios {
   CommandResult, HostProcess, becomes_true, power_loss, read_file, run_command, set_disk_fault,
   start_command, wait, write_file,
@@ -155,6 +156,74 @@ test "a refused file gets one plain line" with scenarios {
     wires = `"wires": {"A:1": "B:1", "A:1": "B:2"}`
     expect refusal_of(`{"parts": [{` + "{lead}, {wires}" + `}], "mates": {}}`)
       == "Lead lists pin A:1 twice under its wires."
+  })
+}
+
+fn object(members: [Text]) -> Text { "\{{members.join(", ")}}" }
+
+// Each field of a cable whose names have punctuation in them, with its value.
+fn cable_fields(name: Str) -> List<(Text, Text)> {
+  [
+    ("name", json.quote(name)),
+    ("kind", `"cable"`),
+    ("connectors", `{"Ø\"": 3}`),
+    ("wires", `{"Ø\":1": "Ø\":2"}`),
+    ("labels", `{"Ø\":1": "spare"}`),
+    ("pairs", `{"Ø\":1": 2}`),
+  ]
+}
+
+type Damage = missing | twice | misspelled | replaced(Text) | entry_twice | entry_replaced(Text)
+
+// Returns the members that take the place of this field, or none if it can't be damaged that way.
+fn damaged(field: Str, value: Str, damage: Damage) -> List<Text>? {
+  (key, entry) = (json.quote(field), value.strip_prefix("\{")?.strip_suffix("}"))
+  match damage {
+    :missing => []
+    :twice => ["{key}: {value}", "{key}: {value}"]
+    :misspelled => ["{json.quote("{field}.\"s\"")}: {value}"]
+    :replaced(other) => ["{key}: {other}"]
+    :entry_twice => ["{key}: \{{try entry}, {try entry}}"]
+    :entry_replaced(other) => ["{key}: \{{(try entry).cut_text(": ").0}: {other}}"]
+  }
+}
+
+test "whatever is wrong with a part, the line names that part and no other, in plain words"
+    with scenarios {
+  names = [`Bo's 3" lead`, `Y.1 (port)`]
+  (at, spoiled) = (each(0..2), each(0..6))
+  damage = each<Damage>(
+    :missing,
+    :twice,
+    :misspelled,
+    :replaced("null"),
+    :replaced("[]"),
+    :replaced(`""`),
+    :entry_twice,
+    :entry_replaced("null"),
+    :entry_replaced("1000"),
+    :entry_replaced(`"it's \"odd\""`),
+  )
+
+  var parts = List<Text>()
+  for index, name in names {
+    var members = List<Text>()
+    for number, (field, value) in cable_fields(name) {
+      if index == at and number == spoiled {
+        members.append(damaged(field, value, damage) else return)
+      } else {
+        members.push("{json.quote(field)}: {value}")
+      }
+    }
+
+    parts.push(object(members))
+  }
+
+  with_lander(() => {
+    line = refusal_of(object([`"mates": {}`, "\"parts\": [{parts.join(", ")}]"]))
+    expect not "\\*[".chars.any(char => line.chars.has(char))
+    expect line.contains(names[at]) or line.contains("part {at + 1}")
+    expect not line.contains(names[1 - at]) and not line.contains("part {2 - at}")
   })
 }
 
