@@ -68,5 +68,7 @@ SPEC.md is a short brief. These are the readings that the program takes, for the
 - If something else changes the file while it's open, nothing more is saved over it, and the screen
   says so. Edits that still can't be saved at exit go to `NAME-1.unsaved.json` in the working folder,
   or are printed if that fails too. The exit code is then 1.
-- A file that isn't a valid design is refused and left alone.
+- A file that isn't a valid design is refused and left alone, and the exit code is 1. One plain line
+  says what's wrong, and in which part: by its name, or by its place counted from 1 if it has no
+  usable name. If the file isn't JSON at all, the line says where that shows instead.
 - A symbolic link in the working folder that leads out of it is refused. Name the file itself.

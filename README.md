@@ -116,5 +116,5 @@ The proofs are about calls that return, so they don't rule out a panic or runnin
   same design, with the same problems, paths, screens and checklist.
 - **On made-up names that contain one another:** that `m` mates the plug that's named in full.
 - **By examples:** turning keys into edits, which names, resizes and deletions are refused, setting
-  labels and pairs, undo, and the words of each problem. So are when a save is tried, and saving on a
+  labels and pairs, undo, and the words of each problem and of a refused file. So are when a save is tried, and saving on a
   failing disk or with two copies open.

@@ -117,7 +117,7 @@ pub fn parse_pin_number(typed: Str) -> PinNumber {
   fail refusal("Expected a number from 1 to {max_pins}.")
 }
 
-fn parse_name(typed: Str) -> Text {
+pub fn parse_name(typed: Str) -> Text {
   name = unicode.trim(typed)
   if name.is_empty() { fail refusal("A name can't be blank.") }
   if name.chars.any(char => char.is_unsafe_to_print()) {

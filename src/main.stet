@@ -4,6 +4,7 @@
 import cli
 import io
 import screen_io { ScreenIo }
+import system
 import terminal
 import extra/term_ui as ui
 import ./app { App }
@@ -109,10 +110,12 @@ fn main() -> u8 {
   options = cli.read<Options>("pintopin") catch e { return cli.report(e) }
   (path, stem) = (options.file.path(), stem_of(options.file.text()))
   (file, design) = storage.open(path) catch e {
-    return match e {
-      io.Error(problem) => io.report(1, "pintopin: {problem}")
-      Refusal(refused) => io.report(1, "pintopin: can't open {options.file}: {refused.reason}")
+    reason = match e {
+      io.Error(problem) => problem.unquoted()
+      Refusal(refused) => "can't open {options.file}: {refused.reason}"
     }
+
+    return io.report(1, "pintopin: {system.unquoted_line(reason)}")
   }
 
   app = App.new(design)

@@ -153,6 +153,7 @@ const lead =
 test "a refused file gets one plain line" with scenarios {
   with_lander(() => {
     expect refusal_of(`{}`) == "its parts are missing."
+    expect refusal_of(`{"parts": [], "mates": {"A\nB": "C"}}`).starts_with("In its mates, at A")
     wires = `"wires": {"A:1": "B:1", "A:1": "B:2"}`
     expect refusal_of(`{"parts": [{` + "{lead}, {wires}" + `}], "mates": {}}`)
       == "Lead lists pin A:1 twice under its wires."

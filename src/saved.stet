@@ -3,6 +3,7 @@
 // refuse.
 import json { Json }
 import ./design { Design, Kind, PartId, Refusal, Role, refusal }
+import ./unreadable
 import ./wiring { ConnectorId, PinNumber }
 
 // `mates` has entries such as "Top.J1": "Tether.A".
@@ -59,14 +60,21 @@ fn saved_part(design: Design, part: PartId) -> SavedPart {
 }
 
 pub fn decode(bytes: [u8]) -> Design {
-  saved = json.decode_saved<SavedDesign>(bytes) catch e { fail refusal("{e}") }
+  saved = json.decode_saved<SavedDesign>(bytes) catch e {
+    fail refusal(unreadable.explain(bytes, e))
+  }
+
   var design = Design.new()
-  for part in saved.parts {
-    add_part(edit design, part) catch e { fail refusal("In {part.name}: {e.reason}") }
+  for index, part in saved.parts {
+    add_part(edit design, part) catch e {
+      fail refusal("In {unreadable.part_title(index, part.name)}: {e.reason}")
+    }
   }
 
   for plug, socket in saved.mates {
-    design.mate(find_connector(design, plug), find_connector(design, socket))
+    design.mate(find_connector(design, plug), find_connector(design, socket)) catch e {
+      fail refusal("In its mates, at {plug}: {e.reason}")
+    }
   }
 
   design

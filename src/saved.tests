@@ -63,3 +63,31 @@ test "a file that makes no sense is refused, and not read in part" {
 }
 
 expect decode(each("", "\{}", "shopping list")) fails Refusal { .. }
+
+fn reason_for(file: [u8]) -> Text? {
+  _ = decode(file) catch e { return e.reason }
+  none
+}
+
+test "a refusal says what's wrong, and where" {
+  (good, bad, reason) = each(
+    (`"B": 3`, `"B": 1000`, "Lead's entry for connector B under its connectors must be 1 to 999."),
+    (`"B": 3`, `"A": 3`, "Lead lists connector A twice under its connectors."),
+    (`"kind": "cable",`, "", "Lead's kind is missing."),
+    (`"Lead",`, `7,`, `part 1's "name" must be a string.`),
+    (`"Lead",`, `" ",`, "In part 1: A name can't be blank."),
+    (`B:2"`, `B:4"`, "In Lead: Lead.B has no pin 4."),
+    (`"Lead.B"`, `"Lead.A"`, "In its mates, at Lead.A: A connector can't mate with itself."),
+    (`"Lead.B"`, `"Lead.B", "Lead.A": "B"`, "it lists plug Lead.A twice under its mates."),
+    (`"cable"`, `cable`, "it must be JSON, but has a syntax error at line 4, column 31."),
+  )
+  expect reason_for(sample.replace(good, bad)) == reason
+}
+
+test "whatever byte is changed, a refusal has no escape code or JSON path" (at: Size, byte: u8) {
+  var file = copy sample.bytes
+  file[at % file.size] = byte
+  if reason_for(file) is some(reason) {
+    expect "\\*[".bytes.all(junk => junk == byte or not reason.bytes.has(junk))
+  }
+}
