@@ -163,10 +163,13 @@ fn twisted_away(design: Design, nets: Nets, start: Pin) -> List<Pin>? {
   if suspects.is_empty() { return none }
 
   // A pin that's left unpaired may be the one that runs with the partner.
+  beside = nets.net_of(start).pins().filter(pin => suspects.has(pin.connector))
+  cleared = Set.of(beside.filter(pin => not design.partners.has(pin)).map(pin => pin.connector))
+  ends = Set.of(beside.filter(pin => not cleared.has(pin.connector)))
+  if ends.is_empty() { return none }
+
   leg = Net.of(design.wiring, start)
-  pins = leg.pins().filter(pin => suspects.has(pin.connector))
-  cleared = Set.of(pins.filter(pin => not design.partners.has(pin)).map(pin => pin.connector))
-  end = try pins.first_where(pin => not cleared.has(pin.connector))
+  end = try leg.pins().first_where(pin => ends.has(pin))
   proof net.path_is_a_chain(design.wiring, leg, end)
   leg.path_to(end)
 }
