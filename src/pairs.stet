@@ -159,17 +159,30 @@ fn twisted_away(design: Design, nets: Nets, start: Pin) -> List<Pin>? {
       and rules.is_twisted_away(design, path[path.size - 1], start, design.partners[start])
   }
 
-  suspects = unpaired_in(design, nets, start, design.partners[start])
+  partner = design.partners[start]
+  suspects = unpaired_in(design, nets, start, partner)
   if suspects.is_empty() { return none }
 
-  // A pin that's left unpaired may be the one that runs with the partner.
-  beside = nets.net_of(start).pins().filter(pin => suspects.has(pin.connector))
-  cleared = Set.of(beside.filter(pin => not design.partners.has(pin)).map(pin => pin.connector))
-  ends = Set.of(beside.filter(pin => not cleared.has(pin.connector)))
-  if ends.is_empty() { return none }
+  twisted = wholly_paired(design, nets.net_of(start), suspects)
+  prove every pin: Pin {
+    if net.are_connected(design.wiring, start, pin) {
+      twisted.has(pin.connector) == rules.is_twisted_away(design, pin, start, partner)
+    }
+  } by {
+    prove every near, other in design.partners {
+      is_here = near.connector == pin.connector and net.are_connected(design.wiring, start, near)
+      if is_here and suspects.has(pin.connector) {
+        not net.are_connected(design.wiring, partner, other)
+      }
+    } by {
+      prove design.partners.get(other) == near
+    }
+  }
+
+  if twisted.is_empty() { return none }
 
   leg = Net.of(design.wiring, start)
-  end = try leg.pins().first_where(pin => ends.has(pin))
+  end = try leg.pins().first_where(pin => twisted.has(pin.connector))
   proof net.path_is_a_chain(design.wiring, leg, end)
   leg.path_to(end)
 }
@@ -182,14 +195,84 @@ fn unpaired_in(design: Design, nets: Nets, own: Pin, other: Pin) -> Set<Connecto
     result.has(id) == rules.is_unpaired_in(design, id, own, other)
   }
 
-  (own_leg, other_leg) = (nets.net_of(own), nets.net_of(other))
-  paired = other_leg.pins()
-    .filter(pin => design.partners.get(pin) is some(partner) and own_leg.has(partner))
-  pairing_parts = Set.of(paired.map(pin => design.part_of(pin.connector)))
-  connectors_on(other_leg).filter(id => {
+  pairing = parts_that_pair(design, nets.net_of(own), nets.net_of(other))
+  reached = connectors_on(nets.net_of(other))
+  prove every id in reached { design.connectors.has(id) } by {
+    prove every pin: Pin {
+      if net.are_connected(design.wiring, other, pin) { design.wiring.has_pin(pin) }
+    } by {
+      net.connection_is_mutual(design.wiring, other, pin)
+      if pin != other { net.connected_pin_has_a_joint(design.wiring, pin, other) }
+    }
+  }
+
+  var found = Set<ConnectorId>()
+  for id in reached {
+    invariant every done: ConnectorId {
+      found.has(done) == (rules.is_unpaired_in(design, done, own, other) and not _rest.has(done))
+    }
+
     part = design.part_of(id)
-    design.parts[part].kind is not :equipment and not pairing_parts.has(part)
-  })
+    is_unpaired = design.parts[part].kind is not :equipment and not pairing.has(part)
+    prove is_unpaired == rules.is_unpaired_in(design, id, own, other)
+    if is_unpaired { found.add(id) }
+  }
+
+  found
+}
+
+fn parts_that_pair(design: Design, own_leg: Net, other_leg: Net) -> Set<PartId> {
+  claim every part in result {
+    any pin, partner in design.partners {
+      design.connectors.get(pin.connector)?.part == part
+        and other_leg.has(pin)
+        and own_leg.has(partner)
+    }
+  }
+
+  claim every pin, partner in design.partners {
+    if other_leg.has(pin) and own_leg.has(partner) { result.has(design.part_of(pin.connector)) }
+  }
+
+  var parts = Set<PartId>()
+  pins = other_leg.pins()
+  for at, pin in pins {
+    invariant every seen in pins[..at] {
+      if design.partners.get(seen) is some(partner) and own_leg.has(partner) {
+        parts.has(design.part_of(seen.connector))
+      }
+    }
+
+    if design.partners.get(pin) is some(partner) and own_leg.has(partner) {
+      parts.add(design.part_of(pin.connector))
+    }
+  }
+
+  parts
+}
+
+// Those of these connectors where the leg has no unpaired pin, which might run with its partner.
+fn wholly_paired(design: Design, leg: Net, connectors: Set<ConnectorId>) -> Set<ConnectorId> {
+  claim every id: ConnectorId {
+    result.has(id)
+      == (connectors.has(id) and every pin: Pin {
+        pin.connector != id or not leg.has(pin) or design.partners.has(pin)
+      })
+  }
+
+  var left = copy connectors
+  pins = leg.pins()
+  for at, pin in pins {
+    invariant every id: ConnectorId {
+      left.has(id)
+        == (connectors.has(id)
+          and every seen in pins[..at] { seen.connector != id or design.partners.has(seen) })
+    }
+
+    if left.has(pin.connector) and not design.partners.has(pin) { left.swap_remove(pin.connector) }
+  }
+
+  left
 }
 
 fn connectors_on(leg: Net) -> Set<ConnectorId> {

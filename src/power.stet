@@ -46,10 +46,7 @@ pub fn faults(design: Design, nets: Nets) -> List<Fault> {
     }
   }
 
-  supplies = design.labels.keys()
-    .filter(pin => design.labels[pin].role is :supply)
-    .sorted_by(pin => design.place_of_pin(pin))
-  rails = supplies.group_by(pin => (nets.number_of(pin), design.labels[pin])).values()
+  rails = rails_of(design, nets)
   var found = List<Fault>()
   for at, rail in rails {
     invariant every fault in found { is_real(design, fault) }
@@ -73,6 +70,47 @@ spec fn is_rail(design: Design, pins: [Pin]) -> Bool {
   }
 }
 
+// Each rail has its pins in the order of the tables.
+fn rails_of(design: Design, nets: Nets) -> List<List<Pin>> {
+  proved require design.has_nets(nets)
+  claim every rail in result { is_rail(design, rail) }
+  claim every pin, label in design.labels {
+    if label.role is :supply {
+      any rail in result { rail.has(pin) }
+    }
+  }
+
+  supplies = design.labels.keys()
+    .filter(pin => design.labels[pin].role is :supply)
+    .sorted_by(pin => design.place_of_pin(pin))
+  var rails = Map<(Size, Label), List<Pin>>()
+  for at, pin in supplies {
+    invariant every key, rail in rails {
+      rail.size > 0 and key.1.role is :supply and every member in rail {
+        nets.has(member) and nets.number_of(member) == key.0 and design.labels.get(member) == key.1
+      }
+    }
+
+    invariant every seen in supplies[..at] {
+      rails.get((nets.number_of(seen), design.labels[seen])) is some(rail) and rail.has(seen)
+    }
+
+    rails.get_or_insert((nets.number_of(pin), design.labels[pin]), []).push(pin)
+  }
+
+  prove every _, rail in rails {
+    every a in rail {
+      every b in rail { rules.stands_for(design, a, b) }
+    }
+  } by {
+    net.same_number_means_connected(design.wiring, nets, a, b)
+  }
+
+  prove every _, rail in rails { is_rail(design, rail) }
+  prove every pin, label in design.labels { label.role is not :supply or supplies.has(pin) }
+  rails.values()
+}
+
 fn faults_from(design: Design, rail: [Pin]) -> List<Fault> {
   proved require is_rail(design, rail)
   claim every fault in result { is_real(design, fault) }
@@ -83,26 +121,105 @@ fn faults_from(design: Design, rail: [Pin]) -> List<Fault> {
   }
 
   powered = Net.from_nearest(design.wiring, rail)
-  name = design.labels[rail[0]].name
-  wrong = powered.visits.filter(
-    visit => design.labels.get(visit.pin) is some(label) and is_reported(name, label)
-  )
-  nearest = nearest_supplies(design, wrong)
-  var found = List<Fault>()
-  for visit in wrong {
-    label = design.labels[visit.pin]
-    if label.role is :supply and nearest[label.name].pin != visit.pin { continue }
-    proof net.path_leads_from_a_start(design.wiring, powered, rail, visit.pin)
-    path = powered.path_to(visit.pin)
-    found.push(Fault { supply: path[0], reached: visit.pin, path })
+  prove every a: Pin {
+    every b: Pin {
+      if powered.has(a) and powered.has(b) { are_connected(design.wiring, a, b) }
+    }
+  } by {
+    prove every start in rail {
+      every pin: Pin {
+        are_connected(design.wiring, start, pin) == are_connected(design.wiring, rail[0], pin)
+      }
+    } by {
+      net.connected_pins_are_alike(design.wiring, rail[0], start)
+    }
+
+    net.connected_pins_are_alike(design.wiring, rail[0], a)
+  }
+
+  ends = pins_to_flag(design, powered, design.labels[rail[0]].name)
+  found = ends.map(end => fault_at(design, powered, rail, end))
+  prove every at, fault in found { rail.has(fault.supply) and fault.reached == ends[at] }
+  prove every a in rail {
+    every end in ends {
+      any fault in found {
+        rules.stands_for(design, fault.supply, a) and fault.reached == end
+      }
+    }
+  }
+
+  prove every a in rail {
+    every b: Pin {
+      if is_fault(design, a, b) {
+        any end in ends { rules.stands_for(design, end, b) }
+      }
+    }
   }
 
   found
 }
 
+// The pins that the supply of this name mustn't reach, nearest first, with one for each other rail.
+fn pins_to_flag(design: Design, powered: Net, name: Str) -> List<Pin> {
+  claim every pin in result {
+    powered.has(pin) and design.labels.get(pin) is some(label) and is_reported(name, label)
+  }
+
+  claim every pin, label in design.labels {
+    if powered.has(pin) and is_reported(name, label) {
+      any end in result {
+        design.labels.get(end) == label and (end == pin or label.role is :supply)
+      }
+    }
+  }
+
+  wrong = powered.visits.filter(
+    visit => design.labels.get(visit.pin) is some(label) and is_reported(name, label)
+  )
+  nearest = nearest_supplies(design, wrong)
+  flagged = wrong.filter(visit => {
+    label = design.labels[visit.pin]
+    label.role is not :supply or nearest[label.name].pin == visit.pin
+  })
+
+  prove every pin, label in design.labels {
+    if powered.has(pin) and is_reported(name, label) {
+      any visit in flagged {
+        design.labels.get(visit.pin) == label and (visit.pin == pin or label.role is :supply)
+      }
+    }
+  } by {
+    prove any visit in wrong { visit.pin == pin }
+    if label.role is :supply { prove flagged.has(nearest[label.name]) }
+  }
+
+  flagged.map(visit => visit.pin)
+}
+
+fn fault_at(design: Design, powered: Net, rail: [Pin], reached: Pin) -> Fault {
+  proved require net.spreads_from(powered.visits, design.wiring, rail), powered.has(reached)
+  claim rail.has(result.supply) and result.reached == reached
+  claim is_chain(design.wiring, result.path, result.supply, reached)
+  claim are_connected(design.wiring, result.supply, reached)
+
+  proof net.path_leads_from_a_start(design.wiring, powered, rail, reached)
+  path = powered.path_to(reached)
+  Fault { supply: path[0], reached, path }
+}
+
 // For each name, the supply pin that stands for its rail. Of those that are as near, it's the one
 // that's reached from the earliest start, and then the one that's first in the tables.
 fn nearest_supplies(design: Design, visits: [Visit]) -> Map<Text, Visit> {
+  claim every name, best in result {
+    visits.has(best) and design.labels.get(best.pin) == Label { role: :supply, name }
+  }
+
+  claim every visit in visits {
+    if design.labels.get(visit.pin) is some(label) and label.role is :supply {
+      result.has(label.name)
+    }
+  }
+
   var nearest = Map<Text, Visit>()
   for visit in visits {
     label = design.labels[visit.pin]

@@ -169,6 +169,15 @@ pub fn find(design: Design) -> List<Problem> {
     path: fault.path,
   })
 
+  prove every a: Pin {
+    every b, label in design.labels {
+      kind: Kind = if label.role is :supply { :short } else { :wrong_power }
+      if power.is_fault(design, a, b) { is_flagged(problems, design, kind, a, b) }
+    }
+  } by {
+    prove power.is_listed(faults, design, a, b)
+  }
+
   problems.append(other_problems(design, nets))
   problems.sort_by(problem => Int(problem.kind))
   problems
