@@ -1,18 +1,9 @@
 # Notes
 
 ## Open questions
-SPEC.md is a short brief. These are the readings that the program takes, for the owner to confirm.
-
-- **What makes a contact the wrong one for power?** The engineer labels pins as a supply, a load, a
-  signal or a spare. Power is at the wrong contact when a supply reaches any labeled pin other than
-  a supply or a load of the same name.
-- **Can plugs with different pin counts mate?** Yes, and it's flagged. The pins that both have are
-  joined, so that no short hides behind the mismatch.
-- **Does the checklist follow the tables, or the labels?** The tables, since it checks that the
-  hardware was built as written. It begins with any problems that are still flagged.
-- **Is a branch that ends in a loop a dead end?** No, since a loopback plug looks the same. So two
-  24V wires that run into a device, and are only bridged there, aren't flagged as long as their
-  chain has another label.
+- **Is a leg that's twisted with itself away from its partner?** The program says yes. If a cable
+  twists two 24V wires together and leaves GND loose, the pair of 24V and GND is split. "Two
+  connected pins are no split" is taken to mean only that the two 24V pins get no flag of their own.
 
 ## Rules that must always hold
 1. Two pins are shown as connected exactly when a chain of wires and mated contacts joins them.
@@ -30,6 +21,10 @@ SPEC.md is a short brief. These are the readings that the program takes, for the
 ## Other rules
 - A connector has 1 to 999 pins, and mates with at most one other. It can't shrink past a pin that
   has a wire, a label or a pair. A part has at least one connector.
+- Plugs with different pin counts can mate, and are flagged. The pins that both have are joined, so
+  that no short hides behind the mismatch.
+- Power is at the wrong contact when a supply reaches any labeled pin other than a supply or a load
+  of the same name.
 - A wire stays inside one part. A pair is two pins of one connector.
 - Names of parts and connectors ignore case, and must be unique. A connector's can't have `.`, `:`
   or `,`. Labels are compared exactly, so supplies called `5V` and `5v` are a short.
@@ -48,6 +43,7 @@ SPEC.md is a short brief. These are the readings that the program takes, for the
 - A chain that carries a supply, a load or a signal is a dead end wherever it stops at an unlabeled
   pin. It stops at each pin of an open plug, however many wires meet there. Any other wire may stop
   at an open plug, but not at a bare mated contact.
+- A branch that ends in a loop is no dead end, since a loopback plug looks the same.
 - A label that reaches no other label is a dead end too. A chain isn't flagged for having no supply
   until its dead ends are mended.
 - Two signals are a crossed pair if they've changed places between the same two connectors. A signal
@@ -62,6 +58,8 @@ SPEC.md is a short brief. These are the readings that the program takes, for the
   pin that it has there is paired with something other than the other leg (even with itself), and
   that part nowhere pairs the two legs. Equipment isn't held to that. If nothing else splits the
   pair, the flag's path runs along that leg to the nearest such pin.
+- The checklist follows the tables and not the labels, since it checks that the hardware was built
+  as written. It begins with the problems that are still flagged, as the screen lists them.
 - The checklist tests each part by itself, and then each set of parts that plug together. Equipment
   is left out, along with any wires inside it. Writing it replaces the last one of that name.
 - Undo goes back 200 edits, and only within one session.
