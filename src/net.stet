@@ -66,8 +66,6 @@ pub fn Net.from_nearest(wiring: Wiring, starts: [Pin]) -> Net {
   var visits = List<Visit>(), positions = Map<Pin, Size>()
   for at, start in starts {
     invariant visits.size == at and spreads_from(visits, wiring, starts[..at])
-    invariant every visit in visits { positions.has(visit.pin) }
-    invariant every pin, i in positions { i < visits.size and visits[i].pin == pin }
 
     positions[start] = at
     visits.push(Visit { pin: start, parent: at, origin: at, steps: 0 })
@@ -87,9 +85,6 @@ pub fn Net.from_nearest(wiring: Wiring, starts: [Pin]) -> Net {
     current = visits[done]
     neighbors = wiring.neighbors(current.pin)
     for index, neighbor in neighbors {
-      invariant done < visits.size and visits[done].pin == current.pin
-      invariant spreads_from(visits, wiring, starts)
-      invariant every visit in visits { positions.has(visit.pin) }
       invariant every pin, at in positions { at < visits.size and visits[at].pin == pin }
       invariant every i in 0..done {
         every next: Pin {
@@ -275,7 +270,6 @@ proof fn visit_is_connected(wiring: Wiring, visits: [Visit], starts: [Pin], at: 
   claim any start in starts { are_connected(wiring, start, visits[at].pin) }
 
   route_leads_from_a_start(wiring, visits, starts, at)
-  chain_connects(wiring, Chain { pins: route(visits, at) }, route(visits, at)[0], visits[at].pin)
 }
 
 proof fn chain_connects(wiring: Wiring, chain: Chain, from: Pin, to: Pin) {

@@ -174,8 +174,6 @@ fn twisted_away(design: Design, nets: Nets, start: Pin) -> List<Pin>? {
       if is_here and suspects.has(pin.connector) {
         not net.are_connected(design.wiring, partner, other)
       }
-    } by {
-      prove design.partners.get(other) == near
     }
   }
 

@@ -49,7 +49,6 @@ pub fn faults(design: Design, nets: Nets) -> List<Fault> {
   rails = rails_of(design, nets)
   var found = List<Fault>()
   for at, rail in rails {
-    invariant every fault in found { is_real(design, fault) }
     invariant every done in rails[..at] {
       every a in done {
         every b: Pin {

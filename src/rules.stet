@@ -214,6 +214,8 @@ pub proof fn split_is_about_legs(design: Design, a: Pin, b: Pin, c: Pin, d: Pin)
 
   net.connected_pins_are_alike(design.wiring, a, c)
   net.connected_pins_are_alike(design.wiring, b, d)
+
+  // Each step is taken once for each leg.
   prove every pin: Pin { is_apart(design, pin, b) == is_apart(design, pin, d) }
   prove every pin: Pin { is_apart(design, pin, a) == is_apart(design, pin, c) }
   prove leaves(design, a, b) == leaves(design, c, d)
