@@ -28,6 +28,7 @@ pub type Net {
   positions: Map<Pin, Size>,
 }
   claim @visits.size > 0 and @visits[0].pin == @start
+  claim every i in 0..@visits.size { @visits[i].parent <= i }
   claim every pin, at in @positions { at < @visits.size and @visits[at].pin == pin }
   claim every visit in @visits { @positions.has(visit.pin) }
 
