@@ -31,15 +31,18 @@
 - Wires, plugs and problems are listed in the order of the tables, and not of the edits, so a design
   looks the same when it's opened again.
 - At a fork in the path pane, the branch with the most pins is drawn last, at the fork's own indent
-  and with no mark. Of equal branches, that's the last. The others keep their order, and hang from `├`.
+  and with no mark. Of equal branches, that's the last. The others keep their order, and hang from
+  `├`.
 - `m` lists the open connectors whose names contain what's typed. One that's named in full comes
   first, and is refused if it's taken.
 - `=` skips pins that are already wired to the other connector, so crossovers can be entered first.
 - A chain gets one Short for every two supply names on it. Its path is the shortest from a supply
   pin of the name that sorts first to a supply pin of the other. A pin gets one Wrong power for each
   supply name that's wrong for it, from the nearest supply pin of that name. Ties go to the starting
-  pin that's first in the tables, and then to the ending pin. Separate chains are flagged separately.
-- Every supply pin of a chain with a Short or a Wrong power is marked `!`, even off the listed paths.
+  pin that's first in the tables, and then to the ending pin. Separate chains are flagged
+  separately.
+- Every supply pin of a chain with a Short or a Wrong power is marked `!`, even off the listed
+  paths.
 - A chain that carries a supply, a load or a signal is a dead end wherever it stops at an unlabeled
   pin. It stops at each pin of an open plug, however many wires meet there. Any other wire may stop
   at an open plug, but not at a bare mated contact.
@@ -54,9 +57,9 @@
 - A leg that carries power may branch off alone or be paired with something else, as a shared ground
   is, as long as its partner never does either, and it isn't twisted away. Two paired pins that are
   connected aren't a split.
-- A leg is twisted away where both legs reach one connector of a cable, an adapter or a splice, every
-  pin that it has there is paired with something other than the other leg (even with itself), and
-  that part nowhere pairs the two legs. Equipment isn't held to that. If nothing else splits the
+- A leg is twisted away where both legs reach one connector of a cable, an adapter or a splice,
+  every pin that it has there is paired with something other than the other leg (even with itself),
+  and that part nowhere pairs the two legs. Equipment isn't held to that. If nothing else splits the
   pair, the flag's path runs along that leg to the nearest such pin.
 - The checklist follows the tables and not the labels, since it checks that the hardware was built
   as written. It begins with the problems that are still flagged, as the screen lists them.
@@ -64,8 +67,8 @@
   is left out, along with any wires inside it. Writing it replaces the last one of that name.
 - Undo goes back 200 edits, and only within one session.
 - If something else changes the file while it's open, nothing more is saved over it, and the screen
-  says so. Edits that still can't be saved at exit go to `NAME-1.unsaved.json` in the working folder,
-  or are printed if that fails too. The exit code is then 1.
+  says so. Edits that still can't be saved at exit go to `NAME-1.unsaved.json` in the working
+  folder, or are printed if that fails too. The exit code is then 1.
 - A file that isn't a valid design is refused and left alone, and the exit code is 1. One plain line
   says what's wrong, and in which part: by its name, or by its place counted from 1 if it has no
   usable name. If the file isn't JSON at all, the line says where that shows instead.

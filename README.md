@@ -71,15 +71,16 @@ Label the equipment's pins from its data sheets, and give the two ends of a sign
 - Whenever differently named supplies are connected, the list of problems has a Short with an
   unbroken path between supply pins of those two names, on that chain. Each signal, spare or load of
   another name that a supply reaches has a Wrong power, from a supply pin of that name.
-- Every dead end is in that list, and so is every split pair, at one of the places where it's marked.
-  A branch that ends in a loop of mated pins doesn't count as a dead end.
+- Every dead end is in that list, and so is every split pair, at one of the places where it's
+  marked. A branch that ends in a loop of mated pins doesn't count as a dead end.
 - Of any two connected labels that disagree and have no supply, at least one is in it, and as a
   "Crossed pair" if they're signals that have changed places.
 - Each problem in the list is true of the design, and its path is unbroken.
 - If the list is empty, connected labels agree, every load reaches a supply, every supply and signal
   reaches another label, nothing live reaches an unlabeled pin of an open plug, and a paired signal
-  reaches no connector that its partner doesn't. And where both legs of any pair reach a connector
-  of a cable, an adapter or a splice, each has an unpaired pin there, or that part pairs the two.
+  reaches no connector that its partner doesn't. And where a pair's legs aren't connected, and both
+  reach a connector of a cable, an adapter or a splice, each has an unpaired pin there, or that part
+  pairs the two.
 
 **Edits**
 - Wires, labels, pairs and matings name only pins and connectors that exist. A wire stays inside one
@@ -96,7 +97,8 @@ Label the equipment's pins from its data sheets, and give the two ends of a sign
   and the ones that it keeps apart aren't.
 
 **The screen and the file**
-- The problems and the paths that are held for the screen belong to the design that's held with them.
+- The problems and the paths that are held for the screen belong to the design that's held with
+  them.
 - Each edit, undo and redo gives the design a new revision. A save counts that as saved only after
   it has written that design, by a call that refuses a file that has changed. If the save at exit
   fails, it saves a copy under a free name, or else prints one. What those hold is only tested.
@@ -106,8 +108,8 @@ The proofs are about calls that return, so they don't rule out a panic or runnin
 ## What's only tested
 - **Against a plain model, on made-up rigs:** that every pair of unequal plugs is flagged, that no
   problem is listed twice, that a Short or a Wrong power is listed once for each name and takes the
-  shortest path, which pins are marked, that a dead end's path starts at a label, and that the screen
-  draws each pin's net and each problem's path.
+  shortest path, which pins are marked, that a dead end's path starts at a label, and that the
+  screen draws each pin's net and each problem's path.
 - **Against a plain model, on made-up nets:** that the path pane lists each connected pin exactly
   once, and how it lays out the branches.
 - **By following the printed page with a simulated meter:** the checklist's setups, probes and text,
@@ -116,5 +118,5 @@ The proofs are about calls that return, so they don't rule out a panic or runnin
   same design, with the same problems, paths, screens and checklist.
 - **On made-up names that contain one another:** that `m` mates the plug that's named in full.
 - **By examples:** turning keys into edits, which names, resizes and deletions are refused, setting
-  labels and pairs, undo, and the words of each problem and of a refused file. So are when a save is tried, and saving on a
-  failing disk or with two copies open.
+  labels and pairs, undo, and the words of each problem and of a refused file. So are when a save is
+  tried, and saving on a failing disk or with two copies open.
