@@ -71,5 +71,5 @@
   folder, or are printed if that fails too. The exit code is then 1.
 - A file that isn't a valid design is refused and left alone, and the exit code is 1. One plain line
   says what's wrong, and in which part: by its name, or by its place counted from 1 if it has no
-  usable name. If the file isn't JSON at all, the line says where that shows instead.
+  usable name. If the file isn't JSON at all, the line says that, and names no part.
 - A symbolic link in the working folder that leads out of it is refused. Name the file itself.
