@@ -1,9 +1,8 @@
 # Notes
 
 ## Open questions
-- **Is a leg that's twisted with itself away from its partner?** The program says yes. If a cable
-  twists two 24V wires together and leaves GND loose, the pair of 24V and GND is split. "Two
-  connected pins are no split" is taken to mean only that the two 24V pins get no flag of their own.
+- **Is `24-24V` a range?** Neither number is the lower. The program says yes, so `supply 24V MAIN`
+  feeds `load 24-24V`.
 
 ## Rules that must always hold
 1. Two pins are shown as connected exactly when a chain of wires and mated contacts joins them.
@@ -15,16 +14,40 @@
 6. What I see is always about the table as it is now, and not as it was before my last edit.
 7. My table is never silently lost or overwritten.
 8. Every dead end, crossed pair and separated pair is flagged, and nothing is flagged that isn't so.
+   A crossed pair waits while its chain has a supply, or outputs that clash.
 9. An edit changes only the connections that it's about, and leaves nothing on a pin that's gone.
 10. The path pane lists each connected pin exactly once.
+11. Whenever connected outputs clash, their chain is flagged, with an unbroken path between two that
+    do.
+12. If no problems are listed, every input reaches an output or a signal, and matches each one that
+    it reaches. Every load reaches a supply, and only supplies that may feed it.
+13. Files from before outputs, inputs and ranges still open, and keep every flag except those that a
+    range lifts.
 
 ## Other rules
 - A connector has 1 to 999 pins, and mates with at most one other. It can't shrink past a pin that
   has a wire, a label or a pair. A part has at least one connector.
 - Plugs with different pin counts can mate, and are flagged. The pins that both have are joined, so
   that no short hides behind the mismatch.
-- Power is at the wrong contact when a supply reaches any labeled pin other than a supply or a load
-  of the same name.
+- Power is at the wrong contact when a supply reaches any labeled pin other than a supply, or a load
+  that it may feed. It may feed a load of its own name, and one whose whole name is a range that
+  holds all its volts, ends included. Its volts are its name up to the first space.
+- An input matches an output or a signal that has its name, or its name with every `RX` changed to
+  `TX`. If its name has ` from `, it matches only what follows the first one. A signal matches an
+  output or a signal of its own name.
+- Two inputs never disagree, nor do two outputs or two spares. Two loads disagree only if no one
+  supply could feed both. Any other two labels on a chain with no supply disagree unless they match.
+- A chain's path starts at a supply, else a load, an output, a signal, an input or a spare, in that
+  order. From there, nearest first, each label is taken as right unless it disagrees with one that
+  already is, and then it's flagged from the first such. So `load 12V` and `load 24V` are flagged,
+  though the chain starts at `load 9-36V`.
+- Two connected outputs clash, unless they have one name and are joined by their own part's wires
+  alone. A chain gets one Outputs clash, supply or not, by the shortest path from its first output
+  in the tables to the nearest that clashes with it. Ties go to the first in the tables. Every
+  output on that chain is marked `!`, and it gets no Wrong signal or Crossed pair.
+- A chain with an input but no output, signal or supply gets one No output, which names its first
+  input in the tables.
+- For wrong power, dead ends and split pairs, outputs and inputs count as signals.
 - A wire stays inside one part. A pair is two pins of one connector.
 - Names of parts and connectors ignore case, and must be unique. A connector's can't have `.`, `:`
   or `,`. Labels are compared exactly, so supplies called `5V` and `5v` are a short.
@@ -48,9 +71,10 @@
   at an open plug, but not at a bare mated contact.
 - A branch that ends in a loop is no dead end, since a loopback plug looks the same.
 - A label that reaches no other label is a dead end too. A chain isn't flagged for having no supply
-  until its dead ends are mended.
-- Two signals are a crossed pair if they've changed places between the same two connectors. A signal
-  that's swapped with a spare or a load is a wrong signal.
+  or no output until its dead ends are mended.
+- Two labels that disagree are a crossed pair if exchanging ends with another chain between the same
+  two connectors would make both match. A signal that's swapped with a spare or a load is a wrong
+  signal. A crossed pair's path joins the two crossed pins, wherever the chain starts.
 - A pair is split where one leg reaches a connector without the other, or is paired with something
   else there. It's also split where a signal takes an unpaired wire in a part that has pairs. A part
   with no pairs marked isn't held to that.
