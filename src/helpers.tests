@@ -73,6 +73,23 @@ pub fn tethered(count: PinNumber, supplies: Str) -> Design {
   design
 }
 
+// Takes labels as they're shown, from pin 1, such as "supply 24V, load 9-36V".
+pub fn label_all(edit design: Design, connector_name: Str, labels: Str) {
+  for at, entry in labels.split(',').list() {
+    (word, name) = entry.trim().cut(' ')
+    role = Role.from_name(word) else panic("{word} isn't a role")
+    design.set_label(pin(design, "{connector_name}:{at + 1}"), role, name else "")
+  }
+}
+
+// The same three parts, with these labels on Top and End, and just that many pins.
+pub fn facing(top: Str, end: Str) -> Design {
+  var design = tethered(top.split(',').count(), "")
+  label_all(edit design, "Top.J1", top)
+  label_all(edit design, "End.J1", end)
+  design
+}
+
 // Generated edits pick from whatever the design has by then.
 pub type Pick = Int where 0 <= it < 12
 pub type Count = Int where 1 <= it <= 3

@@ -147,6 +147,28 @@ fn Model.distances(self, from: Pin) -> Map<Pin, Int> {
   steps
 }
 
+// The numbers in a word such as "24V" or "9-36V". It has none if it's only a name.
+fn numbers_in(word: Str) -> List<F64> {
+  if not word.ends_with("V") { return [] }
+  pieces = word[..word.size - 1].split('-').list()
+  are_numbers = pieces.all(piece => {
+    shape = piece.bytes.map(byte => if byte.is_digit() { "0" } else { "{Char(byte)}" }).join("")
+    ["0", "00", "000", "0000"].any(whole => {
+      ["", ".0", ".00", ".000"].any(decimals => shape == whole + decimals)
+    })
+  })
+
+  if not are_numbers or pieces.size > 2 { return [] }
+  numbers = pieces.filter_map(piece => piece.to_float())
+  if numbers[0] <= numbers[numbers.size - 1] { numbers } else { [] }
+}
+
+fn may_feed(supply: Str, load: Str) -> Bool {
+  (given, range) = (numbers_in(supply.words().list()[0]), numbers_in(load))
+  supply == load
+    or (range.size == 2 and not given.is_empty() and given.all(it => range[0] <= it <= range[1]))
+}
+
 // A flag's kind, its two ends, and how many pins are on its path.
 type PowerFlag = (Str, Pin, Pin, Int)
 
@@ -160,7 +182,7 @@ fn Model.power_flags(self) -> List<PowerFlag> {
       label = @design.labels[to]
       if label.role is :supply {
         if supply.name < label.name { ways.push(("short", from, to, steps[to] + 1)) }
-      } else if label.role is not :load or label.name != supply.name {
+      } else if label.role is not :load or not may_feed(supply.name, label.name) {
         ways.push(("wrong_power", from, to, steps[to] + 1))
       }
     }
@@ -273,6 +295,11 @@ test "a rig has the flags that the model gives, and no others" (seed: u64) {
 test "so does a rig whose supplies take several pins" (seed: u64) {
   var rng = random.new(seed)
   for _ in 0..5 { check(rigs.power_rig(edit rng)) }
+}
+
+test "so does a rig that's labeled from data sheets" (seed: u64) {
+  var rng = random.new(seed)
+  for _ in 0..10 { check(rigs.data_sheet_rig(edit rng)) }
 }
 
 test "so does whatever is edited" (steps: List<Step>) { check(edited(steps)) }

@@ -3,6 +3,7 @@
 import ./design { Design, Label }
 import ./net { Net, Nets, Visit, are_connected, is_chain }
 import ./rules
+import ./volts
 import ./wiring { Pin }
 
 // `path` leads from `supply` to `reached`.
@@ -13,7 +14,7 @@ pub data Fault { supply: Pin, reached: Pin, path: List<Pin> }
 fn is_reported(supply_name: Str, label: Label) -> Bool {
   match label.role {
     :supply => supply_name < label.name
-    :load => supply_name != label.name
+    :load => not volts.feeds(supply_name, label.name)
     :signal | :spare => true
   }
 }

@@ -4,6 +4,7 @@ import ./net { Net, Nets, are_connected, is_chain }
 import ./pairs
 import ./power
 import ./rules
+import ./volts
 import ./wiring { ConnectorId, Pin }
 
 // These are in order of harm. A fault is sure to be wrong, while the rest may be unfinished work.
@@ -127,11 +128,11 @@ pub fn find(design: Design) -> List<Problem> {
     }
   }
 
-  // Power never reaches a signal, a spare or a load of another name without a flag.
+  // Power never reaches a signal, a spare or a load that it may not feed without a flag.
   claim every a, source in design.labels {
     every b, target in design.labels {
-      is_wrong =
-        target.role is :signal | :spare or (target.role is :load and target.name != source.name)
+      is_wrong = target.role is :signal | :spare
+        or (target.role is :load and not rules.may_feed(source.name, target.name))
       if source.role is :supply and is_wrong and are_connected(design.wiring, a, b) {
         is_flagged(result, design, :wrong_power, a, b)
       }
@@ -475,12 +476,19 @@ pub fn Problem.describe(self, design: Design) -> Text {
 pub proof fn a_design_with_no_problems_is_sound(design: Design) {
   require find(design).is_empty()
 
-  // Connected labels have one name and one role, except that a supply may feed a load.
+  // Connected labels have one name and one role, except that a supply may feed a load of its own
+  // name or of a range that holds its volts. So the loads that it feeds may differ.
   claim every a, first in design.labels {
     every b, second in design.labels {
-      are_power = first.role is :supply | :load and second.role is :supply | :load
       if are_connected(design.wiring, a, b) {
-        first.name == second.name and (first.role == second.role or are_power)
+        match (first.role, second.role) {
+          (:supply, :load) => first.name == second.name
+            or (volts.of_supply(first.name) is some(given)
+              and volts.range_of(second.name) is some(range)
+              and range.low <= given.low <= given.high <= range.high)
+          (:load, :supply | :load) => true
+          else => first == second
+        }
       }
     }
   } by {

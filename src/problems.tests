@@ -1,5 +1,5 @@
 import ./design { Role }
-import ./helpers { add, chain, connector, label, mate, pair, part, tethered, wire }
+import ./helpers { add, chain, connector, facing, label, mate, pair, part, tethered, wire }
 import ./wiring { PinNumber }
 
 fn found(design: Design) -> List<Text> {
@@ -273,4 +273,38 @@ test "a crossed pair and a third name on the same legs are each flagged once" {
     "Wrong signal: Tap.J1:1 (signal MON+) reaches Top.J1:1 (signal TX+)",
     "Wrong signal: Tap.J2:1 (signal MON-) reaches Sub.J1:1 (signal TX+)",
   ]
+}
+
+test "a supply feeds a range that holds all its volts, ends included" {
+  supply = each("9V", "36.0V", "24V MAIN", "22-29.4V", "9-36V")
+  expect found(facing("supply {supply}", "load 9-36V")).is_empty()
+}
+
+test "any other load gets wrong power" {
+  (supply, load) = each(
+    ("8.999V", "9-36V"),
+    ("48V", "9-36V"),
+    ("30-42V", "9-36V"),
+    ("-12V", "9-36V"),
+    ("24v", "9-36V"),
+    ("GND", "9-36V"),
+    ("24V", "36-9V"),
+    ("24.0V", "24V"),
+    ("24V MAIN", "24V"),
+    ("24V", "9-36V MAIN"),
+  )
+  expect found(facing("supply {supply}", "load {load}"))
+    == ["Wrong power: Top.J1:1 (supply {supply}) reaches End.J1:1 (load {load})"]
+}
+
+test "differently named supplies are a short, whatever their volts" {
+  var design = facing("supply 12V, supply 24V", "load 9-36V, load 18-36V")
+  expect found(design).is_empty()
+  wire(edit design, "Tether", "A:1-A:2")
+  expect found(design) == [
+    "Short: Top.J1:1 (supply 12V) reaches Top.J1:2 (supply 24V)",
+    "Wrong power: Top.J1:1 (supply 12V) reaches End.J1:2 (load 18-36V)",
+  ]
+  expect found(facing("supply 24V", "supply 24.0V"))
+    == ["Short: End.J1:1 (supply 24.0V) reaches Top.J1:1 (supply 24V)"]
 }

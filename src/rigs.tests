@@ -195,3 +195,38 @@ pub fn power_rig(edit rng: Rng) -> Design {
 
   design
 }
+
+const supply_names = ["24V", "24V MAIN", "12V", "36.0V", "22-29.4V", "9-36V", "5V", "GND"]
+const load_names = ["9-36V", "18-36V", "5-12V", "12-24V", "24V", "24V MAIN", "12V", "36-9V"]
+
+// The labels that the equipment picks from for one line of the harness.
+fn data_sheet_labels(edit rng: Rng) -> List<(Role, Text)> {
+  var labels: List<(Role, Text)> = List.filled_by(3, _ => (:load, pick(edit rng, load_names)))
+  if rng.below(2) == 0 { labels.push((:supply, pick(edit rng, supply_names))) }
+  labels
+}
+
+// A rig whose pieces of equipment each have their own names for what a line carries.
+pub fn data_sheet_rig(edit rng: Rng) -> Design {
+  var design = Design.new()
+  count = 2 + rng.below(3)
+  attach(edit design, edit rng, :equipment, count)
+  for _ in 0..=rng.below(2) {
+    attach(edit design, edit rng, pick(edit rng, [Kind.cable, :splice, :splice]), count)
+  }
+
+  for _ in 0..open_plugs(design).size { attach(edit design, edit rng, :equipment, count) }
+  lines = List.filled_by(count, _ => data_sheet_labels(edit rng))
+  for pin in design.pins() {
+    if pin.number is 2 | 4 and rng.below(4) == 0 { design.pair(pin, pin.number - 1) }
+    if design.parts[design.part_of(pin.connector)].kind is not :equipment { continue }
+    (role, name) = pick(edit rng, lines[pin.number - 1])
+    design.set_label(pin, role, name)
+  }
+
+  for _ in 0..rng.below(4) {
+    slip(edit design, edit rng) catch _ {}  // A slip that's refused leaves the rig as it was.
+  }
+
+  design
+}

@@ -1,7 +1,9 @@
 // What each flag means, for claims to use. These speak only of labels, pairs and connections, and
-// call none of the code that looks for problems, so that one slip can't change both.
+// call none of the code that looks for problems, so that one slip can't change both. All that they
+// share with it is how volts are read from a name.
 import ./design { Design, Role }
 import ./net { Net, are_connected, is_chain }
+import ./volts
 import ./wiring { ConnectorId, Pin }
 
 pub spec fn carries(design: Design, pin: Pin, role: Role) -> Bool {
@@ -27,12 +29,22 @@ pub spec fn is_short(design: Design, a: Pin, b: Pin) -> Bool {
     and first.name != second.name
 }
 
-// Whether `from` is a supply, and `to` is a signal, a spare or a load of another name.
+// Whether the load has the supply's name, or is a range that holds all of the supply's volts.
+pub spec fn may_feed(supply: Str, load: Str) -> Bool {
+  supply == load
+    or (volts.of_supply(supply) is some(given)
+      and volts.range_of(load) is some(range)
+      and range.low <= given.low <= range.high
+      and range.low <= given.high <= range.high)
+}
+
+// Whether `from` is a supply, and `to` is a signal, a spare or a load that it may not feed.
 pub spec fn is_wrong_power(design: Design, from: Pin, to: Pin) -> Bool {
   design.labels.get(from) is some(source)
     and design.labels.get(to) is some(target)
     and source.role is :supply
-    and (target.role is :signal | :spare or (target.role is :load and target.name != source.name))
+    and (target.role is :signal | :spare
+      or (target.role is :load and not may_feed(source.name, target.name)))
 }
 
 // Whether a flag that names `named` will do for `pin`. Supply pins stand for one another if they

@@ -1,0 +1,41 @@
+// Reads the volts in a name, and says which supplies may feed which loads.
+
+// The lowest and the highest of some volts, in thousandths. Plain volts have both the same.
+pub data Span { low: Int, high: Int } where low <= high
+
+const max_whole_digits = 4
+const max_decimals = 3
+
+// Reads a number such as "24" or "3.3".
+fn millivolts(number: Str) -> Int? {
+  (whole, fraction) = number.cut('.')
+  decimals = fraction else "0"
+  if whole.size > max_whole_digits or not 1 <= decimals.size <= max_decimals { return none }
+  units = try whole.parse_digits(10)
+  thousandths = try decimals.pad_end(max_decimals, '0').parse_digits(10)
+  units * 1000 + thousandths
+}
+
+// Reads a whole name such as "9-36V".
+pub fn range_of(name: Str) -> Span? {
+  (first, second) = (try name.strip_suffix("V")).cut('-')
+  high = try millivolts(try second)
+  low = try millivolts(first)
+  if low <= high { Span { low, high } } else { none }
+}
+
+// Reads the first word of a supply's name, as in "24V MAIN" or "22-29.4V".
+pub fn of_supply(name: Str) -> Span? {
+  word = name.cut(' ').0
+  if range_of(word) is some(range) { return range }
+  level = try millivolts(try word.strip_suffix("V"))
+  Span { low: level, high: level }
+}
+
+// Whether a supply of the first name may feed a load of the second.
+pub fn feeds(supply: Str, load: Str) -> Bool {
+  if supply == load { return true }
+  taken = range_of(load) else return false
+  given = of_supply(supply) else return false
+  taken.low <= given.low and given.high <= taken.high
+}
