@@ -216,31 +216,62 @@ fn Model.check_marks(self, sheet: Sheet) {
   }
 }
 
-// In a net with no supply, one label is taken as right, and each that differs from it is flagged.
-fn Model.check_signals(self, found: [Problem]) {
-  flagged = of_kinds(found, [:crossed_pair, :wrong_signal])
+// Tries each load's own name as the supply, and each end of a range.
+fn could_share_a_supply(loads: [Text]) -> Bool {
+  supplies = loads + loads.flat_map(load => numbers_in(load).map(number => "{number}V"))
+  supplies.any(supply => loads.all(load => may_feed(supply, load)))
+}
+
+fn Model.disagree(self, a: Pin, b: Pin) -> Bool {
+  (first, second) = (@design.labels[a], @design.labels[b])
+  if first.role is :load and second.role is :load {
+    return not could_share_a_supply([first.name, second.name])
+  }
+
+  first != second
+}
+
+// In a net with no supply, each label is taken as right unless it disagrees with one that already
+// is, and then it's flagged. They're taken in the order that the path was traced in.
+fn Model.check_signals(self, sheet: Sheet) {
+  flagged = of_kinds(sheet.problems, [:crossed_pair, :wrong_signal])
   for pin, _ in @design.labels {
     own = flagged.filter(problem => @colors[problem.start()] == @colors[pin])
-    ends = own.map(problem => problem.end())
-    right = of_kinds(own, [:wrong_signal]).first()?.start()
-      else @labeled(pin).first_where(other => not ends.has(other))
-      else panic("every label is flagged")
-    wrong = @labeled(pin).filter(other => @label(other) != @label(right))
-    expect of_kinds(own, [:wrong_signal]).all(problem => problem.start() == right)
-    expect ends.sorted() == if @carries(pin, [:supply]) { [] } else { wrong.sorted() }
+    if @carries(pin, [:supply]) {
+      expect own.is_empty()
+      continue
+    }
 
-    for other in @labeled(pin).filter(other => @label(other) != @label(pin)) {
-      if @is_crossed(pin, other) and not @carries(pin, [:supply]) {
-        expect of_kinds(own, [:crossed_pair]).any(problem => [pin, other].has(problem.end()))
-        expect own.count(
-          problem => Set.of([problem.start(), problem.end()]) == Set.of([pin, other])
-        ) <= 1
+    traced = sheet.net_of(pin).pins().filter(other => @label(other) is not none)
+    expect traced.sorted() == @labeled(pin).sorted()
+    var right = List<Pin>(), wrong = List<Pin>()
+    for other in traced {
+      if right.any(taken => @disagree(taken, other)) {
+        wrong.push(other)
+      } else {
+        right.push(other)
       }
+    }
+
+    expect own.map(problem => problem.end()).sorted() == wrong.sorted()
+    for problem in of_kinds(own, [:wrong_signal]) {
+      expect problem.start() == right.first_where(taken => @disagree(taken, problem.end()))
+    }
+
+    // If a chain's loads pass, there's a supply that would feed them all at once.
+    if own.is_empty() and @carries(pin, [:load]) {
+      expect could_share_a_supply(traced.map(load => @design.labels[load].name))
+    }
+
+    for other in @labeled(pin).filter(other => @disagree(pin, other) and @is_crossed(pin, other)) {
+      expect of_kinds(own, [:crossed_pair]).any(problem => [pin, other].has(problem.end()))
+      expect own.count(problem => Set.of([problem.start(), problem.end()]) == Set.of([pin, other]))
+        <= 1
     }
   }
 
   for problem in flagged {
-    expect @label(problem.start()) is not none
+    expect @disagree(problem.start(), problem.end())
     expect (problem.kind is :crossed_pair) == @is_crossed(problem.start(), problem.end())
   }
 }
@@ -272,13 +303,13 @@ fn Model.check_plugs(self, found: [Problem]) {
 }
 
 fn check(design: Design) {
-  (model, found) = (Model.of(design), problems.find(design))
+  (model, found, sheet) = (Model.of(design), problems.find(design), Sheet.of(design))
   model.check_power(found)
-  model.check_signals(found)
+  model.check_signals(sheet)
   model.check_plugs(found)
   model.check_pairs(found)
   model.check_loose_ends(found)
-  model.check_marks(Sheet.of(design))
+  model.check_marks(sheet)
 
   expect found.map(problem => Int(problem.kind)).is_sorted()
   joints = model.wires + model.contacts

@@ -1,5 +1,6 @@
 // Works out everything that's wrong with a design, and says so in words.
 import ./design { Design, Label }
+import ./matching
 import ./net { Net, Nets, are_connected, is_chain }
 import ./pairs
 import ./power
@@ -250,7 +251,7 @@ spec fn is_index_of(index: LabelIndex, labels: Map<Pin, Label>) -> Bool {
     }
 }
 
-// Finds the labels that disagree with the one that the net starts at.
+// Finds the labels that disagree with one that's taken as right.
 fn wrong_signals(design: Design, nets: Nets, index: LabelIndex, traced: Net) -> List<Problem> {
   proved require design.has_nets(nets), is_index_of(index, design.labels)
   proved require net.is_traced(traced, design.wiring), design.starts_at_source(traced)
@@ -263,66 +264,95 @@ fn wrong_signals(design: Design, nets: Nets, index: LabelIndex, traced: Net) -> 
 
   proof rules.start_tells_what_is_carried(design, traced)
   proof net.members_are_connected(design.wiring, traced)
-  proof net.paths_are_chains(design.wiring, traced)
-  expected = design.labels.get(traced.start) else return []
+  role = design.labels.get(traced.start)?.role else return []
 
   // In a net that has a supply, those are already flagged as power faults.
-  if expected.role is :supply { return [] }
+  if role is :supply { return [] }
 
-  wrong = traced.pins().filter(pin => design.labels.get(pin) is some(label) and label != expected)
-  flags = wrong.map(pin => signal_fault(design, nets, index, traced, pin))
-  prove every a: Pin {
-    every b: Pin { not traced.has(a) or flags_disagreement(flags, design, a, b) }
-  } by {
-    if traced.has(a) and rules.disagree(design, a, b) {
-      rules.crossing_is_mutual(design, a, b)
-      rules.crossing_is_mutual(design, b, a)
-      prove traced.has(b) and are_connected(design.wiring, b, a)
-      is_at_b =
-        design.labels[b] != expected and is_told_from(design.labels[a], design.labels[b], expected)
-      prove if is_at_b { wrong.has(b) } else { wrong.has(a) }
-    }
-  }
-
-  flags
+  labeled_pins = traced.pins().filter(pin => design.labels.has(pin))
+  right = taken_as_right(design, labeled_pins)
+  labeled_pins.filter_map(to => {
+    from = try first_to_disagree(right, design.labels[to])
+    signal_fault(design, nets, index, traced, right, from, to)
+  })
 }
 
-// Flags a pin whose label differs from the one at the start of its net. If it's crossed with
-// another pin, the path comes from there, since the start may be on a different branch.
-fn signal_fault(design: Design, nets: Nets, index: LabelIndex, traced: Net, to: Pin) -> Problem {
+// Some labels that agree with each other, each with the first pin that has it.
+type RightLabels = Map<Label, Pin>
+
+// Takes each label in turn, unless it disagrees with an earlier one that was taken. The first alone
+// won't do, since two loads may both fit its range, and yet not each other.
+fn taken_as_right(design: Design, pins: [Pin]) -> RightLabels {
+  var right = RightLabels()
+  for pin in pins {
+    label = design.labels[pin]
+    if not right.has(label) and first_to_disagree(right, label) is none { right[label] = pin }
+  }
+
+  right
+}
+
+fn first_to_disagree(right: RightLabels, label: Label) -> Pin? {
+  for other, pin in right {
+    if matching.disagree(other, label) { return pin }
+  }
+
+  none
+}
+
+// Flags `to`, whose label disagrees with the one at `witness`. If it's crossed with another pin,
+// the path comes from there, since the witness may be on a different branch.
+fn signal_fault(
+  design: Design,
+  nets: Nets,
+  index: LabelIndex,
+  traced: Net,
+  right: RightLabels,
+  witness: Pin,
+  to: Pin,
+) -> Problem {
   proved require design.has_nets(nets), is_index_of(index, design.labels)
-  proved require net.is_traced(traced, design.wiring), rules.disagree(design, traced.start, to)
+  proved require net.is_traced(traced, design.wiring), traced.has(witness)
+  proved require rules.disagree(design, witness, to), right.has(design.labels[witness])
   claim is_signal_fault(design, result) and ends_at(design, result, to)
   claim every from, sent in design.labels {
-    is_told = is_told_from(sent, design.labels[to], design.labels[traced.start])
-    if traced.has(from) and is_told and rules.is_crossed(design, from, to) {
-      result.kind is :crossed_pair
-    }
+    is_told = rules.disagree(design, from, to) and is_told_from(sent, design.labels[to], right)
+    if is_told and rules.is_crossed(design, from, to) { result.kind is :crossed_pair }
   }
 
   proof net.members_are_connected(design.wiring, traced)
-  (expected, arrived) = (design.labels[traced.start], design.labels[to])
+  arrived = design.labels[to]
   crossed_with = traced.pins().first_where(from => {
     design.labels.get(from) is some(sent)
-      and is_told_from(sent, arrived, expected)
+      and is_told_from(sent, arrived, right)
       and have_changed_places(design, nets, index, from, to)
+      and matching.disagree(sent, arrived)
   })
 
   if crossed_with is some(from) {
-    leg = Net.of(design.wiring, from)
-    proof net.connected_pins_are_alike(design.wiring, traced.start, from)
-    proof net.path_is_a_chain(design.wiring, leg, to)
-    return Problem { kind: :crossed_pair, path: leg.path_to(to) }
+    return Problem { kind: :crossed_pair, path: path_between(design, traced, from, to) }
   }
 
-  proof net.path_is_a_chain(design.wiring, traced, to)
-  prove traced.has(traced.start)
-  Problem { kind: :wrong_signal, path: traced.path_to(to) }
+  Problem { kind: :wrong_signal, path: path_between(design, traced, witness, to) }
+}
+
+fn path_between(design: Design, traced: Net, from: Pin, to: Pin) -> List<Pin> {
+  proved require net.is_traced(traced, design.wiring), are_connected(design.wiring, from, to)
+  claim is_chain(design.wiring, result, from, to)
+
+  if from == traced.start {
+    proof net.path_is_a_chain(design.wiring, traced, to)
+    return traced.path_to(to)
+  }
+
+  leg = Net.of(design.wiring, from)
+  proof net.path_is_a_chain(design.wiring, leg, to)
+  leg.path_to(to)
 }
 
 // Whether a crossing of these labels is reported from `sent`, so that it isn't listed both ways.
-fn is_told_from(sent: Label, arrived: Label, expected: Label) -> Bool {
-  sent == expected or sent.name < arrived.name
+fn is_told_from(sent: Label, arrived: Label, right: RightLabels) -> Bool {
+  sent.name < arrived.name or right.has(sent)
 }
 
 // Whether another net joins the same two connectors, with these two signals the other way round.

@@ -308,3 +308,28 @@ test "differently named supplies are a short, whatever their volts" {
   expect found(facing("supply 24V", "supply 24.0V"))
     == ["Short: End.J1:1 (supply 24.0V) reaches Top.J1:1 (supply 24V)"]
 }
+
+test "loads with no supply agree if one supply could feed both" {
+  load = each("24V", "5-12V", "36-48V", "24V MAIN")
+  expect found(facing("load {load}", "load 9-36V"))
+    == ["No supply: Top.J1:1 (load {load}) reaches no supply"]
+}
+
+test "if none could, that's a wrong signal as well" {
+  (top, end) = each(("5V", "9-36V"), ("GND", "9-36V"), ("5-8.999V", "9-36V"), ("24V", "24V MAIN"))
+  expect found(facing("load {top}", "load {end}")) == [
+    "Wrong signal: Top.J1:1 (load {top}) reaches End.J1:1 (load {end})",
+    "No supply: Top.J1:1 (load {top}) reaches no supply",
+  ]
+}
+
+test "two loads that disagree are flagged, though both fit the range that the chain starts at" {
+  var design = Design.new()
+  add(edit design, "Box", :equipment, 4)
+  label(edit design, "Box.J1", :load, "1=9-36V 2=12V 3=24V 4=12V")
+  wire(edit design, "Box", "J1:1-J1:2 J1:2-J1:3 J1:3-J1:4")
+  expect found(design) == [
+    "Wrong signal: Box.J1:2 (load 12V) reaches Box.J1:3 (load 24V)",
+    "No supply: Box.J1:1 (load 9-36V) reaches no supply",
+  ]
+}

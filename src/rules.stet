@@ -1,7 +1,7 @@
 // What each flag means, for claims to use. These speak only of labels, pairs and connections, and
 // call none of the code that looks for problems, so that one slip can't change both. All that they
 // share with it is how volts are read from a name.
-import ./design { Design, Role }
+import ./design { Design, Label, Role }
 import ./net { Net, are_connected, is_chain }
 import ./volts
 import ./wiring { ConnectorId, Pin }
@@ -81,11 +81,28 @@ pub spec fn goes_nowhere(design: Design, pin: Pin) -> Bool {
     }
 }
 
-// Whether these connected pins have different labels, in a chain that has no supply.
+// Whether a supply that's named for one of these loads feeds the other, or their ranges meet.
+pub spec fn could_be_fed_together(first: Str, second: Str) -> Bool {
+  if volts.range_of(first) is some(one) and volts.range_of(second) is some(other) {
+    max(one.low, other.low) <= min(one.high, other.high)
+  } else {
+    may_feed(first, second) or may_feed(second, first)
+  }
+}
+
+// Whether these labels don't belong on one chain.
+pub spec fn are_at_odds(first: Label, second: Label) -> Bool {
+  match (first.role, second.role) {
+    (:load, :load) => not could_be_fed_together(first.name, second.name)
+    else => first != second
+  }
+}
+
+// Whether these connected pins have such labels, in a chain that has no supply.
 pub spec fn disagree(design: Design, a: Pin, b: Pin) -> Bool {
   design.labels.get(a) is some(first)
     and design.labels.get(b) is some(second)
-    and first != second
+    and are_at_odds(first, second)
     and are_connected(design.wiring, a, b)
     and not carries(design, a, :supply)
 }

@@ -39,3 +39,17 @@ pub fn feeds(supply: Str, load: Str) -> Bool {
   given = of_supply(supply) else return false
   taken.low <= given.low and given.high <= taken.high
 }
+
+// Whether some one supply could feed loads of both these names. A load that isn't a range takes
+// only a supply of its own name.
+pub fn can_share_a_supply(first: Str, second: Str) -> Bool {
+  claim every supply: Text {
+    if feeds(supply, first) and feeds(supply, second) { result }
+  }
+
+  if range_of(first) is some(one) and range_of(second) is some(other) {
+    return one.low <= other.high and other.low <= one.high
+  }
+
+  feeds(first, second) or feeds(second, first)
+}
