@@ -17,8 +17,16 @@ pub data Part { name: Text, kind: Kind }
 pub data Connector { name: Text, part: PartId }
 
 // What a pin is meant for. A supply gives power, a load takes it, and a spare expects nothing.
-// A net is traced from the pin whose role comes first here.
-pub type Role = supply | load | signal | spare
+// An output drives a line, an input listens, and a signal does both. A net is traced from the pin
+// whose role comes first here.
+pub table Role | is_signal: Bool {
+  supply       | false
+  load         | false
+  output       | true
+  signal       | true
+  input        | true
+  spare        | false
+}
 
 // A spare's name is empty.
 pub data Label { role: Role, name: Text }

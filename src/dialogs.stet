@@ -173,14 +173,16 @@ const help_text = """
   w  wire it to other pins (or Enter)  m  mate or unplug it
   v  label it a supply                 =  wire it straight through
   l  label it a load                   #  change its number of pins
-  s  label it a signal                 r  rename it
-  -  label it a spare                  d  delete it
-  p  pair it with another pin
-  x  clear it                          THIS PART
-                                       c  add a connector
-  ANYWHERE                             k  change its kind
-  n  new part                          R  rename it
-  u  undo, and U redoes                D  delete it
+  o  label it an output                r  rename it
+  i  label it an input                 d  delete it
+  s  label it a signal (two-way)
+  -  label it a spare                  THIS PART
+  p  pair it with another pin          c  add a connector
+  x  clear it                          k  change its kind
+                                       R  rename it
+  ANYWHERE                             D  delete it
+  n  new part
+  u  undo, and U redoes
   b  write the bench checklist
   q  quit
 

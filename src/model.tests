@@ -33,7 +33,9 @@ fn Model.carries(self, pin: Pin, roles: [Role]) -> Bool {
   @net(pin).any(other => @label(other) is some(label) and roles.has(label.role))
 }
 
-fn Model.is_live(self, pin: Pin) -> Bool { @carries(pin, [:supply, :load, :signal]) }
+fn Model.is_live(self, pin: Pin) -> Bool { @has_power(pin) or @has_signal(pin) }
+
+fn Model.has_signal(self, pin: Pin) -> Bool { @carries(pin, [:output, :signal, :input]) }
 
 fn Model.has_power(self, pin: Pin) -> Bool { @carries(pin, [:supply, :load]) }
 
@@ -74,7 +76,7 @@ fn Model.is_apart(self, pin: Pin, other: Pin) -> Bool {
   if pairs.get(pin) is some(partner) { return not leg.has(partner) }
 
   home = @design.part_of(pin.connector)
-  @carries(pin, [:signal])
+  @has_signal(pin)
     and not @has_power(pin)
     and pairs.keys().any(paired => @design.part_of(paired.connector) == home)
     and @wires.any(wire => wire.0 == pin and not pairs.has(wire.1))
@@ -244,6 +246,10 @@ fn Model.check_signals(self, sheet: Sheet) {
 
     traced = sheet.net_of(pin).pins().filter(other => @label(other) is not none)
     expect traced.sorted() == @labeled(pin).sorted()
+    first_role =
+      [Role.load, :output, :signal, :input, :spare].first_where(role => @carries(pin, [role]))
+    expect @label(sheet.net_of(pin).start)?.role == first_role
+
     var right = List<Pin>(), wrong = List<Pin>()
     for other in traced {
       if right.any(taken => @disagree(taken, other)) {

@@ -124,7 +124,7 @@ fn departure(design: Design, nets: Nets, twisted_parts: Set<PartId>, start: Pin)
 
   other_leg = nets.net_of(design.partners[start])
   reached_by_other = connectors_on(other_leg)
-  is_signal = source_role(design, nets, start) is some(:signal)
+  is_signal = source_role(design, nets, start) is some(role) and role.is_signal
 
   leg = Net.of(design.wiring, start)
   pins = leg.pins()
@@ -134,7 +134,7 @@ fn departure(design: Design, nets: Nets, twisted_parts: Set<PartId>, start: Pin)
     is_alone = not reached_by_other.has(pin.connector)
     has_other_partner = design.partners.get(pin) is some(partner) and not other_leg.has(partner)
     is_untwisted = is_signal and has_untwisted_wire(design, twisted_parts, pin)
-    prove is_signal == (rules.carries(design, pin, :signal) and not rules.has_power(design, pin))
+    prove is_signal == (rules.has_signal(design, pin) and not rules.has_power(design, pin))
     prove (is_alone or has_other_partner or is_untwisted)
       == rules.is_apart(design, pin, design.partners[start])
 

@@ -29,7 +29,8 @@ const first_steps = """
   1. Press n for each cable, adapter, splice and piece of equipment.
   2. Press w on a pin to wire it, or = to wire a cable straight through.
   3. Press m to say which plugs mate.
-  4. Label the equipment's pins: v for a supply, l for a load, s for a signal.
+  4. Label the equipment's pins: v for a supply, l for a load,
+     o for an output, i for an input, s for a signal.
   """
 
 pub fn welcome() {

@@ -15,7 +15,7 @@ fn is_reported(supply_name: Str, label: Label) -> Bool {
   match label.role {
     :supply => supply_name < label.name
     :load => not volts.feeds(supply_name, label.name)
-    :signal | :spare => true
+    :output | :signal | :input | :spare => true
   }
 }
 

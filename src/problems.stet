@@ -132,7 +132,7 @@ pub fn find(design: Design) -> List<Problem> {
   // Power never reaches a signal, a spare or a load that it may not feed without a flag.
   claim every a, source in design.labels {
     every b, target in design.labels {
-      is_wrong = target.role is :signal | :spare
+      is_wrong = target.role is :output | :signal | :input | :spare
         or (target.role is :load and not rules.may_feed(source.name, target.name))
       if source.role is :supply and is_wrong and are_connected(design.wiring, a, b) {
         is_flagged(result, design, :wrong_power, a, b)
@@ -427,7 +427,7 @@ fn loose_ends(design: Design, traced: Net) -> List<Problem> {
   proof rules.start_tells_what_is_carried(design, traced)
   proof net.members_are_connected(design.wiring, traced)
   role = design.labels.get(traced.start)?.role
-  is_live = role is some(:supply | :load | :signal)
+  is_live = role is not none and role is not some(:spare)
   pins = traced.pins()
   ends = pins.filter(pin => is_dead_end(design, pin, is_live))
   if not ends.is_empty() {
@@ -572,7 +572,8 @@ pub proof fn a_design_with_no_problems_is_sound(design: Design) {
   // Wherever a paired signal goes, its partner reaches the same connector.
   claim every pin, partner in design.partners {
     every far: Pin {
-      if design.labels.get(pin)?.role is some(:signal) and are_connected(design.wiring, pin, far) {
+      is_signal = design.labels.get(pin)?.role is some(:output | :signal | :input)
+      if is_signal and are_connected(design.wiring, pin, far) {
         any near: Pin {
           near.connector == far.connector and are_connected(design.wiring, partner, near)
         }

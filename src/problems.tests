@@ -333,3 +333,18 @@ test "two loads that disagree are flagged, though both fit the range that the ch
     "No supply: Box.J1:1 (load 9-36V) reaches no supply",
   ]
 }
+
+test "outputs and inputs count as signals for wrong power" {
+  label = each("input CTS from RTS", "input 24V", "output 24V")
+  expect found(facing("supply 24V", label))
+    == ["Wrong power: Top.J1:1 (supply 24V) reaches End.J1:1 ({label})"]
+}
+
+test "and for dead ends" {
+  var design = facing("output RTS", "input CTS")
+  design.unmate(connector(design, "End.J1"))
+  expect found(design) == [
+    "Dead end: Top.J1:1 (output RTS) stops at Tether.B:1",
+    "Dead end: End.J1:1 (input CTS) goes nowhere",
+  ]
+}

@@ -199,8 +199,21 @@ pub fn power_rig(edit rng: Rng) -> Design {
 const supply_names = ["24V", "24V MAIN", "12V", "36.0V", "22-29.4V", "9-36V", "5V", "GND"]
 const load_names = ["9-36V", "18-36V", "5-12V", "12-24V", "24V", "24V MAIN", "12V", "36-9V"]
 
+// Each line has an output, a signal and two inputs that suit it. Some inputs suit two lines.
+const signal_lines = [
+  ("TX+", "RX+", "TX+"),
+  ("TX-", "RX-", "A from TX-"),
+  ("RX+", "RX+", "TX+ from RX+"),
+  ("RTS", "CTS from RTS", "RTS"),
+]
+
 // The labels that the equipment picks from for one line of the harness.
 fn data_sheet_labels(edit rng: Rng) -> List<(Role, Text)> {
+  if rng.below(3) > 0 {
+    (sent, first, second) = pick(edit rng, signal_lines)
+    return [(:output, sent), (:signal, sent), (:input, first), (:input, second)]
+  }
+
   var labels: List<(Role, Text)> = List.filled_by(3, _ => (:load, pick(edit rng, load_names)))
   if rng.below(2) == 0 { labels.push((:supply, pick(edit rng, supply_names))) }
   labels
@@ -220,7 +233,8 @@ pub fn data_sheet_rig(edit rng: Rng) -> Design {
   for pin in design.pins() {
     if pin.number is 2 | 4 and rng.below(4) == 0 { design.pair(pin, pin.number - 1) }
     if design.parts[design.part_of(pin.connector)].kind is not :equipment { continue }
-    (role, name) = pick(edit rng, lines[pin.number - 1])
+    line = if rng.below(12) == 0 { pick(edit rng, lines) } else { lines[pin.number - 1] }
+    (role, name) = pick(edit rng, line)
     design.set_label(pin, role, name)
   }
 

@@ -16,8 +16,13 @@ pub spec fn has_power(design: Design, pin: Pin) -> Bool {
   carries(design, pin, :supply) or carries(design, pin, :load)
 }
 
+// For wrong power, dead ends and split pairs, outputs and inputs count as signals.
+pub spec fn has_signal(design: Design, pin: Pin) -> Bool {
+  carries(design, pin, :output) or carries(design, pin, :signal) or carries(design, pin, :input)
+}
+
 pub spec fn is_live(design: Design, pin: Pin) -> Bool {
-  has_power(design, pin) or carries(design, pin, :signal)
+  has_power(design, pin) or has_signal(design, pin)
 }
 
 // Whether these are supplies with different names.
@@ -43,7 +48,7 @@ pub spec fn is_wrong_power(design: Design, from: Pin, to: Pin) -> Bool {
   design.labels.get(from) is some(source)
     and design.labels.get(to) is some(target)
     and source.role is :supply
-    and (target.role is :signal | :spare
+    and (target.role is :output | :signal | :input | :spare
       or (target.role is :load and not may_feed(source.name, target.name)))
 }
 
@@ -142,7 +147,7 @@ pub spec fn is_apart(design: Design, pin: Pin, other: Pin) -> Bool {
 
   has_other_partner =
     design.partners.get(pin) is some(partner) and not are_connected(design.wiring, other, partner)
-  is_signal = carries(design, pin, :signal) and not has_power(design, pin)
+  is_signal = has_signal(design, pin) and not has_power(design, pin)
   is_alone or has_other_partner or (is_signal and has_untwisted_wire(design, pin))
 }
 
@@ -222,7 +227,7 @@ pub spec fn starts_on_legs(design: Design, path: [Pin], a: Pin, b: Pin) -> Bool 
 pub spec fn is_source_role(design: Design, pin: Pin, role: Role?) -> Bool {
   carries(design, pin, :supply) == (role is some(:supply))
     and has_power(design, pin) == (role is some(:supply | :load))
-    and is_live(design, pin) == (role is some(:supply | :load | :signal))
+    and is_live(design, pin) == (role is some(:supply | :load | :output | :signal | :input))
 }
 
 pub proof fn start_tells_what_is_carried(design: Design, traced: Net) {

@@ -70,7 +70,7 @@ fn handle_keys(edit screen: Screen) {
   connector_keys(edit screen, row.connector())
   match row {
     :pin(pin) => pin_keys(edit screen, pin)
-    :heading(_) => if "wsvlp-x".chars.any(is_typed) { screen.notice = "Move onto a pin first." }
+    :heading(_) => if "wsoivlp-x".chars.any(is_typed) { screen.notice = "Move onto a pin first." }
   }
 }
 
@@ -92,6 +92,8 @@ fn connector_keys(edit screen: Screen, connector: ConnectorId) {
 fn pin_keys(edit screen: Screen, pin: Pin) {
   if is_typed('w') or ui.is_pressed(:enter) { screen.ask(:wires(pin)) }
   if is_typed('s') { screen.ask(:label(pin, :signal)) }
+  if is_typed('o') { screen.ask(:label(pin, :output)) }
+  if is_typed('i') { screen.ask(:label(pin, :input)) }
   if is_typed('v') { screen.ask(:label(pin, :supply)) }
   if is_typed('l') { screen.ask(:label(pin, :load)) }
   if is_typed('p') { screen.ask(:pair(pin)) }

@@ -2,7 +2,7 @@
 import random
 import ./checklist
 import ./design { Design }
-import ./helpers { Step, add, edited, label, mate, tethered, wire }
+import ./helpers { Step, add, edited, facing, label, mate, tethered, wire }
 import ./problems
 import ./rigs
 import ./saved
@@ -65,7 +65,7 @@ test "leaving a problem for another part or an edit shows the cursor's path agai
 
 test "a pin's key says so if the cursor is on a heading" {
   var desk = lander()
-  expect desk.press(up + "w").contains("Move onto a pin first.")
+  expect desk.press(up + each("w", "o", "i")).contains("Move onto a pin first.")
 }
 
 test "a connector's heading lists the plugs that mate" {
@@ -126,6 +126,19 @@ test "labels and pairs are set down the table, and x clears a pin" {
   ])
   expect not desk.press(up + up + "x").contains("B:3          7")
   expect desk.press("=\r").contains("8 B:8")
+}
+
+test "o and i label an output and an input, which are shown and saved in those words" {
+  var desk = Desk.new(facing("spare, spare", "spare, spare"))
+  expect shows(desk.press("oTXD\riRXD\r"), ["output TXD", "input RXD"])
+  file = saved.encode(desk.screen.app.design())
+  expect shows(file, [`"J1:1": "output TXD"`, `"J1:2": "input RXD"`])
+}
+
+test "a path starts at an output, else a signal, else an input" {
+  (top, end) = each(("signal A", "output A"), ("input A", "signal A"), ("spare", "input A"))
+  var desk = Desk.new(facing(top, end))
+  expect desk.press("").contains("from End.J1:1 {end}")
 }
 
 test "an answer that changes nothing isn't a step to undo" {
@@ -228,7 +241,9 @@ test "every part can be deleted, and undo brings them all back" {
 
 test "the help fits a small terminal" {
   var desk = lander()
-  expect shows(desk.press("?"), ["THIS PIN", "a loose end is marked ?"])
+  screen = desk.press("?")
+  expect shows(screen, ["THIS PIN", "a loose end is marked ?"])
+  expect shows(screen, ["╭ Keys", "o  label it an output", "i  label it an input"])
 }
 
 const some_keys = [
@@ -253,6 +268,8 @@ const some_keys = [
   "w{clear}A:1,B:3\r",
   "v{clear}5V\r",
   "s{clear}TX+\r",
+  "o{clear}TX+\r",
+  "i{clear}RX+\r",
   "l\r",
   "p{clear}1\r",
   "=\r",
