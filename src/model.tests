@@ -58,14 +58,25 @@ fn Model.lacks_a_supply(self, pin: Pin) -> Bool {
     and not @has_a_stop(pin)
 }
 
-// Whether another net joins the same two connectors, with these two signals the other way round.
+fn Model.matches(self, a: Pin, b: Pin) -> Bool {
+  [(a, b), (b, a)].any(((to, from)) => {
+    (some(listener), some(sender)) = (@label(to), @label(from)) else return false
+    if sender.role is not :output | :signal { return false }
+    if listener.role is :signal { return listener.name == sender.name }
+    if listener.role is not :input { return false }
+    pieces = listener.name.split_text(" from ").list()
+    if pieces.size > 1 { return pieces[1..].join(" from ") == sender.name }
+    listener.name == sender.name or listener.name.split_text("RX").list().join("TX") == sender.name
+  })
+}
+
+// Whether exchanging ends with another net between the same two connectors would make both match.
 fn Model.is_crossed(self, from: Pin, to: Pin) -> Bool {
-  are_signals = [from, to].all(pin => @label(pin)?.role == :signal)
-  are_signals and from.connector != to.connector and @colors.any((near, color) => {
+  from.connector != to.connector and @colors.any((near, color) => {
     color != @colors[from]
       and near.connector == from.connector
-      and @label(near) == @label(to)
-      and @net(near).any(far => far.connector == to.connector and @label(far) == @label(from))
+      and @matches(near, to)
+      and @net(near).any(far => far.connector == to.connector and @matches(from, far))
   })
 }
 
@@ -230,7 +241,8 @@ fn Model.disagree(self, a: Pin, b: Pin) -> Bool {
     return not could_share_a_supply([first.name, second.name])
   }
 
-  first != second
+  if first.role == second.role and first.role is :input | :output { return false }
+  first != second and not @matches(a, b)
 }
 
 // In a net with no supply, each label is taken as right unless it disagrees with one that already

@@ -223,7 +223,7 @@ fn all_wrong_signals(design: Design, nets: Nets) -> List<Problem> {
   }
 
   proof net.every_pin_is_in_a_net(design.wiring, nets)
-  index = design.labels.keys().group_by(pin => (pin.connector, design.labels[pin]))
+  index = index_of(design.labels)
   var found = List<Problem>()
   for at, traced in nets.all {
     invariant every problem in found { is_signal_fault(design, problem) }
@@ -239,16 +239,33 @@ fn all_wrong_signals(design: Design, nets: Nets) -> List<Problem> {
   found
 }
 
-// The labeled pins, by connector and label.
-type LabelIndex = Map<(ConnectorId, Label), List<Pin>>
+// The outputs, signals and inputs, by connector and by each name that their line may have.
+type LabelIndex = Map<(ConnectorId, Text), List<Pin>>
 
 spec fn is_index_of(index: LabelIndex, labels: Map<Pin, Label>) -> Bool {
   (every pin, label in labels {
-    index.get((pin.connector, label)) is some(pins) and pins.has(pin)
+    every name: Text {
+      if rules.suits_line(label, name) {
+        index.get((pin.connector, name)) is some(pins) and pins.has(pin)
+      }
+    }
   })
     and every key, pins in index {
-      every pin in pins { pin.connector == key.0 and labels.get(pin) == key.1 }
+      every pin in pins { pin.connector == key.0 and labels.has(pin) }
     }
+}
+
+fn index_of(labels: Map<Pin, Label>) -> LabelIndex {
+  claim is_index_of(result, labels)
+
+  var index = LabelIndex()
+  for pin, label in labels {
+    for name in matching.line_names(label) {
+      index.get_or_insert((pin.connector, name), []).push(pin)
+    }
+  }
+
+  index
 }
 
 // Finds the labels that disagree with one that's taken as right.
@@ -352,37 +369,38 @@ fn path_between(design: Design, traced: Net, from: Pin, to: Pin) -> List<Pin> {
 
 // Whether a crossing of these labels is reported from `sent`, so that it isn't listed both ways.
 fn is_told_from(sent: Label, arrived: Label, right: RightLabels) -> Bool {
-  sent.name < arrived.name or right.has(sent)
+  (Int(sent.role), sent.name[..]) < (Int(arrived.role), arrived.name[..]) or right.has(sent)
 }
 
-// Whether another net joins the same two connectors, with these two signals the other way round.
+// Whether another net joins the same two connectors, and exchanging ends would make both match.
 fn have_changed_places(design: Design, nets: Nets, index: LabelIndex, from: Pin, to: Pin) -> Bool {
   proved require design.has_nets(nets), is_index_of(index, design.labels)
   claim result == rules.is_crossed(design, from, to)
 
   (sent, arrived) = (design.labels[from], design.labels[to])
-  if sent.role is not :signal or arrived.role is not :signal { return false }
-  if from.connector == to.connector { return false }
+  if not sent.role.is_signal or from.connector == to.connector { return false }
 
-  candidates = index.get((from.connector, arrived)) else return false
-  prove every near, label in design.labels {
-    if near.connector == from.connector and label == arrived {
-      candidates.has(near) and net.is_net_of(nets.net_of(near), design.wiring, near)
-    }
-  }
-
-  candidates.any(near => {
-    other = nets.net_of(near)
-    not other.has(from) and has_label_at(design, other, to.connector, sent)
+  matching.line_names(arrived).any(name => {
+    candidates = index.get((from.connector, name)) else return false
+    candidates.any(near => {
+      other = nets.net_of(near)
+      not other.has(from)
+        and matching.matches(design.labels[near], arrived)
+        and has_match_at(design, other, to.connector, sent)
+    })
   })
 }
 
-fn has_label_at(design: Design, traced: Net, connector: ConnectorId, wanted: Label) -> Bool {
+fn has_match_at(design: Design, traced: Net, connector: ConnectorId, wanted: Label) -> Bool {
   claim result == any pin, label in design.labels {
-    pin.connector == connector and label == wanted and traced.has(pin)
+    pin.connector == connector and rules.are_matched(label, wanted) and traced.has(pin)
   }
 
-  traced.pins().any(pin => pin.connector == connector and design.labels.get(pin) == wanted)
+  traced.pins().any(pin => {
+    pin.connector == connector
+      and design.labels.get(pin) is some(label)
+      and matching.matches(label, wanted)
+  })
 }
 
 fn all_loose_ends(design: Design, nets: Nets) -> List<Problem> {
@@ -507,7 +525,8 @@ pub proof fn a_design_with_no_problems_is_sound(design: Design) {
   require find(design).is_empty()
 
   // Connected labels have one name and one role, except that a supply may feed a load of its own
-  // name or of a range that holds its volts. So the loads that it feeds may differ.
+  // name or of a range that holds its volts, and so the loads that it feeds may differ. An output
+  // may also drive a signal of its name, and both may drive an input that matches.
   claim every a, first in design.labels {
     every b, second in design.labels {
       if are_connected(design.wiring, a, b) {
@@ -517,6 +536,12 @@ pub proof fn a_design_with_no_problems_is_sound(design: Design) {
               and volts.range_of(second.name) is some(range)
               and range.low <= given.low <= given.high <= range.high)
           (:load, :supply | :load) => true
+          (:output | :signal, :output | :signal) => first.name == second.name
+          (:input, :output | :signal) => match first.name.cut_text(" from ").1 {
+            some(source) => second.name == source
+            none => second.name == first.name or second.name == first.name.replace("RX", "TX")
+          }
+          (:output | :signal | :input, :input) => true
           else => first == second
         }
       }

@@ -1,5 +1,7 @@
 import ./design { Role }
-import ./helpers { add, chain, connector, facing, label, mate, pair, part, tethered, wire }
+import ./helpers {
+  add, chain, connector, facing, label, label_all, mate, pair, part, tethered, wire,
+}
 import ./wiring { PinNumber }
 
 fn found(design: Design) -> List<Text> {
@@ -347,4 +349,48 @@ test "and for dead ends" {
     "Dead end: Top.J1:1 (output RTS) stops at Tether.B:1",
     "Dead end: End.J1:1 (input CTS) goes nowhere",
   ]
+}
+
+test "outputs and inputs can be a crossed pair, and a split one" {
+  var design = facing("output TX+, output TX-, spare", "input RX-, input RX+, spare")
+  expect found(design) == [
+    "Crossed pair: Top.J1:1 (output TX+) reaches End.J1:1 (input RX-)",
+    "Crossed pair: Top.J1:2 (output TX-) reaches End.J1:2 (input RX+)",
+  ]
+
+  label_all(edit design, "End.J1", "input RX+, input RX-")
+  expect found(design).is_empty()
+
+  pair(edit design, "Top.J1", [(1, 2)])
+  for end in ["Tether.A", "Tether.B"] { pair(edit design, end, [(1, 3)]) }
+  expect find(design).map(problem => problem.kind) == [:split_pair, :split_pair]
+
+  var plain = copy design
+  for end in ["Top.J1", "End.J1"] { label(edit plain, end, :signal, "1=TX+ 2=TX-") }
+  expect find(design) == find(plain)
+}
+
+test "it's no crossed pair if exchanging ends would mend only one chain" {
+  expect find(facing("output TX+, output TX-", "input RX-, input CTS")).map(problem => problem.kind)
+    == [:wrong_signal, :wrong_signal]
+}
+
+test "an output or an input passes against a label that it matches" {
+  (top, end) = each(
+    ("output RTS", "input CTS from RTS"),
+    ("output RTS", "signal RTS"),
+    ("signal RTS", "input CTS from RTS"),
+  )
+  expect found(facing(top, end)).is_empty()
+}
+
+test "and is a wrong signal against any other" {
+  (top, end) = each(
+    ("output RTS", "input CTS"),
+    ("output CTS", "input CTS from RTS"),
+    ("output TXD", "signal RXD"),
+    ("signal TXD", "signal RXD"),
+    ("output RTS", "spare"),
+  )
+  expect found(facing(top, end)) == ["Wrong signal: Top.J1:1 ({top}) reaches End.J1:1 ({end})"]
 }

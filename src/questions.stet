@@ -34,7 +34,11 @@ pub fn Question.wording(self, design: Design) -> Wording {
     // What arrives at the pin isn't suggested, since the label is there to check just that.
     :label(pin, role) => Wording {
       title: "Name of the {role.name} at {design.pin_name(pin)}",
-      hint: "Pins that belong together have the same name. Blank removes the label.",
+      hint: if role is :input {
+        "RXD matches TXD, and CTS from RTS matches RTS. Blank removes the label."
+      } else {
+        "Pins that belong together have the same name. Blank removes the label."
+      },
       suggested: design.labels.get(pin).map(label => label.name) else "",
     }
     :pair(pin) => Wording {

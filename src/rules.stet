@@ -95,11 +95,34 @@ pub spec fn could_be_fed_together(first: Str, second: Str) -> Bool {
   }
 }
 
+// Whether this is an output or a signal of this name, or an input that listens to one.
+pub spec fn suits_line(label: Label, name: Str) -> Bool {
+  match label.role {
+    :output | :signal => name == label.name
+    :input => match label.name.cut_text(" from ").1 {
+      some(source) => name == source
+      none => name == label.name or name == label.name.replace("RX", "TX")
+    }
+    :supply | :load | :spare => false
+  }
+}
+
+pub spec fn listens_to(listener: Label, sender: Label) -> Bool {
+  listener.role is :input | :signal
+    and sender.role is :output | :signal
+    and suits_line(listener, sender.name)
+}
+
+pub spec fn are_matched(first: Label, second: Label) -> Bool {
+  listens_to(first, second) or listens_to(second, first)
+}
+
 // Whether these labels don't belong on one chain.
 pub spec fn are_at_odds(first: Label, second: Label) -> Bool {
   match (first.role, second.role) {
     (:load, :load) => not could_be_fed_together(first.name, second.name)
-    else => first != second
+    (:input, :input) | (:output, :output) | (:spare, :spare) => false
+    else => not are_matched(first, second)
   }
 }
 
@@ -112,20 +135,19 @@ pub spec fn disagree(design: Design, a: Pin, b: Pin) -> Bool {
     and not carries(design, a, :supply)
 }
 
-// Whether another chain joins the connectors of these two signals, with them the other way round.
+// Whether another chain joins the connectors of these two pins, and exchanging ends with it would
+// make both match.
 pub spec fn is_crossed(design: Design, from: Pin, to: Pin) -> Bool {
   design.labels.get(from) is some(sent)
     and design.labels.get(to) is some(arrived)
-    and sent.role is :signal
-    and arrived.role is :signal
     and from.connector != to.connector
     and any near, near_label in design.labels {
       near.connector == from.connector
-        and near_label == arrived
+        and are_matched(near_label, arrived)
         and not are_connected(design.wiring, near, from)
         and any far, far_label in design.labels {
           far.connector == to.connector
-            and far_label == sent
+            and are_matched(far_label, sent)
             and are_connected(design.wiring, near, far)
         }
     }
