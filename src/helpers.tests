@@ -90,6 +90,23 @@ pub fn facing(top: Str, end: Str) -> Design {
   design
 }
 
+// The splice Y takes Top's one output to S1, S2 and S3, which each have an input for it.
+pub fn triggered() -> Design {
+  var design = Design.new()
+  add(edit design, "Top", :equipment, 1)
+  label_all(edit design, "Top.J1", "output TRIG")
+  _ = design.add_part("Y", :splice, [("A", 1), ("B", 1), ("C", 1), ("D", 1)])
+  wire(edit design, "Y", "A:1-B:1 A:1-C:1 A:1-D:1")
+  mate(edit design, "Top.J1", "Y.A")
+  for (plug, sensor) in [("B", "S1"), ("C", "S2"), ("D", "S3")] {
+    add(edit design, sensor, :equipment, 1)
+    label_all(edit design, "{sensor}.J1", "input TRIG")
+    mate(edit design, "Y.{plug}", "{sensor}.J1")
+  }
+
+  design
+}
+
 // Generated edits pick from whatever the design has by then.
 pub type Pick = Int where 0 <= it < 12
 pub type Count = Int where 1 <= it <= 3

@@ -215,14 +215,56 @@ fn Model.check_power(self, found: [Problem]) {
     == @power_flags().sorted()
 }
 
+// The pins that can be reached from this one without going through a plug.
+fn Model.wired_group(self, from: Pin) -> Set<Pin> {
+  var group = Set.of([from])
+  for _ in @net(from) {
+    for (near, far) in @wires {
+      if group.has(near) { group.add(far) }
+    }
+  }
+
+  group
+}
+
+fn Model.clash(self, a: Pin, b: Pin) -> Bool {
+  @label(a) != @label(b) or not @wired_group(a).has(b)
+}
+
+// The pins with this role on a pin's chain, in the order of the tables.
+fn Model.with_role(self, pin: Pin, role: Role) -> List<Pin> {
+  @design.pins().filter(other => @colors[other] == @colors[pin] and @label(other)?.role == role)
+}
+
+fn Model.has_clash(self, pin: Pin) -> Bool {
+  outputs = @with_role(pin, :output)
+  outputs.any(a => outputs.any(b => @clash(a, b)))
+}
+
+fn Model.check_clashes(self, found: [Problem]) {
+  expected = @design.pins().filter_map(first => {
+    outputs = @with_role(first, :output)
+    if outputs.first() != first or not @has_clash(first) { return none }
+    steps = @distances(first)
+    nearest = outputs.filter(other => @clash(first, other)).sorted_by(other => steps[other])[0]
+    (first, nearest, steps[nearest] + 1)
+  })
+
+  expect of_kinds(found, [:outputs_clash]).map(flag => (flag.start(), flag.end(), flag.path.size))
+    == expected
+}
+
 // A pin has the mark of the worst problem that passes through it. A supply pin also has that of any
-// short or wrong power on its chain.
+// short or wrong power on its chain, and an output that of a clash.
 fn Model.check_marks(self, sheet: Sheet) {
   for pin, color in @colors {
     is_supply = @label(pin)?.role == :supply
     worst = sheet.problems.first_where(problem => {
       is_power_fault = problem.kind is :short | :wrong_power and @colors[problem.start()] == color
-      (problem.path.has(pin) and problem.kind is not :pin_counts) or (is_supply and is_power_fault)
+      is_clash = problem.kind is :outputs_clash and @colors[problem.start()] == color
+      (problem.path.has(pin) and problem.kind is not :pin_counts)
+        or (is_supply and is_power_fault)
+        or (@label(pin)?.role == :output and is_clash)
     })
 
     expect sheet.mark(pin) == worst?.kind
@@ -245,13 +287,13 @@ fn Model.disagree(self, a: Pin, b: Pin) -> Bool {
   first != second and not @matches(a, b)
 }
 
-// In a net with no supply, each label is taken as right unless it disagrees with one that already
-// is, and then it's flagged. They're taken in the order that the path was traced in.
+// In a net with no supply or clash, each label is taken as right unless it disagrees with one that
+// already is, and then it's flagged. They're taken in the order that the path was traced in.
 fn Model.check_signals(self, sheet: Sheet) {
   flagged = of_kinds(sheet.problems, [:crossed_pair, :wrong_signal])
   for pin, _ in @design.labels {
     own = flagged.filter(problem => @colors[problem.start()] == @colors[pin])
-    if @carries(pin, [:supply]) {
+    if @carries(pin, [:supply]) or @has_clash(pin) {
       expect own.is_empty()
       continue
     }
@@ -323,6 +365,7 @@ fn Model.check_plugs(self, found: [Problem]) {
 fn check(design: Design) {
   (model, found, sheet) = (Model.of(design), problems.find(design), Sheet.of(design))
   model.check_power(found)
+  model.check_clashes(found)
   model.check_signals(sheet)
   model.check_plugs(found)
   model.check_pairs(found)
@@ -354,9 +397,10 @@ test "so does a rig that's labeled from data sheets" (seed: u64) {
 test "so does whatever is edited" (steps: List<Step>) { check(edited(steps)) }
 
 test "the made-up rigs have every kind of problem, and some have none" {
+  set_time_limit(120s)
   var rng = random.new(1), counts = Map<Kind?, Int>()
-  for _ in 0..1000 {
-    design = rigs.rig(edit rng)
+  for round in 0..1200 {
+    design = if round < 1000 { rigs.rig(edit rng) } else { rigs.data_sheet_rig(edit rng) }
     check(design)
     kinds = Set.of(problems.find(design).map(problem => problem.kind))
     for kind in kinds { counts.increment(kind) }

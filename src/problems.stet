@@ -2,6 +2,7 @@
 import ./design { Design, Label }
 import ./matching
 import ./net { Net, Nets, are_connected, is_chain }
+import ./outputs
 import ./pairs
 import ./power
 import ./rules
@@ -9,15 +10,16 @@ import ./volts
 import ./wiring { ConnectorId, Pin }
 
 // These are in order of harm. A fault is sure to be wrong, while the rest may be unfinished work.
-pub table Kind | title: Str     | is_fault: Bool {
-  short        | "Short"        | true
-  wrong_power  | "Wrong power"  | true
-  crossed_pair | "Crossed pair" | true
-  wrong_signal | "Wrong signal" | true
-  pin_counts   | "Plugs differ" | true
-  split_pair   | "Split pair"   | true
-  no_supply    | "No supply"    | false
-  dead_end     | "Dead end"     | false
+pub table Kind  | title: Str      | is_fault: Bool {
+  short         | "Short"         | true
+  wrong_power   | "Wrong power"   | true
+  outputs_clash | "Outputs clash" | true
+  crossed_pair  | "Crossed pair"  | true
+  wrong_signal  | "Wrong signal"  | true
+  pin_counts    | "Plugs differ"  | true
+  split_pair    | "Split pair"    | true
+  no_supply     | "No supply"     | false
+  dead_end      | "Dead end"      | false
 }
 
 // `path` leads from where the trouble starts to where it shows.
@@ -42,6 +44,17 @@ spec fn ends_at(design: Design, problem: Problem, to: Pin) -> Bool {
 
 spec fn has_dead_end_at(problems: [Problem], design: Design, pin: Pin) -> Bool {
   any problem in problems { problem.kind is :dead_end and ends_at(design, problem, pin) }
+}
+
+// One flag will do for a chain, however many of its outputs clash.
+spec fn flags_clash(problems: [Problem], design: Design, a: Pin, b: Pin) -> Bool {
+  if rules.is_clash(design, a, b) {
+    any problem in problems {
+      problem.kind is :outputs_clash
+        and rules.shows_clash(design, problem.path)
+        and are_connected(design.wiring, problem.path[0], a)
+    }
+  }
 }
 
 // Wherever a chain stops short, that's flagged. A label that reaches no other is flagged itself,
@@ -108,6 +121,7 @@ spec fn is_real(design: Design, problem: Problem) -> Bool {
   is_chain(design.wiring, problem.path, from, to) and match problem.kind {
     :short => rules.is_short(design, from, to)
     :wrong_power => rules.is_wrong_power(design, from, to)
+    :outputs_clash => rules.shows_clash(design, problem.path)
     :crossed_pair | :wrong_signal => is_signal_fault(design, problem)
     :pin_counts => rules.has_smaller_mate(design, from.connector)
       and design.wiring.mates.get(from.connector) == to.connector
@@ -138,6 +152,12 @@ pub fn find(design: Design) -> List<Problem> {
         is_flagged(result, design, :wrong_power, a, b)
       }
     }
+  }
+
+  // Wherever connected outputs clash, their chain is flagged, with an unbroken path between two
+  // that do.
+  claim every a: Pin {
+    every b: Pin { flags_clash(result, design, a, b) }
   }
 
   // Crossed pairs are flagged, and so are any other labels that disagree.
@@ -192,11 +212,18 @@ fn other_problems(design: Design, nets: Nets) -> List<Problem> {
     every b: Pin { flags_disagreement(result, design, a, b) }
   }
 
+  claim every a: Pin {
+    every b: Pin { flags_clash(result, design, a, b) }
+  }
+
   claim every pin, partner in design.partners { flags_split(result, design, pin, partner) }
   claim every pin, _ in design.labels { flags_unfed_load(result, design, pin) }
   claim every problem in result { is_real(design, problem) }
 
-  var problems = all_wrong_signals(design, nets)
+  clashes = outputs.clashes(design, nets)
+  clashing = Set.of(clashes.map(path => nets.number_of(path[0])))
+  var problems = all_wrong_signals(design, nets, clashing)
+  problems.append(clashes.map(path => Problem { kind: :outputs_clash, path }))
   problems.append(unequal_plugs(design))
   problems.append(pairs.separations(design, nets).map(path => Problem { kind: :split_pair, path }))
   problems.append(all_loose_ends(design, nets))
@@ -215,8 +242,15 @@ fn unequal_plugs(design: Design) -> List<Problem> {
   })
 }
 
-fn all_wrong_signals(design: Design, nets: Nets) -> List<Problem> {
-  proved require design.has_nets(nets)
+// Whether these are the numbers of the nets whose outputs clash.
+spec fn are_clashing(numbers: Set<Size>, design: Design, nets: Nets) -> Bool {
+  every pin, _ in design.labels {
+    nets.has(pin) and numbers.has(nets.number_of(pin)) == rules.carries_clash(design, pin)
+  }
+}
+
+fn all_wrong_signals(design: Design, nets: Nets, clashing: Set<Size>) -> List<Problem> {
+  proved require design.has_nets(nets), are_clashing(clashing, design, nets)
   claim every problem in result { is_signal_fault(design, problem) }
   claim every a: Pin {
     every b: Pin { flags_disagreement(result, design, a, b) }
@@ -233,7 +267,7 @@ fn all_wrong_signals(design: Design, nets: Nets) -> List<Problem> {
       }
     }
 
-    found.append(wrong_signals(design, nets, index, traced))
+    found.append(wrong_signals(design, nets, index, clashing, traced))
   }
 
   found
@@ -269,8 +303,15 @@ fn index_of(labels: Map<Pin, Label>) -> LabelIndex {
 }
 
 // Finds the labels that disagree with one that's taken as right.
-fn wrong_signals(design: Design, nets: Nets, index: LabelIndex, traced: Net) -> List<Problem> {
+fn wrong_signals(
+  design: Design,
+  nets: Nets,
+  index: LabelIndex,
+  clashing: Set<Size>,
+  traced: Net,
+) -> List<Problem> {
   proved require design.has_nets(nets), is_index_of(index, design.labels)
+  proved require are_clashing(clashing, design, nets)
   proved require net.is_traced(traced, design.wiring), design.starts_at_source(traced)
   claim every problem in result { is_signal_fault(design, problem) }
   claim every a: Pin {
@@ -283,8 +324,9 @@ fn wrong_signals(design: Design, nets: Nets, index: LabelIndex, traced: Net) -> 
   proof net.members_are_connected(design.wiring, traced)
   role = design.labels.get(traced.start)?.role else return []
 
-  // In a net that has a supply, those are already flagged as power faults.
-  if role is :supply { return [] }
+  // In a net that has a supply, those are already flagged as power faults. One whose outputs clash
+  // waits until that's mended.
+  if role is :supply or clashing.has(nets.number_of(traced.start)) { return [] }
 
   labeled_pins = traced.pins().filter(pin => design.labels.has(pin))
   right = taken_as_right(design, labeled_pins)
@@ -511,7 +553,8 @@ fn with_count(design: Design, pin: Pin) -> Text {
 pub fn Problem.describe(self, design: Design) -> Text {
   (start, end) = (labeled(design, @start()), labeled(design, @end()))
   match @kind {
-    :short | :wrong_power | :crossed_pair | :wrong_signal => "{start} reaches {end}"
+    :short | :wrong_power | :outputs_clash | :crossed_pair | :wrong_signal =>
+      "{start} reaches {end}"
     :split_pair => "{start} parts from pin {design.partners[@start()].number} at {end}"
     :pin_counts => "{with_count(design, @start())} mates with {with_count(design, @end())}"
     :no_supply => "{start} reaches no supply"
@@ -558,6 +601,15 @@ pub proof fn a_design_with_no_problems_is_sound(design: Design) {
       }
     } by {
       net.connection_is_mutual(design.wiring, a, source)
+    }
+  }
+
+  // Connected outputs are just one output, which its own part's wires bring to several pins.
+  claim every a, first in design.labels {
+    every b, second in design.labels {
+      if first.role is :output and second.role is :output and are_connected(design.wiring, a, b) {
+        rules.are_wired(design, a, b)
+      }
     }
   }
 

@@ -1,6 +1,6 @@
 import ./design { Role }
 import ./helpers {
-  add, chain, connector, facing, label, label_all, mate, pair, part, tethered, wire,
+  add, chain, connector, facing, label, label_all, mate, pair, part, tethered, triggered, wire,
 }
 import ./wiring { PinNumber }
 
@@ -393,4 +393,43 @@ test "and is a wrong signal against any other" {
     ("output RTS", "spare"),
   )
   expect found(facing(top, end)) == ["Wrong signal: Top.J1:1 ({top}) reaches End.J1:1 ({end})"]
+}
+
+test "one output may drive many inputs, and a chain has one clash however many outputs it has" {
+  var design = triggered()
+  expect found(design).is_empty()
+  label_all(edit design, "S2.J1", "output SYNC")
+  label_all(edit design, "S3.J1", "output TRIG")
+  label_all(edit design, "S1.J1", each("input TRIG", "input CTS", "spare"))
+  expect found(design) == ["Outputs clash: Top.J1:1 (output TRIG) reaches S2.J1:1 (output SYNC)"]
+}
+
+test "outputs clash even where a supply reaches them" {
+  var design = triggered()
+  label_all(edit design, "S1.J1", "supply 5V")
+  label_all(edit design, "S2.J1", "output TRIG")
+  expect find(design).map(problem => problem.kind)
+    == [:wrong_power, :wrong_power, :wrong_power, :outputs_clash]
+}
+
+test "outputs of one name may be joined by their own part's wires, and by nothing else" {
+  var inside = facing("output TXD, output TXD", "input RXD, input RXD"), outside = copy inside
+  wire(edit inside, "Top", "J1:1-J1:2")
+  expect found(inside).is_empty()
+
+  wire(edit outside, "Tether", "A:1-A:2")
+  expect found(outside) == ["Outputs clash: Top.J1:1 (output TXD) reaches Top.J1:2 (output TXD)"]
+  wire(edit outside, "Top", "J1:1-J1:2")
+  expect found(outside).is_empty()
+
+  label_all(edit inside, "Top.J1", "output TXD, output RTS")
+  expect found(inside) == ["Outputs clash: Top.J1:1 (output TXD) reaches Top.J1:2 (output RTS)"]
+}
+
+test "of outputs that are as near, a clash names the first in the tables" {
+  var design = Design.new()
+  add(edit design, "Box", :equipment, 5)
+  label_all(edit design, "Box.J1", "output A, input A, input A, output B, output C")
+  wire(edit design, "Box", "J1:1-J1:2 J1:2-J1:5 J1:1-J1:3 J1:3-J1:4")
+  expect found(design) == ["Outputs clash: Box.J1:1 (output A) reaches Box.J1:4 (output B)"]
 }

@@ -238,6 +238,15 @@ pub fn data_sheet_rig(edit rng: Rng) -> Design {
     design.set_label(pin, role, name)
   }
 
+  // Some equipment brings a line out on two pins.
+  for pin, label in copy design.labels {
+    if pin.number == 2 and rng.below(8) == 0 {
+      twin = Pin { ..pin, number: 1 }
+      design.set_label(twin, label.role, label.name)
+      design.add_wire(pin, twin)
+    }
+  }
+
   for _ in 0..rng.below(4) {
     slip(edit design, edit rng) catch _ {}  // A slip that's refused leaves the rig as it was.
   }

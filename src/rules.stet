@@ -2,9 +2,9 @@
 // call none of the code that looks for problems, so that one slip can't change both. All that they
 // share with it is how volts are read from a name.
 import ./design { Design, Label, Role }
-import ./net { Net, are_connected, is_chain }
+import ./net { Chain, Net, are_connected, is_chain }
 import ./volts
-import ./wiring { ConnectorId, Pin }
+import ./wiring { ConnectorId, Pin, is_listed }
 
 pub spec fn carries(design: Design, pin: Pin, role: Role) -> Bool {
   any other, label in design.labels {
@@ -58,6 +58,43 @@ pub spec fn stands_for(design: Design, named: Pin, pin: Pin) -> Bool {
   design.labels.get(pin) is some(label)
     and design.labels.get(named) == label
     and if label.role is :supply { are_connected(design.wiring, named, pin) } else { named == pin }
+}
+
+// Whether wires alone join these pins. Those are all in one part, since no wire leaves its own.
+pub spec fn are_wired(design: Design, from: Pin, to: Pin) -> Bool {
+  any chain: Chain {
+    path = chain.pins
+    path.size > 0
+      and path[0] == from
+      and path[path.size - 1] == to
+      and every i in 1..path.size { is_listed(design.wiring.wires, path[i - 1], path[i]) }
+  }
+}
+
+// Whether these are connected outputs, other than two of one name that their own part wires
+// together.
+pub spec fn is_clash(design: Design, a: Pin, b: Pin) -> Bool {
+  design.labels.get(a) is some(first)
+    and design.labels.get(b) is some(second)
+    and first.role is :output
+    and second.role is :output
+    and are_connected(design.wiring, a, b)
+    and not (first.name == second.name and are_wired(design, a, b))
+}
+
+// Whether this is an unbroken path between two outputs that clash.
+pub spec fn shows_clash(design: Design, path: [Pin]) -> Bool {
+  if path.is_empty() { return false }
+  (from, to) = (path[0], path[path.size - 1])
+  is_chain(design.wiring, path, from, to) and is_clash(design, from, to)
+}
+
+pub spec fn carries_clash(design: Design, pin: Pin) -> Bool {
+  any a: Pin {
+    any b: Pin {
+      are_connected(design.wiring, a, pin) and is_clash(design, a, b)
+    }
+  }
 }
 
 pub spec fn has_smaller_mate(design: Design, plug: ConnectorId) -> Bool {
@@ -126,13 +163,14 @@ pub spec fn are_at_odds(first: Label, second: Label) -> Bool {
   }
 }
 
-// Whether these connected pins have such labels, in a chain that has no supply.
+// Whether these connected pins have such labels, in a chain that has no supply and no clash.
 pub spec fn disagree(design: Design, a: Pin, b: Pin) -> Bool {
   design.labels.get(a) is some(first)
     and design.labels.get(b) is some(second)
     and are_at_odds(first, second)
     and are_connected(design.wiring, a, b)
     and not carries(design, a, :supply)
+    and not carries_clash(design, a)
 }
 
 // Whether another chain joins the connectors of these two pins, and exchanging ends with it would

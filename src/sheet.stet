@@ -1,5 +1,5 @@
 // A design, together with all that's worked out from it for the screen.
-import ./design { Design }
+import ./design { Design, Role }
 import ./net { Net, Nets }
 import ./problems { Problem }
 import ./wiring { Pin }
@@ -23,19 +23,22 @@ pub fn Sheet.of(take design: Design) -> Sheet {
 
 // The problems come worst first, so a pin keeps the first mark that it gets.
 fn marks_for(design: Design, nets: Nets, found: [Problem]) -> Map<Pin, problems.Kind> {
-  var marks = Map<Pin, problems.Kind>(), faulty_nets = Set<Size>()
+  var marks = Map<Pin, problems.Kind>(), faulty_nets = Set<(Size, Role)>()
   for problem in found {
     // That one is about two connectors, and not about the pins that stand for them.
     if problem.kind is :pin_counts { continue }
     for pin in problem.path { _ = marks.get_or_insert(pin, problem.kind) }
 
-    // One path stands for all the supply pins of its chain.
-    if problem.kind is :short | :wrong_power and faulty_nets.add(nets.number_of(problem.start())) {
-      for pin in nets.net_of(problem.start()).pins() {
-        if design.labels.get(pin)?.role is some(:supply) {
-          _ = marks.get_or_insert(pin, problem.kind)
-        }
-      }
+    // One path stands for all the supply pins of its chain, or for all its outputs.
+    role: Role = match problem.kind {
+      :short | :wrong_power => :supply
+      :outputs_clash => :output
+      else => continue
+    }
+
+    if not faulty_nets.add((nets.number_of(problem.start()), role)) { continue }
+    for pin in nets.net_of(problem.start()).pins() {
+      if design.labels.get(pin)?.role == role { _ = marks.get_or_insert(pin, problem.kind) }
     }
   }
 
@@ -56,5 +59,5 @@ pub fn Sheet.net_of(self, pin: Pin) -> read Net {
 }
 
 // The worst problem whose path goes through this pin, or for a supply pin, the worst short or wrong
-// power on its chain.
+// power on its chain. An output also has its chain's clash.
 pub fn Sheet.mark(self, pin: Pin) -> problems.Kind? { @marks.get(pin) }

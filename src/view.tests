@@ -2,7 +2,7 @@
 import random
 import ./checklist
 import ./design { Design }
-import ./helpers { Step, add, edited, facing, label, mate, tethered, wire }
+import ./helpers { Step, add, edited, facing, label, label_all, mate, tethered, triggered, wire }
 import ./problems
 import ./rigs
 import ./saved
@@ -98,6 +98,15 @@ test "every supply pin of a shorted chain is marked, though few are on a listed 
   expect screen.contains("Problems: 9")
   for number in 1..=8 { expect screen.contains("│!   {number} ") }
   expect checklist.write(design, "rig").contains("the tables have 9 problems.")
+}
+
+test "every output of a chain with a clash is marked, though one is off the listed path" {
+  var design = triggered()
+  label_all(edit design, "S2.J1", "output SYNC")
+  label_all(edit design, "S3.J1", "output TRIG")
+  var desk = Desk.new(design)
+  expect shows(desk.press(left), ["S3 (equipment)", "│!   1 ", "Problems: 1"])
+  expect shows(desk.press(left + left), ["S1 (equipment)", "│    1 "])
 }
 
 test "the example's mistakes can be mended from the keyboard" {

@@ -167,6 +167,15 @@ pub fn Wiring.unmate(edit self, plug: ConnectorId) {
   if @mates.swap_remove(plug) is some(socket) { @mates.swap_remove(socket) }
 }
 
+// The same wires, with every connector open.
+pub fn Wiring.unplugged(self) -> Wiring {
+  claim every a: Pin {
+    every b: Pin { result.joins(a, b) == is_listed(@wires, a, b) }
+  }
+
+  Wiring { pin_counts: @pin_counts, wires: @wires }
+}
+
 pub fn Wiring.remove_connector(edit self, connector: ConnectorId) {
   claim every a: Pin {
     every b: Pin {
