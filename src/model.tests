@@ -146,6 +146,14 @@ fn Model.check_loose_ends(self, found: [Problem]) {
   flagged = of_kinds(found, [:no_supply])
   expect flagged.map(problem => @colors[problem.start()]).sorted() == unfed.keys().sorted()
   expect flagged.all(problem => @label(problem.start())?.role == :load)
+
+  undriven = @design.pins().filter(pin => {
+    @with_role(pin, :input).first() == pin
+      and not @carries(pin, [:output, :signal, :supply])
+      and not @net(pin).any(other => @is_dead_end(other))
+  })
+
+  expect of_kinds(found, [:no_output]).map(problem => problem.start()) == undriven
 }
 
 // How many wires and contacts it takes to get from this pin to each that it's connected to.

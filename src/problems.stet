@@ -19,6 +19,7 @@ pub table Kind  | title: Str      | is_fault: Bool {
   pin_counts    | "Plugs differ"  | true
   split_pair    | "Split pair"    | true
   no_supply     | "No supply"     | false
+  no_output     | "No output"     | false
   dead_end      | "Dead end"      | false
 }
 
@@ -114,6 +115,17 @@ spec fn flags_unfed_load(problems: [Problem], design: Design, pin: Pin) -> Bool 
   }
 }
 
+// So is an input that nothing drives, for having no output or for a dead end.
+spec fn flags_undriven_input(problems: [Problem], design: Design, pin: Pin) -> Bool {
+  if rules.lacks_an_output(design, pin) {
+    any problem in problems {
+      problem.kind is :no_output | :dead_end
+        and problem.path.size > 0
+        and are_connected(design.wiring, pin, problem.path[problem.path.size - 1])
+    }
+  }
+}
+
 // Whether the path is unbroken, and what the problem says of its two ends is true.
 spec fn is_real(design: Design, problem: Problem) -> Bool {
   if problem.path.is_empty() { return false }
@@ -127,6 +139,7 @@ spec fn is_real(design: Design, problem: Problem) -> Bool {
       and design.wiring.mates.get(from.connector) == to.connector
     :split_pair => rules.shows_split(design, problem.path)
     :no_supply => rules.carries(design, to, :load) and not rules.carries(design, to, :supply)
+    :no_output => design.labels.get(to)?.role is some(:input) and rules.lacks_an_output(design, to)
     :dead_end => rules.stops_short(design, to) or rules.goes_nowhere(design, to)
   }
 }
@@ -172,6 +185,7 @@ pub fn find(design: Design) -> List<Problem> {
   claim every pin: Pin { flags_dead_end(result, design, pin) }
 
   claim every pin, _ in design.labels { flags_unfed_load(result, design, pin) }
+  claim every pin, _ in design.labels { flags_undriven_input(result, design, pin) }
 
   // Nothing is flagged that isn't so.
   claim every problem in result { is_real(design, problem) }
@@ -218,6 +232,7 @@ fn other_problems(design: Design, nets: Nets) -> List<Problem> {
 
   claim every pin, partner in design.partners { flags_split(result, design, pin, partner) }
   claim every pin, _ in design.labels { flags_unfed_load(result, design, pin) }
+  claim every pin, _ in design.labels { flags_undriven_input(result, design, pin) }
   claim every problem in result { is_real(design, problem) }
 
   clashes = outputs.clashes(design, nets)
@@ -450,6 +465,7 @@ fn all_loose_ends(design: Design, nets: Nets) -> List<Problem> {
   claim every pin: Pin { flags_dead_end(result, design, pin) }
 
   claim every pin, _ in design.labels { flags_unfed_load(result, design, pin) }
+  claim every pin, _ in design.labels { flags_undriven_input(result, design, pin) }
   claim every problem in result { is_real(design, problem) }
 
   proof net.every_pin_is_in_a_net(design.wiring, nets)
@@ -469,19 +485,36 @@ fn all_loose_ends(design: Design, nets: Nets) -> List<Problem> {
       every pin: Pin { not done.has(pin) or flags_unfed_load(found, design, pin) }
     }
 
+    invariant every done in nets.all[..at] {
+      every pin: Pin {
+        not done.has(pin) or flags_undriven_input(found, design, pin)
+      }
+    }
+
     invariant every problem in found { is_real(design, problem) }
 
     found.append(loose_ends(design, traced))
   }
 
+  // A net needn't start at the input that's named for it, so those flags aren't yet in order.
+  found.sort_by(problem => if problem.kind is :no_output {
+    design.place_of_pin(problem.start())
+  } else {
+    ((0, 0), 0)
+  })
+
   found
 }
 
-// Finds where a net stops short, or else whether it lacks a second end or a supply.
+// Finds where a net stops short, or else whether it lacks a second end, a supply or an output.
 fn loose_ends(design: Design, traced: Net) -> List<Problem> {
   proved require net.is_traced(traced, design.wiring), design.starts_at_source(traced)
   claim every pin: Pin { not traced.has(pin) or flags_dead_end(result, design, pin) }
   claim every pin: Pin { not traced.has(pin) or flags_unfed_load(result, design, pin) }
+  claim every pin: Pin {
+    not traced.has(pin) or flags_undriven_input(result, design, pin)
+  }
+
   claim every problem in result { is_real(design, problem) }
 
   proof rules.start_tells_what_is_carried(design, traced)
@@ -511,7 +544,27 @@ fn loose_ends(design: Design, traced: Net) -> List<Problem> {
     return [Problem { kind: :dead_end, path: [traced.start] }]
   }
 
-  if role is some(:load) { [Problem { kind: :no_supply, path: [traced.start] }] } else { [] }
+  var lacks = List<Problem>()
+  if role is some(:load) {
+    lacks.push(Problem { kind: :no_supply, path: [traced.start] })
+  }
+
+  if undriven_input(design, pins) is some(input) {
+    lacks.push(Problem { kind: :no_output, path: [input] })
+  }
+
+  lacks
+}
+
+// The first of these pins in the tables that's an input, if none is an output, a signal or a
+// supply.
+fn undriven_input(design: Design, pins: [Pin]) -> Pin? {
+  if pins.any(pin => design.labels.get(pin)?.role is some(:output | :signal | :supply)) {
+    return none
+  }
+
+  inputs = pins.filter(pin => design.labels.get(pin)?.role is some(:input))
+  inputs.min_by(pin => design.place_of_pin(pin))
 }
 
 // A chain may stop at a labeled pin. One that carries nothing may also stop at an open plug, as
@@ -558,6 +611,7 @@ pub fn Problem.describe(self, design: Design) -> Text {
     :split_pair => "{start} parts from pin {design.partners[@start()].number} at {end}"
     :pin_counts => "{with_count(design, @start())} mates with {with_count(design, @end())}"
     :no_supply => "{start} reaches no supply"
+    :no_output => "{start} reaches no output"
     :dead_end => if @path.size == 1 { "{start} goes nowhere" } else { "{start} stops at {end}" }
   }
 }
@@ -630,6 +684,15 @@ pub proof fn a_design_with_no_problems_is_sound(design: Design) {
 
     prove flags_dead_end(find(design), design, pin)
     prove flags_unfed_load(find(design), design, pin)
+  }
+
+  // Every input has something to listen to.
+  claim every pin, label in design.labels {
+    if label.role is :input {
+      any other, far in design.labels {
+        far.role is :output | :signal and are_connected(design.wiring, pin, other)
+      }
+    }
   }
 
   // No supply, load or signal is left bare at an open plug, unless a label there says so.

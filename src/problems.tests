@@ -433,3 +433,30 @@ test "of outputs that are as near, a clash names the first in the tables" {
   wire(edit design, "Box", "J1:1-J1:2 J1:2-J1:5 J1:1-J1:3 J1:3-J1:4")
   expect found(design) == ["Outputs clash: Box.J1:1 (output A) reaches Box.J1:4 (output B)"]
 }
+
+test "inputs that only reach each other have no output, once their dead ends are mended" {
+  var design = facing("input RXD, spare", "input CTS, spare")
+  expect found(design) == ["No output: Top.J1:1 (input RXD) reaches no output"]
+  _ = design.add_connector(part(design, "Tether"), "C", 1)
+  wire(edit design, "Tether", "A:1-C:1")
+  expect found(design) == ["Dead end: Top.J1:1 (input RXD) stops at Tether.C:1"]
+}
+
+test "no output names the first input in the tables, wherever the chain starts" {
+  var design = Design.new()
+  add(edit design, "Box", :equipment, 5)
+  label(edit design, "Box.J1", :input, "1=A 2=B 3=B 4=A 5=A")
+  wire(edit design, "Box", "J1:1-J1:4 J1:1-J1:5 J1:2-J1:3")
+  expect found(design) == [
+    "No output: Box.J1:1 (input A) reaches no output",
+    "No output: Box.J1:2 (input B) reaches no output",
+  ]
+}
+
+test "a load doesn't drive an input" {
+  expect found(facing("input RXD", "load 5V")) == [
+    "Wrong signal: End.J1:1 (load 5V) reaches Top.J1:1 (input RXD)",
+    "No supply: End.J1:1 (load 5V) reaches no supply",
+    "No output: Top.J1:1 (input RXD) reaches no output",
+  ]
+}

@@ -123,6 +123,14 @@ pub spec fn goes_nowhere(design: Design, pin: Pin) -> Bool {
     }
 }
 
+// Whether this pin's chain has an input, but no output, signal or supply.
+pub spec fn lacks_an_output(design: Design, pin: Pin) -> Bool {
+  carries(design, pin, :input)
+    and not carries(design, pin, :output)
+    and not carries(design, pin, :signal)
+    and not carries(design, pin, :supply)
+}
+
 // Whether a supply that's named for one of these loads feeds the other, or their ranges meet.
 pub spec fn could_be_fed_together(first: Str, second: Str) -> Bool {
   if volts.range_of(first) is some(one) and volts.range_of(second) is some(other) {

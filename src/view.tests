@@ -150,6 +150,34 @@ test "a path starts at an output, else a signal, else an input" {
   expect desk.press("").contains("from End.J1:1 {end}")
 }
 
+// A checklist's readings, without the names that are noted beside them.
+fn probes(page: Str) -> List<Text> {
+  page.lines().filter(line => line.contains("[ ]")).map(line => Text(line.cut_text("  (").0))
+}
+
+test "a serial lead passes, and has two problems if TXD is joined to TXD" {
+  design = facing(
+    "supply 24V, supply GND, output TXD, input RXD",
+    "load 9-36V, load GND, input RXD, output TXD",
+  )
+  var desk = Desk.new(design)
+  expect desk.press("").contains("None found.")
+  expect Desk.new(saved.decode(saved.encode(design))).problems().is_empty()
+
+  clash = "Outputs clash: Top.J1:3 (output TXD) reaches End.J1:3 (output TXD)"
+  undriven = "No output: Top.J1:4 (input RXD) reaches no output"
+  screen = desk.press("{left}{down}{down}o{clear}TXD\ri{clear}RXD\r")
+  expect shows(screen, ["Problems: 2", "! {clash}", "? {undriven}"])
+
+  // The checklist begins with them, and asks for the same readings as before.
+  (page, before) =
+    (checklist.write(desk.screen.app.design(), "rig"), checklist.write(design, "rig"))
+  expect page.contains("\n  {clash}\n  {undriven}\n\n\n1. Tether")
+  expect probes(page) == probes(before)
+
+  expect desk.press("uu").contains("None found.")
+}
+
 test "an answer that changes nothing isn't a step to undo" {
   var desk = lander()
   expect desk.press(right + "w\rs\rp\ru").contains("nothing to undo")
