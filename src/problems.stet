@@ -360,13 +360,14 @@ fn taken_as_right(design: Design, pins: [Pin]) -> RightLabels {
   var right = RightLabels()
   for pin in pins {
     label = design.labels[pin]
-    if not right.has(label) and first_to_disagree(right, label) is none { right[label] = pin }
+    if first_to_disagree(right, label) is none { _ = right.get_or_insert(label, pin) }
   }
 
   right
 }
 
 fn first_to_disagree(right: RightLabels, label: Label) -> Pin? {
+  if right.has(label) { return none }
   for other, pin in right {
     if matching.disagree(other, label) { return pin }
   }

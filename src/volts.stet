@@ -9,11 +9,11 @@ const max_decimals = 3
 // Reads a number such as "24" or "3.3".
 fn millivolts(number: Str) -> Int? {
   (whole, fraction) = number.cut('.')
-  decimals = fraction else "0"
-  if whole.size > max_whole_digits or not 1 <= decimals.size <= max_decimals { return none }
+  if whole.size > max_whole_digits { return none }
   units = try whole.parse_digits(10)
-  thousandths = try decimals.pad_end(max_decimals, '0').parse_digits(10)
-  units * 1000 + thousandths
+  decimals = fraction else return units * 1000
+  if decimals.size > max_decimals { return none }
+  units * 1000 + (try decimals.parse_digits(10)) * Int(10).pow(max_decimals - decimals.size)
 }
 
 // Reads a whole name such as "9-36V".
