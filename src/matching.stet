@@ -28,8 +28,8 @@ pub fn disagree(first: Label, second: Label) -> Bool {
   claim result == rules.are_at_odds(first, second)
 
   match (first.role, second.role) {
-    (:input, :input) | (:output, :output) | (:spare, :spare) => false
+    (:input, :input) | (:output, :output) => false
     (:load, :load) => not volts.can_share_a_supply(first.name, second.name)
-    else => not matches(first, second)
+    else => first != second and not matches(first, second)
   }
 }

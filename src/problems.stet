@@ -236,7 +236,7 @@ fn other_problems(design: Design, nets: Nets) -> List<Problem> {
   claim every problem in result { is_real(design, problem) }
 
   clashes = outputs.clashes(design, nets)
-  clashing = Set.of(clashes.map(path => nets.number_of(path[0])))
+  clashing = outputs.clashing_nets(design, nets, clashes)
   var problems = all_wrong_signals(design, nets, clashing)
   problems.append(clashes.map(path => Problem { kind: :outputs_clash, path }))
   problems.append(unequal_plugs(design))
@@ -257,15 +257,8 @@ fn unequal_plugs(design: Design) -> List<Problem> {
   })
 }
 
-// Whether these are the numbers of the nets whose outputs clash.
-spec fn are_clashing(numbers: Set<Size>, design: Design, nets: Nets) -> Bool {
-  every pin, _ in design.labels {
-    nets.has(pin) and numbers.has(nets.number_of(pin)) == rules.carries_clash(design, pin)
-  }
-}
-
 fn all_wrong_signals(design: Design, nets: Nets, clashing: Set<Size>) -> List<Problem> {
-  proved require design.has_nets(nets), are_clashing(clashing, design, nets)
+  proved require design.has_nets(nets), outputs.are_clashing(clashing, design, nets)
   claim every problem in result { is_signal_fault(design, problem) }
   claim every a: Pin {
     every b: Pin { flags_disagreement(result, design, a, b) }
@@ -292,16 +285,23 @@ fn all_wrong_signals(design: Design, nets: Nets, clashing: Set<Size>) -> List<Pr
 type LabelIndex = Map<(ConnectorId, Text), List<Pin>>
 
 spec fn is_index_of(index: LabelIndex, labels: Map<Pin, Label>) -> Bool {
-  (every pin, label in labels {
-    every name: Text {
-      if rules.suits_line(label, name) {
-        index.get((pin.connector, name)) is some(pins) and pins.has(pin)
-      }
-    }
-  })
-    and every key, pins in index {
-      every pin in pins { pin.connector == key.0 and labels.has(pin) }
-    }
+  (every pin, label in labels { is_filed(index, pin, label) }) and has_only_labeled(index, labels)
+}
+
+spec fn is_filed(index: LabelIndex, pin: Pin, label: Label) -> Bool {
+  every name: Text {
+    if rules.suits_line(label, name) { is_under(index, pin, name) }
+  }
+}
+
+spec fn is_under(index: LabelIndex, pin: Pin, name: Text) -> Bool {
+  index.get((pin.connector, name)) is some(pins) and pins.has(pin)
+}
+
+spec fn has_only_labeled(index: LabelIndex, labels: Map<Pin, Label>) -> Bool {
+  every key, pins in index {
+    every pin in pins { pin.connector == key.0 and labels.has(pin) }
+  }
 }
 
 fn index_of(labels: Map<Pin, Label>) -> LabelIndex {
@@ -309,7 +309,20 @@ fn index_of(labels: Map<Pin, Label>) -> LabelIndex {
 
   var index = LabelIndex()
   for pin, label in labels {
-    for name in matching.line_names(label) {
+    invariant has_only_labeled(index, labels)
+    invariant every done, held in labels { _rest.has(done) or is_filed(index, done, held) }
+
+    spec before = index
+    names = matching.line_names(label)
+    for at, name in names {
+      invariant has_only_labeled(index, labels)
+      invariant every done in names[..at] { is_under(index, pin, done) }
+      invariant every other: Pin {
+        every filed: Text {
+          if is_under(before, other, filed) { is_under(index, other, filed) }
+        }
+      }
+
       index.get_or_insert((pin.connector, name), []).push(pin)
     }
   }
@@ -326,7 +339,7 @@ fn wrong_signals(
   traced: Net,
 ) -> List<Problem> {
   proved require design.has_nets(nets), is_index_of(index, design.labels)
-  proved require are_clashing(clashing, design, nets)
+  proved require outputs.are_clashing(clashing, design, nets)
   proved require net.is_traced(traced, design.wiring), design.starts_at_source(traced)
   claim every problem in result { is_signal_fault(design, problem) }
   claim every a: Pin {
@@ -344,21 +357,81 @@ fn wrong_signals(
   if role is :supply or clashing.has(nets.number_of(traced.start)) { return [] }
 
   labeled_pins = traced.pins().filter(pin => design.labels.has(pin))
+  prove every a in labeled_pins {
+    every b in labeled_pins {
+      rules.disagree(design, a, b) == rules.are_at_odds(design.labels[a], design.labels[b])
+    }
+  } by {
+    prove not rules.carries(design, a, :supply) and not rules.carries_clash(design, traced.start)
+    net.connected_pins_are_alike(design.wiring, traced.start, a)
+  }
+
   right = taken_as_right(design, labeled_pins)
-  labeled_pins.filter_map(to => {
-    from = try first_to_disagree(right, design.labels[to])
-    signal_fault(design, nets, index, traced, right, from, to)
-  })
+  var flags = List<Problem>()
+  for at, to in labeled_pins {
+    invariant every flag in flags { is_signal_fault(design, flag) }
+    invariant every done in labeled_pins[..at] {
+      right.has(design.labels[done]) or any flag in flags { is_flag_for(design, right, flag, done) }
+    }
+
+    from = first_to_disagree(right, design.labels[to]) else continue
+    flags.push(signal_fault(design, nets, index, traced, right, from, to))
+  }
+
+  prove every a: Pin {
+    every b: Pin { not traced.has(a) or flags_disagreement(flags, design, a, b) }
+  } by {
+    if traced.has(a) and rules.disagree(design, a, b) {
+      rules.crossing_is_mutual(design, a, b)
+      rules.crossing_is_mutual(design, b, a)
+      prove labeled_pins.has(a) and labeled_pins.has(b) and rules.disagree(design, b, a)
+      (first, second) = (design.labels[a], design.labels[b])
+      prove first != second and not (right.has(first) and right.has(second))
+      is_at_b = not right.has(second) and is_told_from(first, second, right)
+      prove is_at_b or (not right.has(first) and is_told_from(second, first, right))
+      prove any flag in flags {
+        is_flag_for(design, right, flag, if is_at_b { b } else { a })
+      }
+    }
+  }
+
+  flags
+}
+
+// Whether this flag ends at `to`, and is a crossed pair if one is to be reported there.
+spec fn is_flag_for(design: Design, right: RightLabels, flag: Problem, to: Pin) -> Bool {
+  ends_at(design, flag, to) and every from, sent in design.labels {
+    is_told = design.labels.get(to) is some(arrived) and is_told_from(sent, arrived, right)
+    if is_told and rules.disagree(design, from, to) and rules.is_crossed(design, from, to) {
+      flag.kind is :crossed_pair
+    }
+  }
 }
 
 // Some labels that agree with each other, each with the first pin that has it.
 type RightLabels = Map<Label, Pin>
 
+// Whether they're labels of these pins, and every other label of those disagrees with one of them.
+spec fn are_right_for(right: RightLabels, design: Design, pins: [Pin]) -> Bool {
+  (every label, pin in right { pins.has(pin) and design.labels.get(pin) == label })
+    and (every first, _ in right {
+      every second, _ in right { first == second or not rules.are_at_odds(first, second) }
+    })
+    and every pin in pins {
+      design.labels.get(pin) is some(label)
+        and (right.has(label) or any other, _ in right { rules.are_at_odds(other, label) })
+    }
+}
+
 // Takes each label in turn, unless it disagrees with an earlier one that was taken. The first alone
 // won't do, since two loads may both fit its range, and yet not each other.
 fn taken_as_right(design: Design, pins: [Pin]) -> RightLabels {
+  claim are_right_for(result, design, pins)
+
   var right = RightLabels()
-  for pin in pins {
+  for at, pin in pins {
+    invariant are_right_for(right, design, pins[..at])
+
     label = design.labels[pin]
     if first_to_disagree(right, label) is none { _ = right.get_or_insert(label, pin) }
   }
@@ -367,6 +440,11 @@ fn taken_as_right(design: Design, pins: [Pin]) -> RightLabels {
 }
 
 fn first_to_disagree(right: RightLabels, label: Label) -> Pin? {
+  claim match result {
+    some(witness) => any other, pin in right { pin == witness and rules.are_at_odds(other, label) }
+    none => right.has(label) or every other, _ in right { not rules.are_at_odds(other, label) }
+  }
+
   if right.has(label) { return none }
   for other, pin in right {
     if matching.disagree(other, label) { return pin }
@@ -389,11 +467,7 @@ fn signal_fault(
   proved require design.has_nets(nets), is_index_of(index, design.labels)
   proved require net.is_traced(traced, design.wiring), traced.has(witness)
   proved require rules.disagree(design, witness, to), right.has(design.labels[witness])
-  claim is_signal_fault(design, result) and ends_at(design, result, to)
-  claim every from, sent in design.labels {
-    is_told = rules.disagree(design, from, to) and is_told_from(sent, design.labels[to], right)
-    if is_told and rules.is_crossed(design, from, to) { result.kind is :crossed_pair }
-  }
+  claim is_signal_fault(design, result) and is_flag_for(design, right, result, to)
 
   proof net.members_are_connected(design.wiring, traced)
   arrived = design.labels[to]
@@ -438,7 +512,18 @@ fn have_changed_places(design: Design, nets: Nets, index: LabelIndex, from: Pin,
   (sent, arrived) = (design.labels[from], design.labels[to])
   if not sent.role.is_signal or from.connector == to.connector { return false }
 
-  matching.line_names(arrived).any(name => {
+  names = matching.line_names(arrived)
+  prove every near, label in design.labels {
+    if near.connector == from.connector and rules.are_matched(label, arrived) {
+      net.is_net_of(nets.net_of(near), design.wiring, near)
+        and any name in names { is_under(index, near, name) }
+    }
+  } by {
+    spec shared_name = if rules.listens_to(label, arrived) { arrived.name } else { label.name }
+    prove names.has(shared_name) and is_under(index, near, shared_name)
+  }
+
+  names.any(name => {
     candidates = index.get((from.connector, name)) else return false
     candidates.any(near => {
       other = nets.net_of(near)
@@ -545,21 +630,48 @@ fn loose_ends(design: Design, traced: Net) -> List<Problem> {
     return [Problem { kind: :dead_end, path: [traced.start] }]
   }
 
-  var lacks = List<Problem>()
-  if role is some(:load) {
-    lacks.push(Problem { kind: :no_supply, path: [traced.start] })
-  }
-
-  if undriven_input(design, pins) is some(input) {
-    lacks.push(Problem { kind: :no_output, path: [input] })
-  }
-
-  lacks
+  missing_sources(design, traced)
 }
 
-// The first of these pins in the tables that's an input, if none is an output, a signal or a
-// supply.
-fn undriven_input(design: Design, pins: [Pin]) -> Pin? {
+fn missing_sources(design: Design, traced: Net) -> List<Problem> {
+  proved require net.is_traced(traced, design.wiring), design.starts_at_source(traced)
+  claim every pin: Pin { not traced.has(pin) or flags_unfed_load(result, design, pin) }
+  claim every pin: Pin {
+    not traced.has(pin) or flags_undriven_input(result, design, pin)
+  }
+
+  claim every problem in result { is_real(design, problem) }
+
+  proof rules.start_tells_what_is_carried(design, traced)
+  proof net.members_are_connected(design.wiring, traced)
+  prove traced.has(traced.start)
+  var found = List<Problem>()
+  if design.labels.get(traced.start)?.role is some(:load) {
+    prove is_chain(design.wiring, [traced.start], traced.start, traced.start)
+    found.push(Problem { kind: :no_supply, path: [traced.start] })
+  }
+
+  if undriven_input(design, traced) is some(input) {
+    prove is_chain(design.wiring, [input], input, input)
+    found.push(Problem { kind: :no_output, path: [input] })
+  }
+
+  found
+}
+
+// The net's first input in the tables, if it has no output, signal or supply.
+fn undriven_input(design: Design, traced: Net) -> Pin? {
+  proved require net.is_traced(traced, design.wiring)
+  claim every pin: Pin {
+    if traced.has(pin) { (result is not none) == rules.lacks_an_output(design, pin) }
+  }
+
+  claim if result is some(input) {
+    traced.has(input) and design.labels.get(input)?.role is some(:input)
+  }
+
+  proof net.members_are_connected(design.wiring, traced)
+  pins = traced.pins()
   if pins.any(pin => design.labels.get(pin)?.role is some(:output | :signal | :supply)) {
     return none
   }
@@ -646,6 +758,13 @@ pub proof fn a_design_with_no_problems_is_sound(design: Design) {
     }
   } by {
     net.connected_pins_are_alike(design.wiring, a, b)
+    prove every one: Pin {
+      every other: Pin { not rules.is_clash(design, one, other) }
+    } by {
+      prove flags_clash(find(design), design, one, other)
+    }
+
+    prove not rules.is_clash(design, a, b) and not rules.carries_clash(design, a)
     prove not rules.disagree(design, a, b) by {
       prove flags_disagreement(find(design), design, a, b)
     }
@@ -657,6 +776,12 @@ pub proof fn a_design_with_no_problems_is_sound(design: Design) {
     } by {
       net.connection_is_mutual(design.wiring, a, source)
     }
+
+    if rules.carries(design, a, :supply) {
+      prove first.role is :supply | :load and second.role is :supply | :load
+    } else {
+      prove not rules.are_at_odds(first, second)
+    }
   }
 
   // Connected outputs are just one output, which its own part's wires bring to several pins.
@@ -666,6 +791,8 @@ pub proof fn a_design_with_no_problems_is_sound(design: Design) {
         rules.are_wired(design, a, b)
       }
     }
+  } by {
+    prove flags_clash(find(design), design, a, b)
   }
 
   // Every load is fed, and every supply and signal arrives at another label.
@@ -692,6 +819,18 @@ pub proof fn a_design_with_no_problems_is_sound(design: Design) {
     if label.role is :input {
       any other, far in design.labels {
         far.role is :output | :signal and are_connected(design.wiring, pin, other)
+      }
+    }
+  } by {
+    net.connection_is_reflexive(design.wiring, pin)
+    prove flags_undriven_input(find(design), design, pin)
+    prove not rules.carries(design, pin, :supply) by {
+      prove every source, far in design.labels {
+        far.role is not :supply or not are_connected(design.wiring, pin, source)
+      } by {
+        if are_connected(design.wiring, pin, source) {
+          net.connection_is_mutual(design.wiring, pin, source)
+        }
       }
     }
   }

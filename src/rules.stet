@@ -4,7 +4,7 @@
 import ./design { Design, Label, Role }
 import ./net { Chain, Net, are_connected, is_chain }
 import ./volts
-import ./wiring { ConnectorId, Pin, is_listed }
+import ./wiring { ConnectorId, Pin, Wiring, is_listed }
 
 pub spec fn carries(design: Design, pin: Pin, role: Role) -> Bool {
   any other, label in design.labels {
@@ -71,6 +71,14 @@ pub spec fn are_wired(design: Design, from: Pin, to: Pin) -> Bool {
   }
 }
 
+pub spec fn has_only_wires(design: Design, unplugged: Wiring) -> Bool {
+  every a: Pin {
+    every b: Pin {
+      unplugged.joins(a, b) == is_listed(design.wiring.wires, a, b)
+    }
+  }
+}
+
 // Whether these are connected outputs, other than two of one name that their own part wires
 // together.
 pub spec fn is_clash(design: Design, a: Pin, b: Pin) -> Bool {
@@ -133,11 +141,11 @@ pub spec fn lacks_an_output(design: Design, pin: Pin) -> Bool {
 
 // Whether a supply that's named for one of these loads feeds the other, or their ranges meet.
 pub spec fn could_be_fed_together(first: Str, second: Str) -> Bool {
-  if volts.range_of(first) is some(one) and volts.range_of(second) is some(other) {
-    max(one.low, other.low) <= min(one.high, other.high)
-  } else {
-    may_feed(first, second) or may_feed(second, first)
-  }
+  may_feed(first, second)
+    or may_feed(second, first)
+    or (volts.range_of(first) is some(one)
+      and volts.range_of(second) is some(other)
+      and max(one.low, other.low) <= min(one.high, other.high))
 }
 
 // Whether this is an output or a signal of this name, or an input that listens to one.
@@ -166,8 +174,8 @@ pub spec fn are_matched(first: Label, second: Label) -> Bool {
 pub spec fn are_at_odds(first: Label, second: Label) -> Bool {
   match (first.role, second.role) {
     (:load, :load) => not could_be_fed_together(first.name, second.name)
-    (:input, :input) | (:output, :output) | (:spare, :spare) => false
-    else => not are_matched(first, second)
+    (:input, :input) | (:output, :output) => false
+    else => first != second and not are_matched(first, second)
   }
 }
 
@@ -353,4 +361,43 @@ pub proof fn crossing_is_mutual(design: Design, a: Pin, b: Pin) {
       net.connection_is_mutual(design.wiring, near, far)
     }
   }
+}
+
+// Wires alone join two pins exactly if they're still connected with every plug open.
+pub proof fn wired_means_connected_when_unplugged(
+  design: Design,
+  unplugged: Wiring,
+  a: Pin,
+  b: Pin,
+) {
+  require has_only_wires(design, unplugged)
+  claim are_wired(design, a, b) == are_connected(unplugged, a, b)
+}
+
+// If any two outputs of a chain clash, then each of its outputs clashes with one of the two.
+pub proof fn no_output_escapes_a_clash(
+  design: Design,
+  unplugged: Wiring,
+  first: Pin,
+  a: Pin,
+  b: Pin,
+) {
+  require has_only_wires(design, unplugged), is_clash(design, a, b)
+  require design.labels.get(first)?.role is some(:output), are_connected(design.wiring, first, a)
+  claim is_clash(design, first, a) or is_clash(design, first, b)
+
+  net.connected_pins_are_alike(design.wiring, first, a)
+  wired_means_connected_when_unplugged(design, unplugged, first, a)
+  wired_means_connected_when_unplugged(design, unplugged, first, b)
+  wired_means_connected_when_unplugged(design, unplugged, a, b)
+  if are_connected(unplugged, first, a) { net.connected_pins_are_alike(unplugged, first, a) }
+}
+
+pub proof fn clash_takes_two(design: Design, a: Pin, b: Pin) {
+  require is_clash(design, a, b)
+  claim a != b
+
+  spec chain = Chain { pins: [a] }
+  prove chain.pins.size == 1 and chain.pins[0] == a
+  prove are_wired(design, a, a)
 }

@@ -47,9 +47,9 @@ pub fn can_share_a_supply(first: Str, second: Str) -> Bool {
     if feeds(supply, first) and feeds(supply, second) { result }
   }
 
-  if range_of(first) is some(one) and range_of(second) is some(other) {
-    return one.low <= other.high and other.low <= one.high
-  }
-
-  feeds(first, second) or feeds(second, first)
+  do_ranges_meet = range_of(first) is some(one)
+    and range_of(second) is some(other)
+    and one.low <= other.high
+    and other.low <= one.high
+  do_ranges_meet or feeds(first, second) or feeds(second, first)
 }
