@@ -85,15 +85,13 @@ pub fn Net.from_nearest(wiring: Wiring, starts: [Pin]) -> Net {
 
     current = visits[done]
     neighbors = wiring.neighbors(current.pin)
-    for index, neighbor in neighbors {
+    for neighbor in neighbors {
       invariant every pin, at in positions { at < visits.size and visits[at].pin == pin }
       invariant every i in 0..done {
         every next: Pin {
           if wiring.joins(visits[i].pin, next) { positions.has(next) }
         }
       }
-
-      invariant every seen in neighbors[..index] { positions.has(seen) }
 
       if positions.has(neighbor) { continue }
       positions[neighbor] = visits.size

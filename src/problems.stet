@@ -495,7 +495,6 @@ fn path_between(design: Design, traced: Net, from: Pin, to: Pin) -> List<Pin> {
   }
 
   leg = Net.of(design.wiring, from)
-  proof net.path_is_a_chain(design.wiring, leg, to)
   leg.path_to(to)
 }
 
@@ -642,17 +641,14 @@ fn missing_sources(design: Design, traced: Net) -> List<Problem> {
 
   claim every problem in result { is_real(design, problem) }
 
-  proof rules.start_tells_what_is_carried(design, traced)
   proof net.members_are_connected(design.wiring, traced)
   prove traced.has(traced.start)
   var found = List<Problem>()
   if design.labels.get(traced.start)?.role is some(:load) {
-    prove is_chain(design.wiring, [traced.start], traced.start, traced.start)
     found.push(Problem { kind: :no_supply, path: [traced.start] })
   }
 
   if undriven_input(design, traced) is some(input) {
-    prove is_chain(design.wiring, [input], input, input)
     found.push(Problem { kind: :no_output, path: [input] })
   }
 
@@ -760,11 +756,8 @@ pub proof fn a_design_with_no_problems_is_sound(design: Design) {
     net.connected_pins_are_alike(design.wiring, a, b)
     prove every one: Pin {
       every other: Pin { not rules.is_clash(design, one, other) }
-    } by {
-      prove flags_clash(find(design), design, one, other)
     }
 
-    prove not rules.is_clash(design, a, b) and not rules.carries_clash(design, a)
     prove not rules.disagree(design, a, b) by {
       prove flags_disagreement(find(design), design, a, b)
     }

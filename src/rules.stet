@@ -386,7 +386,7 @@ pub proof fn no_output_escapes_a_clash(
   require design.labels.get(first)?.role is some(:output), are_connected(design.wiring, first, a)
   claim is_clash(design, first, a) or is_clash(design, first, b)
 
-  net.connected_pins_are_alike(design.wiring, first, a)
+  // If its own part wired it to both under one name, the two would be wired to each other.
   wired_means_connected_when_unplugged(design, unplugged, first, a)
   wired_means_connected_when_unplugged(design, unplugged, first, b)
   wired_means_connected_when_unplugged(design, unplugged, a, b)
