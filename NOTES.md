@@ -30,11 +30,7 @@
 - Plugs with different pin counts can mate, and are flagged. The pins that both have are joined, so
   that no short hides behind the mismatch.
 - Power is at the wrong contact when a supply reaches any labeled pin other than a supply, or a load
-  that it may feed. It may feed a load of its own name, and one whose whole name is a range that
-  holds all its volts, ends included. Its volts are its name up to the first space.
-- An input matches an output or a signal that has its name, or its name with every `RX` changed to
-  `TX`. If its name has ` from `, it matches only what follows the first one. A signal matches an
-  output or a signal of its own name.
+  that it may feed. README.md says which those are, and which labels match.
 - Two inputs never disagree, nor do two outputs or two spares. Two loads disagree only if no one
   supply could feed both. Any other two labels on a chain with no supply disagree unless they match.
 - A chain's path starts at a supply, else a load, an output, a signal, an input or a spare, in that

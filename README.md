@@ -41,7 +41,8 @@ nothing, name a file that isn't there yet. Every edit is saved as you go.
 | `n`, `c` | Add a part, or another connector to this one. |
 | `w`, `=` | Wire this pin, as in `B:1, C:4` (or just `4` for a cable's far end), or a connector straight through. |
 | `m` | Mate this connector with another, or unplug it. |
-| `v` `l` `s` `-` | Label this pin a supply, a load, a signal or a spare. |
+| `v` `l` | Label this pin a supply or a load. |
+| `o` `i` `s` `-` | Label it an output, an input, a signal (for a two-way line) or a spare. |
 | `p`, `x` | Pair this pin with another, as a twisted or differential pair, or clear the pin. |
 | `r` `#` `d` | Rename, resize or delete this connector. |
 | `R` `k` `D` | Rename this part, change its kind or delete it. |
@@ -49,17 +50,28 @@ nothing, name a file that isn't there yet. Every edit is saved as you go.
 | `b` | Write the bench checklist, as `lander.checklist.txt` in the working folder. |
 | `?`, `q` | Show the keys, and quit. |
 
-Label the equipment's pins from its data sheets, and give the two ends of a signal the same name.
+Label the equipment's pins as its data sheets do.
+- An input matches an output or a signal that has its name, or its name with every `RX` changed to
+  `TX`. One named like `CTS from RTS` matches only what follows the first ` from `. A signal matches
+  an output or a signal of its own name.
+- A supply feeds a load of its own name. It also feeds a load whose whole name is a range, if all
+  its volts lie in that range, ends included. Its volts are the first word of its name, as in
+  `24V MAIN`, and may be a range, as a battery's are.
+- Volts are written like `24V` or `3.3V`, and a range like `9-36V`, with the lower number first. A
+  number has up to four digits, and up to three more after a point. Anything else, such as `GND`,
+  `-12V`, `3V3` or `36-9V`, is only a name.
 
 | Flag | It means that |
 |-|-|
 | Short | Two supplies with different names are connected, on however many pins. Label ground as a supply too. |
-| Wrong power | A supply reaches a signal, a spare or a load of another name. |
-| Crossed pair | Two signals have changed places. |
-| Wrong signal | Any other two labels that disagree are connected. |
+| Wrong power | A supply reaches an output, an input, a signal, a spare or a load that it may not feed. |
+| Outputs clash | Two outputs are connected, other than two of one name that their own part's wires join. |
+| Crossed pair | Two chains between the same two connectors would both match if they exchanged ends. |
+| Wrong signal | Any other two labels that disagree are connected. Loads disagree if no one supply could feed both. |
 | Plugs differ | Two mated connectors have different numbers of pins. |
 | Split pair | The two legs of a pair go different ways, or aren't twisted with each other. |
-| No supply | Loads are connected to each other or to signals, but to no supply. |
+| No supply | Loads are connected to each other or to other labels, but to no supply. |
+| No output | An input reaches no output, signal or supply. |
 | Dead end | A chain stops short. If it's meant to end there, label that pin. |
 
 ## What's proved
@@ -67,20 +79,29 @@ Label the equipment's pins from its data sheets, and give the two ends of a sign
 - Every pin has a net, and the pins in it are exactly those that a chain of wires and mated contacts
   joins to that pin.
 
-**Flags.** NOTES.md words the rules, and src/rules.stet has them as the proofs read them.
+**Flags.** NOTES.md words the rules, and src/rules.stet has them as the proofs read them. They
+take the volts in a name as given, since reading those is only tested.
 - Whenever differently named supplies are connected, the list of problems has a Short with an
-  unbroken path between supply pins of those two names, on that chain. Each signal, spare or load of
-  another name that a supply reaches has a Wrong power, from a supply pin of that name.
+  unbroken path between supply pins of those two names, on that chain. Each output, input, signal or
+  spare that a supply reaches has a Wrong power, from a supply pin of that name, and so does each
+  load that it may not feed.
+- Whenever connected outputs clash, their chain has an Outputs clash, with an unbroken path between
+  two that do.
+- A chain with an input but no output, signal or supply has a No output or a Dead end.
 - Every dead end is in that list, and so is every split pair, at one of the places where it's
   marked. A branch that ends in a loop of mated pins doesn't count as a dead end.
-- Of any two connected labels that disagree and have no supply, at least one is in it, and as a
-  "Crossed pair" if they're signals that have changed places.
+- Of any two connected labels that disagree, on a chain with no supply and no clash, at least one is
+  in it, and as a "Crossed pair" if exchanging ends with another chain would make both match. Two
+  loads that one supply could feed don't disagree.
 - Each problem in the list is true of the design, and its path is unbroken.
-- If the list is empty, connected labels agree, every load reaches a supply, every supply and signal
-  reaches another label, nothing live reaches an unlabeled pin of an open plug, and a paired signal
-  reaches no connector that its partner doesn't. And where a pair's legs aren't connected, and both
-  reach a connector of a cable, an adapter or a splice, each has an unpaired pin there, or that part
-  pairs the two.
+- If the list is empty, every input reaches an output or a signal, and matches each one that it
+  reaches. Connected outputs and signals have one name, and connected outputs are joined by wires
+  alone. Every load reaches a supply, and only supplies that may feed it. Power reaches nothing but
+  supplies and loads, and a spare reaches only spares.
+- If it's empty, it also follows that every label but a spare reaches another, nothing live reaches
+  an unlabeled pin of an open plug, and a paired output, input or signal reaches no connector that
+  its partner doesn't. And where a pair's legs aren't connected, and both reach a connector of a
+  cable, an adapter or a splice, each has an unpaired pin there, or that part pairs the two.
 
 **Edits**
 - Wires, labels, pairs and matings name only pins and connectors that exist. A wire stays inside one
@@ -108,8 +129,10 @@ The proofs are about calls that return, so they don't rule out a panic or runnin
 ## What's only tested
 - **Against a plain model, on made-up rigs:** that every pair of unequal plugs is flagged, that no
   problem is listed twice, that a Short or a Wrong power is listed once for each name and takes the
-  shortest path, which pins are marked, that a dead end's path starts at a label, and that the
-  screen draws each pin's net and each problem's path.
+  shortest path, which pins an Outputs clash, a No output or a Wrong signal names, that some supply
+  could feed any loads that are let pass, which pins are marked, that a dead end's path starts at a
+  label, and that the screen draws each pin's net and each problem's path.
+- **By examples, and against that model:** reading the volts in a name.
 - **Against a plain model, on made-up nets:** that the path pane lists each connected pin exactly
   once, and how it lays out the branches.
 - **By following the printed page with a simulated meter:** the checklist's setups, probes and text,
