@@ -1,8 +1,10 @@
 # Notes
 
 ## Open questions
-- **Is `24-24V` a range?** Neither number is the lower. The program says yes, so `supply 24V MAIN`
-  feeds `load 24-24V`.
+- **What should `f` do with edits that aren't saved?** An edit that's made after the file has
+  changed can't be saved, and reading the file again would lose it, against rule 7. So the program
+  first keeps the tables in `NAME-1.unsaved.json`, as it does at exit, and says so. If it can't, the
+  read is refused.
 
 ## Rules that must always hold
 1. Two pins are shown as connected exactly when a chain of wires and mated contacts joins them.
@@ -23,6 +25,9 @@
     it reaches. Every load reaches a supply, and only supplies that may feed it.
 13. Files from before outputs, inputs and ranges still open, and keep every flag except those that a
     range lifts.
+14. Once the file has been read again, the tables, paths, problems and checklist are just what
+    opening it afresh would give.
+15. A read that's refused changes nothing but the message.
 
 ## Other rules
 - A connector has 1 to 999 pins, and mates with at most one other. It can't shrink past a pin that
@@ -31,6 +36,7 @@
   that no short hides behind the mismatch.
 - Power is at the wrong contact when a supply reaches any labeled pin other than a supply, or a load
   that it may feed. README.md says which those are, and which labels match.
+- `24-24V` is a range, so `supply 24V MAIN` feeds `load 24-24V`.
 - Two inputs never disagree, nor do two outputs or two spares. Two loads disagree only if no one
   supply could feed both. Any other two labels on a chain with no supply disagree unless they match.
 - A chain's path starts at a supply, else a load, an output, a signal, an input or a spare, in that
@@ -85,11 +91,21 @@
   as written. It begins with the problems that are still flagged, as the screen lists them.
 - The checklist tests each part by itself, and then each set of parts that plug together. Equipment
   is left out, along with any wires inside it. Writing it replaces the last one of that name.
-- Undo goes back 200 edits, and only within one session.
-- If something else changes the file while it's open, nothing more is saved over it, and the screen
-  says so. Edits that still can't be saved at exit go to `NAME-1.unsaved.json` in the working
-  folder, or are printed if that fails too. The exit code is then 1.
-- A file that isn't a valid design is refused and left alone, and the exit code is 1. One plain line
-  says what's wrong, and in which part: by its name, or by its place counted from 1 if it has no
-  usable name. If the file isn't JSON at all, the line says that, and names no part.
+- Undo goes back 200 edits, and only to when the file was opened or read again.
+- If something else changes the file while it's open, nothing more is saved over it until `f` has
+  read it again, and the screen says so. Edits that still can't be saved at exit go to
+  `NAME-1.unsaved.json` in the working folder, or are printed if that fails too. The exit code is
+  then 1.
+- Only `f` reads the file again. It says `Read FILE again.`, with the name as it was given, and the
+  cursor goes back to the table. That stays on its pin or heading, which is found by the part's
+  name, the connector's name and the number. If that's gone, it goes to the part's first pin, or to
+  the first part's if the part is gone too.
+- If the file has just the bytes that the program last read or wrote, `f` says `FILE hasn't
+  changed.`, and does nothing else. A save that failed, but reached the file, counts as written.
+- If the file is missing, can't be read or isn't a valid design, `f` says `Can't read FILE:` and
+  why. For an invalid design, that's the reason that opening it gives. A new file is missing until
+  its first edit is saved.
+- At the start, a file that isn't a valid design is refused and left alone, and the exit code is 1.
+  One plain line says what's wrong, and in which part: by its name, or by its place counted from 1
+  if it has no usable name. If the file isn't JSON at all, the line says that, and names no part.
 - A symbolic link in the working folder that leads out of it is refused. Name the file itself.
