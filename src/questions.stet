@@ -34,11 +34,7 @@ pub fn Question.wording(self, design: Design) -> Wording {
     // What arrives at the pin isn't suggested, since the label is there to check just that.
     :label(pin, role) => Wording {
       title: "Name of the {role.name} at {design.pin_name(pin)}",
-      hint: if role is :input {
-        "RXD matches TXD, and CTS from RTS matches RTS. Blank removes the label."
-      } else {
-        "Pins that belong together have the same name. Blank removes the label."
-      },
+      hint: "{naming_hint(role)} Blank removes the label.",
       suggested: design.labels.get(pin).map(label => label.name) else "",
     }
     :pair(pin) => Wording {
@@ -66,6 +62,12 @@ pub fn Question.wording(self, design: Design) -> Wording {
       hint: "It has {design.wiring.pin_counts[id]} now.",
     }
   }
+}
+
+table naming_hint(role: Role) -> Str {
+  :input => "RXD matches TXD, and CTS from RTS matches RTS."
+  :load  => "Its supply's name, or a range of volts such as 9-36V."
+  else   => "Pins that belong together have the same name."
 }
 
 fn rename_wording(full_name: Str, name: Str) -> Wording {

@@ -144,6 +144,16 @@ test "o and i label an output and an input, which are shown and saved in those w
   expect shows(file, [`"J1:1": "output TXD"`, `"J1:2": "input RXD"`])
 }
 
+test "the prompt for a load mentions a range, and the others keep their hints" {
+  (key, hint) = each(
+    ("l", "a range of volts such as 9-36V."),
+    ("i", "RXD matches TXD"),
+    (each("v", "o", "s"), "have the same name."),
+  )
+  var desk = lander()
+  expect desk.press(key).contains(hint)
+}
+
 test "a path starts at an output, else a signal, else an input" {
   (top, end) = each(("signal A", "output A"), ("input A", "signal A"), ("spare", "input A"))
   var desk = Desk.new(facing(top, end))
