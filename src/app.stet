@@ -95,6 +95,27 @@ pub fn App.redo(edit self) {
   @show(later.design.into_owned(), later.cursor)
 }
 
+// Replaces the design with one that was read from the file. Only the cursor's place is kept.
+pub fn App.start_over(edit self, take design: Design) {
+  var fresh = App.new(design)
+  if @cursor is some(row) and namesake(@design(), row, fresh.design()) is some(kept) {
+    fresh.move_to(kept)
+  }
+
+  self = App { ..fresh, revision: @revision + 1 }
+}
+
+// The row of `after` that has the names of this row of `before`, or else its part's first pin.
+// Ids mean nothing outside their own design.
+fn namesake(before: Design, row: Row, after: Design) -> Row? {
+  plug = before.connectors[row.connector()]
+  part = try after.part_named(before.parts[plug.part].name)
+  connector = after.connector_named(part, plug.name) else return first_row(after, part)
+  :pin(pin) = row else return :heading(connector)
+  same = Pin { ..pin, connector }
+  if after.wiring.has_pin(same) { :pin(same) } else { first_row(after, part) }
+}
+
 fn App.show(edit self, take design: Design, wanted: Row?) {
   @cursor = nearest_row(design, wanted, @part())
   @sheet = Frozen.of(Sheet.of(design))
