@@ -48,6 +48,7 @@ nothing, name a file that isn't there yet. Every edit is saved as you go.
 | `R` `k` `D` | Rename this part, change its kind or delete it. |
 | `u`, `U` | Undo and redo. |
 | `b` | Write the bench checklist, as `lander.checklist.txt` in the working folder. |
+| `f` | Read the file again, after something else has changed it. Undo and redo start afresh. |
 | `?`, `q` | Show the keys, and quit. |
 
 Label the equipment's pins as its data sheets do.

@@ -184,6 +184,7 @@ const help_text = """
   n  new part
   u  undo, and U redoes
   b  write the bench checklist
+  f  read the file again
   q  quit
 
   ↑↓ move between pins, and ←→ between parts. Tab goes to the path

@@ -9,7 +9,7 @@ import terminal
 import extra/term_ui as ui
 import ./app { App }
 import ./checklist
-import ./design { Refusal }
+import ./design { Design, Refusal, refusal }
 import ./saved
 import ./storage { DesignFile }
 import ./view { Screen }
@@ -52,6 +52,47 @@ fn autosave(edit state: State, path: Path) {
   }
 }
 
+// `rescued` names the copy that has the edits that hadn't been saved.
+type Reading = unchanged | replaced(rescued: Text?)
+
+fn State.read_again(edit self, path: Path, stem: Str) -> Reading {
+  (file, design) = @file.open_if_changed(path) else return :unchanged
+  rescued: Text? = if @has_unsaved_edits() { keep_copy(stem, @screen.app.design()) } else { none }
+
+  @file = file
+  @screen.app.start_over(design)
+  @screen.warning.clear()
+  @saved_revision = @screen.app.revision
+  :replaced(rescued)
+}
+
+fn keep_copy(stem: Str, design: Design) -> Text {
+  storage.rescue(stem, design) catch e {
+    fail refusal("your unsaved edits would be lost, since no copy of them can be saved: {e}")
+  }
+}
+
+// `name` is the file's, as it was given.
+fn read_on_request(edit state: State, path: Path, name: Str) {
+  reading = state.read_again(path, stem_of(name)) catch e {
+    reason = match e {
+      io.Error(problem) => "{problem.reason}"
+      Refusal(refused) => refused.reason
+    }
+
+    state.screen.notice = "Can't read {name}: {system.unquoted_line(reason)}"
+    return
+  }
+
+  state.screen.notice = match reading {
+    :unchanged => "{name} hasn't changed."
+    :replaced(none) => "Read {name} again."
+    :replaced(some(rescued)) => "Read {name} again. Your unsaved edits are in {rescued}."
+  }
+
+  if reading is :replaced(_) { ui.focus("table") }
+}
+
 fn write_checklist(edit screen: Screen, stem: Str) {
   name = "{stem}.checklist.txt"
   io.save("./{name}", checklist.write(screen.app.design(), stem)) catch e {
@@ -63,11 +104,12 @@ fn write_checklist(edit screen: Screen, stem: Str) {
 }
 
 // Takes over the terminal, runs the view until it ends, and then puts the terminal back.
-fn run_on_screen(edit state: State, path: Path, stem: Str) -> ui.Ending {
+fn run_on_screen(edit state: State, path: Path, name: Str) -> ui.Ending {
   (ending, received) = terminal.full_screen(time_to_stop, screen => with ScreenIo = screen.io() {
     ui.run(edit state, (edit draft, edit provider) => with ui.View = edit provider {
       view.show(edit draft.screen)
-      if ui.is_pressed(:char('b')) { write_checklist(edit draft.screen, stem) }
+      if ui.is_pressed(:char('b')) { write_checklist(edit draft.screen, stem_of(name)) }
+      if ui.is_pressed(:char('f')) { read_on_request(edit draft, path, name) }
       autosave(edit draft, path)
     })
   })
@@ -108,7 +150,7 @@ fn stem_of(path: Str) -> Str {
 
 fn main() -> u8 {
   options = cli.read<Options>("pintopin") catch e { return cli.report(e) }
-  (path, stem) = (options.file.path(), stem_of(options.file.text()))
+  (path, name) = (options.file.path(), options.file.text())
   (file, design) = storage.open(path) catch e {
     reason = match e {
       io.Error(problem) => problem.unquoted()
@@ -121,7 +163,7 @@ fn main() -> u8 {
   app = App.new(design)
   var state = State { saved_revision: app.revision, screen: Screen { app }, file }
   exit_code: u8 = {
-    match run_on_screen(edit state, path, stem) {
+    match run_on_screen(edit state, path, name) {
       :quit => 0
       :interrupted => 130  // as a shell reports Ctrl-C
     }
@@ -129,5 +171,5 @@ fn main() -> u8 {
     io.report(1, "pintopin: can't use the terminal: {e}")
   }
 
-  if save_at_exit(edit state, path, stem) { exit_code } else { 1 }
+  if save_at_exit(edit state, path, stem_of(name)) { exit_code } else { 1 }
 }

@@ -1,8 +1,8 @@
 // These tests run the real main on a simulated machine, where waiting takes no time.
 import json
 import server/scenarios {
-  CommandResult, HostProcess, becomes_true, power_loss, read_file, run_command, set_disk_fault,
-  start_command, wait, write_file,
+  CommandResult, HostProcess, becomes_true, power_loss, read_file, remove_file, run_command,
+  set_disk_fault, start_command, wait, write_file,
 }
 import sockets { FakeSignals }
 import system { FakeDisk, FakeEnv, FakeLog, FakeStdin, FakeStdout }
@@ -225,6 +225,184 @@ test "whatever is wrong with a part, the line names that part and no other, in p
     expect not "\\*[".chars.any(char => line.chars.has(char))
     expect line.contains(names[at]) or line.contains("part {at + 1}")
     expect not line.contains(names[1 - at]) and not line.contains("part {2 - at}")
+  })
+}
+
+const down = "\x1b[B"
+const left = "\x1b[D"
+const clear = "\x15"
+const was_read = "Read lander.json again."
+const six_parts = " Lander  Tether  Y  Pigtail  Camera  Lamp"
+
+fn lander_text() -> Text { lander_file.utf8_lossy() }
+
+// The lamp takes a range of volts, which mends the Wrong power.
+fn corrected() -> Text { lander_text().replace("load 12V", "load 9-36V") }
+
+// The example's text before one of its parts, that part with no comma, and the text after it.
+fn around_part(name: Str) -> (Text, Text, Text) {
+  (text, start, end) = (lander_text(), "\{\n      \"name\": \"{name}\"", "\n    }")
+  (before, some(rest)) = text.cut_text(start) else panic("there's no part {name}")
+  (body, some(after)) = rest.cut_text(end) else panic("{name} has no end")
+  (before, "{start}{body}{end}", after)
+}
+
+fn with_lander_open(scene: fn(HostProcess)) {
+  scenarios.run(main, autostart: false, () => {
+    write_file("lander.json", lander_file)
+    scene(launch("lander.json"))
+  })
+}
+
+fn shows(program: HostProcess, texts: [Str]) -> Bool {
+  shown = screen(program)
+  texts.all(text => shown.contains(text))
+}
+
+test "f shows a file that was changed outside, and nothing does until then" with scenarios {
+  with_lander_open(program => {
+    press(program, left, "Path of Lamp.J1:1")
+    write_file("lander.json", corrected())
+    wait(10s)
+    expect shows(program, ["load 12V", "Problems: 4"])
+
+    press(program, "f", was_read)
+    problems = [
+      "Crossed pair: Lander.J1:3 (signal TX+) reaches Camera.J1:2 (signal TX-)",
+      "Crossed pair: Lander.J1:4 (signal TX-) reaches Camera.J1:1 (signal TX+)",
+      "Dead end: Lander.J1:7 (supply 12V) stops at Y.A:7",
+    ]
+    expect shows(program, ["Path of Lamp.J1:1", "load 9-36V", "Problems: 3"])
+    expect shows(program, problems)
+
+    press(program, "b", "Wrote lander.checklist.txt.")
+    expect has("lander.checklist.txt", "the tables have 3 problems.")
+    expect has("lander.checklist.txt", "\n  {problems.join("\n  ")}\n\n\n1. ")
+    expect quit(program) == 0 and read_file("lander-1.unsaved.json") is none
+  })
+}
+
+test "after f, edits are saved to the file as usual" with scenarios {
+  with_lander_open(program => {
+    press(program, left, "Path of Lamp.J1:1")
+    write_file("lander.json", corrected())
+    press(program, "f", was_read)
+    press(program, left.repeat(3) + down.repeat(6), "Path of Y.A:7")
+    program.type_text("-")
+    expect quit(program) == 0
+    expect has("lander.json", "load 9-36V") and has("lander.json", `"A:7": "spare"`)
+  })
+}
+
+test "the cursor follows a part that has moved, and f leaves the file as it was typed"
+    with scenarios {
+  (before, camera, after) = around_part("Camera")
+  moved = before.replace(`"parts": [`, "\"parts\": [{camera},") + after.trim_prefix(",")
+  with_lander_open(program => {
+    press(program, left + left + down.repeat(4), "Path of Camera.J1:5")
+    write_file("lander.json", moved)
+    press(program, "f", was_read)
+    expect shows(program, [" Camera  Lander  Tether  Y  Pigtail  Lamp", "Path of Camera.J1:5"])
+    expect quit(program) == 0 and read_file("lander.json") == moved
+  })
+}
+
+test "from any pane, the cursor goes to the first part's table if its own part is gone"
+    with scenarios {
+  tabs = each("", "\t", "\t\t")
+  (before, _, after) = around_part("Lamp")
+  no_lamp = before.trim_end().trim_suffix(",") + after.replace(`"Y.C": "Lamp.J1",`, "")
+  with_lander_open(program => {
+    press(program, left + down, "Path of Lamp.J1:2")
+    press(program, tabs, "Lamp (equipment)")
+    write_file("lander.json", no_lamp)
+    press(program, "f", was_read)
+    expect shows(program, ["Path of Lander.J1:1", "Problems: 5"])
+    expect screen(program).count("Crossed pair") == 2
+
+    // In another pane, this would go along the path or down the problems.
+    press(program, down, "Path of Lander.J1:2")
+    press(program, "b", "Wrote")
+    for end in ["Y.C:1", "Y.C:2", "Y.A:7"] { expect has("lander.checklist.txt", "stops at {end}") }
+  })
+}
+
+test "the cursor goes to its part's first pin if its connector was renamed" with scenarios {
+  (before, lamp, after) = around_part("Lamp")
+  with_lander_open(program => {
+    press(program, left + down + down, "Path of Lamp.J1:3")
+    write_file(
+      "lander.json",
+      before + lamp.replace("J1", "P1") + after.replace("Lamp.J1", "Lamp.P1"),
+    )
+    press(program, "f", was_read)
+    expect shows(program, ["Path of Lamp.P1:1", "Problems: 4"])
+  })
+}
+
+test "undo outlasts an f that finds no change, but not one that reads the file" with scenarios {
+  with_lander_open(program => {
+    press(program, "f", "lander.json hasn't changed.")
+    program.type_text("{left}l{clear}24V\r")
+    expect becomes_true(1s, () => not has("lander.json", "load 12V"))
+    press(program, "f", "lander.json hasn't changed.")
+    press(program, "u", "load 12V")
+    wait(1s)
+    expect has("lander.json", "load 12V")
+    program.type_text("U")
+    expect becomes_true(1s, () => not has("lander.json", "load 12V"))
+
+    write_file("lander.json", corrected())
+    press(program, "f", was_read)
+    press(program, "u", "nothing to undo")
+    press(program, "U", "nothing to redo")
+    expect shows(program, ["load 9-36V"])
+    press(program, "f", "lander.json hasn't changed.")
+  })
+}
+
+test "f refuses a file that's cut short or missing, and reads it once it's back" with scenarios {
+  with_lander_open(program => {
+    write_file("lander.json", `{"parts": [`)
+    press(program, "f", "Can't read lander.json: it must be JSON, but ends too soon.")
+    wait(1s)
+    expect shows(program, [six_parts, "Problems: 4"]) and read_file("lander.json") == `{"parts": [`
+
+    remove_file("lander.json")
+    press(program, "f", "Can't read lander.json: no such file or folder")
+    wait(1s)
+    expect shows(program, [six_parts, "Problems: 4"]) and read_file("lander.json") is none
+
+    write_file("lander.json", corrected())
+    press(program, "f", was_read)
+    expect shows(program, ["Problems: 3"])
+  })
+}
+
+test "edits that couldn't be saved are kept in a copy before f replaces them" with scenarios {
+  // The key comes before the save has been tried, or after it has failed.
+  pause = each(0s, 1s)
+  with_lander_open(program => {
+    write_file("lander.json", corrected())
+    program.type_text("v!\r")
+    wait(pause)
+    press(program, "f", "{was_read} Your unsaved edits are in lander-1.unsaved.json.")
+    expect shows(program, ["Problems: 3"]) and not shows(program, ["NOT SAVED"])
+    expect quit(program) == 0 and read_file("lander.json") == corrected()
+    expect read_file("lander-1.unsaved.json") == lander_text().replace("supply 24V", "supply 24V!")
+  })
+}
+
+test "f is refused if such edits can't be kept" with scenarios {
+  with_lander_open(program => {
+    write_file("lander.json", corrected())
+    press(program, "v!\r", "NOT SAVED")
+    set_disk_fault(:full)
+    press(program, "f", "Can't read lander.json: your unsaved edits would be lost")
+    expect shows(program, ["supply 24V!", "NOT SAVED"])
+    set_disk_fault(:ok)
+    expect quit(program) == 1 and has("lander-1.unsaved.json", "24V!")
+    expect read_file("lander.json") == corrected()
   })
 }
 

@@ -19,6 +19,21 @@ pub fn open(path: Path) -> (DesignFile, Design) {
   (DesignFile { known: Frozen.of(found) }, design)
 }
 
+// Returns none if the file is just as this program last read or wrote it. Here a missing file is a
+// failure, since taking it for an empty design would wipe the tables.
+pub fn DesignFile.open_if_changed(self, path: Path) -> (DesignFile, Design)? {
+  found = file_changes.snapshot(path)
+  bytes = found.bytes else fail io.error(path, :missing)
+  if found.bytes == @known.value.bytes or @has_tried(bytes) { return none }
+
+  design = saved.decode(bytes)
+  (DesignFile { known: Frozen.of(found) }, design)
+}
+
+fn DesignFile.has_tried(self, bytes: [u8]) -> Bool {
+  @in_doubt.any(tried => tried.value.bytes == bytes)
+}
+
 // Fails with `changed` if the file holds something that this program didn't read or write.
 pub fn DesignFile.save(edit self, path: Path, design: Design) {
   claim never uses files except [file_changes.snapshot, Snapshot.replace_if_unchanged]
@@ -30,14 +45,12 @@ pub fn DesignFile.save(edit self, path: Path, design: Design) {
 
   if not @in_doubt.is_empty() {
     found = file_changes.snapshot(path)
-    is_ours = found.bytes is some(bytes) and @in_doubt.any(tried => tried.value.bytes == bytes)
-    if is_ours { @known = Frozen.of(found) }
+    if found.bytes is some(bytes) and @has_tried(bytes) { @known = Frozen.of(found) }
   }
 
   text = saved.encode(design)
   @known.value.replace_if_unchanged(path, text) catch e {
-    is_new = not @in_doubt.any(tried => tried.value == text)
-    if e.reason is not :changed and is_new { @in_doubt.push(Frozen.of(text)) }
+    if e.reason is not :changed and not @has_tried(text) { @in_doubt.push(Frozen.of(text)) }
     fail e
   }
 

@@ -291,6 +291,7 @@ test "the help fits a small terminal" {
   screen = desk.press("?")
   expect shows(screen, ["THIS PIN", "a loose end is marked ?"])
   expect shows(screen, ["╭ Keys", "o  label it an output", "i  label it an input"])
+  expect shows(screen, ["f  read the file again", "╰{"─".repeat(72)}╯"])
 }
 
 const some_keys = [
