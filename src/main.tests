@@ -406,6 +406,113 @@ test "f is refused if such edits can't be kept" with scenarios {
   })
 }
 
+test "f works with no parts, and calls the file by the name that was given" with scenarios {
+  with_lander(() => {
+    program = launch("./new.json")
+    press(program, "f", "Can't read ./new.json: no such file or folder")
+    for _ in 0..2 {
+      write_file("new.json", lander_file)
+      press(program, "f", "Read ./new.json again.")
+      press(program, down, "Path of Lander.J1:2")
+      press(program, "\t\t", "╭ Wrong power")
+
+      write_file("new.json", `{"parts": [], "mates": {}}`)
+      press(program, "f", "There are no parts yet.")
+      press(program, "f", "./new.json hasn't changed.")
+    }
+  })
+}
+
+test "in a prompt, f is only a letter" with scenarios {
+  with_lander_open(program => {
+    write_file("lander.json", corrected())
+    press(program, "vf\r", "supply 24Vf")
+    expect shows(program, ["load 12V"])
+  })
+}
+
+test "f gives the reason that opening the file gives" with scenarios {
+  contents =
+    each("", `{}`, `{"parts": [], "mates": {"A\nB": "C"}}`, lander_text().replace("splice", "knot"))
+  with_lander_open(program => {
+    write_file("lander.json", contents)
+    program.type_text("f")
+    wait(1s)
+    expect words_of(screen(program)).contains("Can't read lander.json: {refusal_of(contents)}")
+  })
+}
+
+// The text without its line breaks, since a long message is wrapped.
+fn words_of(text: Str) -> Text { text.words().list().join(" ") }
+
+test "f says why if the file may not be read" with scenarios {
+  with_lander_open(program => {
+    scenarios.main_host().edit_disk(disk => disk.denied = ["lander.json"])
+    press(program, "f", "Can't read lander.json: access is denied")
+    expect shows(program, [six_parts, "Problems: 4"])
+  })
+}
+
+test "an f that's refused or finds no change alters nothing but the message" with scenarios {
+  (is_spoiled, tabs) = (each(true, false), each("", "\t", "\t\t"))
+  with_lander_open(program => {
+    // Another copy gets the same keys, apart from f.
+    write_file("twin.json", lander_file)
+    twin = launch("twin.json")
+    for open in [program, twin] { open.type_text("v!\rv!\ru{tabs}{down}") }
+    wait(1s)
+    if is_spoiled { write_file("lander.json", "[") }
+    press(program, "f", if is_spoiled { "Can't read" } else { "hasn't changed" })
+    expect screen(program).lines()[..23] == screen(twin).lines()[..23]
+
+    for keys in [down, "U", "u", "u"] {
+      for open in [program, twin] { open.type_text(keys) }
+      wait(10ms)
+      expect screen(program) == screen(twin)
+    }
+
+    // A file that was refused is still someone else's.
+    expect quit(program) == if is_spoiled { 1 } else { 0 }
+    expect read_file("lander.json") == if is_spoiled { "[" } else { lander_text() }
+  })
+}
+
+test "f doesn't take the program's own failed save for a change" with scenarios {
+  // With the second fault, the file has been replaced by the time that the save fails.
+  fault = each<scenarios.DiskFault>(:full, :error_after(1))
+  with_lander_open(program => {
+    set_disk_fault(fault, checks_next_run: false)
+    press(program, "v!\r", "NOT SAVED")
+    expect has("lander.json", "24V!") == (fault is not :full)
+    press(program, "f", "lander.json hasn't changed.")
+    set_disk_fault(:ok)
+    expect quit(program) == 0 and has("lander.json", "24V!")
+  })
+}
+
+test "of two copies that edit at once, the one that lost can read the file and carry on"
+    with scenarios {
+  with_lander(() => {
+    (ann, bo) = (launch(), launch())
+    ann.type_text("v-ann\r")
+    bo.type_text("v-bo\r")
+    wait(1s)
+    (winner, loser, won, lost) = if has("rig.json", "24V-ann") {
+      (ann, bo, "24V-ann", "24V-bo")
+    } else {
+      (bo, ann, "24V-bo", "24V-ann")
+    }
+
+    winner.type_text("f")
+    press(loser, "fv!\r", "supply GND!")
+    press(winner, "", "rig.json hasn't changed.")
+    expect quit(loser) == 0 and has("rig.json", won) and has("rig.json", "GND!")
+    expect has("rig-1.unsaved.json", lost)
+    press(winner, "f", "supply GND!")
+    expect quit(winner) == 0
+  })
+}
+
 test "it says so if there's no terminal" with scenarios {
   with_lander(() => {
     ended = run_command("rig.json")

@@ -364,7 +364,10 @@ fn expect_same_when_reopened(edit desk: Desk) {
   // These close any dialog, and then go back to the table.
   for _ in 0..2 { desk.press(escape) }
 
-  file = saved.encode(desk.screen.app.design())
+  expect_same_as_opening(edit desk, saved.encode(desk.screen.app.design()))
+}
+
+fn expect_same_as_opening(edit desk: Desk, file: Str) {
   var fresh = Desk.new(saved.decode(file))
   expect desk.problems() == fresh.problems()
   expect saved.encode(fresh.screen.app.design()) == file
@@ -407,6 +410,23 @@ test "however a design was entered, the screen agrees with a fresh copy of the f
   set_time_limit(120s)
   var desk = Desk.new(edited(steps))
   expect_same_when_reopened(edit desk)
+}
+
+test "whatever was open before, starting over with a file agrees with opening it afresh" (
+  choices: List<u8>,
+  before: List<Step>,
+  after: List<Step>,
+) {
+  set_time_limit(120s)
+  var desk = Desk.new(edited(before))
+  for choice in choices.first_items(10) { desk.press(some_keys[choice % some_keys.size]) }
+  desk.press(escape)
+  desk.press(escape)
+
+  file = saved.encode(edited(after))
+  desk.screen.app.start_over(saved.decode(file))
+  desk.press("")
+  expect_same_as_opening(edit desk, file)
 }
 
 test "clearing a pin that has already lost its wire isn't a step to undo" {
