@@ -1,5 +1,6 @@
 #!/usr/bin/env python3
-"""Opens a chain of twenty cables with the most pins allowed, shorts it, and writes its checklist."""
+"""Opens a chain of twenty cables with the most pins allowed, shorts it, writes its checklist, and
+reads it again."""
 import json
 
 import session
@@ -23,8 +24,9 @@ def cable(name):
 names = [f"C{n}" for n in range(CABLES)]
 parts = [equipment("Top", "supply"), *map(cable, names), equipment("Sub", "load")]
 plugs = ["Top.J1", *(f"{name}.{end}" for name in names for end in "AB"), "Sub.J1"]
+sound = json.dumps(dict(parts=parts, mates=dict(zip(plugs[::2], plugs[1::2]))))
 with open("large.json", "w") as file:
-    json.dump(dict(parts=parts, mates=dict(zip(plugs[::2], plugs[1::2]))), file)
+    file.write(sound)
 
 with session.opened("large.json") as press:
     press(b"", b"None found.")
@@ -36,3 +38,14 @@ with open("large.json") as file:
     assert json.load(file)["parts"][1]["wires"]["A:1"] == "B:1, B:2"
 with open("large.checklist.txt") as file:
     assert f"[ ] C0.A:{PINS} to C{CABLES - 1}.B:{PINS}  (N{PINS})" in file.read()
+
+# The short is mended outside, and the file is read again.
+with session.opened("large.json") as press:
+    press(b"", b"Short")
+    press(b"f", b"large.json hasn't changed.")
+    with open("large.json", "w") as file:
+        file.write(sound)
+    press(b"f", b"None found.")
+
+with open("large.json") as file:
+    assert file.read() == sound
