@@ -22,6 +22,9 @@ pub fn open(path: Path) -> (DesignFile, Design) {
 // Returns none if the file is just as this program last read or wrote it. Here a missing file is a
 // failure, since taking it for an empty design would wipe the tables.
 pub fn DesignFile.open_if_changed(self, path: Path) -> (DesignFile, Design)? {
+  // Reading a pipe or a device could freeze the screen for good.
+  if io.stat(path)?.kind is some(:pipe | :char_device) { fail io.error(path, :not_file) }
+
   found = file_changes.snapshot(path)
   bytes = found.bytes else fail io.error(path, :missing)
   if found.bytes == @known.value.bytes or @has_tried(bytes) { return none }

@@ -1,0 +1,10 @@
+#!/usr/bin/env python3
+"""Puts a named pipe in the file's place. f has to refuse it, and not wait for a writer."""
+import os
+
+import session
+
+with session.opened("pipe.json") as press:
+    press(b"", b"There are no parts yet.")
+    os.mkfifo("pipe.json")
+    press(b"f", b"Can't read pipe.json: it's a pipe")
