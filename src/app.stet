@@ -97,6 +97,9 @@ pub fn App.redo(edit self) {
 
 // Replaces the design with one that was read from the file. Only the cursor's place is kept.
 pub fn App.start_over(edit self, take design: Design) {
+  claim identical(@design(), old design)
+  claim @past.is_empty() and @future.is_empty()
+
   var fresh = App.new(design)
   if @cursor is some(row) and namesake(@design(), row, fresh.design()) is some(kept) {
     fresh.move_to(kept)

@@ -56,6 +56,26 @@ fn autosave(edit state: State, path: Path) {
 type Reading = unchanged | replaced(rescued: Text?)
 
 fn State.read_again(edit self, path: Path, stem: Str) -> Reading {
+  claim if fails { identical(self, old self) }
+  claim if succeeds {
+    any DesignFile.open_if_changed(_, from) returned found {
+      from == path and match found {
+        none => result is :unchanged and identical(self, old self)
+        some((file, design)) => result is :replaced(_)
+          and identical(@screen.app.design(), design)
+          and identical(@file, file)
+          and not @has_unsaved_edits()
+      }
+    }
+  }
+
+  // Edits that aren't in the file leave the screen only once they're in a copy.
+  claim if succeeds and result is :replaced(rescued) and (old self).has_unsaved_edits() {
+    any storage.rescue(_, design) returned name {
+      identical(design, (old self).screen.app.design()) and rescued == name
+    }
+  }
+
   (file, design) = @file.open_if_changed(path) else return :unchanged
   rescued: Text? = if @has_unsaved_edits() { keep_copy(stem, @screen.app.design()) } else { none }
 
@@ -74,6 +94,12 @@ fn keep_copy(stem: Str, design: Design) -> Text {
 
 // `name` is the file's, as it was given.
 fn read_on_request(edit state: State, path: Path, name: Str) {
+  // Unless the tables were replaced, only the message changes.
+  claim State.read_again returned :replaced(_) or identical(state, State {
+    ..old state,
+    screen: Screen { ..(old state).screen, notice: state.screen.notice },
+  })
+
   reading = state.read_again(path, stem_of(name)) catch e {
     reason = match e {
       io.Error(problem) => "{problem.reason}"

@@ -22,6 +22,19 @@ pub fn open(path: Path) -> (DesignFile, Design) {
 // Returns none if the file is just as this program last read or wrote it. Here a missing file is a
 // failure, since taking it for an empty design would wipe the tables.
 pub fn DesignFile.open_if_changed(self, path: Path) -> (DesignFile, Design)? {
+  claim never uses files except [files.read]
+  claim if succeeds {
+    any file_changes.snapshot(from, _) returned found {
+      from == path and found.bytes is some(bytes) and match result {
+        some((file, design)) => identical(design, saved.decode(bytes))
+          and file.known.value.bytes == found.bytes
+          and file.in_doubt.is_empty()
+          and found.bytes != @known.value.bytes
+        none => found.bytes == @known.value.bytes or @has_tried(bytes)
+      }
+    }
+  }
+
   // Reading a pipe or a device could freeze the screen for good.
   if io.stat(path)?.kind is some(:pipe | :char_device) { fail io.error(path, :not_file) }
 
