@@ -51,6 +51,10 @@ nothing, name a file that isn't there yet. Every edit is saved as you go.
 | `f` | Read the file again, after something else has changed it. Undo and redo start afresh. |
 | `?`, `q` | Show the keys, and quit. |
 
+If something else changes the file, as a pull from version control does, nothing is saved over it
+until you press `f`. Any edits that couldn't be saved are first kept in `lander-1.unsaved.json`, in
+the working folder, and the screen says so.
+
 Label the equipment's pins as its data sheets do.
 - An input matches an output or a signal that has its name, or its name with every `RX` changed to
   `TX`. One named like `CTS from RTS` matches only what follows the first ` from `. A signal matches
@@ -124,6 +128,12 @@ take the volts in a name as given, since reading those is only tested.
 - Each edit, undo and redo gives the design a new revision. A save counts that as saved only after
   it has written that design, by a call that refuses a file that has changed. If the save at exit
   fails, it saves a copy under a free name, or else prints one. What those hold is only tested.
+- When the file is read again, the design that's held is the one that its bytes decode to, with
+  nothing to undo, redo or save. Unsaved edits are replaced only after a copy has been saved under a
+  free name. What that holds is only tested.
+- The file counts as unchanged only if it has the bytes that were last read or saved, or those of a
+  failed save. A read that finds it so, or is refused, changes nothing that's held but the message.
+  That the focus stays in its pane is only tested.
 
 The proofs are about calls that return, so they don't rule out a panic or running out of memory.
 
@@ -139,8 +149,10 @@ The proofs are about calls that return, so they don't rule out a panic or runnin
 - **By following the printed page with a simulated meter:** the checklist's setups, probes and text,
   on rigs with equipment, harnesses and wrapped lines, built with missing, extra and swapped wires.
 - **Against a fresh copy of the file, after random keys and edits:** that the file reads back as the
-  same design, with the same problems, paths, screens and checklist.
+  same design, with the same problems, paths, screens and checklist. Those are also the same for
+  a file that replaces the open design as for that file opened afresh.
 - **On made-up names that contain one another:** that `m` mates the plug that's named in full.
 - **By examples:** turning keys into edits, which names, resizes and deletions are refused, setting
   labels and pairs, undo, and the words of each problem and of a refused file. So are when a save is
-  tried, and saving on a failing disk or with two copies open.
+  tried, and saving on a failing disk or with two copies open. So are which reads `f` refuses, what
+  it says and where it leaves the cursor.
