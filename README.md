@@ -131,9 +131,8 @@ take the volts in a name as given, since reading those is only tested.
 - When the file is read again, the design that's held is the one that its bytes decode to, with
   nothing to undo, redo or save. Unsaved edits are replaced only after a copy has been saved under a
   free name. What that holds is only tested.
-- The file counts as unchanged only if it has the bytes that were last read or saved, or those of a
-  failed save. A read that finds it so, or is refused, changes nothing that's held but the message.
-  That the focus stays in its pane is only tested.
+- A read that's refused, or finds no change, alters nothing that's held but the message. Telling
+  whether the file has changed is only tested, and so is that the focus stays in its pane.
 
 The proofs are about calls that return, so they don't rule out a panic or running out of memory.
 

@@ -95,10 +95,12 @@ pub fn App.redo(edit self) {
   @show(later.design.into_owned(), later.cursor)
 }
 
+pub spec fn App.has_no_history(self) -> Bool { @past.is_empty() and @future.is_empty() }
+
 // Replaces the design with one that was read from the file. Only the cursor's place is kept.
 pub fn App.start_over(edit self, take design: Design) {
   claim identical(@design(), old design)
-  claim @past.is_empty() and @future.is_empty()
+  claim @has_no_history()
 
   var fresh = App.new(design)
   if @cursor is some(row) and namesake(@design(), row, fresh.design()) is some(kept) {

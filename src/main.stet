@@ -63,6 +63,7 @@ fn State.read_again(edit self, path: Path, stem: Str) -> Reading {
         none => result is :unchanged and identical(self, old self)
         some((file, design)) => result is :replaced(_)
           and identical(@screen.app.design(), design)
+          and @screen.app.has_no_history()
           and identical(@file, file)
           and not @has_unsaved_edits()
       }
