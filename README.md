@@ -81,8 +81,8 @@ Label the equipment's pins as its data sheets do.
 
 ## What's proved
 **Connections**
-- Every pin has a net, and the pins in it are exactly those that a chain of wires and mated contacts
-  joins to that pin.
+- The pins that are found connected to a pin, called its net, are exactly those that a chain of
+  wires and mated contacts joins to it.
 
 **Flags.** NOTES.md words the rules, and src/rules.stet has them as the proofs read them. They
 take the volts in a name as given, since reading those is only tested.
@@ -93,20 +93,23 @@ take the volts in a name as given, since reading those is only tested.
 - Whenever connected outputs clash, their chain has an Outputs clash, with an unbroken path between
   two that do.
 - A chain with an input but no output, signal or supply has a No output or a Dead end.
-- Every dead end is in that list, and so is every split pair, at one of the places where it's
-  marked. A branch that ends in a loop of mated pins doesn't count as a dead end.
-- Of any two connected labels that disagree, on a chain with no supply and no clash, at least one is
-  in it, and as a "Crossed pair" if exchanging ends with another chain would make both match. Two
-  loads that one supply could feed don't disagree.
+- Every split pair is flagged, at one of the places where it's marked.
+- Every dead end is flagged. But a branch that ends in a loop of mated pins isn't one, and nor is a
+  label that reaches only its twin, such as two `supply 24V` pins that are wired together.
+- If two connected labels disagree, on a chain with no supply and no clash, at least one is flagged.
+  The flag is a Crossed pair if exchanging ends with another chain would make both match.
 - Each problem in the list is true of the design, and its path is unbroken.
-- If the list is empty, every input reaches an output or a signal, and matches each one that it
-  reaches. Connected outputs and signals have one name, and connected outputs are joined by wires
-  alone. Every load reaches a supply, and only supplies that may feed it. Power reaches nothing but
-  supplies and loads, and a spare reaches only spares.
-- If it's empty, it also follows that every label but a spare reaches another, nothing live reaches
-  an unlabeled pin of an open plug, and a paired output, input or signal reaches no connector that
-  its partner doesn't. And where a pair's legs aren't connected, and both reach a connector of a
-  cable, an adapter or a splice, each has an unpaired pin there, or that part pairs the two.
+
+**If no problems are listed**
+- Every input reaches an output or a signal, and matches each one that it reaches.
+- Connected outputs and signals have one name, and connected outputs are joined by wires alone.
+- Every load reaches a supply, and only supplies that may feed it.
+- Power reaches no label but supplies and loads, and a spare reaches no label but spares.
+- Every label but a spare reaches another, if only its twin, and reaches no unlabeled pin of an open
+  plug.
+- A paired output, input or signal reaches no connector that its partner doesn't.
+- Where a pair's two separate legs reach one connector of a cable, an adapter or a splice, either
+  that part pairs them, or each has an unpaired pin there.
 
 **Edits**
 - Wires, labels, pairs and matings name only pins and connectors that exist. A wire stays inside one
@@ -114,25 +117,29 @@ take the volts in a name as given, since reading those is only tested.
 - Wiring a pin, wiring straight through, mating and unplugging make and break just the connections
   that they're asked to, and change nothing if they're refused.
 - Deleting a part or a connector takes what was on it, and leaves the rest. Resizing a connector
-  keeps every wire, mating, label and pair, though contacts come and go with its pins. No other edit
-  makes or breaks a connection.
+  keeps every wire, mating, label and pair, though contacts come and go with its pins.
+- Adding a part or a connector, or changing a name, a kind, a label or a pair, makes and breaks no
+  connection.
 - Renaming a connector changes nothing but its name, and leaves the same pins connected.
 
 **The checklist**
-- Given the pins to probe, its plan leaves none out. The pins that it expects to ring are connected,
-  and the ones that it keeps apart aren't.
+- Each test covers every pin that's chosen for it. The pins that should show a connection are
+  connected, and the ones that shouldn't aren't. Choosing the plugs to mate and the pins to probe is
+  only tested, and so is the printed page.
 
 **The screen and the file**
-- The problems and the paths that are held for the screen belong to the design that's held with
-  them.
-- Each edit, undo and redo gives the design a new revision. A save counts that as saved only after
-  it has written that design, by a call that refuses a file that has changed. If the save at exit
-  fails, it saves a copy under a free name, or else prints one. What those hold is only tested.
-- When the file is read again, the design that's held is the one that its bytes decode to, with
-  nothing to undo, redo or save. Unsaved edits are replaced only after a copy has been saved under a
-  free name. What that holds is only tested.
-- A read that's refused, or finds no change, alters nothing that's held but the message. Telling
-  whether the file has changed is only tested, and so is that the focus stays in its pane.
+- The problems and paths behind the screen are always those of the tables as they are now. Drawing
+  them is only tested.
+- An edit, an undo or a redo counts as saved only after the tables have been written to the file.
+- If the save at exit fails, a copy is saved under a free name, or else printed.
+- After `f` has read the file, the tables are the file's, with nothing to undo, redo or save. Unsaved
+  edits are replaced only after a copy has been saved under a free name.
+- An `f` that's refused, or finds no change, alters nothing but the message. That the focus stays in
+  its pane is only tested.
+
+Two things that these rely on are only tested. One is that a file or a copy holds your tables, and
+reads back the same. The other is noticing that something else has changed the file, so it isn't
+proved that a save never overwrites such a change. REVIEWS.md has a case where one does.
 
 The proofs are about calls that return, so they don't rule out a panic or running out of memory.
 
