@@ -2,7 +2,10 @@ import ./design { Role }
 import ./helpers {
   add, chain, connector, facing, label, label_all, mate, pair, part, tethered, triggered, wire,
 }
+import ./saved
 import ./wiring { PinNumber }
+
+const lander_file: [u8] = embed "../examples/lander.json"
 
 fn found(design: Design) -> List<Text> {
   find(design).map(problem => "{problem.kind.title}: {problem.describe(design)}")
@@ -142,6 +145,74 @@ test "an unlabeled wire may end at an open plug or a spare, but not at a bare co
   label(edit design, "Top.J1", :spare, "4")
   design.unmate(connector(design, "Sub.J1"))
   expect found(design).is_empty()
+}
+
+// Tether has the labels of Top and End on its own pins too, and lacks the wire from A:1 to B:1.
+fn with_a_wire_forgotten(labels: Str) -> Design {
+  var design = facing(labels, labels)
+  for end in ["Tether.A", "Tether.B"] { label_all(edit design, end, labels) }
+  design.set_wires(helpers.pin(design, "Tether.A:1"), [])
+  design
+}
+
+test "labels on a cable don't hide its missing wire, mated or not" {
+  var design = with_a_wire_forgotten("signal CANH, signal CANL"), unplugged = copy design
+  dead_ends: List<Text> = [
+    "Dead end: Tether.A:1 (signal CANH) goes nowhere",
+    "Dead end: Tether.B:1 (signal CANH) goes nowhere",
+  ]
+  expect found(design) == dead_ends
+
+  for end in ["Top.J1", "End.J1"] { unplugged.unmate(connector(design, end)) }
+  expect found(unplugged).filter(problem => problem.contains("Tether")) == dead_ends
+
+  wire(edit design, "Tether", "A:1-B:1")
+  expect found(design).is_empty()
+}
+
+test "a splice's unwired branch is a dead end though it's labeled, unless it's a spare" {
+  var design = Design.new()
+  add(edit design, "Y", :splice, 1)
+  wire(edit design, "Y", "A:1-B:1")
+  for (plug, device) in [("A", "Top"), ("B", "Camera"), ("C", "Lamp")] {
+    add(edit design, device, :equipment, 1)
+    mate(edit design, "Y.{plug}", "{device}.J1")
+    label(edit design, "Y.{plug}", :supply, "1=24V")
+    label(edit design, "{device}.J1", if device == "Top" { :supply } else { :load }, "1=24V")
+  }
+
+  expect found(design) == ["Dead end: Y.C:1 (supply 24V) goes nowhere"]
+  for pin in design.pins() { design.set_label(pin, :spare, "") }
+  expect found(design).is_empty()
+}
+
+test "no supply and no output wait for such a wire" {
+  name = each("load 24V", "input RXD")
+  expect found(with_a_wire_forgotten(name))
+    == ["Dead end: Tether.A:1 ({name}) goes nowhere", "Dead end: Tether.B:1 ({name}) goes nowhere"]
+}
+
+test "a chain that lacks such a wire keeps its other flags" {
+  var design = with_a_wire_forgotten("signal CANH")
+  design.clear_label(helpers.pin(design, "Top.J1:1"))
+  label_all(edit design, "End.J1", "signal CANL")
+  expect found(design) == [
+    "Wrong signal: Tether.B:1 (signal CANH) reaches End.J1:1 (signal CANL)",
+    "Dead end: Tether.A:1 (signal CANH) stops at Top.J1:1",
+    "Dead end: Tether.A:1 (signal CANH) goes nowhere",
+    "Dead end: Tether.B:1 (signal CANH) goes nowhere",
+  ]
+}
+
+test "any other label on an unwired pin is taken at its word" {
+  var design = saved.decode(lander_file)
+  label(edit design, "Y.A", :load, "7=12V")
+  for end in ["Tether.A", "Tether.B"] { label(edit design, end, :spare, "8") }
+  expect find(design).map(problem => problem.kind) == [:wrong_power, :crossed_pair, :crossed_pair]
+
+  var boxed = with_a_wire_forgotten("signal CANH")
+  boxed.set_kind(part(boxed, "Tether"), :equipment)
+  expect found(boxed).is_empty()
 }
 
 test "a signal with no second end, and loads with no supply, are flagged" {
