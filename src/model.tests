@@ -47,15 +47,27 @@ fn Model.stops_short(self, pin: Pin) -> Bool {
 
 fn Model.has_a_stop(self, pin: Pin) -> Bool { @net(pin).any(other => @stops_short(other)) }
 
+fn Model.lacks_its_wire(self, pin: Pin) -> Bool {
+  label = @label(pin) else return false
+  home = @design.part_of(pin.connector)
+  @design.parts[home].kind is :cable | :adapter | :splice
+    and label.role is not :spare
+    and @wires.all(wire => wire.0 != pin)
+    and @design.connectors_of(home).any(plug => {
+      plug != pin.connector and @design.wiring.pins_of(plug).any(other => @label(other) == label)
+    })
+}
+
 fn Model.is_dead_end(self, pin: Pin) -> Bool {
-  @stops_short(pin) or (@is_live(pin) and @labeled(pin) == [pin] and not @has_a_stop(pin))
+  @stops_short(pin)
+    or @lacks_its_wire(pin)
+    or (@is_live(pin) and @labeled(pin) == [pin] and not @has_a_stop(pin))
 }
 
 fn Model.lacks_a_supply(self, pin: Pin) -> Bool {
   @carries(pin, [:load])
     and not @carries(pin, [:supply])
-    and @labeled(pin).size > 1
-    and not @has_a_stop(pin)
+    and not @net(pin).any(other => @is_dead_end(other))
 }
 
 fn Model.matches(self, a: Pin, b: Pin) -> Bool {
@@ -400,6 +412,11 @@ test "so does a rig whose supplies take several pins" (seed: u64) {
 test "so does a rig that's labeled from data sheets" (seed: u64) {
   var rng = random.new(seed)
   for _ in 0..10 { check(rigs.data_sheet_rig(edit rng)) }
+}
+
+test "so does a rig whose cables are labeled too" (seed: u64) {
+  var rng = random.new(seed)
+  for _ in 0..5 { check(rigs.drawn_rig(edit rng)) }
 }
 
 test "so does whatever is edited" (steps: List<Step>) { check(edited(steps)) }

@@ -58,14 +58,15 @@ spec fn flags_clash(problems: [Problem], design: Design, a: Pin, b: Pin) -> Bool
   }
 }
 
-// Wherever a chain stops short, that's flagged. A label that reaches no other is flagged itself,
-// unless its chain stops short.
+// Wherever a chain stops short or a pin lacks its wire, that's flagged. A label that reaches no
+// other is flagged itself, unless its chain stops short.
 spec fn flags_dead_end(problems: [Problem], design: Design, pin: Pin) -> Bool {
   has_no_stop = every end: Pin {
     not (are_connected(design.wiring, pin, end) and rules.stops_short(design, end))
   }
 
-  if rules.stops_short(design, pin) or (rules.goes_nowhere(design, pin) and has_no_stop) {
+  is_end = rules.stops_short(design, pin) or rules.lacks_its_wire(design, pin)
+  if is_end or (rules.goes_nowhere(design, pin) and has_no_stop) {
     has_dead_end_at(problems, design, pin)
   }
 }
@@ -140,7 +141,9 @@ spec fn is_real(design: Design, problem: Problem) -> Bool {
     :split_pair => rules.shows_split(design, problem.path)
     :no_supply => rules.carries(design, to, :load) and not rules.carries(design, to, :supply)
     :no_output => design.labels.get(to)?.role is some(:input) and rules.lacks_an_output(design, to)
-    :dead_end => rules.stops_short(design, to) or rules.goes_nowhere(design, to)
+    :dead_end => rules.stops_short(design, to)
+      or rules.lacks_its_wire(design, to)
+      or rules.goes_nowhere(design, to)
   }
 }
 
@@ -840,6 +843,21 @@ pub proof fn a_design_with_no_problems_is_sound(design: Design) {
     prove not rules.stops_short(design, far) by { prove flags_dead_end(find(design), design, far) }
 
     if far != pin { net.connected_pin_has_a_joint(design.wiring, far, pin) }
+  }
+
+  // If a cable, an adapter or a splice has one label on two connectors, each of those pins has a
+  // wire.
+  claim every a, first in design.labels {
+    every b, second in design.labels {
+      part = design.connectors.get(a.connector)?.part
+      is_harness = part is some(id) and design.parts.get(id)?.kind != some(:equipment)
+      are_two_ends = a.connector != b.connector and design.connectors.get(b.connector)?.part == part
+      if is_harness and are_two_ends and first == second and first.role is not :spare {
+        design.wiring.wires.has(a)
+      }
+    }
+  } by {
+    prove flags_dead_end(find(design), design, a)
   }
 
   // Wherever a paired signal goes, its partner reaches the same connector.

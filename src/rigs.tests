@@ -253,3 +253,22 @@ pub fn data_sheet_rig(edit rng: Rng) -> Design {
 
   design
 }
+
+// A rig whose cables, adapters and splices are labeled as their drawings would be, with what each
+// pin should carry. Then some of their wires are misplaced or left out.
+pub fn drawn_rig(edit rng: Rng) -> Design {
+  var design = if rng.below(2) == 0 { rig(edit rng) } else { data_sheet_rig(edit rng) }
+  chains = colors(design, matings(design))
+  carried = Map.of_pairs(design.labels.map((pin, label) => (chains[pin], label)))
+  for pin in design.pins() {
+    if design.parts[design.part_of(pin.connector)].kind is :equipment { continue }
+    label = carried.get(chains[pin]) else continue
+    if rng.below(5) > 0 { design.set_label(pin, label.role, label.name) }
+  }
+
+  for _ in 0..=rng.below(3) {
+    miswire(edit design, edit rng) catch _ {}  // One that's refused leaves the rig as it was.
+  }
+
+  design
+}

@@ -131,6 +131,21 @@ pub spec fn goes_nowhere(design: Design, pin: Pin) -> Bool {
     }
 }
 
+// Whether this pin of a cable, an adapter or a splice has no wire, though another connector of that
+// part has a pin with exactly its label. A spare needs none.
+pub spec fn lacks_its_wire(design: Design, pin: Pin) -> Bool {
+  design.labels.get(pin) is some(label)
+    and label.role is not :spare
+    and design.wiring.wired_to(pin).is_empty()
+    and design.connectors.get(pin.connector)?.part is some(part)
+    and design.parts.get(part)?.kind is some(:cable | :adapter | :splice)
+    and any other, twin in design.labels {
+      twin == label
+        and other.connector != pin.connector
+        and design.connectors.get(other.connector)?.part == part
+    }
+}
+
 // Whether this pin's chain has an input, but no output, signal or supply.
 pub spec fn lacks_an_output(design: Design, pin: Pin) -> Bool {
   carries(design, pin, :input)
