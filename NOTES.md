@@ -24,10 +24,12 @@
 12. If no problems are listed, every input reaches an output or a signal, and matches each one that
     it reaches. Every load reaches a supply, and only supplies that may feed it.
 13. Files from before outputs, inputs and ranges still open, and keep every flag except those that a
-    range lifts.
+    range lifts. But a No supply waits for the dead ends of rule 16, as it does for any other.
 14. Once the file has been read again, the tables, paths, problems and checklist are just what
     opening it afresh would give.
 15. A read that's refused changes nothing but the message.
+16. A pin with no wire, whose label is on another connector of its cable, adapter or splice, is
+    always flagged, unless it's a spare.
 
 ## Other rules
 - A connector has 1 to 999 pins, and mates with at most one other. It can't shrink past a pin that
@@ -72,6 +74,8 @@
   pin. It stops at each pin of an open plug, however many wires meet there. Any other wire may stop
   at an open plug, but not at a bare mated contact.
 - A branch that ends in a loop is no dead end, since a loopback plug looks the same.
+- A pin that lacks its wire, by rule 16, gets one Dead end, which says that it goes nowhere, whether
+  or not it's mated. If its chain also stops at an unlabeled pin, that's flagged as well.
 - A label that reaches no other label is a dead end too. A chain isn't flagged for having no supply
   or no output until its dead ends are mended.
 - Two labels that disagree are a crossed pair if exchanging ends with another chain between the same

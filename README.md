@@ -77,7 +77,15 @@ Label the equipment's pins as its data sheets do.
 | Split pair | The two legs of a pair go different ways, or aren't twisted with each other. |
 | No supply | Loads are connected to each other or to other labels, but to no supply. |
 | No output | An input reaches no output, signal or supply. |
-| Dead end | A chain stops short. If it's meant to end there, label that pin. |
+| Dead end | A chain stops short, or a labeled pin lacks its wire. If a chain is meant to end there, label that pin. |
+
+You can label the pins of a cable, an adapter or a splice too, as its drawing does. A labeled pin
+with no wire is then a Dead end if another connector of that part has a pin with exactly that label,
+role and name alike. Spares are exempt. Any other label is taken at its word:
+- It marks where a chain is meant to end. So a missing wire isn't flagged if its two ends have
+  different labels, such as `output TXD` and `input RXD`, or if each has some other wire.
+- A supply on a cable's pin counts as a source. It feeds the loads that it reaches, even if no
+  equipment that gives power is plugged in.
 
 ## What's proved
 **Connections**
@@ -96,6 +104,8 @@ take the volts in a name as given, since reading those is only tested.
 - Every split pair is flagged, at one of the places where it's marked.
 - Every dead end is flagged. But a branch that ends in a loop of mated pins isn't one, and nor is a
   label that reaches only its twin, such as two `supply 24V` pins that are wired together.
+- In a cable, an adapter or a splice, each pin with no wire has a Dead end if its label is on another
+  connector of that part, unless it's a spare.
 - If two connected labels disagree, on a chain with no supply and no clash, at least one is flagged.
   The flag is a Crossed pair if exchanging ends with another chain would make both match.
 - Each problem in the list is true of the design, and its path is unbroken.

@@ -1,6 +1,7 @@
 // Works out everything that's wrong with a design, and says so in words.
 import ./design { Design, Label }
 import ./matching
+import ./missing_wires
 import ./net { Net, Nets, are_connected, is_chain }
 import ./outputs
 import ./pairs
@@ -558,11 +559,10 @@ fn all_loose_ends(design: Design, nets: Nets) -> List<Problem> {
 
   proof net.every_pin_is_in_a_net(design.wiring, nets)
   prove every pin: Pin {
-    if rules.stops_short(design, pin) or rules.goes_nowhere(design, pin) {
-      design.wiring.has_pin(pin)
-    }
+    if rules.stops_short(design, pin) or design.labels.has(pin) { design.wiring.has_pin(pin) }
   }
 
+  unwired = missing_wires.unwired_pins(design)
   var found = List<Problem>()
   for at, traced in nets.all {
     invariant every done in nets.all[..at] {
@@ -581,7 +581,7 @@ fn all_loose_ends(design: Design, nets: Nets) -> List<Problem> {
 
     invariant every problem in found { is_real(design, problem) }
 
-    found.append(loose_ends(design, traced))
+    found.append(loose_ends(design, unwired, traced))
   }
 
   // A net needn't start at the input that's named for it, so those flags aren't yet in order.
@@ -594,9 +594,11 @@ fn all_loose_ends(design: Design, nets: Nets) -> List<Problem> {
   found
 }
 
-// Finds where a net stops short, or else whether it lacks a second end, a supply or an output.
-fn loose_ends(design: Design, traced: Net) -> List<Problem> {
+// Finds where a net stops short or lacks a wire, or else whether it lacks a second end, a supply or
+// an output.
+fn loose_ends(design: Design, unwired: Set<Pin>, traced: Net) -> List<Problem> {
   proved require net.is_traced(traced, design.wiring), design.starts_at_source(traced)
+  proved require every pin: Pin { unwired.has(pin) == rules.lacks_its_wire(design, pin) }
   claim every pin: Pin { not traced.has(pin) or flags_dead_end(result, design, pin) }
   claim every pin: Pin { not traced.has(pin) or flags_unfed_load(result, design, pin) }
   claim every pin: Pin {
@@ -610,13 +612,17 @@ fn loose_ends(design: Design, traced: Net) -> List<Problem> {
   role = design.labels.get(traced.start)?.role
   is_live = role is not none and role is not some(:spare)
   pins = traced.pins()
-  ends = pins.filter(pin => is_dead_end(design, pin, is_live))
+  ends = pins.filter(pin => unwired.has(pin) or is_dead_end(design, pin, is_live))
   if not ends.is_empty() {
-    flags = ends.map(end => Problem { kind: :dead_end, path: path_ending_at(design, traced, end) })
+    flags = ends.map(end => Problem {
+      kind: :dead_end,
+      path: if unwired.has(end) { [end] } else { path_ending_at(design, traced, end) },
+    })
+
     prove flags[0].kind is :dead_end and traced.has(flags[0].path[flags[0].path.size - 1])
     prove every at, flag in flags {
       ends_at(design, flag, ends[at])
-        and rules.stops_short(design, ends[at])
+        and (rules.stops_short(design, ends[at]) or rules.lacks_its_wire(design, ends[at]))
         and flag.kind is :dead_end
     }
 

@@ -198,8 +198,8 @@ test "a chain that lacks such a wire keeps its other flags" {
   label_all(edit design, "End.J1", "signal CANL")
   expect found(design) == [
     "Wrong signal: Tether.B:1 (signal CANH) reaches End.J1:1 (signal CANL)",
-    "Dead end: Tether.A:1 (signal CANH) stops at Top.J1:1",
     "Dead end: Tether.A:1 (signal CANH) goes nowhere",
+    "Dead end: Tether.A:1 (signal CANH) stops at Top.J1:1",
     "Dead end: Tether.B:1 (signal CANH) goes nowhere",
   ]
 }
