@@ -490,6 +490,37 @@ test "f doesn't take the program's own failed save for a change" with scenarios 
   })
 }
 
+// Makes the lamp's correction on a full disk and undoes it. Then a pull brings that same
+// correction.
+fn pull_what_failed_to_save(program: HostProcess) {
+  set_disk_fault(:full)
+  press(program, "{left}l{clear}9-36V\r", "NOT SAVED")
+  press(program, "u", "load 12V")
+  expect read_file("lander.json") == lander_text()
+  write_file("lander.json", corrected())
+}
+
+test "f reads a pull that's just what a failed save would have written" with scenarios {
+  with_lander_open(program => {
+    pull_what_failed_to_save(program)
+    wait(each(0s, 1s))
+    press(program, "f", was_read)
+    expect shows(program, ["Problems: 3"]) and not shows(program, ["unsaved"])
+    set_disk_fault(:ok)
+    expect quit(program) == 0 and read_file("lander.json") == corrected()
+  })
+}
+
+test "without f, nothing is saved over such a pull" with scenarios {
+  with_lander_open(program => {
+    pull_what_failed_to_save(program)
+    set_disk_fault(:ok)
+    wait(1s)
+    expect read_file("lander.json") == corrected() and shows(program, ["NOT SAVED"])
+    expect quit(program) == 1 and read_file("lander.json") == corrected()
+  })
+}
+
 test "of two copies that edit at once, the one that lost can read the file and carry on"
     with scenarios {
   with_lander(() => {
