@@ -30,7 +30,7 @@ pub fn DesignFile.open_if_changed(self, path: Path) -> (DesignFile, Design)? {
           and file.known.value.bytes == found.bytes
           and file.in_doubt.is_empty()
           and found.bytes != @known.value.bytes
-        none => found.bytes == @known.value.bytes or @has_tried(bytes)
+        none => found.bytes == @known.value.bytes
       }
     }
   }
@@ -58,6 +58,15 @@ pub fn DesignFile.save(edit self, path: Path, design: Design) {
       target == path and bytes == saved.encode(design).bytes
     }
   }
+
+  // It replaces only what the program had read or written before this call.
+  claim before Snapshot.replace_if_unchanged(expected, _, _) {
+    expected.bytes == (old self).known.value.bytes
+  }
+
+  // All that it adds to that is its own text.
+  claim @known.value.bytes == (old self).known.value.bytes
+    or (@known.value.bytes is some(bytes) and bytes == saved.encode(design).bytes)
 
   if not @in_doubt.is_empty() {
     found = file_changes.snapshot(path)
