@@ -1,10 +1,7 @@
 # Notes
 
 ## Open questions
-- **What should `f` do with edits that aren't saved?** An edit that's made after the file has
-  changed can't be saved, and reading the file again would lose it, against rule 7. So the program
-  first keeps the tables in `NAME-1.unsaved.json`, as it does at exit, and says so. If it can't, the
-  read is refused.
+None.
 
 ## Rules that must always hold
 1. Two pins are shown as connected exactly when a chain of wires and mated contacts joins them.
@@ -30,6 +27,7 @@
 15. A read that's refused changes nothing but the message.
 16. A pin with no wire, whose label is on another connector of its cable, adapter or splice, is
     always flagged, unless it's a spare.
+17. Nothing is saved over a change from outside until I've read it, whatever saves failed before.
 
 ## Other rules
 - A connector has 1 to 999 pins, and mates with at most one other. It can't shrink past a pin that
@@ -105,7 +103,12 @@
   name, the connector's name and the number. If that's gone, it goes to the part's first pin, or to
   the first part's if the part is gone too.
 - If the file has just the bytes that the program last read or wrote, `f` says `FILE hasn't
-  changed.`, and does nothing else. A save that failed, but reached the file, counts as written.
+  changed.`, and does nothing else. A save that failed counts as written only if the file is seen to
+  go from the known bytes to the new ones during that save. If it can't be read then, the new bytes
+  are taken for a change from outside.
+- Before `f` replaces unsaved edits, it keeps them in `NAME-1.unsaved.json`, and says so. If it
+  can't, the read is refused. Tables that are back as they were last read or saved need no copy,
+  unless a failed save has reached the file since.
 - If the file is missing, can't be read or isn't a valid design, `f` says `Can't read FILE:` and
   why. For an invalid design, that's the reason that opening it gives. A new file is missing until
   its first edit is saved.

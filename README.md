@@ -142,14 +142,18 @@ take the volts in a name as given, since reading those is only tested.
   them is only tested.
 - An edit, an undo or a redo counts as saved only after the tables have been written to the file.
 - If the save at exit fails, a copy is saved under a free name, or else printed.
+- A save asks to replace only the bytes that the program last read or wrote. No bytes but that save's
+  own can take their place until `f` reads the file.
+- `f` finds no change only if the file has just those bytes.
 - After `f` has read the file, the tables are the file's, with nothing to undo, redo or save. Unsaved
-  edits are replaced only after a copy has been saved under a free name.
+  edits are replaced only after a copy has been saved under a free name, unless they've all been undone.
 - An `f` that's refused, or finds no change, alters nothing but the message. That the focus stays in
   its pane is only tested.
 
-Two things that these rely on are only tested. One is that a file or a copy holds your tables, and
-reads back the same. The other is noticing that something else has changed the file, so it isn't
-proved that a save never overwrites such a change. REVIEWS.md has a case where one does.
+Three things that these rely on are only tested: that a file or a copy holds your tables and reads
+back the same, telling whether a failed save reached the file, and telling that every edit has been
+undone. A save checks the file just before it replaces it, so it can miss a change that another
+program makes in that instant.
 
 The proofs are about calls that return, so they don't rule out a panic or running out of memory.
 
@@ -167,6 +171,8 @@ The proofs are about calls that return, so they don't rule out a panic or runnin
 - **Against a fresh copy of the file, after random keys and edits:** that the file reads back as the
   same design, with the same problems, paths, screens and checklist. Those are also the same for
   a file that replaces the open design as for that file opened afresh.
+- **On made-up runs of saves, pulls and reads, with a failure at any step of a save:** that nothing
+  is saved over a pull until it's read, and that the program's own failed save isn't taken for one.
 - **On made-up names that contain one another:** that `m` mates the plug that's named in full.
 - **By examples:** turning keys into edits, which names, resizes and deletions are refused, setting
   labels and pairs, undo, and the words of each problem and of a refused file. So are when a save is

@@ -72,13 +72,15 @@ fn State.read_again(edit self, path: Path, stem: Str) -> Reading {
 
   // Edits that aren't in the file leave the screen only once they're in a copy.
   claim if succeeds and result is :replaced(rescued) and (old self).has_unsaved_edits() {
-    any storage.rescue(_, design) returned name {
-      identical(design, (old self).screen.app.design()) and rescued == name
-    }
+    (old self).file.has_kept((old self).screen.app.design())
+      or any storage.rescue(_, design) returned name {
+        identical(design, (old self).screen.app.design()) and rescued == name
+      }
   }
 
   (file, design) = @file.open_if_changed(path) else return :unchanged
-  rescued: Text? = if @has_unsaved_edits() { keep_copy(stem, @screen.app.design()) } else { none }
+  needs_copy = @has_unsaved_edits() and not @file.has_kept(@screen.app.design())
+  rescued: Text? = if needs_copy { keep_copy(stem, @screen.app.design()) } else { none }
 
   @file = file
   @screen.app.start_over(design)

@@ -521,6 +521,23 @@ test "without f, nothing is saved over such a pull" with scenarios {
   })
 }
 
+test "f keeps a copy if a failed save had reached the file, whether or not that edit was undone"
+    with scenarios {
+  is_undone = each(false, true)
+  with_lander_open(program => {
+    set_disk_fault(:error_after(1), checks_next_run: false)
+    press(program, "v!\r", "NOT SAVED")
+    if is_undone { program.type_text("u") }
+    wait(1s)
+    expect has("lander.json", "24V!")
+
+    write_file("lander.json", corrected())
+    set_disk_fault(:ok)
+    press(program, "f", "{was_read} Your unsaved edits are in lander-1.unsaved.json.")
+    expect has("lander-1.unsaved.json", "24V!") == not is_undone
+  })
+}
+
 test "of two copies that edit at once, the one that lost can read the file and carry on"
     with scenarios {
   with_lander(() => {

@@ -4,19 +4,28 @@ import io
 import ./design { Design }
 import ./saved
 
-// The screen copies this at every key, so the large parts are shared.
+// The screen copies this at every key, so the large part is shared.
 pub type DesignFile {
-  // What the file held when it was last read or saved.
+  // What the file held when it was last read or written.
   known: Frozen<Snapshot>,
-  // What the failed saves since then tried to write. A save that fails may still have landed.
-  in_doubt: List<Frozen<Text>> = [],
+  // Whether that was written by a save that then failed, so that it may not last.
+  is_in_doubt: Bool = false,
+}
+
+pub fn open(path: Path) -> (DesignFile, Design) {
+  found = file_changes.snapshot(path)
+  design = design_in(found)
+  (DesignFile { known: Frozen.of(found) }, design)
 }
 
 // A missing file is an empty design. It's created at the first save.
-pub fn open(path: Path) -> (DesignFile, Design) {
-  found = file_changes.snapshot(path)
-  design = if found.bytes is some(bytes) { saved.decode(bytes) } else { Design.new() }
-  (DesignFile { known: Frozen.of(found) }, design)
+fn design_in(found: Snapshot) -> Design {
+  if found.bytes is some(bytes) { saved.decode(bytes) } else { Design.new() }
+}
+
+// Whether these are the tables that were last read or saved, as they are once every edit is undone.
+pub fn DesignFile.has_kept(self, design: Design) -> Bool {
+  not @is_in_doubt and saved.encode(design_in(@known.value)) == saved.encode(design)
 }
 
 // Returns none if the file is just as this program last read or wrote it. Here a missing file is a
@@ -28,31 +37,36 @@ pub fn DesignFile.open_if_changed(self, path: Path) -> (DesignFile, Design)? {
       from == path and found.bytes is some(bytes) and match result {
         some((file, design)) => identical(design, saved.decode(bytes))
           and file.known.value.bytes == found.bytes
-          and file.in_doubt.is_empty()
+          and not file.is_in_doubt
           and found.bytes != @known.value.bytes
         none => found.bytes == @known.value.bytes
       }
     }
   }
 
-  // Reading a pipe or a device could freeze the screen for good.
-  if io.stat(path)?.kind is some(:pipe | :char_device) { fail io.error(path, :not_file) }
-
-  found = file_changes.snapshot(path)
+  found = look_at(path)
   bytes = found.bytes else fail io.error(path, :missing)
-  if found.bytes == @known.value.bytes or @has_tried(bytes) { return none }
+  if found.bytes == @known.value.bytes { return none }
 
   design = saved.decode(bytes)
   (DesignFile { known: Frozen.of(found) }, design)
 }
 
-fn DesignFile.has_tried(self, bytes: [u8]) -> Bool {
-  @in_doubt.any(tried => tried.value.bytes == bytes)
+fn look_at(path: Path) -> Snapshot {
+  // Reading a pipe or a device could freeze the screen for good.
+  if io.stat(path)?.kind is some(:pipe | :char_device) { fail io.error(path, :not_file) }
+  file_changes.snapshot(path)
+}
+
+// It's false if the file can't be read.
+fn is_seen_to_hold(path: Path, expected: Snapshot) -> Bool {
+  found = look_at(path) catch _ { return false }
+  found.bytes == expected.bytes
 }
 
 // Fails with `changed` if the file holds something that this program didn't read or write.
 pub fn DesignFile.save(edit self, path: Path, design: Design) {
-  claim never uses files except [file_changes.snapshot, Snapshot.replace_if_unchanged]
+  claim never uses files except [io.stat, file_changes.snapshot, Snapshot.replace_if_unchanged]
   claim if succeeds {
     any Snapshot.replace_if_unchanged(_, target, bytes) returned _ {
       target == path and bytes == saved.encode(design).bytes
@@ -68,19 +82,21 @@ pub fn DesignFile.save(edit self, path: Path, design: Design) {
   claim @known.value.bytes == (old self).known.value.bytes
     or (@known.value.bytes is some(bytes) and bytes == saved.encode(design).bytes)
 
-  if not @in_doubt.is_empty() {
-    found = file_changes.snapshot(path)
-    if found.bytes is some(bytes) and @has_tried(bytes) { @known = Frozen.of(found) }
-  }
-
   text = saved.encode(design)
+  written = Snapshot { bytes: copy text.bytes }
+
+  // A save that fails may still have reached the file. That's settled at once, by looking before
+  // and after, since the same bytes at any other time are someone else's.
+  could_change = written.bytes != @known.value.bytes and is_seen_to_hold(path, @known.value)
   @known.value.replace_if_unchanged(path, text) catch e {
-    if e.reason is not :changed and not @has_tried(text) { @in_doubt.push(Frozen.of(text)) }
+    if could_change and e.reason is not :changed and is_seen_to_hold(path, written) {
+      self = DesignFile { known: Frozen.of(written), is_in_doubt: true }
+    }
+
     fail e
   }
 
-  @known = Frozen.of(Snapshot { bytes: text.into_bytes() })
-  @in_doubt.clear()
+  self = DesignFile { known: Frozen.of(written) }
 }
 
 // Saves the design in the working folder under a name that's free, and returns that name.
