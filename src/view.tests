@@ -14,6 +14,7 @@ const right = "\x1b[C"
 const left = "\x1b[D"
 const clear = "\x15"
 const escape = "\x1b"
+const back_tab = "\x1b[Z"
 
 type Desk { screen: Screen, session: ui.Session }
 
@@ -55,6 +56,22 @@ test "a problem shows its own path, which can be walked" {
     and not screen.contains("Y.B:1")
   expect shows(desk.press("\r" + down), ["Tether (cable)", "╭ Wrong power"])
   expect desk.press(escape).contains("Path of Tether.A:1")
+}
+
+// What a terminal sends for a click. Columns and rows count from 1.
+fn click(column: Int, row: Int) -> Text { "\x1b[<0;{column};{row}M\x1b[<0;{column};{row}m" }
+
+test "the table's cursor goes to a problem's first pin when its path gets the focus" {
+  way_in = each("\t\t{back_tab}", click(10, 19) + click(50, 3))
+  var desk = lander()
+  desk.press(left + down)
+  expect shows(desk.press(way_in), ["Lander (equipment)", "╭ Wrong power"])
+  expect desk.session.focused_name() == "path"
+
+  var expected = copy desk.screen.app.design()
+  expected.clear_label(helpers.pin(expected, "Lander.J1:1"))
+  desk.press("x")
+  expect desk.screen.app.design() == expected
 }
 
 test "leaving a problem for another part or an edit shows the cursor's path again" {
