@@ -1,5 +1,6 @@
 // A Session runs the view with no terminal.
 import random
+import extra/tui
 import ./checklist
 import ./design { Design }
 import ./helpers { Step, add, edited, facing, label, label_all, mate, tethered, triggered, wire }
@@ -24,10 +25,14 @@ fn Desk.new(design: Design, size: (Int, Int) = (80, 24)) -> Desk {
 
 fn lander() -> Desk { Desk.new(saved.decode(lander_file)) }
 
+fn Desk.frame(edit self) -> tui.Frame {
+  @session.render((edit provider) => with ui.View = edit provider { show(edit @screen) })
+}
+
 // Types the keys, and returns the screen.
 fn Desk.press(edit self, keys: Str) -> ignorable Text {
   @session.send_keys(keys)
-  @session.render((edit provider) => with ui.View = edit provider { show(edit @screen) }).text()
+  @frame().text()
 }
 
 fn shows(screen: Str, texts: [Str]) -> Bool { texts.all(text => screen.contains(text)) }
@@ -60,6 +65,8 @@ test "a problem shows its own path, which can be walked" {
 
 // What a terminal sends for a click. Columns and rows count from 1.
 fn click(column: Int, row: Int) -> Text { "\x1b[<0;{column};{row}M\x1b[<0;{column};{row}m" }
+
+fn wheel_down(column: Int, row: Int) -> Text { "\x1b[<65;{column};{row}M" }
 
 test "the table's cursor goes to a problem's first pin when its path gets the focus" {
   way_in = each("\t\t{back_tab}", click(10, 19) + click(50, 3))
@@ -404,6 +411,38 @@ test "whatever is typed, the screen agrees with a fresh copy of the file" (
   var desk = Desk.new(saved.decode(lander_file), if is_tiny { (9, 4) } else { (80, 24) })
   for choice in choices.first_items(25) { desk.press(some_keys[choice % some_keys.size]) }
   expect_same_when_reopened(edit desk)
+}
+
+// A move between the panes, an action of the mouse, or any other key.
+fn any_input(edit rng: random.Rng) -> Text {
+  (column, row) = (1 + rng.below(120), 1 + rng.below(24))
+  match rng.below(8) {
+    0 => "\t"
+    1 | 2 => back_tab
+    3 => click(column, row)
+    4 => wheel_down(column, row)
+    5 => [up, down, left, "\r"][rng.below(4)]
+    else => some_keys[rng.below(some_keys.size)]
+  }
+}
+
+test "however the path pane got the focus, edits go to the pin that it highlights" (seed: u64) {
+  set_time_limit(120s)
+  var rng = random.new(seed), desk = Desk.new(saved.decode(lander_file), (120, 24))
+  desk.press("")
+  for _ in 0..40 {
+    desk.session.send_keys(any_input(edit rng))
+    frame = desk.frame()
+    if desk.session.focused_name() != "path" { continue }
+
+    design = desk.screen.app.design()
+    some(:pin(pin)) = desk.screen.app.cursor else panic("the cursor isn't on a pin")
+    highlighted = ui.highlighted_text(frame).cut_text("(also").0.words().list()
+    expect highlighted.has(design.pin_name(pin))
+
+    part = design.parts[design.part_of(pin.connector)]
+    expect frame.text().contains("╭ {part.name} ({part.kind.name})")
+  }
 }
 
 test "the order of the edits doesn't show" {
