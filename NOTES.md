@@ -28,6 +28,8 @@ None.
 16. A pin with no wire, whose label is on another connector of its cable, adapter or splice, is
     always flagged, unless it's a spare.
 17. Nothing is saved over a change from outside until I've read it, whatever saves failed before.
+18. An edit goes to the pin that's highlighted. Whenever the path pane has the focus, the table's
+    cursor is on that pin.
 
 ## Other rules
 - A connector has 1 to 999 pins, and mates with at most one other. It can't shrink past a pin that
@@ -58,6 +60,8 @@ None.
 - At a fork in the path pane, the branch with the most pins is drawn last, at the fork's own indent
   and with no mark. Of equal branches, that's the last. The others keep their order, and hang from
   `├`.
+- If a problem's path gets the focus while the cursor isn't on it, the cursor goes to its first pin.
+  If the cursor is then sent elsewhere, as by the wheel, the pane shows the cursor's own path.
 - `m` lists the open connectors whose names contain what's typed. One that's named in full comes
   first, and is refused if it's taken.
 - `=` skips pins that are already wired to the other connector, so crossovers can be entered first.

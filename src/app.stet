@@ -59,13 +59,17 @@ pub fn App.rows(self) -> List<Row> {
   rows
 }
 
-pub fn App.move_to(edit self, row: Row) { @cursor = row }
+// This leaves any problem that's shown, since the row needn't be on its path.
+pub fn App.move_to(edit self, row: Row) { (@cursor, @shows_problem) = (row, false) }
 
-pub fn App.open_part(edit self, part: PartId) { @cursor = first_row(@design(), part) }
+// Moves along the path that's shown.
+pub fn App.walk_to(edit self, pin: Pin) { @cursor = :pin(pin) }
+
+pub fn App.open_part(edit self, part: PartId) { @move_to(first_row(@design(), part)) }
 
 pub fn App.move_to_next_pin(edit self) {
   if @cursor is some(:pin(pin)) and pin.number < @design().wiring.pin_counts[pin.connector] {
-    @cursor = :pin(Pin { ..pin, number: pin.number + 1 })
+    @move_to(:pin(Pin { ..pin, number: pin.number + 1 }))
   }
 }
 
@@ -124,6 +128,7 @@ fn namesake(before: Design, row: Row, after: Design) -> Row? {
 fn App.show(edit self, take design: Design, wanted: Row?) {
   @cursor = nearest_row(design, wanted, @part())
   @sheet = Frozen.of(Sheet.of(design))
+  @shows_problem = false
   @revision += 1
 }
 

@@ -155,12 +155,13 @@ pub fn path(edit app: App) {
   }
 }
 
-// Moving along the path moves the cursor, so the table follows from part to part.
+// While the path has the focus, the cursor is on its highlighted pin, so the table follows from
+// part to part.
 fn path_list(edit app: App, title: Str, lines: [Line]) {
   current = lines.find_where(line => app.cursor == :pin(line.pin)) else 0
   ui.panel(title, width: :fill, () => {
     chosen = ui.list("path", lines.size, current, at => path_line(app.sheet.value, lines[at]))
-    if chosen != current { app.move_to(:pin(lines[chosen].pin)) }
+    if chosen != current or ui.has_focus("path") { app.walk_to(lines[chosen].pin) }
     if ui.is_pressed(:enter) { ui.focus("table") }
   })
 }
@@ -218,9 +219,9 @@ pub fn problem_list(edit app: App) {
     })
 
     app.selected_problem = chosen
-    if chosen != current { app.move_to(:pin(found[chosen].end())) }
+    if chosen != current { app.walk_to(found[chosen].end()) }
     if ui.is_pressed(:enter) {
-      app.move_to(:pin(found[chosen].start()))
+      app.walk_to(found[chosen].start())
       ui.focus("path")
     }
   })

@@ -81,6 +81,23 @@ test "the table's cursor goes to a problem's first pin when its path gets the fo
   expect desk.screen.app.design() == expected
 }
 
+test "a problem's path doesn't pull back a cursor that's sent elsewhere" {
+  (keys, expected) = each(
+    (down.repeat(3) + right, "Path of Pigtail.A:1"),
+    ("u", "Path of Lamp.J1:2"),
+    ("-", "Path of Lander.J1:2"),
+    ("v\r", "Path of Lander.J1:2"),
+    ("neBox\r1\r", "Path of Box.J1:1"),
+    ("cJ2\r1\r", "Path of Lander.J2:1"),
+    (click(10, 7), "Path of Lander.J1:3"),
+    (wheel_down(10, 7), "Path of Lander.J1:2"),
+  )
+
+  var desk = lander()
+  desk.press("{left}{down}p1\r\t\t{back_tab}")
+  expect desk.press(keys).contains(expected)
+}
+
 test "leaving a problem for another part or an edit shows the cursor's path again" {
   var desk = lander()
   expect desk.press("\t\t" + each(right, "-", "p{clear}2\r")).contains("╭ Path of")
