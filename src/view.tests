@@ -269,6 +269,18 @@ test "typing the name of a plug that's taken doesn't mate another in its place" 
   expect shows(screen, ["J1: 8 pins, open", "Y.A already mates with Tether.B."])
 }
 
+test "typing a plug's whole name mates that plug, and not one whose name is only like it" {
+  (one, other) = each(("Masse", "Maße"), ("C\u{e2}ble", "Ca\u{302}ble"))
+  (parts, named) = (each([one, other], [other, one]), each(one, other))
+  var design = Design.new()
+  for name in ["Top", parts[0], parts[1]] { add(edit design, name, :equipment, 1) }
+
+  var desk = Desk.new(saved.decode(saved.encode(design)))
+  desk.press("m{each("{named}.J1", "{named}.J1".lower_ascii())}\r")
+  mate(edit design, "Top.J1", "{named}.J1")
+  expect desk.screen.app.design() == design
+}
+
 // Parts and connectors whose names contain one another, in any order, with some of them mated.
 fn nested_names(edit rng: random.Rng) -> Design {
   var design = Design.new(), parts = ["Y", "Battery", "C1", "DC1"], plugs = ["J1", "J10"]
