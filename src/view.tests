@@ -296,10 +296,34 @@ fn nested_names(edit rng: random.Rng) -> Design {
   design
 }
 
-test "a plug that's named in full is mated if it's free, and else nothing changes" (seed: u64) {
-  set_time_limit(120s)
-  var rng = random.new(seed)
-  before = nested_names(edit rng)
+// Each of these spells one piece of a name in ways that some comparison takes to be the same.
+const spellings = [
+  ["a", "\u{e2}", "a\u{302}", "\u{c2}"],
+  ["ss", "ß", "SS", "\u{1e9e}"],
+  ["fi", "\u{fb01}", "Fİ", "fi\u{307}"],
+]
+
+// Parts and connectors with whichever of those spellings are accepted, and some of them mated.
+fn like_names(edit rng: random.Rng) -> Design {
+  var design = Design.new()
+  (for_parts, for_plugs) = (spellings[rng.below(3)], spellings[rng.below(3)])
+  for _ in 0..4 {
+    owner = design.add_part("M{for_parts[rng.below(4)]}", :equipment, [("J", 1)]) catch _ {
+      continue
+    }
+
+    for _ in 0..3 {
+      _ = design.add_connector(owner, "J{for_plugs[rng.below(4)]}", 1) catch _ { continue }
+    }
+  }
+
+  var ids = design.plugs()
+  rng.shuffle(edit ids)
+  if rng.below(2) == 0 { design.mate(ids[0], ids[1]) }
+  design
+}
+
+fn expect_named_plug_to_mate(before: Design, edit rng: random.Rng) {
   ids = before.plugs()
   (plug, named) = (ids[rng.below(ids.size)], ids[rng.below(ids.size)])
   name = before.connector_name(named)
@@ -312,6 +336,22 @@ test "a plug that's named in full is mated if it's free, and else nothing change
   } else {
     expect desk.screen.app.design().wiring.mates.get(plug) == named
   }
+}
+
+test "a plug that's named in full is mated if it's free, and else nothing changes" (seed: u64) {
+  set_time_limit(120s)
+  var rng = random.new(seed)
+  before = nested_names(edit rng)
+  expect_named_plug_to_mate(before, edit rng)
+}
+
+test "so it is among any names that are accepted as different, which a file keeps apart" (
+  seed: u64,
+) {
+  set_time_limit(120s)
+  var rng = random.new(seed)
+  before = saved.decode(saved.encode(like_names(edit rng)))
+  for _ in 0..4 { expect_named_plug_to_mate(before, edit rng) }
 }
 
 test "renaming a connector or a part changes only the names on the screen" {
