@@ -30,6 +30,7 @@ None.
 17. Nothing is saved over a change from outside until I've read it, whatever saves failed before.
 18. An edit goes to the pin that's highlighted. Whenever the path pane has the focus, the table's
     cursor is on that pin.
+19. A plug that's named in full is the one that's mated.
 
 ## Other rules
 - A connector has 1 to 999 pins, and mates with at most one other. It can't shrink past a pin that
@@ -63,7 +64,9 @@ None.
 - If a problem's path gets the focus while the cursor isn't on it, the cursor goes to its first pin.
   If the cursor is then sent elsewhere, as by the wheel, the pane shows the cursor's own path.
 - `m` lists the open connectors whose names contain what's typed. One that's named in full comes
-  first, and is refused if it's taken.
+  first, and is refused if it's taken. Next come any that only spell that name another way, with `ß`
+  for `ss` or an accent as a character of its own. Such names count as different, and may be in one
+  file.
 - `=` skips pins that are already wired to the other connector, so crossovers can be entered first.
 - A chain gets one Short for every two supply names on it. Its path is the shortest from a supply
   pin of the name that sorts first to a supply pin of the other. A pin gets one Wrong power for each

@@ -175,7 +175,7 @@ The proofs are about calls that return, so they don't rule out a panic or runnin
   is saved over a pull until it's read, and that the program's own failed save isn't taken for one.
 - **After random keys and clicks:** that the cursor is on the highlighted pin whenever the path pane
   has the focus.
-- **On made-up names that contain one another:** that `m` mates the plug that's named in full.
+- **On made-up names that contain or resemble one another:** that `m` mates the plug that's named in full.
 - **By examples:** turning keys into edits, which names, resizes and deletions are refused, setting
   labels and pairs, undo, and the words of each problem and of a refused file. So are when a save is
   tried, and saving on a failing disk or with two copies open. So are which reads `f` refuses, what

@@ -90,22 +90,27 @@ fn show_kinds(edit app: App, changed: PartId?) -> Dialog? {
 // One that's named in full comes first even if it's taken, so that Enter never mates another.
 fn mate_options(design: Design, choice: MateChoice) -> List<ConnectorId?> {
   wanted = unicode.name_key(choice.filter)
-  var options = List<ConnectorId?>()
+  var named = List<ConnectorId?>(), options = List<ConnectorId?>()
   if design.wiring.mates.has(choice.plug) and wanted.is_empty() { options.push(none) }
 
   // A part is seldom plugged into itself, so its own connectors come last.
   own_part = design.part_of(choice.plug)
   for id in design.plugs().sorted_by(id => design.part_of(id) == own_part) {
-    name = unicode.name_key(design.connector_name(id))
+    name = design.connector_name(id)
+    key = unicode.name_key(name)
     is_open = id != choice.plug and not design.wiring.mates.has(id)
-    if name == wanted {
+
+    // Names are unique by this comparison, but several may have one key, as Masse and Maße do.
+    if unicode.equals_no_case(name, unicode.trim(choice.filter)) {
+      named.push(id)
+    } else if key == wanted {
       options.insert(0, id)
-    } else if is_open and name.contains(wanted) {
+    } else if is_open and key.contains(wanted) {
       options.push(id)
     }
   }
 
-  options
+  named + options
 }
 
 fn option_text(design: Design, option: ConnectorId?) -> Text {

@@ -281,6 +281,13 @@ test "typing a plug's whole name mates that plug, and not one whose name is only
   expect desk.screen.app.design() == design
 }
 
+test "a like spelling still finds a plug if no other has that name" {
+  var design = Design.new()
+  for name in ["Top", "Grosse Masse", "Maße"] { add(edit design, name, :equipment, 1) }
+  var desk = Desk.new(design)
+  expect desk.press("mMASSE.J1\r").contains("J1: 1 pin, mates Maße.J1")
+}
+
 // Parts and connectors whose names contain one another, in any order, with some of them mated.
 fn nested_names(edit rng: random.Rng) -> Design {
   var design = Design.new(), parts = ["Y", "Battery", "C1", "DC1"], plugs = ["J1", "J10"]
