@@ -76,6 +76,8 @@ pub fn Net.from_nearest(wiring: Wiring, starts: [Pin]) -> Net {
   while done < visits.size {
     invariant 0 <= done <= visits.size and spreads_from(visits, wiring, starts)
     invariant every visit in visits { positions.has(visit.pin) }
+
+    // Each position leads back to its own pin.
     invariant every pin, at in positions { at < visits.size and visits[at].pin == pin }
     invariant every i in 0..done {
       every next: Pin {

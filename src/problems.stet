@@ -590,10 +590,7 @@ fn path_between(design: Design, traced: Net, edit leg: Net?, from: Pin, to: Pin)
   proved require is_leg(leg, design)
   claim is_chain(design.wiring, result, from, to) and is_leg(leg, design)
 
-  if from == traced.start {
-    proof net.path_is_a_chain(design.wiring, traced, to)
-    return traced.path_to(to)
-  }
+  if from == traced.start { return traced.path_to(to) }
 
   if leg?.start != from { leg = Net.of(design.wiring, from) }
   some(last) = leg else panic("it was just traced")
@@ -934,14 +931,10 @@ pub proof fn a_design_with_no_problems_is_sound(design: Design) {
       if label.role is :supply and are_connected(design.wiring, a, source) {
         are_connected(design.wiring, source, a) and are_connected(design.wiring, source, b)
       }
-    } by {
-      net.connection_is_mutual(design.wiring, a, source)
     }
 
     if rules.carries(design, a, :supply) {
       prove first.role is :supply | :load and second.role is :supply | :load
-    } else {
-      prove not rules.are_at_odds(first, second)
     }
   }
 

@@ -401,9 +401,11 @@ pub proof fn no_output_escapes_a_clash(
   require design.labels.get(first)?.role is some(:output), are_connected(design.wiring, first, a)
   claim is_clash(design, first, a) or is_clash(design, first, b)
 
-  // If its own part wired it to both under one name, the two would be wired to each other.
+  // Suppose that its own part wired it to both under one name.
   wired_means_connected_when_unplugged(design, unplugged, first, a)
   wired_means_connected_when_unplugged(design, unplugged, first, b)
+
+  // Then the two would be wired to each other.
   wired_means_connected_when_unplugged(design, unplugged, a, b)
   if are_connected(unplugged, first, a) { net.connected_pins_are_alike(unplugged, first, a) }
 }
