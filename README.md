@@ -104,8 +104,8 @@ take the volts in a name as given, since reading those is only tested.
 - Every split pair is flagged, at one of the places where it's marked.
 - Every dead end is flagged. But a branch that ends in a loop of mated pins isn't one, and nor is a
   label that reaches only its twin, such as two `supply 24V` pins that are wired together.
-- In a cable, an adapter or a splice, each pin with no wire has a Dead end if its label is on another
-  connector of that part, unless it's a spare.
+- In a cable, an adapter or a splice, each pin with no wire has a Dead end if its label is on
+  another connector of that part, unless it's a spare.
 - If two connected labels disagree, on a chain with no supply and no clash, at least one is flagged.
   The flag is a Crossed pair if exchanging ends with another chain would make both match.
 - Each problem in the list is true of the design, and its path is unbroken.
@@ -142,18 +142,19 @@ take the volts in a name as given, since reading those is only tested.
   them is only tested.
 - An edit, an undo or a redo counts as saved only after the tables have been written to the file.
 - If the save at exit fails, a copy is saved under a free name, or else printed.
-- A save asks to replace only the bytes that the program last read or wrote. No bytes but that save's
-  own can take their place until `f` reads the file.
-- `f` finds no change only if the file has just those bytes.
+- A save asks to replace only the bytes that the program has on record as last read or written. It
+  puts no bytes on that record but its own, even if it fails. `f` finds no change only if the file
+  has just the bytes on record.
 - After `f` has read the file, the tables are the file's, with nothing to undo, redo or save. Unsaved
-  edits are replaced only after a copy has been saved under a free name, unless they've all been undone.
+  edits are replaced only after a copy has been saved under a free name, unless the tables are back
+  as they were last read or saved.
 - An `f` that's refused, or finds no change, alters nothing but the message. That the focus stays in
   its pane is only tested.
 
 Three things that these rely on are only tested: that a file or a copy holds your tables and reads
-back the same, telling whether a failed save reached the file, and telling that every edit has been
-undone. A save checks the file just before it replaces it, so it can miss a change that another
-program makes in that instant.
+back the same, telling whether a failed save reached the file, and telling that the tables are back
+as they were. A save checks the file just before it replaces it, so it can miss a change that
+another program makes in that instant.
 
 The proofs are about calls that return, so they don't rule out a panic or running out of memory.
 
@@ -175,7 +176,9 @@ The proofs are about calls that return, so they don't rule out a panic or runnin
   is saved over a pull until it's read, and that the program's own failed save isn't taken for one.
 - **After random keys and clicks:** that the cursor is on the highlighted pin whenever the path pane
   has the focus.
-- **On made-up names that contain or resemble one another:** that `m` mates the plug that's named in full.
+- **On made-up names that contain or resemble one another:** that `m` mates the plug that's named
+  in full.
+- **By timing the built program:** that wrong names on the largest connector are flagged at once.
 - **By examples:** turning keys into edits, which names, resizes and deletions are refused, setting
   labels and pairs, undo, and the words of each problem and of a refused file. So are when a save is
   tried, and saving on a failing disk or with two copies open. So are which reads `f` refuses, what

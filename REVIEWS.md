@@ -1,4 +1,5 @@
 # Reviews
+Bugs 1 to 4 below have since been fixed, and labels on a cable no longer hide a missing wire.
 
 ## 2027-01-08, at bcf92be
 I ran the built program in a terminal, and found two bugs. Both need unusual input.
