@@ -8,6 +8,7 @@ import sockets { FakeSignals }
 import system { FakeDisk, FakeEnv, FakeLog, FakeStdin, FakeStdout }
 import unix { FakeTerminal }
 import extra/tui
+import ./helpers { facing, label_all, pin }
 
 const lander_file: [u8] = embed "../examples/lander.json"
 
@@ -229,7 +230,9 @@ test "whatever is wrong with a part, the line names that part and no other, in p
 }
 
 const down = "\x1b[B"
+const right = "\x1b[C"
 const left = "\x1b[D"
+const escape = "\x1b"
 const clear = "\x15"
 const was_read = "Read lander.json again."
 const six_parts = " Lander  Tether  Y  Pigtail  Camera  Lamp"
@@ -558,6 +561,56 @@ test "of two copies that edit at once, the one that lost can read the file and c
     expect has("rig-1.unsaved.json", lost)
     press(winner, "f", "supply GND!")
     expect quit(winner) == 0
+  })
+}
+
+test "b writes the tables on the screen, until f has read a change from outside" with scenarios {
+  with_lander_open(program => {
+    write_file("lander.json", corrected())
+    press(program, "b", "Wrote lander.checklist.txt.")
+    expect has("lander.checklist.txt", "WARNING: the tables have 4 problems.")
+    press(program, "f", was_read)
+    press(program, "b", "Wrote lander.checklist.txt.")
+    expect has("lander.checklist.txt", "WARNING: the tables have 3 problems.")
+  })
+}
+
+test "a cable that's made equipment loses its dead ends and its readings, until that's undone"
+    with scenarios {
+  var design = facing("signal CANH", "signal CANH")
+  for end in ["Tether.A", "Tether.B"] { label_all(edit design, end, "signal CANH") }
+  design.set_wires(pin(design, "Tether.A:1"), [])
+  dead_ends = [
+    "Dead end: Tether.A:1 (signal CANH) goes nowhere",
+    "Dead end: Tether.B:1 (signal CANH) goes nowhere",
+  ]
+  with_lander(() => {
+    write_file("bus.json", saved.encode(design))
+    program = launch("bus.json")
+    expect shows(program, dead_ends)
+    press(program, "{right}ke", "None found.")
+    press(program, "b", "Wrote bus.checklist.txt.")
+    expect has("bus.checklist.txt", "BENCH CHECKLIST: bus") and not has("bus.checklist.txt", "[ ]")
+    press(program, "u", "Problems: 2")
+    expect shows(program, dead_ends)
+  })
+}
+
+test "answers that are refused leave nothing to undo, and the file as it was" with scenarios {
+  with_lander_open(program => {
+    press(program, right + right, "Path of Y.A:1")
+    for (keys, refused) in [
+      ("w{clear}4\r", "Write a pin as in B:3."),
+      ("=A\r", "A pin can't be wired to itself."),
+      ("#4\r", "Pin 5 is in use. Clear it first."),
+    ] {
+      press(program, keys, refused)
+      program.type_text(escape)
+      expect becomes_true(1s, () => not shows(program, [refused]))
+    }
+
+    press(program, "u", "There's nothing to undo.")
+    expect quit(program) == 0 and read_file("lander.json") == lander_text()
   })
 }
 

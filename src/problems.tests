@@ -353,6 +353,13 @@ test "a supply feeds a range that holds all its volts, ends included" {
   expect found(facing("supply {supply}", "load 9-36V")).is_empty()
 }
 
+test "only the first word of a supply's name gives its volts, and a range's ends may be equal" {
+  expect found(facing("supply 24V MAIN", "load 24-24V")).is_empty()
+  expect found(facing(each("supply 24V RTN", "supply 24V AC"), "load 9-36V")).is_empty()
+  expect found(facing("supply RTN 24V", "load 9-36V"))
+    == ["Wrong power: Top.J1:1 (supply RTN 24V) reaches End.J1:1 (load 9-36V)"]
+}
+
 test "any other load gets wrong power" {
   (supply, load) = each(
     ("8.999V", "9-36V"),

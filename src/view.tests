@@ -106,7 +106,14 @@ test "leaving a problem for another part or an edit shows the cursor's path agai
 
 test "a pin's key says so if the cursor is on a heading" {
   var desk = lander()
-  expect desk.press(up + each("w", "o", "i")).contains("Move onto a pin first.")
+  key = each("w", "v", "l", "o", "i", "s", "-", "p", "x")
+  expect desk.press(up + key).contains("Move onto a pin first.")
+}
+
+test "Enter on a heading does nothing" {
+  var desk = lander()
+  before = desk.press(up)
+  expect desk.press("\r") == before
 }
 
 test "a connector's heading lists the plugs that mate" {
@@ -176,6 +183,14 @@ test "labels and pairs are set down the table, and x clears a pin" {
   ])
   expect not desk.press(up + up + "x").contains("B:3          7")
   expect desk.press("=\r").contains("8 B:8")
+}
+
+test "a blank answer removes a label, and the cursor goes on to the next pin" {
+  var desk = lander()
+  screen = desk.press("{left}l{clear}\r")
+  expect shows(screen, ["Path of Lamp.J1:2", "Problems: 4"]) and not screen.contains("load 12V")
+  expect screen.contains("Dead end: Lander.J1:1 (supply 24V) stops at Lamp.J1:1")
+  expect not screen.contains("Wrong power")
 }
 
 test "o and i label an output and an input, which are shown and saved in those words" {
