@@ -4,6 +4,7 @@ import ./design { Design }
 import ./net { Nets }
 import ./problems
 import ./wiring { Pin }
+import ./wording
 
 const page_width = 78
 
@@ -18,7 +19,7 @@ pub fn write(design: Design, title: Str) -> Text {
     page.add("\nWARNING: the tables have {flagged.size.with_noun("problem", "problems")}.")
     page.add(" Hardware that passes will have the same.\n")
     for problem in flagged {
-      page.add("  {problem.kind.title}: {problem.describe(design)}\n")
+      page.add("  {problem.kind.title}: {wording.describe(design, problem)}\n")
     }
   }
 

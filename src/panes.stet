@@ -6,6 +6,7 @@ import ./outline { Line }
 import ./problems { Kind }
 import ./sheet { Sheet }
 import ./wiring { ConnectorId, Pin }
+import ./wording
 
 const plain = Style {}
 pub const muted = Style { dim: true }
@@ -214,7 +215,7 @@ pub fn problem_list(edit app: App) {
       kind = found[at].kind
       ui.styled_text([
         Run { text: "{mark_of(kind)} {kind.title}: ", style: style_of(kind) },
-        Run { text: found[at].describe(shown.design) },
+        Run { text: wording.describe(shown.design, found[at]) },
       ])
     })
 

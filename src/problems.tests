@@ -4,11 +4,12 @@ import ./helpers {
 }
 import ./saved
 import ./wiring { PinNumber }
+import ./wording
 
 const lander_file: [u8] = embed "../examples/lander.json"
 
 fn found(design: Design) -> List<Text> {
-  find(design).map(problem => "{problem.kind.title}: {problem.describe(design)}")
+  find(design).map(problem => "{problem.kind.title}: {wording.describe(design, problem)}")
 }
 
 // Top supplies 24V and GND on pins 1 and 2, and Sub takes them on the same pins.

@@ -7,6 +7,7 @@ import ./helpers { Step, add, edited, facing, label, label_all, mate, tethered, 
 import ./problems
 import ./rigs
 import ./saved
+import ./wording
 
 const lander_file: [u8] = embed "../examples/lander.json"
 const up = "\x1b[A"
@@ -454,7 +455,7 @@ fn Desk.problems(self) -> List<Text> {
   design = @screen.app.design()
   @screen.app.sheet.problems.map(problem => {
     path = problem.path.map(pin => design.pin_name(pin)).join(" ")
-    "{problem.kind.title}: {problem.describe(design)}, by {path}"
+    "{problem.kind.title}: {wording.describe(design, problem)}, by {path}"
   })
 }
 
@@ -610,7 +611,7 @@ test "the screen shows each pin's connections, and each problem with its whole p
     .contains(if found.is_empty() { "None found." } else { "Problems: {found.size}" })
   for at, problem in found {
     screen = desk.press(if at == 0 { "\t\t" } else { down })
-    expect screen.contains("{problem.kind.title}: {problem.describe(design)}")
+    expect screen.contains("{problem.kind.title}: {wording.describe(design, problem)}")
     expect pins_in_path(screen) == problem.path.map(pin => design.pin_name(pin))
   }
 }
