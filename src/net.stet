@@ -152,6 +152,34 @@ pub fn Net.path_to(self, pin: Pin) -> List<Pin> {
   path
 }
 
+// Finds paths between the pins of one net. It keeps its last search, since many paths in a row
+// start at one pin.
+pub type PathFinder { pub readonly wiring: read Wiring, net: read Net, last_search: Net? = none }
+  claim is_traced(@net, @wiring)
+  claim if @last_search is some(last) { is_traced(last, @wiring) }
+
+pub fn PathFinder.new(wiring: Wiring, net: Net) -> PathFinder {
+  proved require is_traced(net, wiring)
+  claim identical(result.wiring, wiring)
+
+  PathFinder { wiring, net }
+}
+
+pub fn PathFinder.between(edit self, from: Pin, to: Pin) -> List<Pin> {
+  proved require are_connected(@wiring, from, to)
+  claim is_chain(@wiring, result, from, to) and identical(@wiring, old @wiring)
+
+  if from == @net.start {
+    proof path_is_a_chain(@wiring, @net, to)
+    return @net.path_to(to)
+  }
+
+  if @last_search?.start != from { @last_search = Net.of(@wiring, from) }
+  some(last) = @last_search else panic("it was just traced")
+  proof path_is_a_chain(@wiring, last, to)
+  last.path_to(to)
+}
+
 // The pins of a wiring, sorted into their nets.
 pub type Nets { pub readonly all: List<Net>, numbers: Map<Pin, Size> }
   claim every _, number in @numbers { number < @all.size }

@@ -1,16 +1,16 @@
 // Works out everything that's wrong with a design.
 part soundness
 
-import ./design { Design, Label }
-import ./matching
+import ./design { Design }
 import ./missing_wires
 import ./net { Net, Nets, are_connected, is_chain }
 import ./outputs
 import ./pairs
 import ./power
 import ./rules
+import ./signals
 import ./volts
-import ./wiring { ConnectorId, Pin }
+import ./wiring { Pin }
 
 // These are in order of harm. A fault is sure to be wrong, while the rest may be unfinished work.
 pub table Kind  | title: Str      | is_fault: Bool {
@@ -243,7 +243,11 @@ fn other_problems(design: Design, nets: Nets) -> List<Problem> {
 
   clashes = outputs.clashes(design, nets)
   clashing = outputs.clashing_nets(design, nets, clashes)
-  var problems = all_wrong_signals(design, nets, clashing)
+  var problems = signals.faults(design, nets, clashing).map(fault => Problem {
+    kind: if fault.is_crossed { :crossed_pair } else { :wrong_signal },
+    path: fault.path,
+  })
+
   problems.append(clashes.map(path => Problem { kind: :outputs_clash, path }))
   problems.append(unequal_plugs(design))
   problems.append(pairs.separations(design, nets).map(path => Problem { kind: :split_pair, path }))
@@ -260,450 +264,6 @@ fn unequal_plugs(design: Design) -> List<Problem> {
     if counts[plug] <= counts[socket] { return none }
     path: List<Pin> = [Pin { connector: plug, number: 1 }, Pin { connector: socket, number: 1 }]
     Problem { kind: :pin_counts, path }
-  })
-}
-
-fn all_wrong_signals(design: Design, nets: Nets, clashing: Set<Size>) -> List<Problem> {
-  proved require design.has_nets(nets), outputs.are_clashing(clashing, design, nets)
-  claim every problem in result { is_signal_fault(design, problem) }
-  claim every a: Pin {
-    every b: Pin { flags_disagreement(result, design, a, b) }
-  }
-
-  proof net.every_pin_is_in_a_net(design.wiring, nets)
-  index = index_of(design.labels, nets)
-  var found = List<Problem>()
-  for at, traced in nets.all {
-    invariant every problem in found { is_signal_fault(design, problem) }
-    invariant every done in nets.all[..at] {
-      every a: Pin {
-        every b: Pin { not done.has(a) or flags_disagreement(found, design, a, b) }
-      }
-    }
-
-    found.append(wrong_signals(design, nets, index, clashing, traced))
-  }
-
-  found
-}
-
-// The outputs, signals and inputs, by connector and by each name that their line may have, and then
-// by the number of their net.
-type LabelIndex = Map<(ConnectorId, Text), Map<Size, List<Pin>>>
-
-spec fn is_index_of(index: LabelIndex, labels: Map<Pin, Label>, nets: Nets) -> Bool {
-  (every pin, label in labels { is_filed(index, nets, pin, label) })
-    and has_only_labeled(index, labels, nets)
-}
-
-spec fn is_filed(index: LabelIndex, nets: Nets, pin: Pin, label: Label) -> Bool {
-  every name: Text {
-    if rules.suits_line(label, name) { is_under(index, nets, pin, name) }
-  }
-}
-
-spec fn is_under(index: LabelIndex, nets: Nets, pin: Pin, name: Text) -> Bool {
-  nets.has(pin)
-    and index.get((pin.connector, name)) is some(by_net)
-    and by_net.get(nets.number_of(pin)) is some(pins)
-    and pins.has(pin)
-}
-
-spec fn has_only_labeled(index: LabelIndex, labels: Map<Pin, Label>, nets: Nets) -> Bool {
-  every key, by_net in index {
-    every number, pins in by_net {
-      every pin in pins {
-        pin.connector == key.0
-          and labels.has(pin)
-          and nets.has(pin)
-          and nets.number_of(pin) == number
-      }
-    }
-  }
-}
-
-fn index_of(labels: Map<Pin, Label>, nets: Nets) -> LabelIndex {
-  proved require every pin, _ in labels { nets.has(pin) }
-  claim is_index_of(result, labels, nets)
-
-  var index = LabelIndex()
-  for pin, label in labels {
-    invariant has_only_labeled(index, labels, nets)
-    invariant every done, held in labels { _rest.has(done) or is_filed(index, nets, done, held) }
-
-    spec before = index
-    names = matching.line_names(label)
-    for at, name in names {
-      invariant has_only_labeled(index, labels, nets)
-      invariant every done in names[..at] { is_under(index, nets, pin, done) }
-      invariant every other: Pin {
-        every filed: Text {
-          if is_under(before, nets, other, filed) { is_under(index, nets, other, filed) }
-        }
-      }
-
-      edit by_net = index.get_or_insert((pin.connector, name), Map())
-      by_net.get_or_insert(nets.number_of(pin), []).push(pin)
-    }
-  }
-
-  index
-}
-
-// Finds the labels that disagree with one that's taken as right.
-fn wrong_signals(
-  design: Design,
-  nets: Nets,
-  index: LabelIndex,
-  clashing: Set<Size>,
-  traced: Net,
-) -> List<Problem> {
-  proved require design.has_nets(nets), is_index_of(index, design.labels, nets)
-  proved require outputs.are_clashing(clashing, design, nets)
-  proved require net.is_traced(traced, design.wiring), design.starts_at_source(traced)
-  claim every problem in result { is_signal_fault(design, problem) }
-  claim every a: Pin {
-    every b: Pin {
-      not traced.has(a) or flags_disagreement(result, design, a, b)
-    }
-  }
-
-  proof rules.start_tells_what_is_carried(design, traced)
-  proof net.members_are_connected(design.wiring, traced)
-  role = design.labels.get(traced.start)?.role else return []
-
-  // In a net that has a supply, those are already flagged as power faults. One whose outputs clash
-  // waits until that's mended.
-  if role is :supply or clashing.has(nets.number_of(traced.start)) { return [] }
-
-  labeled_pins = traced.pins().filter(pin => design.labels.has(pin))
-  prove every a in labeled_pins {
-    every b in labeled_pins {
-      rules.disagree(design, a, b) == rules.are_at_odds(design.labels[a], design.labels[b])
-    }
-  } by {
-    prove not rules.carries(design, a, :supply) and not rules.carries_clash(design, traced.start)
-    net.connected_pins_are_alike(design.wiring, traced.start, a)
-  }
-
-  right = taken_as_right(design, labeled_pins)
-  var flags = List<Problem>(), crossings = Crossings(), leg: Net? = none
-  for at, to in labeled_pins {
-    invariant every flag in flags { is_signal_fault(design, flag) }
-    invariant every done in labeled_pins[..at] {
-      right.has(design.labels[done]) or any flag in flags { is_flag_for(design, right, flag, done) }
-    }
-
-    invariant are_crossings(crossings, design, traced, right) and is_leg(leg, design)
-
-    witness = first_to_disagree(right, design.labels[to]) else continue
-    crossed_with = crossing_at(design, nets, index, traced, right, edit crossings, to)
-    flags.push(signal_fault(design, traced, right, edit leg, crossed_with, witness, to))
-  }
-
-  prove every a: Pin {
-    every b: Pin { not traced.has(a) or flags_disagreement(flags, design, a, b) }
-  } by {
-    if traced.has(a) and rules.disagree(design, a, b) {
-      rules.crossing_is_mutual(design, a, b)
-      rules.crossing_is_mutual(design, b, a)
-      prove labeled_pins.has(a) and labeled_pins.has(b) and rules.disagree(design, b, a)
-      (first, second) = (design.labels[a], design.labels[b])
-      prove first != second and not (right.has(first) and right.has(second))
-      is_at_b = not right.has(second) and is_told_from(first, second, right)
-      prove is_at_b or (not right.has(first) and is_told_from(second, first, right))
-      prove any flag in flags {
-        is_flag_for(design, right, flag, if is_at_b { b } else { a })
-      }
-    }
-  }
-
-  flags
-}
-
-// Whether this flag ends at `to`, and is a crossed pair if one is to be reported there.
-spec fn is_flag_for(design: Design, right: RightLabels, flag: Problem, to: Pin) -> Bool {
-  ends_at(design, flag, to) and every from, sent in design.labels {
-    is_told = design.labels.get(to) is some(arrived) and is_told_from(sent, arrived, right)
-    if is_told and rules.disagree(design, from, to) and rules.is_crossed(design, from, to) {
-      flag.kind is :crossed_pair
-    }
-  }
-}
-
-// Some labels that agree with each other, each with the first pin that has it.
-type RightLabels = Map<Label, Pin>
-
-// Whether they're labels of these pins, and every other label of those disagrees with one of them.
-spec fn are_right_for(right: RightLabels, design: Design, pins: [Pin]) -> Bool {
-  (every label, pin in right { pins.has(pin) and design.labels.get(pin) == label })
-    and (every first, _ in right {
-      every second, _ in right { first == second or not rules.are_at_odds(first, second) }
-    })
-    and every pin in pins {
-      design.labels.get(pin) is some(label)
-        and (right.has(label) or any other, _ in right { rules.are_at_odds(other, label) })
-    }
-}
-
-// Takes each label in turn, unless it disagrees with an earlier one that was taken. The first alone
-// won't do, since two loads may both fit its range, and yet not each other.
-fn taken_as_right(design: Design, pins: [Pin]) -> RightLabels {
-  claim are_right_for(result, design, pins)
-
-  var right = RightLabels()
-  for at, pin in pins {
-    invariant are_right_for(right, design, pins[..at])
-
-    label = design.labels[pin]
-    if first_to_disagree(right, label) is none { _ = right.get_or_insert(label, pin) }
-  }
-
-  right
-}
-
-fn first_to_disagree(right: RightLabels, label: Label) -> Pin? {
-  claim match result {
-    some(witness) => any other, pin in right { pin == witness and rules.are_at_odds(other, label) }
-    none => right.has(label) or every other, _ in right { not rules.are_at_odds(other, label) }
-  }
-
-  if right.has(label) { return none }
-  for other, pin in right {
-    if matching.disagree(other, label) { return pin }
-  }
-
-  none
-}
-
-// Whether `from` is on this net, and a crossed pair is to be reported from there to `to`.
-spec fn is_crossing(design: Design, traced: Net, right: RightLabels, from: Pin, to: Pin) -> Bool {
-  traced.has(from)
-    and design.labels.get(from) is some(sent)
-    and design.labels.get(to) is some(arrived)
-    and is_told_from(sent, arrived, right)
-    and rules.are_at_odds(sent, arrived)
-    and rules.is_crossed(design, from, to)
-}
-
-// Whether `found` is such a pin, or there's none.
-spec fn is_crossing_at(
-  design: Design,
-  traced: Net,
-  right: RightLabels,
-  found: Pin?,
-  to: Pin,
-) -> Bool {
-  match found {
-    some(from) => is_crossing(design, traced, right, from, to)
-    none => every from: Pin { not is_crossing(design, traced, right, from, to) }
-  }
-}
-
-// What has been found so far on one net. Pins of one connector that have one label, as those of a
-// ground plane do, are crossed with the same pin.
-type Crossings = Map<(ConnectorId, Label), Pin?>
-
-spec fn are_crossings(
-  crossings: Crossings,
-  design: Design,
-  traced: Net,
-  right: RightLabels,
-) -> Bool {
-  every to, label in design.labels {
-    if crossings.has((to.connector, label)) {
-      is_crossing_at(design, traced, right, crossings[(to.connector, label)], to)
-    }
-  }
-}
-
-// The first pin of the net that `to` is crossed with.
-fn crossing_at(
-  design: Design,
-  nets: Nets,
-  index: LabelIndex,
-  traced: Net,
-  right: RightLabels,
-  edit crossings: Crossings,
-  to: Pin,
-) -> Pin? {
-  proved require design.has_nets(nets), is_index_of(index, design.labels, nets)
-  proved require are_crossings(crossings, design, traced, right), design.labels.has(to)
-  claim are_crossings(crossings, design, traced, right)
-  claim is_crossing_at(design, traced, right, result, to)
-
-  arrived = design.labels[to]
-  if crossings.get((to.connector, arrived)) is some(known) { return known }
-
-  found = traced.pins().first_where(from => {
-    design.labels.get(from) is some(sent)
-      and is_told_from(sent, arrived, right)
-      and have_changed_places(design, nets, index, from, to)
-      and matching.disagree(sent, arrived)
-  })
-
-  prove is_crossing_at(design, traced, right, found, to)
-  prove every twin, label in design.labels {
-    if twin.connector == to.connector and label == arrived {
-      is_crossing_at(design, traced, right, found, twin)
-    }
-  } by {
-    prove every from: Pin {
-      rules.is_crossed(design, from, twin) == rules.is_crossed(design, from, to)
-    }
-  }
-
-  crossings[(to.connector, arrived)] = found
-  found
-}
-
-// Flags `to`, whose label disagrees with the one at `witness`. If it's crossed with another pin,
-// the path comes from there, since the witness may be on a different branch.
-fn signal_fault(
-  design: Design,
-  traced: Net,
-  right: RightLabels,
-  edit leg: Net?,
-  crossed_with: Pin?,
-  witness: Pin,
-  to: Pin,
-) -> Problem {
-  proved require net.is_traced(traced, design.wiring), traced.has(witness), is_leg(leg, design)
-  proved require rules.disagree(design, witness, to), right.has(design.labels[witness])
-  proved require is_crossing_at(design, traced, right, crossed_with, to)
-  claim is_signal_fault(design, result) and is_flag_for(design, right, result, to)
-  claim is_leg(leg, design)
-
-  proof net.members_are_connected(design.wiring, traced)
-  if crossed_with is some(from) {
-    return Problem { kind: :crossed_pair, path: path_between(design, traced, edit leg, from, to) }
-  }
-
-  Problem { kind: :wrong_signal, path: path_between(design, traced, edit leg, witness, to) }
-}
-
-spec fn is_leg(leg: Net?, design: Design) -> Bool {
-  if leg is some(last) { net.is_traced(last, design.wiring) }
-}
-
-// `leg` keeps the last search that was made here, since many paths in a row start at one pin.
-fn path_between(design: Design, traced: Net, edit leg: Net?, from: Pin, to: Pin) -> List<Pin> {
-  proved require net.is_traced(traced, design.wiring), are_connected(design.wiring, from, to)
-  proved require is_leg(leg, design)
-  claim is_chain(design.wiring, result, from, to) and is_leg(leg, design)
-
-  if from == traced.start { return traced.path_to(to) }
-
-  if leg?.start != from { leg = Net.of(design.wiring, from) }
-  some(last) = leg else panic("it was just traced")
-  proof net.path_is_a_chain(design.wiring, last, to)
-  last.path_to(to)
-}
-
-// Whether a crossing of these labels is reported from `sent`, so that it isn't listed both ways.
-fn is_told_from(sent: Label, arrived: Label, right: RightLabels) -> Bool {
-  (Int(sent.role), sent.name[..]) < (Int(arrived.role), arrived.name[..]) or right.has(sent)
-}
-
-// Whether another net joins the same two connectors, and exchanging ends would make both match.
-fn have_changed_places(design: Design, nets: Nets, index: LabelIndex, from: Pin, to: Pin) -> Bool {
-  proved require design.has_nets(nets), is_index_of(index, design.labels, nets)
-  claim result == rules.is_crossed(design, from, to)
-
-  (sent, arrived) = (design.labels[from], design.labels[to])
-  if not sent.role.is_signal or from.connector == to.connector { return false }
-
-  prove every a, _ in design.labels {
-    every b, _ in design.labels {
-      (nets.number_of(a) == nets.number_of(b)) == are_connected(design.wiring, a, b)
-    }
-  } by {
-    net.same_number_means_connected(design.wiring, nets, a, b)
-  }
-
-  names = matching.line_names(arrived)
-  proof matches_are_filed(index, design.labels, nets, arrived, names)
-  for at, name in names {
-    invariant every done in names[..at] {
-      every near: Pin {
-        if near.connector == from.connector and is_under(index, nets, near, done) {
-          not is_other_leg(design, nets, nets.number_of(near), from, to)
-        }
-      }
-    }
-
-    candidates = index.get((from.connector, name)) else continue
-    is_found = candidates.any((number, _) => {
-      number != nets.number_of(from)
-        and has_match_at(design, nets, index, number, from.connector, arrived)
-        and has_match_at(design, nets, index, number, to.connector, sent)
-    })
-
-    if is_found { return true }
-  }
-
-  false
-}
-
-// Whether the net with this number could exchange ends with that of `from` and `to`.
-spec fn is_other_leg(design: Design, nets: Nets, number: Size, from: Pin, to: Pin) -> Bool {
-  number != nets.number_of(from)
-    and reaches_match(design, nets, number, from.connector, design.labels[to])
-    and reaches_match(design, nets, number, to.connector, design.labels[from])
-}
-
-spec fn reaches_match(
-  design: Design,
-  nets: Nets,
-  number: Size,
-  connector: ConnectorId,
-  wanted: Label,
-) -> Bool {
-  any pin, label in design.labels {
-    pin.connector == connector
-      and rules.are_matched(label, wanted)
-      and nets.number_of(pin) == number
-  }
-}
-
-// A label that matches the wanted one is under one of the names that its line may have.
-proof fn matches_are_filed(
-  index: LabelIndex,
-  labels: Map<Pin, Label>,
-  nets: Nets,
-  wanted: Label,
-  names: [Text],
-) {
-  require is_index_of(index, labels, nets)
-  require every name: Text { names.has(name) == rules.suits_line(wanted, name) }
-  claim every pin, label in labels {
-    if rules.are_matched(label, wanted) {
-      any name in names { is_under(index, nets, pin, name) }
-    }
-  } by {
-    spec shared_name = if rules.listens_to(label, wanted) { wanted.name } else { label.name }
-    prove names.has(shared_name) and is_under(index, nets, pin, shared_name)
-  }
-}
-
-// Whether the net with this number has a label at this connector that matches the wanted one.
-fn has_match_at(
-  design: Design,
-  nets: Nets,
-  index: LabelIndex,
-  number: Size,
-  connector: ConnectorId,
-  wanted: Label,
-) -> Bool {
-  proved require is_index_of(index, design.labels, nets)
-  claim result == reaches_match(design, nets, number, connector, wanted)
-
-  names = matching.line_names(wanted)
-  proof matches_are_filed(index, design.labels, nets, wanted, names)
-  names.any(name => {
-    index.get((connector, name)) is some(by_net)
-      and by_net.get(number) is some(pins)
-      and pins.any(far => matching.matches(design.labels[far], wanted))
   })
 }
 
