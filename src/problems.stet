@@ -1,14 +1,15 @@
 // Works out everything that's wrong with a design.
 part soundness
 
+import ./dead_ends
 import ./design { Design }
-import ./missing_wires
-import ./net { Net, Nets, are_connected, is_chain }
+import ./net { Nets, are_connected, is_chain }
 import ./outputs
 import ./pairs
 import ./power
 import ./rules
 import ./signals
+import ./sources
 import ./volts
 import ./wiring { Pin }
 
@@ -28,6 +29,9 @@ pub table Kind  | title: Str      | is_fault: Bool {
 
 // `path` leads from where the trouble starts to where it shows.
 pub data Problem { kind: Kind, path: List<Pin> }
+
+pub fn Problem.start(self) -> Pin { @path[0] }
+pub fn Problem.end(self) -> Pin { @path[@path.size - 1] }
 
 // Whether an unbroken path leads between these pins, or between supply pins that stand for them.
 spec fn is_flagged(problems: [Problem], design: Design, kind: Kind, from: Pin, to: Pin) -> Bool {
@@ -251,7 +255,7 @@ fn other_problems(design: Design, nets: Nets) -> List<Problem> {
   problems.append(clashes.map(path => Problem { kind: :outputs_clash, path }))
   problems.append(unequal_plugs(design))
   problems.append(pairs.separations(design, nets).map(path => Problem { kind: :split_pair, path }))
-  problems.append(all_loose_ends(design, nets))
+  problems.append(loose_ends(design, nets))
   problems
 }
 
@@ -267,162 +271,16 @@ fn unequal_plugs(design: Design) -> List<Problem> {
   })
 }
 
-fn all_loose_ends(design: Design, nets: Nets) -> List<Problem> {
+fn loose_ends(design: Design, nets: Nets) -> List<Problem> {
   proved require design.has_nets(nets)
   claim every pin: Pin { flags_dead_end(result, design, pin) }
-
   claim every pin, _ in design.labels { flags_unfed_load(result, design, pin) }
   claim every pin, _ in design.labels { flags_undriven_input(result, design, pin) }
   claim every problem in result { is_real(design, problem) }
 
-  proof net.every_pin_is_in_a_net(design.wiring, nets)
-  prove every pin: Pin {
-    if rules.stops_short(design, pin) or design.labels.has(pin) { design.wiring.has_pin(pin) }
-  }
-
-  unwired = missing_wires.unwired_pins(design)
-  var found = List<Problem>()
-  for at, traced in nets.all {
-    invariant every done in nets.all[..at] {
-      every pin: Pin { not done.has(pin) or flags_dead_end(found, design, pin) }
-    }
-
-    invariant every done in nets.all[..at] {
-      every pin: Pin { not done.has(pin) or flags_unfed_load(found, design, pin) }
-    }
-
-    invariant every done in nets.all[..at] {
-      every pin: Pin {
-        not done.has(pin) or flags_undriven_input(found, design, pin)
-      }
-    }
-
-    invariant every problem in found { is_real(design, problem) }
-
-    found.append(loose_ends(design, unwired, traced))
-  }
-
-  // A net needn't start at the input that's named for it, so those flags aren't yet in order.
-  found.sort_by(problem => if problem.kind is :no_output {
-    design.place_of_pin(problem.start())
-  } else {
-    ((0, 0), 0)
-  })
-
-  found
+  stops = dead_ends.paths(design, nets).map(path => Problem { kind: :dead_end, path })
+  missing = sources.missing(design, nets, stops.map(stop => stop.end()))
+  unfed = missing.unfed_loads.map(load => Problem { kind: :no_supply, path: [load] })
+  undriven = missing.undriven_inputs.map(input => Problem { kind: :no_output, path: [input] })
+  unfed + undriven + stops
 }
-
-// Finds where a net stops short or lacks a wire, or else whether it lacks a second end, a supply or
-// an output.
-fn loose_ends(design: Design, unwired: Set<Pin>, traced: Net) -> List<Problem> {
-  proved require net.is_traced(traced, design.wiring), design.starts_at_source(traced)
-  proved require every pin: Pin { unwired.has(pin) == rules.lacks_its_wire(design, pin) }
-  claim every pin: Pin { not traced.has(pin) or flags_dead_end(result, design, pin) }
-  claim every pin: Pin { not traced.has(pin) or flags_unfed_load(result, design, pin) }
-  claim every pin: Pin {
-    not traced.has(pin) or flags_undriven_input(result, design, pin)
-  }
-
-  claim every problem in result { is_real(design, problem) }
-
-  proof rules.start_tells_what_is_carried(design, traced)
-  proof net.members_are_connected(design.wiring, traced)
-  role = design.labels.get(traced.start)?.role
-  is_live = role is not none and role is not some(:spare)
-  pins = traced.pins()
-  ends = pins.filter(pin => unwired.has(pin) or is_dead_end(design, pin, is_live))
-  if not ends.is_empty() {
-    flags = ends.map(end => Problem {
-      kind: :dead_end,
-      path: if unwired.has(end) { [end] } else { path_ending_at(design, traced, end) },
-    })
-
-    prove flags[0].kind is :dead_end and traced.has(flags[0].path[flags[0].path.size - 1])
-    prove every at, flag in flags {
-      ends_at(design, flag, ends[at])
-        and (rules.stops_short(design, ends[at]) or rules.lacks_its_wire(design, ends[at]))
-        and flag.kind is :dead_end
-    }
-
-    prove every flag in flags { is_real(design, flag) }
-    return flags
-  }
-
-  prove traced.has(traced.start)
-  prove is_chain(design.wiring, [traced.start], traced.start, traced.start)
-
-  if is_live and pins.all(pin => pin == traced.start or not design.labels.has(pin)) {
-    prove rules.goes_nowhere(design, traced.start)
-    return [Problem { kind: :dead_end, path: [traced.start] }]
-  }
-
-  missing_sources(design, traced)
-}
-
-fn missing_sources(design: Design, traced: Net) -> List<Problem> {
-  proved require net.is_traced(traced, design.wiring), design.starts_at_source(traced)
-  claim every pin: Pin { not traced.has(pin) or flags_unfed_load(result, design, pin) }
-  claim every pin: Pin {
-    not traced.has(pin) or flags_undriven_input(result, design, pin)
-  }
-
-  claim every problem in result { is_real(design, problem) }
-
-  proof net.members_are_connected(design.wiring, traced)
-  prove traced.has(traced.start)
-  var found = List<Problem>()
-  if design.labels.get(traced.start)?.role is some(:load) {
-    found.push(Problem { kind: :no_supply, path: [traced.start] })
-  }
-
-  if undriven_input(design, traced) is some(input) {
-    found.push(Problem { kind: :no_output, path: [input] })
-  }
-
-  found
-}
-
-// The net's first input in the tables, if it has no output, signal or supply.
-fn undriven_input(design: Design, traced: Net) -> Pin? {
-  proved require net.is_traced(traced, design.wiring)
-  claim every pin: Pin {
-    if traced.has(pin) { (result is not none) == rules.lacks_an_output(design, pin) }
-  }
-
-  claim if result is some(input) {
-    traced.has(input) and design.labels.get(input)?.role is some(:input)
-  }
-
-  proof net.members_are_connected(design.wiring, traced)
-  pins = traced.pins()
-  if pins.any(pin => design.labels.get(pin)?.role is some(:output | :signal | :supply)) {
-    return none
-  }
-
-  inputs = pins.filter(pin => design.labels.get(pin)?.role is some(:input))
-  inputs.min_by(pin => design.place_of_pin(pin))
-}
-
-// A chain may stop at a labeled pin. One that carries nothing may also stop at an open plug, as
-// every wire of a loose cable does, but not run into a mated contact with nothing behind it.
-fn is_dead_end(design: Design, pin: Pin, is_live: Bool) -> Bool {
-  claim if is_live == rules.is_live(design, pin) { result == rules.stops_short(design, pin) }
-
-  if design.labels.has(pin) { return false }
-  is_wired = not design.wiring.wired_to(pin).is_empty()
-  opposite = design.wiring.contact(pin) else return is_wired and is_live
-  not is_wired and (is_live or not design.wiring.wired_to(opposite).is_empty())
-}
-
-// A net may start at its dead end, and then the path comes from its far end.
-fn path_ending_at(design: Design, traced: Net, end: Pin) -> List<Pin> {
-  proved require net.follows(traced.visits, design.wiring), traced.has(end)
-  claim result.size > 0 and is_chain(design.wiring, result, result[0], end)
-
-  proof net.paths_are_chains(design.wiring, traced)
-  if end != traced.start { return traced.path_to(end) }
-  traced.path_to(traced.visits[traced.visits.size - 1].pin).reversed()
-}
-
-pub fn Problem.start(self) -> Pin { @path[0] }
-pub fn Problem.end(self) -> Pin { @path[@path.size - 1] }
