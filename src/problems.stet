@@ -209,54 +209,64 @@ pub fn find(design: Design) -> List<Problem> {
   }
 
   nets = design.nets()
-  faults = power.faults(design, nets).sorted_by(fault => design.place_of_pin(fault.supply))
-  var problems = faults.map(fault => Problem {
-    kind: if design.labels[fault.reached].role is :supply { :short } else { :wrong_power },
-    path: fault.path,
-  })
-
-  prove every a: Pin {
-    every b, label in design.labels {
-      kind: Kind = if label.role is :supply { :short } else { :wrong_power }
-      if power.is_fault(design, a, b) { is_flagged(problems, design, kind, a, b) }
-    }
-  } by {
-    prove power.is_listed(faults, design, a, b)
-  }
-
-  problems.append(other_problems(design, nets))
+  clashes = outputs.clashes(design, nets)
+  var problems = power_faults(design, nets)
+  problems.append(signal_faults(design, nets, outputs.clashing_nets(design, nets, clashes)))
+  problems.append(output_clashes(design, clashes))
+  problems.append(unequal_plugs(design))
+  problems.append(split_pairs(design, nets))
+  problems.append(loose_ends(design, nets))
   problems.sort_by(problem => Int(problem.kind))
   problems
 }
 
-fn other_problems(design: Design, nets: Nets) -> List<Problem> {
+// Each of the functions below claims its own share of what `find` does, since the prover can't take
+// all the kinds in one step.
+
+fn power_faults(design: Design, nets: Nets) -> List<Problem> {
   proved require design.has_nets(nets)
-  claim every pin: Pin { flags_dead_end(result, design, pin) }
+  claim every problem in result { is_real(design, problem) }
+  claim every a: Pin {
+    every b, label in design.labels {
+      kind: Kind = if label.role is :supply { :short } else { :wrong_power }
+      if power.is_fault(design, a, b) { is_flagged(result, design, kind, a, b) }
+    }
+  }
+
+  faults = power.faults(design, nets).sorted_by(fault => design.place_of_pin(fault.supply))
+  prove every a: Pin {
+    every b: Pin {
+      if power.is_fault(design, a, b) { power.is_listed(faults, design, a, b) }
+    }
+  }
+
+  faults.map(fault => Problem {
+    kind: if design.labels[fault.reached].role is :supply { :short } else { :wrong_power },
+    path: fault.path,
+  })
+}
+
+fn signal_faults(design: Design, nets: Nets, clashing: Set<Size>) -> List<Problem> {
+  proved require design.has_nets(nets), outputs.are_clashing(clashing, design, nets)
+  claim every problem in result { is_signal_fault(design, problem) }
   claim every a: Pin {
     every b: Pin { flags_disagreement(result, design, a, b) }
   }
 
+  signals.faults(design, nets, clashing).map(fault => Problem {
+    kind: if fault.is_crossed { :crossed_pair } else { :wrong_signal },
+    path: fault.path,
+  })
+}
+
+fn output_clashes(design: Design, clashes: [List<Pin>]) -> List<Problem> {
+  proved require outputs.are_all_clashes(clashes, design)
+  claim every problem in result { is_real(design, problem) }
   claim every a: Pin {
     every b: Pin { flags_clash(result, design, a, b) }
   }
 
-  claim every pin, partner in design.partners { flags_split(result, design, pin, partner) }
-  claim every pin, _ in design.labels { flags_unfed_load(result, design, pin) }
-  claim every pin, _ in design.labels { flags_undriven_input(result, design, pin) }
-  claim every problem in result { is_real(design, problem) }
-
-  clashes = outputs.clashes(design, nets)
-  clashing = outputs.clashing_nets(design, nets, clashes)
-  var problems = signals.faults(design, nets, clashing).map(fault => Problem {
-    kind: if fault.is_crossed { :crossed_pair } else { :wrong_signal },
-    path: fault.path,
-  })
-
-  problems.append(clashes.map(path => Problem { kind: :outputs_clash, path }))
-  problems.append(unequal_plugs(design))
-  problems.append(pairs.separations(design, nets).map(path => Problem { kind: :split_pair, path }))
-  problems.append(loose_ends(design, nets))
-  problems
+  clashes.map(path => Problem { kind: :outputs_clash, path })
 }
 
 fn unequal_plugs(design: Design) -> List<Problem> {
@@ -271,12 +281,20 @@ fn unequal_plugs(design: Design) -> List<Problem> {
   })
 }
 
+fn split_pairs(design: Design, nets: Nets) -> List<Problem> {
+  proved require design.has_nets(nets)
+  claim every problem in result { is_real(design, problem) }
+  claim every pin, partner in design.partners { flags_split(result, design, pin, partner) }
+
+  pairs.separations(design, nets).map(path => Problem { kind: :split_pair, path })
+}
+
 fn loose_ends(design: Design, nets: Nets) -> List<Problem> {
   proved require design.has_nets(nets)
+  claim every problem in result { is_real(design, problem) }
   claim every pin: Pin { flags_dead_end(result, design, pin) }
   claim every pin, _ in design.labels { flags_unfed_load(result, design, pin) }
   claim every pin, _ in design.labels { flags_undriven_input(result, design, pin) }
-  claim every problem in result { is_real(design, problem) }
 
   stops = dead_ends.paths(design, nets).map(path => Problem { kind: :dead_end, path })
   missing = sources.missing(design, nets, stops.map(stop => stop.end()))
