@@ -117,12 +117,12 @@ fn stops_short(design: Design, pin: Pin, is_live: Bool) -> Bool {
 
 // A net may start at its dead end, and then the path comes from its far end.
 fn path_ending_at(design: Design, traced: Net, end: Pin) -> List<Pin> {
-  proved require net.follows(traced.visits, design.wiring), traced.has(end)
+  proved require net.is_traced(traced, design.wiring), traced.has(end)
   claim result.size > 0 and is_chain(design.wiring, result, result[0], end)
 
-  proof net.paths_are_chains(design.wiring, traced)
-  if end != traced.start { return traced.path_to(end) }
-  traced.path_to(traced.visits[traced.visits.size - 1].pin).reversed()
+  far = if end == traced.start { traced.visits[traced.visits.size - 1].pin } else { end }
+  proof net.path_is_a_chain(design.wiring, traced, [traced.start], far)
+  if end == traced.start { traced.path_to(far).reversed() } else { traced.path_to(far) }
 }
 
 // The pins of a cable, an adapter or a splice that have no wire, though their label is also on

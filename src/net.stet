@@ -32,14 +32,8 @@ pub type Net {
   claim every pin, at in @positions { at < @visits.size and @visits[at].pin == pin }
   claim every visit in @visits { @positions.has(visit.pin) }
 
-// Whether each pin is joined to the one that led to it.
-pub spec fn follows(visits: [Visit], wiring: Wiring) -> Bool {
-  every i in 1..visits.size {
-    visits[i].parent < i and wiring.joins(visits[visits[i].parent].pin, visits[i].pin)
-  }
-}
-
-// The same, for a search that began at all of these pins.
+// Whether the search began at just these pins, and each later pin is joined to the one that led to
+// it. `path_is_a_chain` turns that into a fact about a path.
 pub spec fn spreads_from(visits: [Visit], wiring: Wiring, starts: [Pin]) -> Bool {
   starts.size <= visits.size
     and (every i in 0..starts.size { visits[i].pin == starts[i] and visits[i].parent == i })
@@ -50,7 +44,7 @@ pub spec fn spreads_from(visits: [Visit], wiring: Wiring, starts: [Pin]) -> Bool
 
 pub fn Net.of(wiring: Wiring, start: Pin) -> Net {
   claim every pin: Pin { result.has(pin) == are_connected(wiring, start, pin) }
-  claim result.start == start and follows(result.visits, wiring)
+  claim result.start == start and spreads_from(result.visits, wiring, [start])
 
   Net.from_nearest(wiring, [start])
 }
@@ -170,13 +164,13 @@ pub fn PathFinder.between(edit self, from: Pin, to: Pin) -> List<Pin> {
   claim is_chain(@wiring, result, from, to) and identical(@wiring, old @wiring)
 
   if from == @net.start {
-    proof path_is_a_chain(@wiring, @net, to)
+    proof path_is_a_chain(@wiring, @net, [from], to)
     return @net.path_to(to)
   }
 
   if @last_search?.start != from { @last_search = Net.of(@wiring, from) }
   some(last) = @last_search else panic("it was just traced")
-  proof path_is_a_chain(@wiring, last, to)
+  proof path_is_a_chain(@wiring, last, [from], to)
   last.path_to(to)
 }
 
@@ -202,7 +196,7 @@ pub spec fn is_net_of(net: Net, wiring: Wiring, pin: Pin) -> Bool {
 
 // Whether this is what a search from its start finds.
 pub spec fn is_traced(net: Net, wiring: Wiring) -> Bool {
-  follows(net.visits, wiring) and is_net_of(net, wiring, net.start)
+  spreads_from(net.visits, wiring, [net.start]) and is_net_of(net, wiring, net.start)
 }
 
 // Whether the net starts at whichever of its pins comes first in `pins`.
@@ -275,30 +269,29 @@ spec fn route(visits: [Visit], at: Int) -> [Pin] {
   if visit.parent < at { route(visits, visit.parent) + [visit.pin] } else { [visit.pin] }
 }
 
-proof fn route_is_chain(wiring: Wiring, visits: [Visit], at: Int) {
-  require 0 <= at < visits.size, follows(visits, wiring)
-  claim is_chain(wiring, route(visits, at), visits[0].pin, visits[at].pin)
-  decreases at
-
-  if at > 0 { route_is_chain(wiring, visits, visits[at].parent) }
-}
-
-proof fn route_leads_from_a_start(wiring: Wiring, visits: [Visit], starts: [Pin], at: Int) {
+proof fn route_is_chain(wiring: Wiring, visits: [Visit], starts: [Pin], at: Int) {
   require 0 <= at < visits.size, spreads_from(visits, wiring, starts)
   claim route(visits, at).size > 0 and starts.has(route(visits, at)[0])
   claim is_chain(wiring, route(visits, at), route(visits, at)[0], visits[at].pin)
   decreases at
 
-  if at >= starts.size {
-    route_leads_from_a_start(wiring, visits, starts, visits[at].parent)
-  }
+  if at >= starts.size { route_is_chain(wiring, visits, starts, visits[at].parent) }
+}
+
+// The path that's shown for a connected pin really leads there from a start, with no step left out.
+pub proof fn path_is_a_chain(wiring: Wiring, net: Net, starts: [Pin], pin: Pin) {
+  require spreads_from(net.visits, wiring, starts), net.has(pin)
+  claim net.path_to(pin).size > 0 and starts.has(net.path_to(pin)[0])
+  claim is_chain(wiring, net.path_to(pin), net.path_to(pin)[0], pin)
+
+  route_is_chain(wiring, net.visits, starts, net.positions[pin])
 }
 
 proof fn visit_is_connected(wiring: Wiring, visits: [Visit], starts: [Pin], at: Int) {
   require 0 <= at < visits.size, spreads_from(visits, wiring, starts)
   claim any start in starts { are_connected(wiring, start, visits[at].pin) }
 
-  route_leads_from_a_start(wiring, visits, starts, at)
+  route_is_chain(wiring, visits, starts, at)
 }
 
 proof fn chain_connects(wiring: Wiring, chain: Chain, from: Pin, to: Pin) {
@@ -320,22 +313,6 @@ proof fn chain_stays_inside(wiring: Wiring, found: Map<Pin, Size>, path: [Pin], 
   decreases at
 
   if at > 0 { chain_stays_inside(wiring, found, path, at - 1) }
-}
-
-// The path that's shown for a connected pin really leads there, with no step left out.
-pub proof fn path_is_a_chain(wiring: Wiring, net: Net, pin: Pin) {
-  require follows(net.visits, wiring), net.has(pin)
-  claim is_chain(wiring, net.path_to(pin), net.start, pin)
-
-  route_is_chain(wiring, net.visits, net.positions[pin])
-}
-
-pub proof fn path_leads_from_a_start(wiring: Wiring, net: Net, starts: [Pin], pin: Pin) {
-  require spreads_from(net.visits, wiring, starts), net.has(pin)
-  claim net.path_to(pin).size > 0 and starts.has(net.path_to(pin)[0])
-  claim is_chain(wiring, net.path_to(pin), net.path_to(pin)[0], pin)
-
-  route_leads_from_a_start(wiring, net.visits, starts, net.positions[pin])
 }
 
 pub proof fn connection_is_reflexive(wiring: Wiring, pin: Pin) {
@@ -396,18 +373,6 @@ pub proof fn members_are_connected(wiring: Wiring, net: Net) {
     }
   } by {
     connected_pins_reach_the_same(wiring, net.start, a, b)
-  }
-}
-
-// Every path that the search gives is unbroken.
-pub proof fn paths_are_chains(wiring: Wiring, net: Net) {
-  require follows(net.visits, wiring)
-  claim every pin: Pin {
-    if net.has(pin) {
-      is_chain(wiring, route(net.visits, net.positions[pin]), net.start, pin)
-    }
-  } by {
-    route_is_chain(wiring, net.visits, net.positions[pin])
   }
 }
 

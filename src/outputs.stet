@@ -141,7 +141,7 @@ fn nearest_clash(design: Design, unplugged: Wiring, first: Pin) -> List<Pin>? {
   }
 
   nearest = try rivals.min_by(visit => (visit.steps, design.place_of_pin(visit.pin)))
-  proof net.path_is_a_chain(design.wiring, driven, nearest.pin)
+  proof net.path_is_a_chain(design.wiring, driven, [first], nearest.pin)
   driven.path_to(nearest.pin)
 }
 

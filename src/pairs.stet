@@ -139,7 +139,7 @@ fn departure(design: Design, nets: Nets, twisted_parts: Set<PartId>, start: Pin)
       == rules.is_apart(design, pin, design.partners[start])
 
     if is_alone or has_other_partner or is_untwisted {
-      proof net.path_is_a_chain(design.wiring, leg, pin)
+      proof net.path_is_a_chain(design.wiring, leg, [start], pin)
       return leg.path_to(pin)
     }
   }
@@ -181,7 +181,7 @@ fn twisted_away(design: Design, nets: Nets, start: Pin) -> List<Pin>? {
 
   leg = Net.of(design.wiring, start)
   end = try leg.pins().first_where(pin => twisted.has(pin.connector))
-  proof net.path_is_a_chain(design.wiring, leg, end)
+  proof net.path_is_a_chain(design.wiring, leg, [start], end)
   leg.path_to(end)
 }
 

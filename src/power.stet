@@ -202,7 +202,7 @@ fn fault_at(design: Design, powered: Net, rail: [Pin], reached: Pin) -> Fault {
   claim is_chain(design.wiring, result.path, result.supply, reached)
   claim are_connected(design.wiring, result.supply, reached)
 
-  proof net.path_leads_from_a_start(design.wiring, powered, rail, reached)
+  proof net.path_is_a_chain(design.wiring, powered, rail, reached)
   path = powered.path_to(reached)
   Fault { supply: path[0], reached, path }
 }
