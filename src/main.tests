@@ -641,5 +641,3 @@ test "the terminal is put back after q or SIGTERM"
 
   expect Terminal.mode is :normal
 }
-
-expect stem_of(each("rigs/lander.json", "lander.json", "lander")) == "lander"

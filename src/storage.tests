@@ -25,7 +25,7 @@ type Event = save(Version) | failing_save(Version, Calls) | pull(Version) | read
 // Returns whether it worked.
 fn DesignFile.try_save(edit self, version: Version, fails_after: Calls?) -> Bool {
   Fs.failing_calls = if fails_after is some(calls) { [calls] } else { [] }
-  @save("rig.json", version.design()) catch _ { return false }
+  @save(version.design()) catch _ { return false }
   true
 }
 
@@ -34,13 +34,13 @@ fn play(events: [Event]) {
   Fs.write_file("rig.json", Version.first.bytes())
 
   // `own` is what the program last read or wrote.
-  var file = open("rig.json").0, own = Version.first.bytes()
+  var file = open("rig.json", "rig.json").0, own = Version.first.bytes()
   for event in events {
     before = copy Fs.files["rig.json"]
     match event {
       :pull(version) => Fs.write_file("rig.json", version.bytes())
       :read_again => {
-        found = file.open_if_changed("rig.json")
+        found = file.open_if_changed()
         expect (found is none) == (before == own)
         if found is some((fresh, _)) { (file, own) = (copy fresh, before) }
       }
@@ -77,7 +77,7 @@ test "a save may fail after it has reached the file, and makes fewer calls than 
   var endings = List<(Bool, Bool)>()
   for calls in 0..60 {
     Fs.write_file("rig.json", Version.first.bytes())
-    var file = open("rig.json").0
+    var file = open("rig.json", "rig.json").0
     is_saved = file.try_save(:second, calls)
     endings.push((is_saved, Fs.files["rig.json"] == Version.second.bytes()))
     if calls == 59 { expect not Fs.failing_calls.is_empty() }
@@ -86,3 +86,5 @@ test "a save may fail after it has reached the file, and makes fewer calls than 
 
   expect endings.has((false, false)) and endings.has((false, true))
 }
+
+expect stem_of(each("rigs/lander.json", "lander.json", "lander")) == "lander"
