@@ -69,10 +69,10 @@ pub fn setups(design: Design) -> List<Setup> {
   var loose = copy design.wiring, plugged = copy design.wiring
   for plug, _ in design.wiring.mates {
     loose.unmate(plug)
-    if is_equipment(design, design.part_of(plug)) { plugged.unmate(plug) }
+    if design.is_equipment(design.part_of(plug)) { plugged.unmate(plug) }
   }
 
-  parts = design.parts.keys().filter(part => not is_equipment(design, part))
+  parts = design.parts.keys().filter(part => not design.is_equipment(part))
   var all = parts.map(part => setup(design, loose, [part])), placed = Set<PartId>()
   for first in parts {
     if placed.has(first) { continue }
@@ -84,8 +84,6 @@ pub fn setups(design: Design) -> List<Setup> {
 
   all
 }
-
-fn is_equipment(design: Design, part: PartId) -> Bool { design.parts[part].kind is :equipment }
 
 fn mated_parts(design: Design, wiring: Wiring, part: PartId) -> List<PartId> {
   design.connectors_of(part)

@@ -46,8 +46,7 @@ fn readings(design: Design, nets: Nets, setup: Setup) -> Text {
   group_pins = setup.groups.map(group => group.pin)
   for index, group in setup.groups {
     from = name(design, setup, group.pin)
-    label = design.labels.get(nets.net_of(group.pin).start)
-    note = if label is some(known) and known.role is not :spare { "  ({known.name})" } else { "" }
+    note = design.carried_by(nets.net_of(group.pin)).map(carried => "  ({carried})") else ""
     for pin in group.joined {
       connected.add("   [ ] {from} to {name(design, setup, pin)}{note}\n")
     }

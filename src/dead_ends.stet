@@ -133,7 +133,7 @@ fn unwired_pins(design: Design) -> Set<Pin> {
   bare = design.labels.keys().filter(pin => {
     design.labels[pin].role is not :spare
       and design.wiring.wired_to(pin).is_empty()
-      and design.parts[design.part_of(pin.connector)].kind is not :equipment
+      and not design.is_equipment(design.part_of(pin.connector))
   })
 
   if bare.is_empty() { return Set() }

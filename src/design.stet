@@ -35,6 +35,14 @@ pub fn Label.describe(self) -> Text {
   if @role is :spare { "spare" } else { "{@role.name} {@name}" }
 }
 
+// Keys that sort connectors and pins as the tables show them. Ids of connectors alone are in the
+// order that they were added, which a file doesn't keep.
+pub data PlugPlace { part: PartId, connector: ConnectorId }
+pub data PinPlace { plug: PlugPlace, number: PinNumber }
+
+pub PlugPlace is Ordered
+pub PinPlace is Ordered
+
 // Why an edit wasn't made, in words for the engineer.
 pub data Refusal { reason: Text }
 
@@ -187,6 +195,9 @@ pub fn Design.rename_part(edit self, part: PartId, typed: Str) {
   @parts[part].name = @free_part_name(typed, part)
 }
 
+// Any other part is a cable, an adapter or a splice, which has only wires in it.
+pub fn Design.is_equipment(self, part: PartId) -> Bool { @parts[part].kind is :equipment }
+
 pub fn Design.set_kind(edit self, part: PartId, kind: Kind) { @parts[part].kind = kind }
 
 pub fn Design.remove_part(edit self, part: PartId) {
@@ -221,15 +232,12 @@ pub fn Design.connectors_of(self, part: PartId) -> List<ConnectorId> {
   @connectors.filter_map((id, connector) => if connector.part == part { id } else { none })
 }
 
-// A key that sorts connectors as the tables show them. Their ids alone are in the order that they
-// were added, which a file doesn't keep.
-pub fn Design.place_of(self, connector: ConnectorId) -> (Int, Int) {
-  (Int(@part_of(connector)), Int(connector))
+pub fn Design.place_of(self, connector: ConnectorId) -> PlugPlace {
+  PlugPlace { part: @part_of(connector), connector }
 }
 
-// The same for pins.
-pub fn Design.place_of_pin(self, pin: Pin) -> ((Int, Int), Int) {
-  (@place_of(pin.connector), pin.number)
+pub fn Design.place_of_pin(self, pin: Pin) -> PinPlace {
+  PinPlace { plug: @place_of(pin.connector), number: pin.number }
 }
 
 // Every connector, part by part.
@@ -569,6 +577,14 @@ pub fn Design.nets(self) -> net.Nets {
 
 fn Design.rank(self, pin: Pin) -> Int {
   if @labels.get(pin) is some(label) { Int(label.role) } else { Role.all.size }
+}
+
+// The name of what one of those nets carries, which is its start's. Spares carry nothing.
+pub fn Design.carried_by(self, traced: net.Net) -> Str? {
+  from self
+
+  label = try @labels.get(traced.start)
+  if label.role is :spare { none } else { label.name }
 }
 
 pub spec fn Design.has_nets(self, nets: net.Nets) -> Bool {

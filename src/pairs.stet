@@ -211,7 +211,7 @@ fn unpaired_in(design: Design, nets: Nets, own: Pin, other: Pin) -> Set<Connecto
     }
 
     part = design.part_of(id)
-    is_unpaired = design.parts[part].kind is not :equipment and not pairing.has(part)
+    is_unpaired = not design.is_equipment(part) and not pairing.has(part)
     prove is_unpaired == rules.is_unpaired_in(design, id, own, other)
     if is_unpaired { found.add(id) }
   }

@@ -123,9 +123,8 @@ fn cells_of(sheet: Sheet, pin: Pin) -> Cells {
   design = sheet.design
   label = if design.labels.get(pin) is some(own) {
     Run { text: own.describe() }
-  } else if design.labels.get(sheet.net_of(pin).start) is some(carried)
-      and carried.role is not :spare {
-    Run { text: "({carried.name})", style: muted }
+  } else if design.carried_by(sheet.net_of(pin)) is some(carried) {
+    Run { text: "({carried})", style: muted }
   } else {
     Run { text: "" }
   }

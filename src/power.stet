@@ -1,6 +1,6 @@
 // Finds each place that a supply reaches and mustn't. A rail is all the supply pins that have one
 // name on one chain, and it's flagged as a whole, from whichever of them is nearest.
-import ./design { Design, Label }
+import ./design { Design, Label, PinPlace }
 import ./net { Net, Nets, Visit, are_connected, is_chain }
 import ./rules
 import ./volts
@@ -231,6 +231,6 @@ fn nearest_supplies(design: Design, visits: [Visit]) -> Map<Text, Visit> {
   nearest
 }
 
-fn rank(design: Design, visit: Visit) -> (Int, Int, ((Int, Int), Int)) {
+fn rank(design: Design, visit: Visit) -> (Int, Int, PinPlace) {
   (visit.steps, visit.origin, design.place_of_pin(visit.pin))
 }
