@@ -150,9 +150,12 @@ fn write_checklist(edit screen: Screen, file: DesignFile) {
 fn run_on_screen(edit state: State) -> ui.Ending {
   (ending, received) = terminal.full_screen(time_to_stop, screen => with ScreenIo = screen.io() {
     ui.run(edit state, (edit draft, edit provider) => with ui.View = edit provider {
-      view.show(edit draft.screen)
-      if ui.is_pressed(:char('b')) { write_checklist(edit draft.screen, draft.file) }
-      if ui.is_pressed(:char('f')) { read_on_request(edit draft) }
+      match view.show(edit draft.screen) {
+        some(:write_checklist) => write_checklist(edit draft.screen, draft.file)
+        some(:read_again) => read_on_request(edit draft)
+        none => {}
+      }
+
       autosave(edit draft)
     })
   })

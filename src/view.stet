@@ -1,4 +1,5 @@
-// How the screen is put together, and what each key does.
+// How the screen is put together, and what each command key does. The keys that move about are in
+// panes, and each dialog has its own.
 import extra/term_ui as ui
 import ./app { App }
 import ./design { Design, PartId, Refusal, Role }
@@ -10,8 +11,11 @@ import ./wiring { ConnectorId, Pin }
 // `notice` stays until the next key, and `warning` until its cause is gone.
 pub data Screen { app: App, dialog: Dialog? = none, notice: Text = "", warning: Text = "" }
 
+// What a key asks of main, since the view touches no files.
+pub type FileRequest = write_checklist | read_again
+
 // This runs again after every key or timer.
-pub fn show(edit screen: Screen) {
+pub fn show(edit screen: Screen) -> FileRequest? {
   ui.intercept_keys(_ => {
     screen.notice.clear()
     false
@@ -23,6 +27,7 @@ pub fn show(edit screen: Screen) {
   if screen.app.cursor is none { panes.welcome() } else { show_panes(edit screen.app) }
   footer(screen)
   take_input(edit screen) catch e { screen.notice = e.reason }
+  file_keys()
 }
 
 fn show_panes(edit app: App) {
@@ -70,8 +75,14 @@ fn handle_keys(edit screen: Screen) {
   connector_keys(edit screen, row.connector())
   match row {
     :pin(pin) => pin_keys(edit screen, pin)
-    :heading(_) => if "wsoivlp-x".chars.any(is_typed) { screen.notice = "Move onto a pin first." }
+    :heading(_) => if typed_pin_key() is not none { screen.notice = "Move onto a pin first." }
   }
+}
+
+fn file_keys() -> FileRequest? {
+  if is_typed('b') { return :write_checklist }
+  if is_typed('f') { return :read_again }
+  none
 }
 
 fn part_keys(edit screen: Screen, part: PartId) {
@@ -89,21 +100,36 @@ fn connector_keys(edit screen: Screen, connector: ConnectorId) {
   if is_typed('d') { screen.dialog = :remove(:connector(connector)) }
 }
 
-fn pin_keys(edit screen: Screen, pin: Pin) {
-  if is_typed('w') or ui.is_pressed(:enter) { screen.ask(:wires(pin)) }
-  if is_typed('s') { screen.ask(:label(pin, :signal)) }
-  if is_typed('o') { screen.ask(:label(pin, :output)) }
-  if is_typed('i') { screen.ask(:label(pin, :input)) }
-  if is_typed('v') { screen.ask(:label(pin, :supply)) }
-  if is_typed('l') { screen.ask(:label(pin, :load)) }
-  if is_typed('p') { screen.ask(:pair(pin)) }
-  if is_typed('-') {
-    screen.app.change(design => design.set_label(pin, :spare, ""))
-    screen.app.move_to_next_pin()
-  }
+// The keys that need the cursor to be on a pin.
+table PinKey | char: Char {
+  wires      | 'w'
+  supply     | 'v'
+  load       | 'l'
+  output     | 'o'
+  input      | 'i'
+  signal     | 's'
+  spare      | '-'
+  pair       | 'p'
+  clear      | 'x'
+}
 
-  if is_typed('x') {
-    screen.app.change(design => {
+fn typed_pin_key() -> PinKey? { PinKey.all.first_where(key => is_typed(key.char)) }
+
+fn pin_keys(edit screen: Screen, pin: Pin) {
+  if ui.is_pressed(:enter) { screen.ask(:wires(pin)) }
+  match typed_pin_key() else return {
+    :wires => screen.ask(:wires(pin))
+    :supply => screen.ask(:label(pin, :supply))
+    :load => screen.ask(:label(pin, :load))
+    :output => screen.ask(:label(pin, :output))
+    :input => screen.ask(:label(pin, :input))
+    :signal => screen.ask(:label(pin, :signal))
+    :spare => {
+      screen.app.change(design => design.set_label(pin, :spare, ""))
+      screen.app.move_to_next_pin()
+    }
+    :pair => screen.ask(:pair(pin))
+    :clear => screen.app.change(design => {
       design.set_wires(pin, [])
       design.clear_label(pin)
       design.unpair(pin)

@@ -27,7 +27,7 @@ fn Desk.new(design: Design, size: (Int, Int) = (80, 24)) -> Desk {
 fn lander() -> Desk { Desk.new(saved.decode(lander_file)) }
 
 fn Desk.frame(edit self) -> tui.Frame {
-  @session.render((edit provider) => with ui.View = edit provider { show(edit @screen) })
+  @session.render((edit provider) => with ui.View = edit provider { _ = show(edit @screen) })
 }
 
 // Types the keys, and returns the screen.
