@@ -1,18 +1,18 @@
 import random
 import ./design { PartId, parse_pin_number }
-import ./helpers { add, chain, connector, label, mate, part, pin, wire }
+import ./helpers { add, connector, label, mate, part, pin, tethered, wire }
 import ./rigs { Colors }
 import ./wiring { ConnectorId }
 
 test "each part is tested alone and then in its harness, with no equipment" {
-  var design = chain("A:1-B:1 A:2-B:3")
+  var design = tethered("A:1-B:1 A:2-B:3")
   add(edit design, "Swap", :adapter, 4)
   wire(edit design, "Swap", "A:1-B:1 A:3-B:2")
-  design.unmate(connector(design, "Sub.J1"))
-  mate(edit design, "Lead.B", "Swap.A")
-  mate(edit design, "Swap.B", "Sub.J1")
-  label(edit design, "Top.J1", :supply, "1=24V 2=GND")
-  label(edit design, "Sub.J1", :load, "1=24V 2=GND")
+  design.unmate(connector(design, "End.J1"))
+  mate(edit design, "Tether.B", "Swap.A")
+  mate(edit design, "Swap.B", "End.J1")
+  label(edit design, "Top.J1", "supply 24V, supply GND")
+  label(edit design, "End.J1", "load 24V, load GND")
   expect write(design, "rig") == """
     BENCH CHECKLIST: rig
 
@@ -22,7 +22,7 @@ test "each part is tested alone and then in its harness, with no equipment" {
     A:2-4 means each of pins 2, 3 and 4 of connector A.
 
 
-    1. Lead, by itself
+    1. Tether, by itself
 
        SHOULD show a connection
        [ ] A:1 to B:1  (24V)
@@ -50,26 +50,26 @@ test "each part is tested alone and then in its harness, with no equipment" {
        [ ] B:3 to B:4
 
 
-    3. Lead + Swap, plugged together
-       Plug Lead.B into Swap.A.
+    3. Tether + Swap, plugged together
+       Plug Tether.B into Swap.A.
 
        SHOULD show a connection
-       [ ] Lead.A:1 to Swap.B:1  (24V)
-       [ ] Lead.A:2 to Swap.B:2  (GND)
+       [ ] Tether.A:1 to Swap.B:1  (24V)
+       [ ] Tether.A:2 to Swap.B:2  (GND)
 
        Should NOT show a connection
-       [ ] Lead.A:1 to Lead.A:2-4, Swap.B:3-4
-       [ ] Lead.A:2 to Lead.A:3-4, Swap.B:3-4
-       [ ] Lead.A:3 to Lead.A:4, Swap.B:3-4
-       [ ] Lead.A:4 to Swap.B:3-4
+       [ ] Tether.A:1 to Tether.A:2-4, Swap.B:3-4
+       [ ] Tether.A:2 to Tether.A:3-4, Swap.B:3-4
+       [ ] Tether.A:3 to Tether.A:4, Swap.B:3-4
+       [ ] Tether.A:4 to Swap.B:3-4
        [ ] Swap.B:3 to Swap.B:4
 
     """
 }
 
 test "a loop through the equipment or a plug isn't expected of a cable by itself" {
-  var design = chain("A:1-B:1 A:2-B:2")
-  wire(edit design, "Sub", "J1:1-J1:2")
+  var design = tethered("A:1-B:1 A:2-B:2")
+  wire(edit design, "End", "J1:1-J1:2")
   add(edit design, "Ring", :cable, 1)
   mate(edit design, "Ring.A", "Ring.B")
   page = write(design, "rig")
@@ -78,9 +78,11 @@ test "a loop through the equipment or a plug isn't expected of a cable by itself
 }
 
 test "open problems come before the readings" {
-  var design = chain("A:1-A:2")
-  label(edit design, "Top.J1", :supply, "1=24V 2=GND")
-  expect write(design, "rig").cut_text("1. Lead").0.contains("Short: Top.J1:1 (supply 24V) reaches")
+  var design = tethered("A:1-A:2")
+  label(edit design, "Top.J1", "supply 24V, supply GND")
+  expect write(design, "rig")
+    .cut_text("1. Tether").0
+    .contains("Short: Top.J1:1 (supply 24V) reaches")
 }
 
 test "a long list wraps between its entries" {
@@ -97,7 +99,7 @@ data Section {
   readings: List<Reading> = [],
 }
 
-// Reads a name such as "A:2-4" or "Lead.A:2".
+// Reads a name such as "A:2-4" or "Tether.A:2".
 fn Section.pins(self, design: Design, name: Str) -> List<Pin> {
   (plug, some(numbers)) = name.cut_last(':') else panic("{name} isn't a pin")
   full = if @parts is [only] { "{design.parts[only].name}.{plug}" } else { Text(plug) }

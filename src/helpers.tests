@@ -34,11 +34,12 @@ pub fn mate(edit design: Design, plug: Str, socket: Str) {
   design.mate(connector(design, plug), connector(design, socket))
 }
 
-// Takes labels such as "1=24V 2=GND".
-pub fn label(edit design: Design, connector_name: Str, role: Role, labels: Str) {
-  for entry in labels.words() {
-    (number, name) = entry.cut('=')
-    design.set_label(pin(design, "{connector_name}:{number}"), role, name else "")
+// Takes labels as they're shown, such as "supply 24V, spare", for the pins from `first` on.
+pub fn label(edit design: Design, connector_name: Str, labels: Str, first: PinNumber = 1) {
+  for at, entry in labels.split(',').list() {
+    (word, name) = entry.trim().cut(' ')
+    role = Role.from_name(word) else panic("{word} isn't a role")
+    design.set_label(pin(design, "{connector_name}:{first + at}"), role, name else "")
   }
 }
 
@@ -46,47 +47,33 @@ pub fn pair(edit design: Design, connector_name: Str, pairs: [(PinNumber, PinNum
   for (first, second) in pairs { design.pair(pin(design, "{connector_name}:{first}"), second) }
 }
 
-// Top.J1 mates with Lead.A, and Lead.B with Sub.J1. Each has four pins.
-pub fn chain(wires: Str) -> Design {
-  var design = Design.new()
-  add(edit design, "Top", :equipment, 4)
-  add(edit design, "Lead", :cable, 4)
-  add(edit design, "Sub", :equipment, 4)
-  wire(edit design, "Lead", wires)
-  mate(edit design, "Top.J1", "Lead.A")
-  mate(edit design, "Lead.B", "Sub.J1")
-  design
-}
-
-// Top.J1 mates with Tether.A, and Tether.B with End.J1. Tether is wired straight through, and End
-// has a load for each of Top's supplies.
-pub fn tethered(count: PinNumber, supplies: Str) -> Design {
+// Top.J1 mates with Tether.A, and Tether.B with End.J1. The cable Tether has just these wires.
+pub fn tethered(wires: Str, count: PinNumber = 4) -> Design {
   var design = Design.new()
   add(edit design, "Top", :equipment, count)
   add(edit design, "Tether", :cable, count)
   add(edit design, "End", :equipment, count)
-  design.wire_straight(connector(design, "Tether.A"), connector(design, "Tether.B"))
+  wire(edit design, "Tether", wires)
   mate(edit design, "Top.J1", "Tether.A")
   mate(edit design, "Tether.B", "End.J1")
-  label(edit design, "Top.J1", :supply, supplies)
-  label(edit design, "End.J1", :load, supplies)
   design
 }
 
-// Takes labels as they're shown, from pin 1, such as "supply 24V, load 9-36V".
-pub fn label_all(edit design: Design, connector_name: Str, labels: Str) {
-  for at, entry in labels.split(',').list() {
-    (word, name) = entry.trim().cut(' ')
-    role = Role.from_name(word) else panic("{word} isn't a role")
-    design.set_label(pin(design, "{connector_name}:{at + 1}"), role, name else "")
-  }
+// The same, wired straight through, with these labels on Top and End and just that many pins.
+pub fn facing(top: Str, end: Str) -> Design {
+  var design = tethered("", top.split(',').count())
+  design.wire_straight(connector(design, "Tether.A"), connector(design, "Tether.B"))
+  label(edit design, "Top.J1", top)
+  label(edit design, "End.J1", end)
+  design
 }
 
-// The same three parts, with these labels on Top and End, and just that many pins.
-pub fn facing(top: Str, end: Str) -> Design {
-  var design = tethered(top.split(',').count(), "")
-  label_all(edit design, "Top.J1", top)
-  label_all(edit design, "End.J1", end)
+// Top has 24V on pins 1 to 4 and GND on 5 to 8, End has their loads, and Tether bridges the two.
+pub fn bridged_rails() -> Design {
+  supplies = (List.filled(4, "supply 24V") + List.filled(4, "supply GND")).join(", ")
+  var design = facing(supplies, supplies.replace("supply", "load"))
+  wire(edit design, "Top", "J1:1-J1:2 J1:1-J1:3 J1:1-J1:4 J1:5-J1:6 J1:5-J1:7 J1:5-J1:8")
+  wire(edit design, "Tether", "B:4-B:5")
   design
 }
 
@@ -94,13 +81,13 @@ pub fn facing(top: Str, end: Str) -> Design {
 pub fn triggered() -> Design {
   var design = Design.new()
   add(edit design, "Top", :equipment, 1)
-  label_all(edit design, "Top.J1", "output TRIG")
+  label(edit design, "Top.J1", "output TRIG")
   _ = design.add_part("Y", :splice, [("A", 1), ("B", 1), ("C", 1), ("D", 1)])
   wire(edit design, "Y", "A:1-B:1 A:1-C:1 A:1-D:1")
   mate(edit design, "Top.J1", "Y.A")
   for (plug, sensor) in [("B", "S1"), ("C", "S2"), ("D", "S3")] {
     add(edit design, sensor, :equipment, 1)
-    label_all(edit design, "{sensor}.J1", "input TRIG")
+    label(edit design, "{sensor}.J1", "input TRIG")
     mate(edit design, "Y.{plug}", "{sensor}.J1")
   }
 
@@ -165,7 +152,7 @@ fn pick_pin(design: Design, connector: Pick, number: Pick) -> Pin {
 
 // Makes the edits to a wired chain. Those that are refused change nothing.
 pub fn edited(steps: [Step]) -> Design {
-  var design = chain("A:1-B:1 A:2-B:3")
+  var design = tethered("A:1-B:1 A:2-B:3")
   add(edit design, "Y", :splice, 2)
   for step in steps {
     before = copy design

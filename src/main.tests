@@ -8,7 +8,7 @@ import sockets { FakeSignals }
 import system { FakeDisk, FakeEnv, FakeLog, FakeStdin, FakeStdout }
 import unix { FakeTerminal }
 import extra/tui
-import ./helpers { facing, label_all, pin }
+import ./helpers { facing, label, pin }
 
 const lander_file: [u8] = embed "../examples/lander.json"
 
@@ -578,7 +578,7 @@ test "b writes the tables on the screen, until f has read a change from outside"
 test "a cable that's made equipment loses its dead ends and its readings, until that's undone"
     with scenarios {
   var design = facing("signal CANH", "signal CANH")
-  for end in ["Tether.A", "Tether.B"] { label_all(edit design, end, "signal CANH") }
+  for end in ["Tether.A", "Tether.B"] { label(edit design, end, "signal CANH") }
   design.set_wires(pin(design, "Tether.A:1"), [])
   dead_ends = [
     "Dead end: Tether.A:1 (signal CANH) goes nowhere",

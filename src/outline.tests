@@ -1,6 +1,6 @@
 import random
 import ./design { Design }
-import ./helpers { Step, add, chain, edited, pin }
+import ./helpers { Step, add, edited, pin, tethered }
 
 fn drawn(design: Design, lines: [Line]) -> List<Text> {
   lines.map(line => {
@@ -10,18 +10,18 @@ fn drawn(design: Design, lines: [Line]) -> List<Text> {
 }
 
 test "branches are indented, and a wire that closes a loop is noted at both ends" {
-  design = chain("A:1-B:1 A:1-B:2 B:1-B:2")
+  design = tethered("A:1-B:1 A:1-B:2 B:1-B:2")
   traced = Net.of(design.wiring, pin(design, "Top.J1:1"))
   expect drawn(design, of_net(design.wiring, traced)) == [
     "from Top.J1:1",
-    "plug Lead.A:1",
-    "├ wire Lead.B:1 +Lead.B:2",
-    "│ plug Sub.J1:1",
-    "wire Lead.B:2 +Lead.B:1",
-    "plug Sub.J1:2",
+    "plug Tether.A:1",
+    "├ wire Tether.B:1 +Tether.B:2",
+    "│ plug End.J1:1",
+    "wire Tether.B:2 +Tether.B:1",
+    "plug End.J1:2",
   ]
-  expect drawn(design, of_path(design.wiring, traced.path_to(pin(design, "Sub.J1:2"))))
-    == ["from Top.J1:1", "plug Lead.A:1", "wire Lead.B:2", "plug Sub.J1:2"]
+  expect drawn(design, of_path(design.wiring, traced.path_to(pin(design, "End.J1:2"))))
+    == ["from Top.J1:1", "plug Tether.A:1", "wire Tether.B:2", "plug End.J1:2"]
 }
 
 test "any pin's outline has exactly the pins that it reaches, once each" (steps: List<Step>) {

@@ -1,4 +1,4 @@
-import ./helpers { Step, chain, edited, label, pair }
+import ./helpers { Step, edited }
 
 // Everything in a design, by name and in no particular order.
 fn facts(design: Design) -> Set<Text> {

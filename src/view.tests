@@ -3,7 +3,7 @@ import random
 import extra/tui
 import ./checklist
 import ./design { Design }
-import ./helpers { Step, add, edited, facing, label, label_all, mate, tethered, triggered, wire }
+import ./helpers { Step, add, bridged_rails, edited, facing, label, mate, triggered, wire }
 import ./problems
 import ./rigs
 import ./saved
@@ -139,9 +139,7 @@ test "an edit is flagged at once, and undo and redo take the flag with them" {
 }
 
 test "every supply pin of a shorted chain is marked, though few are on a listed path" {
-  var design = tethered(8, "1=24V 2=24V 3=24V 4=24V 5=GND 6=GND 7=GND 8=GND")
-  wire(edit design, "Top", "J1:1-J1:2 J1:1-J1:3 J1:1-J1:4 J1:5-J1:6 J1:5-J1:7 J1:5-J1:8")
-  wire(edit design, "Tether", "B:4-B:5")
+  design = bridged_rails()
   var desk = Desk.new(design)
   screen = desk.press("")
   expect screen.contains("Problems: 9")
@@ -151,8 +149,8 @@ test "every supply pin of a shorted chain is marked, though few are on a listed 
 
 test "every output of a chain with a clash is marked, though one is off the listed path" {
   var design = triggered()
-  label_all(edit design, "S2.J1", "output SYNC")
-  label_all(edit design, "S3.J1", "output TRIG")
+  label(edit design, "S2.J1", "output SYNC")
+  label(edit design, "S3.J1", "output TRIG")
   var desk = Desk.new(design)
   expect shows(desk.press(left), ["S3 (equipment)", "│!   1 ", "Problems: 1"])
   expect shows(desk.press(left + left), ["S1 (equipment)", "│    1 "])
@@ -620,20 +618,20 @@ test "the screen shows each pin's connections, and each problem with its whole p
 fn sensor_string(tees: Int) -> Design {
   var design = Design.new(), socket = "Top.J1"
   add(edit design, "Top", :equipment, 1)
-  label(edit design, socket, :supply, "1=24V")
+  label(edit design, socket, "supply 24V")
   for number in 1..=tees {
     (tee, sensor) = ("Tee{number}", "S{number}")
     add(edit design, tee, :splice, 1)
     wire(edit design, tee, "A:1-B:1 A:1-C:1")
     add(edit design, sensor, :equipment, 1)
-    label(edit design, "{sensor}.J1", :load, "1=24V")
+    label(edit design, "{sensor}.J1", "load 24V")
     mate(edit design, socket, "{tee}.A")
     mate(edit design, "{tee}.C", "{sensor}.J1")
     socket = "{tee}.B"
   }
 
   add(edit design, "End", :equipment, 1)
-  label(edit design, "End.J1", :load, "1=24V")
+  label(edit design, "End.J1", "load 24V")
   mate(edit design, socket, "End.J1")
   design
 }
