@@ -1,6 +1,13 @@
 // Builds designs for tests, and names their pins as the screen does.
 import ./design { Design, Kind, PartId, Role }
+import ./saved
 import ./wiring { ConnectorId, Pin, PinNumber }
+
+pub const lander_file: [u8] = embed "../examples/lander.json"
+
+pub fn lander() -> Design { saved.decode(lander_file) }
+
+pub fn shows(screen: Str, texts: [Str]) -> Bool { texts.all(text => screen.contains(text)) }
 
 pub fn add(edit design: Design, name: Str, kind: Kind, count: PinNumber) {
   _ = design.add_part(name, kind, kind.first_connectors.map(connector => (connector, count)))

@@ -8,13 +8,13 @@ import sockets { FakeSignals }
 import system { FakeDisk, FakeEnv, FakeLog, FakeStdin, FakeStdout }
 import unix { FakeTerminal }
 import extra/tui
-import ./helpers { facing, label, pin }
+import ./helpers { facing, label, lander_file, pin, shows }
+import ./keys { clear, down, escape, interrupt, left, right }
 
-const lander_file: [u8] = embed "../examples/lander.json"
-
+// Runs the scene on a machine that has a fresh copy of the example, as lander.json.
 fn with_lander(scene: fn()) {
   scenarios.run(main, autostart: false, () => {
-    write_file("rig.json", lander_file)
+    write_file("lander.json", lander_file)
     scene()
   })
 }
@@ -31,7 +31,7 @@ fn press(program: HostProcess, keys: Str, expected: Str) {
   expect becomes_true(1s, () => screen(program).contains(expected))
 }
 
-fn launch(file: Str = "rig.json") -> HostProcess {
+fn launch(file: Str = "lander.json") -> HostProcess {
   program = start_command(file, has_terminal: true)
   press(program, "", "q quit")
   program
@@ -59,9 +59,9 @@ test "an edit is saved however the program is stopped" with scenarios {
   with_lander(() => {
     program = launch()
     press(program, "v!\r", "supply 24V!")
-    if signal is some(kind) { program.signal(kind) } else { program.type_text("\x03") }
+    if signal is some(kind) { program.signal(kind) } else { program.type_text(interrupt) }
     code = program.wait_for_exit(10s)
-    expect has("rig.json", "24V!") and (signal is not none or code == 130)
+    expect has("lander.json", "24V!") and (signal is not none or code == 130)
   })
 }
 
@@ -70,7 +70,7 @@ test "an edit outlasts a power cut a moment later" with scenarios {
     press(launch(), "v!\r", "supply 24V!")
     wait(500ms)
     power_loss()
-    expect has("rig.json", "24V!")
+    expect has("lander.json", "24V!")
   })
 }
 
@@ -84,26 +84,26 @@ test "a failed save is shown until a later one works" with scenarios {
     press(program, "v!\r", "supply GND!")
     set_disk_fault(:ok)
     expect becomes_true(1s, () => not screen(program).contains("NOT SAVED"))
-    expect has("rig.json", "24V!") and has("rig.json", "GND!") and quit(program) == 0
+    expect has("lander.json", "24V!") and has("lander.json", "GND!") and quit(program) == 0
   })
 }
 
 test "of two copies that edit at once, one has the file and the other's work is kept beside it"
     with scenarios {
   with_lander(() => {
-    write_file("rig-1.unsaved.json", "from last week")
+    write_file("lander-1.unsaved.json", "from last week")
     (ann, bo) = (launch(), launch())
     ann.type_text("v-ann\r")
     bo.type_text("v-bo\r")
     wait(1s)
-    did_ann_win = has("rig.json", "24V-ann")
+    did_ann_win = has("lander.json", "24V-ann")
     (winner, loser) = if did_ann_win { (ann, bo) } else { (bo, ann) }
     expect screen(loser).contains("NOT SAVED") and not screen(winner).contains("NOT SAVED")
     expect quit(loser) == 1 and quit(winner) == 0
 
     (won, lost) = if did_ann_win { ("24V-ann", "24V-bo") } else { ("24V-bo", "24V-ann") }
-    expect has("rig.json", won) and has("rig-2.unsaved.json", lost)
-    expect read_file("rig-1.unsaved.json") == "from last week"
+    expect has("lander.json", won) and has("lander-2.unsaved.json", lost)
+    expect read_file("lander-1.unsaved.json") == "from last week"
   })
 }
 
@@ -113,7 +113,7 @@ test "tables that can't be saved anywhere are printed" with scenarios {
     set_disk_fault(:full)
     press(program, "v!\r", "NOT SAVED")
     expect quit(program) == 1 and program.terminal_output().contains(`"J1:1": "supply 24V!"`)
-    expect read_file("rig.json") == lander_file.utf8()
+    expect read_file("lander.json") == lander_text()
   })
 }
 
@@ -121,9 +121,9 @@ test "b writes the checklist for the tables as they are now, or says that it can
   with_lander(() => {
     program = launch()
     press(program, "vb\r", "supply 24Vb")
-    expect read_file("rig.checklist.txt") is none
-    press(program, "b", "Wrote rig.checklist.txt.")
-    expect has("rig.checklist.txt", "[ ] Tether.A:1 to Pigtail.B:6  (24Vb)")
+    expect read_file("lander.checklist.txt") is none
+    press(program, "b", "Wrote lander.checklist.txt.")
+    expect has("lander.checklist.txt", "[ ] Tether.A:1 to Pigtail.B:6  (24Vb)")
 
     set_disk_fault(:full)
     press(program, "b", "Can't write the checklist")
@@ -132,10 +132,10 @@ test "b writes the checklist for the tables as they are now, or says that it can
 
 test "a file that isn't a design is left alone" with scenarios {
   with_lander(() => {
-    write_file("rig.json", "shopping list")
-    ended = run_command("rig.json")
+    write_file("lander.json", "shopping list")
+    ended = run_command("lander.json")
     expect ended.exit_code == 1 and ended.stderr.contains("can't open")
-    expect read_file("rig.json") == "shopping list"
+    expect read_file("lander.json") == "shopping list"
   })
 }
 
@@ -229,11 +229,6 @@ test "whatever is wrong with a part, the line names that part and no other, in p
   })
 }
 
-const down = "\x1b[B"
-const right = "\x1b[C"
-const left = "\x1b[D"
-const escape = "\x1b"
-const clear = "\x15"
 const was_read = "Read lander.json again."
 const six_parts = " Lander  Tether  Y  Pigtail  Camera  Lamp"
 
@@ -250,24 +245,13 @@ fn around_part(name: Str) -> (Text, Text, Text) {
   (before, "{start}{body}{end}", after)
 }
 
-fn with_lander_open(scene: fn(HostProcess)) {
-  scenarios.run(main, autostart: false, () => {
-    write_file("lander.json", lander_file)
-    scene(launch("lander.json"))
-  })
-}
-
-fn shows(program: HostProcess, texts: [Str]) -> Bool {
-  shown = screen(program)
-  texts.all(text => shown.contains(text))
-}
-
 test "f shows a file that was changed outside, and nothing does until then" with scenarios {
-  with_lander_open(program => {
+  with_lander(() => {
+    program = launch()
     press(program, left, "Path of Lamp.J1:1")
     write_file("lander.json", corrected())
     wait(10s)
-    expect shows(program, ["load 12V", "Problems: 4"])
+    expect shows(screen(program), ["load 12V", "Problems: 4"])
 
     press(program, "f", was_read)
     problems = [
@@ -275,8 +259,8 @@ test "f shows a file that was changed outside, and nothing does until then" with
       "Crossed pair: Lander.J1:4 (signal TX-) reaches Camera.J1:1 (signal TX+)",
       "Dead end: Lander.J1:7 (supply 12V) stops at Y.A:7",
     ]
-    expect shows(program, ["Path of Lamp.J1:1", "load 9-36V", "Problems: 3"])
-    expect shows(program, problems)
+    expect shows(screen(program), ["Path of Lamp.J1:1", "load 9-36V", "Problems: 3"])
+    expect shows(screen(program), problems)
 
     press(program, "b", "Wrote lander.checklist.txt.")
     expect has("lander.checklist.txt", "the tables have 3 problems.")
@@ -286,7 +270,8 @@ test "f shows a file that was changed outside, and nothing does until then" with
 }
 
 test "after f, edits are saved to the file as usual" with scenarios {
-  with_lander_open(program => {
+  with_lander(() => {
+    program = launch()
     press(program, left, "Path of Lamp.J1:1")
     write_file("lander.json", corrected())
     press(program, "f", was_read)
@@ -301,11 +286,15 @@ test "the cursor follows a part that has moved, and f leaves the file as it was 
     with scenarios {
   (before, camera, after) = around_part("Camera")
   moved = before.replace(`"parts": [`, "\"parts\": [{camera},") + after.trim_prefix(",")
-  with_lander_open(program => {
+  with_lander(() => {
+    program = launch()
     press(program, left + left + down.repeat(4), "Path of Camera.J1:5")
     write_file("lander.json", moved)
     press(program, "f", was_read)
-    expect shows(program, [" Camera  Lander  Tether  Y  Pigtail  Lamp", "Path of Camera.J1:5"])
+    expect shows(screen(program), [
+      " Camera  Lander  Tether  Y  Pigtail  Lamp",
+      "Path of Camera.J1:5",
+    ])
     expect quit(program) == 0 and read_file("lander.json") == moved
   })
 }
@@ -315,12 +304,13 @@ test "from any pane, the cursor goes to the first part's table if its own part i
   tabs = each("", "\t", "\t\t")
   (before, _, after) = around_part("Lamp")
   no_lamp = before.trim_end().trim_suffix(",") + after.replace(`"Y.C": "Lamp.J1",`, "")
-  with_lander_open(program => {
+  with_lander(() => {
+    program = launch()
     press(program, left + down, "Path of Lamp.J1:2")
     press(program, tabs, "Lamp (equipment)")
     write_file("lander.json", no_lamp)
     press(program, "f", was_read)
-    expect shows(program, ["Path of Lander.J1:1", "Problems: 5"])
+    expect shows(screen(program), ["Path of Lander.J1:1", "Problems: 5"])
     expect screen(program).count("Crossed pair") == 2
 
     // In another pane, this would go along the path or down the problems.
@@ -332,19 +322,21 @@ test "from any pane, the cursor goes to the first part's table if its own part i
 
 test "the cursor goes to its part's first pin if its connector was renamed" with scenarios {
   (before, lamp, after) = around_part("Lamp")
-  with_lander_open(program => {
+  with_lander(() => {
+    program = launch()
     press(program, left + down + down, "Path of Lamp.J1:3")
     write_file(
       "lander.json",
       before + lamp.replace("J1", "P1") + after.replace("Lamp.J1", "Lamp.P1"),
     )
     press(program, "f", was_read)
-    expect shows(program, ["Path of Lamp.P1:1", "Problems: 4"])
+    expect shows(screen(program), ["Path of Lamp.P1:1", "Problems: 4"])
   })
 }
 
 test "undo outlasts an f that finds no change, but not one that reads the file" with scenarios {
-  with_lander_open(program => {
+  with_lander(() => {
+    program = launch()
     press(program, "f", "lander.json hasn't changed.")
     program.type_text("{left}l{clear}24V\r")
     expect becomes_true(1s, () => not has("lander.json", "load 12V"))
@@ -359,50 +351,54 @@ test "undo outlasts an f that finds no change, but not one that reads the file" 
     press(program, "f", was_read)
     press(program, "u", "nothing to undo")
     press(program, "U", "nothing to redo")
-    expect shows(program, ["load 9-36V"])
+    expect shows(screen(program), ["load 9-36V"])
     press(program, "f", "lander.json hasn't changed.")
   })
 }
 
 test "f refuses a file that's cut short or missing, and reads it once it's back" with scenarios {
-  with_lander_open(program => {
+  with_lander(() => {
+    program = launch()
     write_file("lander.json", `{"parts": [`)
     press(program, "f", "Can't read lander.json: it must be JSON, but ends too soon.")
     wait(1s)
-    expect shows(program, [six_parts, "Problems: 4"]) and read_file("lander.json") == `{"parts": [`
+    expect shows(screen(program), [six_parts, "Problems: 4"])
+      and read_file("lander.json") == `{"parts": [`
 
     remove_file("lander.json")
     press(program, "f", "Can't read lander.json: no such file or folder")
     wait(1s)
-    expect shows(program, [six_parts, "Problems: 4"]) and read_file("lander.json") is none
+    expect shows(screen(program), [six_parts, "Problems: 4"]) and read_file("lander.json") is none
 
     write_file("lander.json", corrected())
     press(program, "f", was_read)
-    expect shows(program, ["Problems: 3"])
+    expect shows(screen(program), ["Problems: 3"])
   })
 }
 
 test "edits that couldn't be saved are kept in a copy before f replaces them" with scenarios {
   // The key comes before the save has been tried, or after it has failed.
   pause = each(0s, 1s)
-  with_lander_open(program => {
+  with_lander(() => {
+    program = launch()
     write_file("lander.json", corrected())
     program.type_text("v!\r")
     wait(pause)
     press(program, "f", "{was_read} Your unsaved edits are in lander-1.unsaved.json.")
-    expect shows(program, ["Problems: 3"]) and not shows(program, ["NOT SAVED"])
+    expect shows(screen(program), ["Problems: 3"]) and not shows(screen(program), ["NOT SAVED"])
     expect quit(program) == 0 and read_file("lander.json") == corrected()
     expect read_file("lander-1.unsaved.json") == lander_text().replace("supply 24V", "supply 24V!")
   })
 }
 
 test "f is refused if such edits can't be kept" with scenarios {
-  with_lander_open(program => {
+  with_lander(() => {
+    program = launch()
     write_file("lander.json", corrected())
     press(program, "v!\r", "NOT SAVED")
     set_disk_fault(:full)
     press(program, "f", "Can't read lander.json: your unsaved edits would be lost")
-    expect shows(program, ["supply 24V!", "NOT SAVED"])
+    expect shows(screen(program), ["supply 24V!", "NOT SAVED"])
     set_disk_fault(:ok)
     expect quit(program) == 1 and has("lander-1.unsaved.json", "24V!")
     expect read_file("lander.json") == corrected()
@@ -427,17 +423,19 @@ test "f works with no parts, and calls the file by the name that was given" with
 }
 
 test "in a prompt, f is only a letter" with scenarios {
-  with_lander_open(program => {
+  with_lander(() => {
+    program = launch()
     write_file("lander.json", corrected())
     press(program, "vf\r", "supply 24Vf")
-    expect shows(program, ["load 12V"])
+    expect shows(screen(program), ["load 12V"])
   })
 }
 
 test "f gives the reason that opening the file gives" with scenarios {
   contents =
     each("", `{}`, `{"parts": [], "mates": {"A\nB": "C"}}`, lander_text().replace("splice", "knot"))
-  with_lander_open(program => {
+  with_lander(() => {
+    program = launch()
     write_file("lander.json", contents)
     program.type_text("f")
     wait(1s)
@@ -449,16 +447,19 @@ test "f gives the reason that opening the file gives" with scenarios {
 fn words_of(text: Str) -> Text { text.words().list().join(" ") }
 
 test "f says why if the file may not be read" with scenarios {
-  with_lander_open(program => {
+  with_lander(() => {
+    program = launch()
     scenarios.main_host().edit_disk(disk => disk.denied = ["lander.json"])
     press(program, "f", "Can't read lander.json: access is denied")
-    expect shows(program, [six_parts, "Problems: 4"])
+    expect shows(screen(program), [six_parts, "Problems: 4"])
   })
 }
 
 test "an f that's refused or finds no change alters nothing but the message" with scenarios {
   (is_spoiled, tabs) = (each(true, false), each("", "\t", "\t\t"))
-  with_lander_open(program => {
+  with_lander(() => {
+    program = launch()
+
     // Another copy gets the same keys, apart from f.
     write_file("twin.json", lander_file)
     twin = launch("twin.json")
@@ -483,7 +484,8 @@ test "an f that's refused or finds no change alters nothing but the message" wit
 test "f doesn't take the program's own failed save for a change" with scenarios {
   // With the second fault, the file has been replaced by the time that the save fails.
   fault = each<scenarios.DiskFault>(:full, :error_after(1))
-  with_lander_open(program => {
+  with_lander(() => {
+    program = launch()
     set_disk_fault(fault, checks_next_run: false)
     press(program, "v!\r", "NOT SAVED")
     expect has("lander.json", "24V!") == (fault is not :full)
@@ -504,22 +506,24 @@ fn pull_what_failed_to_save(program: HostProcess) {
 }
 
 test "f reads a pull that's just what a failed save would have written" with scenarios {
-  with_lander_open(program => {
+  with_lander(() => {
+    program = launch()
     pull_what_failed_to_save(program)
     wait(each(0s, 1s))
     press(program, "f", was_read)
-    expect shows(program, ["Problems: 3"]) and not shows(program, ["unsaved"])
+    expect shows(screen(program), ["Problems: 3"]) and not shows(screen(program), ["unsaved"])
     set_disk_fault(:ok)
     expect quit(program) == 0 and read_file("lander.json") == corrected()
   })
 }
 
 test "without f, nothing is saved over such a pull" with scenarios {
-  with_lander_open(program => {
+  with_lander(() => {
+    program = launch()
     pull_what_failed_to_save(program)
     set_disk_fault(:ok)
     wait(1s)
-    expect read_file("lander.json") == corrected() and shows(program, ["NOT SAVED"])
+    expect read_file("lander.json") == corrected() and shows(screen(program), ["NOT SAVED"])
     expect quit(program) == 1 and read_file("lander.json") == corrected()
   })
 }
@@ -527,7 +531,8 @@ test "without f, nothing is saved over such a pull" with scenarios {
 test "f keeps a copy if a failed save had reached the file, whether or not that edit was undone"
     with scenarios {
   is_undone = each(false, true)
-  with_lander_open(program => {
+  with_lander(() => {
+    program = launch()
     set_disk_fault(:error_after(1), checks_next_run: false)
     press(program, "v!\r", "NOT SAVED")
     if is_undone { program.type_text("u") }
@@ -548,7 +553,7 @@ test "of two copies that edit at once, the one that lost can read the file and c
     ann.type_text("v-ann\r")
     bo.type_text("v-bo\r")
     wait(1s)
-    (winner, loser, won, lost) = if has("rig.json", "24V-ann") {
+    (winner, loser, won, lost) = if has("lander.json", "24V-ann") {
       (ann, bo, "24V-ann", "24V-bo")
     } else {
       (bo, ann, "24V-bo", "24V-ann")
@@ -556,16 +561,17 @@ test "of two copies that edit at once, the one that lost can read the file and c
 
     winner.type_text("f")
     press(loser, "fv!\r", "supply GND!")
-    press(winner, "", "rig.json hasn't changed.")
-    expect quit(loser) == 0 and has("rig.json", won) and has("rig.json", "GND!")
-    expect has("rig-1.unsaved.json", lost)
+    press(winner, "", "lander.json hasn't changed.")
+    expect quit(loser) == 0 and has("lander.json", won) and has("lander.json", "GND!")
+    expect has("lander-1.unsaved.json", lost)
     press(winner, "f", "supply GND!")
     expect quit(winner) == 0
   })
 }
 
 test "b writes the tables on the screen, until f has read a change from outside" with scenarios {
-  with_lander_open(program => {
+  with_lander(() => {
+    program = launch()
     write_file("lander.json", corrected())
     press(program, "b", "Wrote lander.checklist.txt.")
     expect has("lander.checklist.txt", "WARNING: the tables have 4 problems.")
@@ -587,17 +593,18 @@ test "a cable that's made equipment loses its dead ends and its readings, until 
   with_lander(() => {
     write_file("bus.json", saved.encode(design))
     program = launch("bus.json")
-    expect shows(program, dead_ends)
+    expect shows(screen(program), dead_ends)
     press(program, "{right}ke", "None found.")
     press(program, "b", "Wrote bus.checklist.txt.")
     expect has("bus.checklist.txt", "BENCH CHECKLIST: bus") and not has("bus.checklist.txt", "[ ]")
     press(program, "u", "Problems: 2")
-    expect shows(program, dead_ends)
+    expect shows(screen(program), dead_ends)
   })
 }
 
 test "answers that are refused leave nothing to undo, and the file as it was" with scenarios {
-  with_lander_open(program => {
+  with_lander(() => {
+    program = launch()
     press(program, right + right, "Path of Y.A:1")
     for (keys, refused) in [
       ("w{clear}4\r", "Write a pin as in B:3."),
@@ -606,7 +613,7 @@ test "answers that are refused leave nothing to undo, and the file as it was" wi
     ] {
       press(program, keys, refused)
       program.type_text(escape)
-      expect becomes_true(1s, () => not shows(program, [refused]))
+      expect becomes_true(1s, () => not shows(screen(program), [refused]))
     }
 
     press(program, "u", "There's nothing to undo.")
@@ -616,7 +623,7 @@ test "answers that are refused leave nothing to undo, and the file as it was" wi
 
 test "it says so if there's no terminal" with scenarios {
   with_lander(() => {
-    ended = run_command("rig.json")
+    ended = run_command("lander.json")
     expect ended.exit_code == 1 and ended.stderr.contains("can't use the terminal")
   })
 }

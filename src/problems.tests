@@ -1,11 +1,8 @@
 import ./helpers {
-  add, bridged_rails, connector, facing, label, mate, pair, part, tethered, triggered, wire,
+  add, bridged_rails, connector, facing, label, lander, mate, pair, part, tethered, triggered, wire,
 }
-import ./saved
 import ./wiring { PinNumber }
 import ./wording
-
-const lander_file: [u8] = embed "../examples/lander.json"
 
 fn found(design: Design) -> List<Text> {
   find(design).map(problem => "{problem.kind.title}: {wording.describe(design, problem)}")
@@ -206,7 +203,7 @@ test "a chain that lacks such a wire keeps its other flags" {
 }
 
 test "any other label on an unwired pin is taken at its word" {
-  var design = saved.decode(lander_file)
+  var design = lander()
   label(edit design, "Y.A", "load 12V", first: 7)
   for end in ["Tether.A", "Tether.B"] { label(edit design, end, "spare", first: 8) }
   expect find(design).map(problem => problem.kind) == [:wrong_power, :crossed_pair, :crossed_pair]

@@ -3,28 +3,20 @@ import random
 import extra/tui
 import ./checklist
 import ./design { Design }
-import ./helpers { Step, add, bridged_rails, edited, facing, label, mate, triggered, wire }
+import ./helpers {
+  Step, add, bridged_rails, edited, facing, label, lander, mate, shows, triggered, wire,
+}
+import ./keys { back_tab, clear, click, down, escape, left, right, up, wheel_down }
 import ./problems
 import ./rigs
 import ./saved
 import ./wording
-
-const lander_file: [u8] = embed "../examples/lander.json"
-const up = "\x1b[A"
-const down = "\x1b[B"
-const right = "\x1b[C"
-const left = "\x1b[D"
-const clear = "\x15"
-const escape = "\x1b"
-const back_tab = "\x1b[Z"
 
 type Desk { screen: Screen, session: ui.Session }
 
 fn Desk.new(design: Design, size: (Int, Int) = (80, 24)) -> Desk {
   Desk { screen: Screen { app: App.new(design) }, session: ui.Session.new(size) }
 }
-
-fn lander() -> Desk { Desk.new(saved.decode(lander_file)) }
 
 fn Desk.frame(edit self) -> tui.Frame {
   @session.render((edit provider) => with ui.View = edit provider { _ = show(edit @screen) })
@@ -36,27 +28,25 @@ fn Desk.press(edit self, keys: Str) -> ignorable Text {
   @frame().text()
 }
 
-fn shows(screen: Str, texts: [Str]) -> Bool { texts.all(text => screen.contains(text)) }
-
 test "moving onto a pin shows its whole path, and no other pins" {
-  var desk = lander()
+  var desk = Desk.new(lander())
   screen = desk.press(right + down.repeat(4))
   expect shows(screen, ["Path of Tether.A:5", "from Lander.J1:5 signal RX+", "wire Pigtail.B:3"])
   expect screen.contains("plug Camera.J1:3 signal RX+") and not screen.contains("Lamp.J1:2")
 }
 
 test "the table has each pin's wires, its pair and what it carries" {
-  var desk = lander()
+  var desk = Desk.new(lander())
   expect shows(desk.press(right), ["A: 8 pins, mates Lander.J1", "!   3 B:3          4    (TX+)"])
 }
 
 test "the table follows the cursor along a path" {
-  var desk = lander()
+  var desk = Desk.new(lander())
   expect shows(desk.press("\t" + down.repeat(7)), ["Pigtail (adapter)", "Path of Pigtail.A:1"])
 }
 
 test "a problem shows its own path, which can be walked" {
-  var desk = lander()
+  var desk = Desk.new(lander())
   screen = desk.press("\t\t")
   expect shows(screen, ["Problems: 4", "╭ Wrong power", "wire Y.C:1"])
     and not screen.contains("Y.B:1")
@@ -64,14 +54,9 @@ test "a problem shows its own path, which can be walked" {
   expect desk.press(escape).contains("Path of Tether.A:1")
 }
 
-// What a terminal sends for a click. Columns and rows count from 1.
-fn click(column: Int, row: Int) -> Text { "\x1b[<0;{column};{row}M\x1b[<0;{column};{row}m" }
-
-fn wheel_down(column: Int, row: Int) -> Text { "\x1b[<65;{column};{row}M" }
-
 test "the table's cursor goes to a problem's first pin when its path gets the focus" {
   way_in = each("\t\t{back_tab}", click(10, 19) + click(50, 3))
-  var desk = lander()
+  var desk = Desk.new(lander())
   desk.press(left + down)
   expect shows(desk.press(way_in), ["Lander (equipment)", "╭ Wrong power"])
   expect desk.session.focused_name() == "path"
@@ -94,41 +79,41 @@ test "a problem's path doesn't pull back a cursor that's sent elsewhere" {
     (wheel_down(10, 7), "Path of Lander.J1:2"),
   )
 
-  var desk = lander()
+  var desk = Desk.new(lander())
   desk.press("{left}{down}p1\r\t\t{back_tab}")
   expect desk.press(keys).contains(expected)
 }
 
 test "leaving a problem for another part or an edit shows the cursor's path again" {
-  var desk = lander()
+  var desk = Desk.new(lander())
   expect desk.press("\t\t" + each(right, "-", "p{clear}2\r")).contains("╭ Path of")
   expect desk.session.focused_name() == "table"
 }
 
 test "a pin's key says so if the cursor is on a heading" {
-  var desk = lander()
+  var desk = Desk.new(lander())
   key = each("w", "v", "l", "o", "i", "s", "-", "p", "x")
   expect desk.press(up + key).contains("Move onto a pin first.")
 }
 
 test "Enter on a heading does nothing" {
-  var desk = lander()
+  var desk = Desk.new(lander())
   before = desk.press(up)
   expect desk.press("\r") == before
 }
 
 test "a connector's heading lists the plugs that mate" {
-  var desk = lander()
+  var desk = Desk.new(lander())
   expect shows(desk.press(up), ["Tether.B mates Y.A", "Y.C mates Lamp.J1"])
 }
 
 test "the current part's tab is in view, however narrow the screen" {
-  var desk = Desk.new(saved.decode(lander_file), (30, 24))
+  var desk = Desk.new(lander(), (30, 24))
   expect desk.press(right.repeat(5)).lines()[0].contains("Lamp")
 }
 
 test "an edit is flagged at once, and undo and redo take the flag with them" {
-  var desk = lander()
+  var desk = Desk.new(lander())
   screen = desk.press(right + "w, A:2\r")
   expect screen.contains("Short: Lander.J1:1 (supply 24V) reaches Lander.J1:2 (supply GND)")
   expect not desk.press(right + "u").contains("Short")
@@ -157,14 +142,14 @@ test "every output of a chain with a clash is marked, though one is off the list
 }
 
 test "the example's mistakes can be mended from the keyboard" {
-  var desk = lander()
+  var desk = Desk.new(lander())
   desk.press(right.repeat(2) + "w{clear}B:1\r" + down.repeat(5) + "\rc:1\r")
   expect desk.press("").contains("Problems: 2")
   expect desk.press(right + down.repeat(2) + "w{clear}1\rw{clear}2\r").contains("None found.")
 }
 
 test "a refused answer can be corrected or dropped, and its letters aren't commands" {
-  var desk = lander()
+  var desk = Desk.new(lander())
   expect shows(desk.press(right + "w{clear}qux:1\r"), ["Tether has no connector qux.", "qux:1"])
   expect desk.press("{clear}9\r").contains("Tether.B has no pin 9.")
   expect not desk.press(escape).contains("is wired to")
@@ -172,7 +157,7 @@ test "a refused answer can be corrected or dropped, and its letters aren't comma
 }
 
 test "labels and pairs are set down the table, and x clears a pin" {
-  var desk = lander()
+  var desk = Desk.new(lander())
   screen = desk.press(right + "v48V\rlRTN\rp{clear}7\rsA\r-")
   expect shows(screen, [
     "supply 48V",
@@ -185,7 +170,7 @@ test "labels and pairs are set down the table, and x clears a pin" {
 }
 
 test "a blank answer removes a label, and the cursor goes on to the next pin" {
-  var desk = lander()
+  var desk = Desk.new(lander())
   screen = desk.press("{left}l{clear}\r")
   expect shows(screen, ["Path of Lamp.J1:2", "Problems: 4"]) and not screen.contains("load 12V")
   expect screen.contains("Dead end: Lander.J1:1 (supply 24V) stops at Lamp.J1:1")
@@ -205,7 +190,7 @@ test "the prompt for a load mentions a range, and the others keep their hints" {
     ("i", "RXD matches TXD"),
     (each("v", "o", "s"), "have the same name."),
   )
-  var desk = lander()
+  var desk = Desk.new(lander())
   expect desk.press(key).contains(hint)
 }
 
@@ -244,12 +229,12 @@ test "a serial lead passes, and has two problems if TXD is joined to TXD" {
 }
 
 test "an answer that changes nothing isn't a step to undo" {
-  var desk = lander()
+  var desk = Desk.new(lander())
   expect desk.press(right + "w\rs\rp\ru").contains("nothing to undo")
 }
 
 test "undo goes back 200 steps" {
-  var app = lander().screen.app
+  var app = Desk.new(lander()).screen.app
   first = app.design().pins()[0]
   for step in 0..=200 {
     app.change(design => design.set_label(first, :supply, "{step}"))
@@ -278,7 +263,7 @@ test "typing a plug's whole name mates that plug, though an earlier name contain
 }
 
 test "typing the name of a plug that's taken doesn't mate another in its place" {
-  var desk = lander()
+  var desk = Desk.new(lander())
   screen = desk.press("ncBattery\r8\rneProbe\r8\rmY.A\r")
   expect shows(screen, ["J1: 8 pins, open", "Y.A already mates with Tether.B."])
 }
@@ -376,7 +361,7 @@ test "so it is among any names that are accepted as different, which a file keep
 }
 
 test "renaming a connector or a part changes only the names on the screen" {
-  var desk = lander()
+  var desk = Desk.new(lander())
   before = desk.press(right)
   after = desk.press("r{clear}Z\rR{clear}Umbili\r")
   expect after.replace("Umbili", "Tether").replace("Z", "A") == before
@@ -384,7 +369,7 @@ test "renaming a connector or a part changes only the names on the screen" {
 }
 
 test "a connector can be added, shrunk and deleted" {
-  var desk = lander()
+  var desk = Desk.new(lander())
   expect desk.press("d" + "y").contains("A part needs at least one connector.")
   expect shows(desk.press("cJ2\r3\r" + down + down), ["J2: 3 pins, open", "Path of Lander.J2:3"])
   expect desk.press("#1\r").contains("J2: 1 pin, open")
@@ -394,14 +379,14 @@ test "a connector can be added, shrunk and deleted" {
 }
 
 test "every part can be deleted, and undo brings them all back" {
-  var desk = lander()
+  var desk = Desk.new(lander())
   before = desk.press("")
   expect desk.press("Dy".repeat(6)).contains("There are no parts yet.")
   expect desk.press("u".repeat(6)) == before
 }
 
 test "the help fits a small terminal" {
-  var desk = lander()
+  var desk = Desk.new(lander())
   screen = desk.press("?")
   expect shows(screen, ["THIS PIN", "a loose end is marked ?"])
   expect shows(screen, ["╭ Keys", "o  label it an output", "i  label it an input"])
@@ -498,7 +483,7 @@ test "whatever is typed, the screen agrees with a fresh copy of the file" (
   is_tiny: Bool,
 ) {
   set_time_limit(120s)
-  var desk = Desk.new(saved.decode(lander_file), if is_tiny { (9, 4) } else { (80, 24) })
+  var desk = Desk.new(lander(), if is_tiny { (9, 4) } else { (80, 24) })
   for choice in choices.first_items(25) { desk.press(some_keys[choice % some_keys.size]) }
   expect_same_when_reopened(edit desk)
 }
@@ -518,7 +503,7 @@ fn any_input(edit rng: random.Rng) -> Text {
 
 test "however the path pane got the focus, edits go to the pin that it highlights" (seed: u64) {
   set_time_limit(120s)
-  var rng = random.new(seed), desk = Desk.new(saved.decode(lander_file), (120, 24))
+  var rng = random.new(seed), desk = Desk.new(lander(), (120, 24))
   desk.press("")
   for _ in 0..40 {
     desk.session.send_keys(any_input(edit rng))
@@ -536,7 +521,7 @@ test "however the path pane got the focus, edits go to the pin that it highlight
 }
 
 test "the order of the edits doesn't show" {
-  var desk = lander()
+  var desk = Desk.new(lander())
   keys = each(
     "{right}w{clear}B:8, B:7\rw{clear}B:8, B:7\r",     // two equal paths, the later typed first
     "{right}w, A:7\r{left}xv5V\r",                     // the first supply is labeled last
@@ -576,7 +561,7 @@ test "whatever was open before, starting over with a file agrees with opening it
 }
 
 test "clearing a pin that has already lost its wire isn't a step to undo" {
-  var desk = lander()
+  var desk = Desk.new(lander())
   desk.press(right + "x" + down.repeat(9))
   expect desk.press("x").contains("Path of Tether.B:1") and desk.screen.app.revision == 1
 }
