@@ -1,13 +1,20 @@
-// Builds designs for tests, and names their pins as the screen does.
+// Builds designs for tests, and names their pins and problems as the screen does.
 import ./design { Design, Kind, PartId, Role }
+import ./problems
 import ./saved
 import ./wiring { ConnectorId, Pin, PinNumber }
+import ./wording
 
 pub const lander_file: [u8] = embed "../examples/lander.json"
 
 pub fn lander() -> Design { saved.decode(lander_file) }
 
 pub fn shows(screen: Str, texts: [Str]) -> Bool { texts.all(text => screen.contains(text)) }
+
+// Each problem, as the screen lists it.
+pub fn found(design: Design) -> List<Text> {
+  problems.find(design).map(problem => "{problem.kind.title}: {wording.describe(design, problem)}")
+}
 
 pub fn add(edit design: Design, name: Str, kind: Kind, count: PinNumber) {
   _ = design.add_part(name, kind, kind.first_connectors.map(connector => (connector, count)))
@@ -66,7 +73,15 @@ pub fn tethered(wires: Str, count: PinNumber = 4) -> Design {
   design
 }
 
-// The same, wired straight through, with these labels on Top and End and just that many pins.
+// Top supplies 24V and GND on pins 1 and 2, and End takes them on the same pins.
+pub fn powered(wires: Str) -> Design {
+  var design = tethered(wires)
+  label(edit design, "Top.J1", "supply 24V, supply GND")
+  label(edit design, "End.J1", "load 24V, load GND")
+  design
+}
+
+// Tether is wired straight through, and Top and End have these labels and just that many pins.
 pub fn facing(top: Str, end: Str) -> Design {
   var design = tethered("", top.split(',').count())
   design.wire_straight(connector(design, "Tether.A"), connector(design, "Tether.B"))
