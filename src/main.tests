@@ -11,6 +11,11 @@ import extra/tui
 import ./helpers { facing, label, lander_file, pin, shows }
 import ./keys { clear, down, escape, interrupt, left, right }
 
+const was_read = "Read lander.json again."
+const six_parts = " Lander  Tether  Y  Pigtail  Camera  Lamp"
+
+// Running the program
+
 // Runs the scene on a machine that has a fresh copy of the example, as lander.json.
 fn with_lander(scene: fn()) {
   scenarios.run(main, autostart: false, () => {
@@ -44,100 +49,8 @@ fn quit(program: HostProcess) -> Int? {
 
 fn has(file: Str, text: Str) -> Bool { read_file(file) is some(held) and held.contains(text) }
 
-test "a new file is created by the first edit, and opens again" with scenarios {
-  with_lander(() => {
-    expect quit(launch("new.json")) == 0 and read_file("new.json") is none
-    first = launch("new.json")
-    first.type_text("ncLead\r4\rw3\r")
-    expect quit(first) == 0
-    press(launch("new.json"), "", "1 B:3")
-  })
-}
-
-test "an edit is saved however the program is stopped" with scenarios {
-  signal = each<unix.SignalKind?>(none, :term, :hup)
-  with_lander(() => {
-    program = launch()
-    press(program, "v!\r", "supply 24V!")
-    if signal is some(kind) { program.signal(kind) } else { program.type_text(interrupt) }
-    code = program.wait_for_exit(10s)
-    expect has("lander.json", "24V!") and (signal is not none or code == 130)
-  })
-}
-
-test "an edit outlasts a power cut a moment later" with scenarios {
-  with_lander(() => {
-    press(launch(), "v!\r", "supply 24V!")
-    wait(500ms)
-    power_loss()
-    expect has("lander.json", "24V!")
-  })
-}
-
-test "a failed save is shown until a later one works" with scenarios {
-  // A save syncs twice. If the second fails, the file has already been replaced.
-  fault = each<scenarios.DiskFault>(:full, :error, :error_after(0), :error_after(1))
-  with_lander(() => {
-    program = launch()
-    set_disk_fault(fault, checks_next_run: false)
-    press(program, "v!\r", "NOT SAVED")
-    press(program, "v!\r", "supply GND!")
-    set_disk_fault(:ok)
-    expect becomes_true(1s, () => not screen(program).contains("NOT SAVED"))
-    expect has("lander.json", "24V!") and has("lander.json", "GND!") and quit(program) == 0
-  })
-}
-
-test "of two copies that edit at once, one has the file and the other's work is kept beside it"
-    with scenarios {
-  with_lander(() => {
-    write_file("lander-1.unsaved.json", "from last week")
-    (ann, bo) = (launch(), launch())
-    ann.type_text("v-ann\r")
-    bo.type_text("v-bo\r")
-    wait(1s)
-    did_ann_win = has("lander.json", "24V-ann")
-    (winner, loser) = if did_ann_win { (ann, bo) } else { (bo, ann) }
-    expect screen(loser).contains("NOT SAVED") and not screen(winner).contains("NOT SAVED")
-    expect quit(loser) == 1 and quit(winner) == 0
-
-    (won, lost) = if did_ann_win { ("24V-ann", "24V-bo") } else { ("24V-bo", "24V-ann") }
-    expect has("lander.json", won) and has("lander-2.unsaved.json", lost)
-    expect read_file("lander-1.unsaved.json") == "from last week"
-  })
-}
-
-test "tables that can't be saved anywhere are printed" with scenarios {
-  with_lander(() => {
-    program = launch()
-    set_disk_fault(:full)
-    press(program, "v!\r", "NOT SAVED")
-    expect quit(program) == 1 and program.terminal_output().contains(`"J1:1": "supply 24V!"`)
-    expect read_file("lander.json") == lander_text()
-  })
-}
-
-test "b writes the checklist for the tables as they are now, or says that it can't" with scenarios {
-  with_lander(() => {
-    program = launch()
-    press(program, "vb\r", "supply 24Vb")
-    expect read_file("lander.checklist.txt") is none
-    press(program, "b", "Wrote lander.checklist.txt.")
-    expect has("lander.checklist.txt", "[ ] Tether.A:1 to Pigtail.B:6  (24Vb)")
-
-    set_disk_fault(:full)
-    press(program, "b", "Can't write the checklist")
-  })
-}
-
-test "a file that isn't a design is left alone" with scenarios {
-  with_lander(() => {
-    write_file("lander.json", "shopping list")
-    ended = run_command("lander.json")
-    expect ended.exit_code == 1 and ended.stderr.contains("can't open")
-    expect read_file("lander.json") == "shopping list"
-  })
-}
+// The text without its line breaks, since a long message is wrapped.
+fn words_of(text: Str) -> Text { text.words().list().join(" ") }
 
 // Returns what's said of a file that has to be refused, in one line, and left alone.
 fn refusal_of(contents: Str) -> Text {
@@ -148,18 +61,35 @@ fn refusal_of(contents: Str) -> Text {
   line.strip_prefix("pintopin: can't open bad.json: ") else panic("it says {line}")
 }
 
+// Changing the file from outside
+
+fn lander_text() -> Text { lander_file.utf8_lossy() }
+
+// The lamp takes a range of volts, which mends the Wrong power.
+fn corrected() -> Text { lander_text().replace("load 12V", "load 9-36V") }
+
+// The example's text before one of its parts, that part with no comma, and the text after it.
+fn around_part(name: Str) -> (Text, Text, Text) {
+  (text, start, end) = (lander_text(), "\{\n      \"name\": \"{name}\"", "\n    }")
+  (before, some(rest)) = text.cut_text(start) else panic("there's no part {name}")
+  (body, some(after)) = rest.cut_text(end) else panic("{name} has no end")
+  (before, "{start}{body}{end}", after)
+}
+
+// Makes the lamp's correction on a full disk and undoes it. Then a pull brings that same
+// correction.
+fn pull_what_failed_to_save(program: HostProcess) {
+  set_disk_fault(:full)
+  press(program, "{left}l{clear}9-36V\r", "NOT SAVED")
+  press(program, "u", "load 12V")
+  expect read_file("lander.json") == lander_text()
+  write_file("lander.json", corrected())
+}
+
+// Damaging a file
+
 const lead =
   `"name": "Lead", "kind": "cable", "connectors": {"A": 2, "B": 2}, "labels": {}, "pairs": {}`
-
-test "a refused file gets one plain line" with scenarios {
-  with_lander(() => {
-    expect refusal_of(`{}`) == "its parts are missing."
-    expect refusal_of(`{"parts": [], "mates": {"A\nB": "C"}}`).starts_with("In its mates, at A")
-    wires = `"wires": {"A:1": "B:1", "A:1": "B:2"}`
-    expect refusal_of(`{"parts": [{` + "{lead}, {wires}" + `}], "mates": {}}`)
-      == "Lead lists pin A:1 twice under its wires."
-  })
-}
 
 fn object(members: [Text]) -> Text { "\{{members.join(", ")}}" }
 
@@ -188,6 +118,67 @@ fn damaged(field: Str, value: Str, damage: Damage) -> List<Text>? {
     :entry_twice => ["{key}: \{{try entry}, {try entry}}"]
     :entry_replaced(other) => ["{key}: \{{(try entry).cut_text(": ").0}: {other}}"]
   }
+}
+
+// Starting and stopping
+
+test "a new file is created by the first edit, and opens again" with scenarios {
+  with_lander(() => {
+    expect quit(launch("new.json")) == 0 and read_file("new.json") is none
+    first = launch("new.json")
+    first.type_text("ncLead\r4\rw3\r")
+    expect quit(first) == 0
+    press(launch("new.json"), "", "1 B:3")
+  })
+}
+
+test "the program says so if there's no terminal" with scenarios {
+  with_lander(() => {
+    ended = run_command("lander.json")
+    expect ended.exit_code == 1 and ended.stderr.contains("can't use the terminal")
+  })
+}
+
+test "the terminal is put back after q or SIGTERM"
+    with Env = FakeEnv { vars: Map(), arguments: ["new.json"] },
+      Fs, Disk, FileInfo, FileControl = FakeDisk.new(),
+      Log = FakeLog.new(),
+      Signals = FakeSignals.new(),
+      Stdin = FakeStdin { input: [], stays_open: true },
+      Stdout, Console = FakeStdout.new(),
+      Terminal = FakeTerminal.new() {
+  run_as_written()  // If the key or the signal were lost, the program would rightly keep running.
+  if each(true, false) {
+    Stdin.after(1s, "q")
+    expect main() == 0
+  } else {
+    Signals.after(1s, :term)
+    _ = main()
+    expect Signals.exit_signal == :term
+  }
+
+  expect Terminal.mode is :normal
+}
+
+// Files that are refused at the start
+
+test "a file that isn't a design is left alone" with scenarios {
+  with_lander(() => {
+    write_file("lander.json", "shopping list")
+    ended = run_command("lander.json")
+    expect ended.exit_code == 1 and ended.stderr.contains("can't open")
+    expect read_file("lander.json") == "shopping list"
+  })
+}
+
+test "a refused file gets one plain line" with scenarios {
+  with_lander(() => {
+    expect refusal_of(`{}`) == "its parts are missing."
+    expect refusal_of(`{"parts": [], "mates": {"A\nB": "C"}}`).starts_with("In its mates, at A")
+    wires = `"wires": {"A:1": "B:1", "A:1": "B:2"}`
+    expect refusal_of(`{"parts": [{` + "{lead}, {wires}" + `}], "mates": {}}`)
+      == "Lead lists pin A:1 twice under its wires."
+  })
 }
 
 test "whatever is wrong with a part, the line names that part and no other, in plain words"
@@ -229,21 +220,151 @@ test "whatever is wrong with a part, the line names that part and no other, in p
   })
 }
 
-const was_read = "Read lander.json again."
-const six_parts = " Lander  Tether  Y  Pigtail  Camera  Lamp"
+// Saving
 
-fn lander_text() -> Text { lander_file.utf8_lossy() }
-
-// The lamp takes a range of volts, which mends the Wrong power.
-fn corrected() -> Text { lander_text().replace("load 12V", "load 9-36V") }
-
-// The example's text before one of its parts, that part with no comma, and the text after it.
-fn around_part(name: Str) -> (Text, Text, Text) {
-  (text, start, end) = (lander_text(), "\{\n      \"name\": \"{name}\"", "\n    }")
-  (before, some(rest)) = text.cut_text(start) else panic("there's no part {name}")
-  (body, some(after)) = rest.cut_text(end) else panic("{name} has no end")
-  (before, "{start}{body}{end}", after)
+test "an edit is saved however the program is stopped" with scenarios {
+  signal = each<unix.SignalKind?>(none, :term, :hup)
+  with_lander(() => {
+    program = launch()
+    press(program, "v!\r", "supply 24V!")
+    if signal is some(kind) { program.signal(kind) } else { program.type_text(interrupt) }
+    code = program.wait_for_exit(10s)
+    expect has("lander.json", "24V!") and (signal is not none or code == 130)
+  })
 }
+
+test "an edit outlasts a power cut a moment later" with scenarios {
+  with_lander(() => {
+    press(launch(), "v!\r", "supply 24V!")
+    wait(500ms)
+    power_loss()
+    expect has("lander.json", "24V!")
+  })
+}
+
+test "answers that are refused leave nothing to undo, and the file as it was" with scenarios {
+  with_lander(() => {
+    program = launch()
+    press(program, right + right, "Path of Y.A:1")
+    for (keys, refused) in [
+      ("w{clear}4\r", "Write a pin as in B:3."),
+      ("=A\r", "A pin can't be wired to itself."),
+      ("#4\r", "Pin 5 is in use. Clear it first."),
+    ] {
+      press(program, keys, refused)
+      program.type_text(escape)
+      expect becomes_true(1s, () => not shows(screen(program), [refused]))
+    }
+
+    press(program, "u", "There's nothing to undo.")
+    expect quit(program) == 0 and read_file("lander.json") == lander_text()
+  })
+}
+
+test "a failed save is shown until a later one works" with scenarios {
+  // A save syncs twice. If the second fails, the file has already been replaced.
+  fault = each<scenarios.DiskFault>(:full, :error, :error_after(0), :error_after(1))
+  with_lander(() => {
+    program = launch()
+    set_disk_fault(fault, checks_next_run: false)
+    press(program, "v!\r", "NOT SAVED")
+    press(program, "v!\r", "supply GND!")
+    set_disk_fault(:ok)
+    expect becomes_true(1s, () => not screen(program).contains("NOT SAVED"))
+    expect has("lander.json", "24V!") and has("lander.json", "GND!") and quit(program) == 0
+  })
+}
+
+test "tables that can't be saved anywhere are printed" with scenarios {
+  with_lander(() => {
+    program = launch()
+    set_disk_fault(:full)
+    press(program, "v!\r", "NOT SAVED")
+    expect quit(program) == 1 and program.terminal_output().contains(`"J1:1": "supply 24V!"`)
+    expect read_file("lander.json") == lander_text()
+  })
+}
+
+test "of two copies that edit at once, one has the file and the other's work is kept beside it"
+    with scenarios {
+  with_lander(() => {
+    write_file("lander-1.unsaved.json", "from last week")
+    (ann, bo) = (launch(), launch())
+    ann.type_text("v-ann\r")
+    bo.type_text("v-bo\r")
+    wait(1s)
+    did_ann_win = has("lander.json", "24V-ann")
+    (winner, loser) = if did_ann_win { (ann, bo) } else { (bo, ann) }
+    expect screen(loser).contains("NOT SAVED") and not screen(winner).contains("NOT SAVED")
+    expect quit(loser) == 1 and quit(winner) == 0
+
+    (won, lost) = if did_ann_win { ("24V-ann", "24V-bo") } else { ("24V-bo", "24V-ann") }
+    expect has("lander.json", won) and has("lander-2.unsaved.json", lost)
+    expect read_file("lander-1.unsaved.json") == "from last week"
+  })
+}
+
+test "without f, nothing is saved over a pull that's just what a failed save would have written"
+    with scenarios {
+  with_lander(() => {
+    program = launch()
+    pull_what_failed_to_save(program)
+    set_disk_fault(:ok)
+    wait(1s)
+    expect read_file("lander.json") == corrected() and shows(screen(program), ["NOT SAVED"])
+    expect quit(program) == 1 and read_file("lander.json") == corrected()
+  })
+}
+
+// The checklist
+
+test "b writes the checklist for the tables as they are now, or says that it can't" with scenarios {
+  with_lander(() => {
+    program = launch()
+    press(program, "vb\r", "supply 24Vb")
+    expect read_file("lander.checklist.txt") is none
+    press(program, "b", "Wrote lander.checklist.txt.")
+    expect has("lander.checklist.txt", "[ ] Tether.A:1 to Pigtail.B:6  (24Vb)")
+
+    set_disk_fault(:full)
+    press(program, "b", "Can't write the checklist")
+  })
+}
+
+test "b writes the tables on the screen, until f has read a change from outside" with scenarios {
+  with_lander(() => {
+    program = launch()
+    write_file("lander.json", corrected())
+    press(program, "b", "Wrote lander.checklist.txt.")
+    expect has("lander.checklist.txt", "WARNING: the tables have 4 problems.")
+    press(program, "f", was_read)
+    press(program, "b", "Wrote lander.checklist.txt.")
+    expect has("lander.checklist.txt", "WARNING: the tables have 3 problems.")
+  })
+}
+
+test "a cable that's made equipment loses its dead ends and its readings, until that's undone"
+    with scenarios {
+  var design = facing("signal CANH", "signal CANH")
+  for end in ["Tether.A", "Tether.B"] { label(edit design, end, "signal CANH") }
+  design.set_wires(pin(design, "Tether.A:1"), [])
+  dead_ends = [
+    "Dead end: Tether.A:1 (signal CANH) goes nowhere",
+    "Dead end: Tether.B:1 (signal CANH) goes nowhere",
+  ]
+  with_lander(() => {
+    write_file("bus.json", saved.encode(design))
+    program = launch("bus.json")
+    expect shows(screen(program), dead_ends)
+    press(program, "{right}ke", "None found.")
+    press(program, "b", "Wrote bus.checklist.txt.")
+    expect has("bus.checklist.txt", "BENCH CHECKLIST: bus") and not has("bus.checklist.txt", "[ ]")
+    press(program, "u", "Problems: 2")
+    expect shows(screen(program), dead_ends)
+  })
+}
+
+// Reading the file again
 
 test "f shows a file that was changed outside, and nothing does until then" with scenarios {
   with_lander(() => {
@@ -282,58 +403,6 @@ test "after f, edits are saved to the file as usual" with scenarios {
   })
 }
 
-test "the cursor follows a part that has moved, and f leaves the file as it was typed"
-    with scenarios {
-  (before, camera, after) = around_part("Camera")
-  moved = before.replace(`"parts": [`, "\"parts\": [{camera},") + after.trim_prefix(",")
-  with_lander(() => {
-    program = launch()
-    press(program, left + left + down.repeat(4), "Path of Camera.J1:5")
-    write_file("lander.json", moved)
-    press(program, "f", was_read)
-    expect shows(screen(program), [
-      " Camera  Lander  Tether  Y  Pigtail  Lamp",
-      "Path of Camera.J1:5",
-    ])
-    expect quit(program) == 0 and read_file("lander.json") == moved
-  })
-}
-
-test "from any pane, the cursor goes to the first part's table if its own part is gone"
-    with scenarios {
-  tabs = each("", "\t", "\t\t")
-  (before, _, after) = around_part("Lamp")
-  no_lamp = before.trim_end().trim_suffix(",") + after.replace(`"Y.C": "Lamp.J1",`, "")
-  with_lander(() => {
-    program = launch()
-    press(program, left + down, "Path of Lamp.J1:2")
-    press(program, tabs, "Lamp (equipment)")
-    write_file("lander.json", no_lamp)
-    press(program, "f", was_read)
-    expect shows(screen(program), ["Path of Lander.J1:1", "Problems: 5"])
-    expect screen(program).count("Crossed pair") == 2
-
-    // In another pane, this would go along the path or down the problems.
-    press(program, down, "Path of Lander.J1:2")
-    press(program, "b", "Wrote")
-    for end in ["Y.C:1", "Y.C:2", "Y.A:7"] { expect has("lander.checklist.txt", "stops at {end}") }
-  })
-}
-
-test "the cursor goes to its part's first pin if its connector was renamed" with scenarios {
-  (before, lamp, after) = around_part("Lamp")
-  with_lander(() => {
-    program = launch()
-    press(program, left + down + down, "Path of Lamp.J1:3")
-    write_file(
-      "lander.json",
-      before + lamp.replace("J1", "P1") + after.replace("Lamp.J1", "Lamp.P1"),
-    )
-    press(program, "f", was_read)
-    expect shows(screen(program), ["Path of Lamp.P1:1", "Problems: 4"])
-  })
-}
-
 test "undo outlasts an f that finds no change, but not one that reads the file" with scenarios {
   with_lander(() => {
     program = launch()
@@ -353,55 +422,6 @@ test "undo outlasts an f that finds no change, but not one that reads the file" 
     press(program, "U", "nothing to redo")
     expect shows(screen(program), ["load 9-36V"])
     press(program, "f", "lander.json hasn't changed.")
-  })
-}
-
-test "f refuses a file that's cut short or missing, and reads it once it's back" with scenarios {
-  with_lander(() => {
-    program = launch()
-    write_file("lander.json", `{"parts": [`)
-    press(program, "f", "Can't read lander.json: it must be JSON, but ends too soon.")
-    wait(1s)
-    expect shows(screen(program), [six_parts, "Problems: 4"])
-      and read_file("lander.json") == `{"parts": [`
-
-    remove_file("lander.json")
-    press(program, "f", "Can't read lander.json: no such file or folder")
-    wait(1s)
-    expect shows(screen(program), [six_parts, "Problems: 4"]) and read_file("lander.json") is none
-
-    write_file("lander.json", corrected())
-    press(program, "f", was_read)
-    expect shows(screen(program), ["Problems: 3"])
-  })
-}
-
-test "edits that couldn't be saved are kept in a copy before f replaces them" with scenarios {
-  // The key comes before the save has been tried, or after it has failed.
-  pause = each(0s, 1s)
-  with_lander(() => {
-    program = launch()
-    write_file("lander.json", corrected())
-    program.type_text("v!\r")
-    wait(pause)
-    press(program, "f", "{was_read} Your unsaved edits are in lander-1.unsaved.json.")
-    expect shows(screen(program), ["Problems: 3"]) and not shows(screen(program), ["NOT SAVED"])
-    expect quit(program) == 0 and read_file("lander.json") == corrected()
-    expect read_file("lander-1.unsaved.json") == lander_text().replace("supply 24V", "supply 24V!")
-  })
-}
-
-test "f is refused if such edits can't be kept" with scenarios {
-  with_lander(() => {
-    program = launch()
-    write_file("lander.json", corrected())
-    press(program, "v!\r", "NOT SAVED")
-    set_disk_fault(:full)
-    press(program, "f", "Can't read lander.json: your unsaved edits would be lost")
-    expect shows(screen(program), ["supply 24V!", "NOT SAVED"])
-    set_disk_fault(:ok)
-    expect quit(program) == 1 and has("lander-1.unsaved.json", "24V!")
-    expect read_file("lander.json") == corrected()
   })
 }
 
@@ -431,6 +451,81 @@ test "in a prompt, f is only a letter" with scenarios {
   })
 }
 
+test "after f, the cursor follows a part that has moved, and the file stays as it was typed"
+    with scenarios {
+  (before, camera, after) = around_part("Camera")
+  moved = before.replace(`"parts": [`, "\"parts\": [{camera},") + after.trim_prefix(",")
+  with_lander(() => {
+    program = launch()
+    press(program, left + left + down.repeat(4), "Path of Camera.J1:5")
+    write_file("lander.json", moved)
+    press(program, "f", was_read)
+    expect shows(screen(program), [
+      " Camera  Lander  Tether  Y  Pigtail  Lamp",
+      "Path of Camera.J1:5",
+    ])
+    expect quit(program) == 0 and read_file("lander.json") == moved
+  })
+}
+
+test "after f in any pane, the cursor goes to the first part's table if its own part is gone"
+    with scenarios {
+  tabs = each("", "\t", "\t\t")
+  (before, _, after) = around_part("Lamp")
+  no_lamp = before.trim_end().trim_suffix(",") + after.replace(`"Y.C": "Lamp.J1",`, "")
+  with_lander(() => {
+    program = launch()
+    press(program, left + down, "Path of Lamp.J1:2")
+    press(program, tabs, "Lamp (equipment)")
+    write_file("lander.json", no_lamp)
+    press(program, "f", was_read)
+    expect shows(screen(program), ["Path of Lander.J1:1", "Problems: 5"])
+    expect screen(program).count("Crossed pair") == 2
+
+    // In another pane, this would go along the path or down the problems.
+    press(program, down, "Path of Lander.J1:2")
+    press(program, "b", "Wrote")
+    for end in ["Y.C:1", "Y.C:2", "Y.A:7"] { expect has("lander.checklist.txt", "stops at {end}") }
+  })
+}
+
+test "after f, the cursor goes to its part's first pin if its connector was renamed"
+    with scenarios {
+  (before, lamp, after) = around_part("Lamp")
+  with_lander(() => {
+    program = launch()
+    press(program, left + down + down, "Path of Lamp.J1:3")
+    write_file(
+      "lander.json",
+      before + lamp.replace("J1", "P1") + after.replace("Lamp.J1", "Lamp.P1"),
+    )
+    press(program, "f", was_read)
+    expect shows(screen(program), ["Path of Lamp.P1:1", "Problems: 4"])
+  })
+}
+
+// Reads that are refused
+
+test "f refuses a file that's cut short or missing, and reads it once it's back" with scenarios {
+  with_lander(() => {
+    program = launch()
+    write_file("lander.json", `{"parts": [`)
+    press(program, "f", "Can't read lander.json: it must be JSON, but ends too soon.")
+    wait(1s)
+    expect shows(screen(program), [six_parts, "Problems: 4"])
+      and read_file("lander.json") == `{"parts": [`
+
+    remove_file("lander.json")
+    press(program, "f", "Can't read lander.json: no such file or folder")
+    wait(1s)
+    expect shows(screen(program), [six_parts, "Problems: 4"]) and read_file("lander.json") is none
+
+    write_file("lander.json", corrected())
+    press(program, "f", was_read)
+    expect shows(screen(program), ["Problems: 3"])
+  })
+}
+
 test "f gives the reason that opening the file gives" with scenarios {
   contents =
     each("", `{}`, `{"parts": [], "mates": {"A\nB": "C"}}`, lander_text().replace("splice", "knot"))
@@ -442,9 +537,6 @@ test "f gives the reason that opening the file gives" with scenarios {
     expect words_of(screen(program)).contains("Can't read lander.json: {refusal_of(contents)}")
   })
 }
-
-// The text without its line breaks, since a long message is wrapped.
-fn words_of(text: Str) -> Text { text.words().list().join(" ") }
 
 test "f says why if the file may not be read" with scenarios {
   with_lander(() => {
@@ -481,6 +573,37 @@ test "an f that's refused or finds no change alters nothing but the message" wit
   })
 }
 
+// Reading again with edits unsaved
+
+test "edits that couldn't be saved are kept in a copy before f replaces them" with scenarios {
+  // The key comes before the save has been tried, or after it has failed.
+  pause = each(0s, 1s)
+  with_lander(() => {
+    program = launch()
+    write_file("lander.json", corrected())
+    program.type_text("v!\r")
+    wait(pause)
+    press(program, "f", "{was_read} Your unsaved edits are in lander-1.unsaved.json.")
+    expect shows(screen(program), ["Problems: 3"]) and not shows(screen(program), ["NOT SAVED"])
+    expect quit(program) == 0 and read_file("lander.json") == corrected()
+    expect read_file("lander-1.unsaved.json") == lander_text().replace("supply 24V", "supply 24V!")
+  })
+}
+
+test "f is refused if no copy of the unsaved edits can be kept" with scenarios {
+  with_lander(() => {
+    program = launch()
+    write_file("lander.json", corrected())
+    press(program, "v!\r", "NOT SAVED")
+    set_disk_fault(:full)
+    press(program, "f", "Can't read lander.json: your unsaved edits would be lost")
+    expect shows(screen(program), ["supply 24V!", "NOT SAVED"])
+    set_disk_fault(:ok)
+    expect quit(program) == 1 and has("lander-1.unsaved.json", "24V!")
+    expect read_file("lander.json") == corrected()
+  })
+}
+
 test "f doesn't take the program's own failed save for a change" with scenarios {
   // With the second fault, the file has been replaced by the time that the save fails.
   fault = each<scenarios.DiskFault>(:full, :error_after(1))
@@ -495,16 +618,6 @@ test "f doesn't take the program's own failed save for a change" with scenarios 
   })
 }
 
-// Makes the lamp's correction on a full disk and undoes it. Then a pull brings that same
-// correction.
-fn pull_what_failed_to_save(program: HostProcess) {
-  set_disk_fault(:full)
-  press(program, "{left}l{clear}9-36V\r", "NOT SAVED")
-  press(program, "u", "load 12V")
-  expect read_file("lander.json") == lander_text()
-  write_file("lander.json", corrected())
-}
-
 test "f reads a pull that's just what a failed save would have written" with scenarios {
   with_lander(() => {
     program = launch()
@@ -514,17 +627,6 @@ test "f reads a pull that's just what a failed save would have written" with sce
     expect shows(screen(program), ["Problems: 3"]) and not shows(screen(program), ["unsaved"])
     set_disk_fault(:ok)
     expect quit(program) == 0 and read_file("lander.json") == corrected()
-  })
-}
-
-test "without f, nothing is saved over such a pull" with scenarios {
-  with_lander(() => {
-    program = launch()
-    pull_what_failed_to_save(program)
-    set_disk_fault(:ok)
-    wait(1s)
-    expect read_file("lander.json") == corrected() and shows(screen(program), ["NOT SAVED"])
-    expect quit(program) == 1 and read_file("lander.json") == corrected()
   })
 }
 
@@ -567,84 +669,4 @@ test "of two copies that edit at once, the one that lost can read the file and c
     press(winner, "f", "supply GND!")
     expect quit(winner) == 0
   })
-}
-
-test "b writes the tables on the screen, until f has read a change from outside" with scenarios {
-  with_lander(() => {
-    program = launch()
-    write_file("lander.json", corrected())
-    press(program, "b", "Wrote lander.checklist.txt.")
-    expect has("lander.checklist.txt", "WARNING: the tables have 4 problems.")
-    press(program, "f", was_read)
-    press(program, "b", "Wrote lander.checklist.txt.")
-    expect has("lander.checklist.txt", "WARNING: the tables have 3 problems.")
-  })
-}
-
-test "a cable that's made equipment loses its dead ends and its readings, until that's undone"
-    with scenarios {
-  var design = facing("signal CANH", "signal CANH")
-  for end in ["Tether.A", "Tether.B"] { label(edit design, end, "signal CANH") }
-  design.set_wires(pin(design, "Tether.A:1"), [])
-  dead_ends = [
-    "Dead end: Tether.A:1 (signal CANH) goes nowhere",
-    "Dead end: Tether.B:1 (signal CANH) goes nowhere",
-  ]
-  with_lander(() => {
-    write_file("bus.json", saved.encode(design))
-    program = launch("bus.json")
-    expect shows(screen(program), dead_ends)
-    press(program, "{right}ke", "None found.")
-    press(program, "b", "Wrote bus.checklist.txt.")
-    expect has("bus.checklist.txt", "BENCH CHECKLIST: bus") and not has("bus.checklist.txt", "[ ]")
-    press(program, "u", "Problems: 2")
-    expect shows(screen(program), dead_ends)
-  })
-}
-
-test "answers that are refused leave nothing to undo, and the file as it was" with scenarios {
-  with_lander(() => {
-    program = launch()
-    press(program, right + right, "Path of Y.A:1")
-    for (keys, refused) in [
-      ("w{clear}4\r", "Write a pin as in B:3."),
-      ("=A\r", "A pin can't be wired to itself."),
-      ("#4\r", "Pin 5 is in use. Clear it first."),
-    ] {
-      press(program, keys, refused)
-      program.type_text(escape)
-      expect becomes_true(1s, () => not shows(screen(program), [refused]))
-    }
-
-    press(program, "u", "There's nothing to undo.")
-    expect quit(program) == 0 and read_file("lander.json") == lander_text()
-  })
-}
-
-test "it says so if there's no terminal" with scenarios {
-  with_lander(() => {
-    ended = run_command("lander.json")
-    expect ended.exit_code == 1 and ended.stderr.contains("can't use the terminal")
-  })
-}
-
-test "the terminal is put back after q or SIGTERM"
-    with Env = FakeEnv { vars: Map(), arguments: ["new.json"] },
-      Fs, Disk, FileInfo, FileControl = FakeDisk.new(),
-      Log = FakeLog.new(),
-      Signals = FakeSignals.new(),
-      Stdin = FakeStdin { input: [], stays_open: true },
-      Stdout, Console = FakeStdout.new(),
-      Terminal = FakeTerminal.new() {
-  run_as_written()  // If the key or the signal were lost, the program would rightly keep running.
-  if each(true, false) {
-    Stdin.after(1s, "q")
-    expect main() == 0
-  } else {
-    Signals.after(1s, :term)
-    _ = main()
-    expect Signals.exit_signal == :term
-  }
-
-  expect Terminal.mode is :normal
 }
