@@ -4,92 +4,6 @@ import ./helpers { add, connector, label, mate, part, pin, tethered, wire }
 import ./rigs { Colors }
 import ./wiring { ConnectorId }
 
-test "each part is tested alone and then in its harness, with no equipment" {
-  var design = tethered("A:1-B:1 A:2-B:3")
-  add(edit design, "Swap", :adapter, 4)
-  wire(edit design, "Swap", "A:1-B:1 A:3-B:2")
-  design.unmate(connector(design, "End.J1"))
-  mate(edit design, "Tether.B", "Swap.A")
-  mate(edit design, "Swap.B", "End.J1")
-  label(edit design, "Top.J1", "supply 24V, supply GND")
-  label(edit design, "End.J1", "load 24V, load GND")
-  expect write(design, "rig") == """
-    BENCH CHECKLIST: rig
-
-    Tested by ______________________   Date ______________
-
-    Unplug all equipment, and use a continuity meter.
-    A:2-4 means each of pins 2, 3 and 4 of connector A.
-
-
-    1. Tether, by itself
-
-       SHOULD show a connection
-       [ ] A:1 to B:1  (24V)
-       [ ] A:2 to B:3  (GND)
-
-       Should NOT show a connection
-       [ ] A:1 to A:2-4, B:2, B:4
-       [ ] A:2 to A:3-4, B:2, B:4
-       [ ] A:3 to A:4, B:2, B:4
-       [ ] A:4 to B:2, B:4
-       [ ] B:2 to B:4
-
-
-    2. Swap, by itself
-
-       SHOULD show a connection
-       [ ] A:1 to B:1  (24V)
-       [ ] A:3 to B:2  (GND)
-
-       Should NOT show a connection
-       [ ] A:1 to A:2-4, B:3-4
-       [ ] A:2 to A:3-4, B:3-4
-       [ ] A:3 to A:4, B:3-4
-       [ ] A:4 to B:3-4
-       [ ] B:3 to B:4
-
-
-    3. Tether + Swap, plugged together
-       Plug Tether.B into Swap.A.
-
-       SHOULD show a connection
-       [ ] Tether.A:1 to Swap.B:1  (24V)
-       [ ] Tether.A:2 to Swap.B:2  (GND)
-
-       Should NOT show a connection
-       [ ] Tether.A:1 to Tether.A:2-4, Swap.B:3-4
-       [ ] Tether.A:2 to Tether.A:3-4, Swap.B:3-4
-       [ ] Tether.A:3 to Tether.A:4, Swap.B:3-4
-       [ ] Tether.A:4 to Swap.B:3-4
-       [ ] Swap.B:3 to Swap.B:4
-
-    """
-}
-
-test "a loop through the equipment or a plug isn't expected of a cable by itself" {
-  var design = tethered("A:1-B:1 A:2-B:2")
-  wire(edit design, "End", "J1:1-J1:2")
-  add(edit design, "Ring", :cable, 1)
-  mate(edit design, "Ring.A", "Ring.B")
-  page = write(design, "rig")
-  expect page.contains("   [ ] A:1 to A:2-4, B:3-4\n")
-  expect page.contains("NOT show a connection\n   [ ] A:1 to B:1\n\n\n3. Ring, plugged together")
-}
-
-test "open problems come before the readings" {
-  var design = tethered("A:1-A:2")
-  label(edit design, "Top.J1", "supply 24V, supply GND")
-  expect write(design, "rig")
-    .cut_text("1. Tether").0
-    .contains("Short: Top.J1:1 (supply 24V) reaches")
-}
-
-test "a long list wraps between its entries" {
-  entries = List.filled(3, "x".repeat(30))
-  expect wrapped("to ", entries) == "to {entries[0]}, {entries[1]},\n   {entries[2]}\n"
-}
-
 // What a technician makes of the printed page.
 data Reading { from: Pin, to: Pin, should_ring: Bool, note: Text? }
 
@@ -231,6 +145,96 @@ fn splice(wires: [(End, End)]) -> Design {
   design
 }
 
+// The page
+
+test "each part is tested alone and then in its harness, with no equipment" {
+  var design = tethered("A:1-B:1 A:2-B:3")
+  add(edit design, "Swap", :adapter, 4)
+  wire(edit design, "Swap", "A:1-B:1 A:3-B:2")
+  design.unmate(connector(design, "End.J1"))
+  mate(edit design, "Tether.B", "Swap.A")
+  mate(edit design, "Swap.B", "End.J1")
+  label(edit design, "Top.J1", "supply 24V, supply GND")
+  label(edit design, "End.J1", "load 24V, load GND")
+  expect write(design, "rig") == """
+    BENCH CHECKLIST: rig
+
+    Tested by ______________________   Date ______________
+
+    Unplug all equipment, and use a continuity meter.
+    A:2-4 means each of pins 2, 3 and 4 of connector A.
+
+
+    1. Tether, by itself
+
+       SHOULD show a connection
+       [ ] A:1 to B:1  (24V)
+       [ ] A:2 to B:3  (GND)
+
+       Should NOT show a connection
+       [ ] A:1 to A:2-4, B:2, B:4
+       [ ] A:2 to A:3-4, B:2, B:4
+       [ ] A:3 to A:4, B:2, B:4
+       [ ] A:4 to B:2, B:4
+       [ ] B:2 to B:4
+
+
+    2. Swap, by itself
+
+       SHOULD show a connection
+       [ ] A:1 to B:1  (24V)
+       [ ] A:3 to B:2  (GND)
+
+       Should NOT show a connection
+       [ ] A:1 to A:2-4, B:3-4
+       [ ] A:2 to A:3-4, B:3-4
+       [ ] A:3 to A:4, B:3-4
+       [ ] A:4 to B:3-4
+       [ ] B:3 to B:4
+
+
+    3. Tether + Swap, plugged together
+       Plug Tether.B into Swap.A.
+
+       SHOULD show a connection
+       [ ] Tether.A:1 to Swap.B:1  (24V)
+       [ ] Tether.A:2 to Swap.B:2  (GND)
+
+       Should NOT show a connection
+       [ ] Tether.A:1 to Tether.A:2-4, Swap.B:3-4
+       [ ] Tether.A:2 to Tether.A:3-4, Swap.B:3-4
+       [ ] Tether.A:3 to Tether.A:4, Swap.B:3-4
+       [ ] Tether.A:4 to Swap.B:3-4
+       [ ] Swap.B:3 to Swap.B:4
+
+    """
+}
+
+test "a loop through the equipment or a plug isn't expected of a cable by itself" {
+  var design = tethered("A:1-B:1 A:2-B:2")
+  wire(edit design, "End", "J1:1-J1:2")
+  add(edit design, "Ring", :cable, 1)
+  mate(edit design, "Ring.A", "Ring.B")
+  page = write(design, "rig")
+  expect page.contains("   [ ] A:1 to A:2-4, B:3-4\n")
+  expect page.contains("NOT show a connection\n   [ ] A:1 to B:1\n\n\n3. Ring, plugged together")
+}
+
+test "open problems come before the readings" {
+  var design = tethered("A:1-A:2")
+  label(edit design, "Top.J1", "supply 24V, supply GND")
+  expect write(design, "rig")
+    .cut_text("1. Tether").0
+    .contains("Short: Top.J1:1 (supply 24V) reaches")
+}
+
+test "a long list wraps between its entries" {
+  entries = List.filled(3, "x".repeat(30))
+  expect wrapped("to ", entries) == "to {entries[0]}, {entries[1]},\n   {entries[2]}\n"
+}
+
+// Following the page with a meter
+
 test "hardware passes the printed page exactly when it connects the pins that the table does" (
   common: List<(End, End)>,
   left_out: (End, End)?,
@@ -243,7 +247,7 @@ test "hardware passes the printed page exactly when it connects the pins that th
   check_hardware(drawn, read_page(drawn, write(drawn, "splice")), splice(made))
 }
 
-test "so does a whole rig with equipment in it, part by part and as a harness" (
+test "a rig passes the printed page exactly when it's built right, part by part and as a harness" (
   seed: u64,
   has_long_names: Bool,
 ) {

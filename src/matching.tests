@@ -10,11 +10,11 @@ test "an input matches its own name, or that with every RX changed to TX" {
   expect not hears("RX1/RX2", each("TX1/RX2", "tx1/tx2"))
 }
 
-test "that goes only one way, and only for capitals" {
+test "an input's RX matches TX, but not the other way round or in small letters" {
   expect not hears("TXD", "RXD") and not hears("RxD", "TxD")
 }
 
-test "one that says what it's from matches only what follows the first from" {
+test "an input that says what it's from matches only what follows the first from" {
   expect hears("A from RX from B", "RX from B")
   expect not hears("A from RX from B", each("A", "B", "RX", "TX from B", "A from RX from B"))
 }

@@ -404,22 +404,24 @@ test "a rig has the flags that the model gives, and no others" (seed: u64) {
   for _ in 0..10 { check(rigs.rig(edit rng)) }
 }
 
-test "so does a rig whose supplies take several pins" (seed: u64) {
+test "a rig whose supplies take several pins has just the model's flags" (seed: u64) {
   var rng = random.new(seed)
   for _ in 0..5 { check(rigs.power_rig(edit rng)) }
 }
 
-test "so does a rig that's labeled from data sheets" (seed: u64) {
+test "a rig that's labeled from data sheets has just the model's flags" (seed: u64) {
   var rng = random.new(seed)
   for _ in 0..10 { check(rigs.data_sheet_rig(edit rng)) }
 }
 
-test "so does a rig whose cables are labeled too" (seed: u64) {
+test "a rig whose cables are labeled too has just the model's flags" (seed: u64) {
   var rng = random.new(seed)
   for _ in 0..5 { check(rigs.drawn_rig(edit rng)) }
 }
 
-test "so does whatever is edited" (steps: List<Step>) { check(edited(steps)) }
+test "a design that's edited at random has just the model's flags" (steps: List<Step>) {
+  check(edited(steps))
+}
 
 test "the made-up rigs have every kind of problem, and some have none" {
   set_time_limit(120s)
@@ -435,7 +437,7 @@ test "the made-up rigs have every kind of problem, and some have none" {
   expect counts.size == Kind.all.size + 1 and counts.all((_, count) => count >= 10)
 }
 
-test "many of those with several pins for a supply have a pair that's only twisted away" {
+test "many made-up power rigs have a pair that's only twisted away" {
   var rng = random.new(1), count = 0
   for _ in 0..300 {
     model = Model.of(rigs.power_rig(edit rng))

@@ -9,30 +9,6 @@ fn drawn(design: Design, lines: [Line]) -> List<Text> {
   })
 }
 
-test "branches are indented, and a wire that closes a loop is noted at both ends" {
-  design = tethered("A:1-B:1 A:1-B:2 B:1-B:2")
-  traced = Net.of(design.wiring, pin(design, "Top.J1:1"))
-  expect drawn(design, of_net(design.wiring, traced)) == [
-    "from Top.J1:1",
-    "plug Tether.A:1",
-    "├ wire Tether.B:1 +Tether.B:2",
-    "│ plug End.J1:1",
-    "wire Tether.B:2 +Tether.B:1",
-    "plug End.J1:2",
-  ]
-  expect drawn(design, of_path(design.wiring, traced.path_to(pin(design, "End.J1:2"))))
-    == ["from Top.J1:1", "plug Tether.A:1", "wire Tether.B:2", "plug End.J1:2"]
-}
-
-test "any pin's outline has exactly the pins that it reaches, once each" (steps: List<Step>) {
-  design = edited(steps)
-  nets = design.nets()
-  for start in design.pins() {
-    lines = of_net(design.wiring, nets.all[nets.number_of(start)])
-    expect lines.map(line => line.pin).sorted() == Net.of(design.wiring, start).pins().sorted()
-  }
-}
-
 // One net of up to 60 pins, which may be a long string or a bush, and has a few loops.
 fn tangle(edit rng: random.Rng) -> Design {
   var design = Design.new()
@@ -68,6 +44,30 @@ fn branch(design: Design, traced: Net, at: Size) -> List<Text> {
   }
 
   lines + trunk
+}
+
+test "branches are indented, and a wire that closes a loop is noted at both ends" {
+  design = tethered("A:1-B:1 A:1-B:2 B:1-B:2")
+  traced = Net.of(design.wiring, pin(design, "Top.J1:1"))
+  expect drawn(design, of_net(design.wiring, traced)) == [
+    "from Top.J1:1",
+    "plug Tether.A:1",
+    "├ wire Tether.B:1 +Tether.B:2",
+    "│ plug End.J1:1",
+    "wire Tether.B:2 +Tether.B:1",
+    "plug End.J1:2",
+  ]
+  expect drawn(design, of_path(design.wiring, traced.path_to(pin(design, "End.J1:2"))))
+    == ["from Top.J1:1", "plug Tether.A:1", "wire Tether.B:2", "plug End.J1:2"]
+}
+
+test "any pin's outline has exactly the pins that it reaches, once each" (steps: List<Step>) {
+  design = edited(steps)
+  nets = design.nets()
+  for start in design.pins() {
+    lines = of_net(design.wiring, nets.all[nets.number_of(start)])
+    expect lines.map(line => line.pin).sorted() == Net.of(design.wiring, start).pins().sorted()
+  }
 }
 
 test "the largest branch goes on last and unindented, so an indent at least halves a net" (

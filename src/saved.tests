@@ -1,5 +1,17 @@
 import ./helpers { Step, edited }
 
+const sample = """
+  \{
+    "parts": [
+      \{
+        "name": "Lead", "kind": "cable", "connectors": \{"A": 3, "B": 3},
+        "wires": \{"A:1": "B:1, B:2"}, "labels": \{"A:1": "supply 24 V"}, "pairs": \{"A:2": 3}
+      }
+    ],
+    "mates": \{"Lead.A": "Lead.B"}
+  }
+  """
+
 // Everything in a design, by name and in no particular order.
 fn facts(design: Design) -> Set<Text> {
   var all = Set<Text>()
@@ -18,24 +30,17 @@ fn facts(design: Design) -> Set<Text> {
   all
 }
 
+fn reason_for(file: [u8]) -> Text? {
+  _ = decode(file) catch e { return e.reason }
+  none
+}
+
 test "whatever is edited reads back the same" (steps: List<Step>) {
   design = edited(steps)
   expect facts(decode(encode(design))) == facts(design)
 }
 
-const sample = """
-  \{
-    "parts": [
-      \{
-        "name": "Lead", "kind": "cable", "connectors": \{"A": 3, "B": 3},
-        "wires": \{"A:1": "B:1, B:2"}, "labels": \{"A:1": "supply 24 V"}, "pairs": \{"A:2": 3}
-      }
-    ],
-    "mates": \{"Lead.A": "Lead.B"}
-  }
-  """
-
-test "the format stays as it is" {
+test "the file's format stays as it is" {
   expect encode(decode(sample)).words().list().join("") == sample.words().list().join("")
 }
 
@@ -63,11 +68,6 @@ test "a file that makes no sense is refused, and not read in part" {
 }
 
 expect decode(each("", "\{}", "shopping list")) fails Refusal { .. }
-
-fn reason_for(file: [u8]) -> Text? {
-  _ = decode(file) catch e { return e.reason }
-  none
-}
 
 test "a refusal says what's wrong, and where" {
   (good, bad, reason) = each(

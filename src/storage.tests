@@ -65,7 +65,7 @@ test "whatever saves fail, nothing is saved over a pull until it's read" (events
   play(events)
 }
 
-test "that holds wherever a save fails, before or after it has reached the file" {
+test "nothing is saved over a pull, whether a save fails before or after it reaches the file" {
   play([
     :failing_save(:second, each(0..60)),
     each<Event>(:pull(:first), :pull(:second), :read_again),

@@ -8,7 +8,7 @@ expect of_supply(each("3.3V", "3.30V", "0003.300V", "3.3V AUX 5V"))
 
 expect of_supply("22-29.4V PACK") == Span { low: 22_000, high: 29_400 }
 
-test "anything else is only a name" {
+test "a name that isn't written like 24V or 9-36V has no volts" {
   name = each(
     "GND",
     "-12V",
