@@ -1,13 +1,13 @@
 #!/usr/bin/env python3
 """Names the example by a symbolic link that leads out of the working folder, and then directly."""
 import os
-import pathlib
 import subprocess
+from pathlib import Path
 
 import session
 
-lander = (pathlib.Path(__file__).parent / "../examples/lander.json").read_bytes()
-copy = pathlib.Path("outside/lander.json").absolute()
+lander = (Path(__file__).parent / "../examples/lander.json").read_bytes()
+copy = Path("outside/lander.json").absolute()
 copy.parent.mkdir()
 copy.write_bytes(lander)
 os.mkdir("working")

@@ -1,20 +1,17 @@
 #!/usr/bin/env python3
 """Opens the largest ground planes, wrongly named, writes the checklist and edits a pin."""
 import itertools
-import json
+from pathlib import Path
 
+import rigs
 import session
 
 PINS, HALF = 998, 499
-NUMBERS = range(1, PINS + 1)
-
-# Each takes a tenth of a second or so. This leaves room for a slow machine.
-MOST_SECONDS = 2
 
 PLANES = {
     f"J1:{first}": ", ".join(f"J1:{n}" for n in range(first + 1, first + HALF)) for first in [1, HALF + 1]
 }
-STRINGS = {f"J1:{n}": f"J1:{n + 1}" for n in NUMBERS if n % HALF != 0}
+STRINGS = rigs.strung("J1", 1, HALF) | rigs.strung("J1", HALF + 1, PINS)
 FIRST_PLANE = {"J1:1": PLANES["J1:1"]}
 
 
@@ -23,48 +20,39 @@ def halves(first, second):
     return [label.format(n) for label in [first, second] for n in range(HALF)]
 
 
-def equipment(name, labels, wires=PLANES):
-    labels = {f"J1:{n}": label for n, label in zip(NUMBERS, labels)}
-    return dict(name=name, kind="equipment", connectors={"J1": PINS}, wires=wires, labels=labels, pairs={})
-
-
-def cable(name, labels=()):
-    wires = {f"A:{n}": f"B:{n}" for n in NUMBERS}
-    labels = {f"{plug}:{n}": label for plug in "AB" for n, label in zip(NUMBERS, labels)}
-    return dict(name=name, kind="cable", connectors={"A": PINS, "B": PINS}, wires=wires, labels=labels, pairs={})
+def grounded(name, first, second, wires=PLANES):
+    return rigs.equipment(name, {"J1": PINS}, rigs.on("J1", halves(first, second)), wires)
 
 
 def check(top, cables, end, flag=None, count=""):
-    plugs = ["Top.J1", *(f"{part['name']}.{plug}" for part in cables for plug in "AB"), "End.J1"]
-    with open("planes.json", "w") as file:
-        json.dump(dict(parts=[top, *cables, end], mates=dict(zip(plugs[::2], plugs[1::2]))), file)
+    rigs.write("planes.json", rigs.chain(top, cables, end))
+    with session.opened("planes.json", is_timed=True) as press:
+        press(b"", f"Problems: {count}".encode())
+        press(b"b", b"planes.checklist.txt")
+        press(b"s!\r", b"Path of Top.J1:2")
 
-    with session.opened("planes.json") as press:
-        assert press(b"", f"Problems: {count}".encode()) < MOST_SECONDS
-        assert press(b"b", b"planes.checklist.txt") < MOST_SECONDS
-        assert press(b"s!\r", b"Path of Top.J1:2") < MOST_SECONDS
-
-    with open("planes.checklist.txt") as file:
-        assert flag is None or file.read().count(f"\n  {flag}: ") == count
+    checklist = Path("planes.checklist.txt").read_text()
+    assert flag is None or checklist.count(f"\n  {flag}: ") == count
 
 
-top = equipment("Top", halves("signal AGND", "signal DGND"))
-misnamed = equipment("End", halves("signal DGND", "signal SHIELD"))
-crossed = equipment("End", halves("signal DGND", "signal AGND"))
-check(top, [cable("Tether")], misnamed, "Wrong signal", PINS)
-check(top, [cable("Tether")], crossed, "Crossed pair", PINS)
+top = grounded("Top", "signal AGND", "signal DGND")
+misnamed = grounded("End", "signal DGND", "signal SHIELD")
+crossed = grounded("End", "signal DGND", "signal AGND")
+tether = rigs.cable("Tether", PINS)
+check(top, [tether], misnamed, "Wrong signal", PINS)
+check(top, [tether], crossed, "Crossed pair", PINS)
 
 # It's as quick through many cables, even if they're labeled too.
-names = [f"C{n}" for n in range(10)]
-check(top, [cable(name) for name in names], crossed, "Crossed pair", PINS)
-drawn = [cable(name, halves("signal AGND", "signal DGND")) for name in names[:3]]
+many = [rigs.cable(f"C{n}", PINS) for n in range(10)]
+check(top, many, crossed, "Crossed pair", PINS)
+drawn = [rigs.cable(f"C{n}", PINS, halves("signal AGND", "signal DGND")) for n in range(3)]
 check(top, drawn, misnamed, "Wrong signal", PINS)
 
 # And if each plane is traced from a test socket, which isn't an end of the crossed pairs.
-tapped = equipment("Top", halves("signal AGND", "signal DGND"), {**PLANES, "J2:1": "J1:1", "J2:2": f"J1:{HALF + 1}"})
+tapped = grounded("Top", "signal AGND", "signal DGND", PLANES | {"J2:1": "J1:1", "J2:2": f"J1:{HALF + 1}"})
 tapped["connectors"]["J2"] = 2
-tapped["labels"].update({"J2:1": "signal AGND", "J2:2": "signal DGND"})
-check(tapped, [cable(name) for name in names], crossed, "Crossed pair", PINS)
+tapped["labels"] |= rigs.on("J2", ["signal AGND", "signal DGND"])
+check(tapped, many, crossed, "Crossed pair", PINS)
 
 # And however the pins are joined, whether they have a few wrong names or many.
 NAMINGS = [
@@ -77,4 +65,4 @@ NAMINGS = [
 ]
 for wires, naming in itertools.product([PLANES, STRINGS, FIRST_PLANE, {}], NAMINGS):
     print(naming)
-    check(equipment("Top", halves(*naming[:2]), wires), [cable("Tether")], equipment("End", halves(*naming[2:]), wires))
+    check(grounded("Top", *naming[:2], wires), [tether], grounded("End", *naming[2:], wires))

@@ -1,28 +1,20 @@
 #!/usr/bin/env python3
 """Opens two rails of many supply pins that are bridged once, writes the checklist and edits a pin."""
-import json
+from pathlib import Path
 
+import rigs
 import session
 
-# Each takes some hundredths of a second. This leaves room for a slow machine.
-MOST_SECONDS = 2
-
 for pins in [500, 999]:
-    rails = {"J1": "24V", "J2": "GND"}
-    wires = {f"{plug}:{n}": f"{plug}:{n + 1}" for plug in rails for n in range(1, pins)}
-    wires[f"J1:{pins}"] = "J2:1"
-    labels = {f"{plug}:{n}": f"supply {name}" for plug, name in rails.items() for n in range(1, pins + 1)}
-    connectors = {plug: pins for plug in rails}
-    rack = dict(name="Rack", kind="equipment", connectors=connectors, wires=wires, labels=labels, pairs={})
-    with open("rails.json", "w") as file:
-        json.dump(dict(parts=[rack], mates={}), file)
+    wires = rigs.strung("J1", 1, pins) | rigs.strung("J2", 1, pins) | {f"J1:{pins}": "J2:1"}
+    labels = rigs.on("J1", ["supply 24V"] * pins) | rigs.on("J2", ["supply GND"] * pins)
+    rigs.write("rails.json", rigs.alone(rigs.equipment("Rack", {"J1": pins, "J2": pins}, labels, wires)))
 
     short = f"Short: Rack.J1:{pins} (supply 24V) reaches Rack.J2:1 (supply GND)"
-    with session.opened("rails.json") as press:
-        assert press(b"", short.encode()) < MOST_SECONDS
-        assert press(b"b", b"rails.checklist.txt") < MOST_SECONDS
-        assert press(b"-", b"Rack.J1:2 (supply 24V) reaches Rack.J1:1 (spare)") < MOST_SECONDS
+    with session.opened("rails.json", is_timed=True) as press:
+        press(b"", short.encode())
+        press(b"b", b"rails.checklist.txt")
+        press(b"-", b"Rack.J1:2 (supply 24V) reaches Rack.J1:1 (spare)")
 
-    with open("rails.checklist.txt") as file:
-        checklist = file.read()
+    checklist = Path("rails.checklist.txt").read_text()
     assert "the tables have 1 problem." in checklist and short in checklist

@@ -10,9 +10,12 @@ import subprocess
 import termios
 import time
 
+# A step that's timed takes a tenth of a second or so. This leaves room for a slow machine.
+MOST_SECONDS = 2
+
 
 @contextlib.contextmanager
-def opened(file):
+def opened(file, is_timed=False):
     """Opens the file, gives a function that types into it, and then quits."""
     keyboard, terminal = pty.openpty()
     fcntl.ioctl(terminal, termios.TIOCSWINSZ, struct.pack("4H", 24, 80, 0, 0))
@@ -20,7 +23,7 @@ def opened(file):
     os.close(terminal)
 
     def press(keys, expected):
-        """Returns how long the text took to show. Its spaces may be drawn as moves of the cursor."""
+        """Types the keys and waits for the text, whose spaces may be drawn as moves of the cursor."""
         start, output = time.monotonic(), b""
         os.write(keyboard, keys)
         while expected.replace(b" ", b"") not in re.sub(rb"\x1b\[[0-9;?]*[a-zA-Z]| ", b"", output):
@@ -28,7 +31,7 @@ def opened(file):
             output += os.read(keyboard, 65536)
         seconds = time.monotonic() - start
         print(f"{seconds:.3f} s until {expected.decode()}")
-        return seconds
+        assert not is_timed or seconds < MOST_SECONDS
 
     try:
         yield press
@@ -36,3 +39,5 @@ def opened(file):
         assert program.wait(60) == 0
     finally:
         program.kill()
+        program.wait()
+        os.close(keyboard)
