@@ -84,8 +84,8 @@ None.
 - A label that reaches no other label is a dead end too, unless it's a spare.
 - A labeled pin that lacks its wire gets one Dead end, which says that it goes nowhere, whether or
   not it's mated. If its chain also stops at an unlabeled pin, that's flagged as well.
-- A chain gets no No supply or No output until its dead ends are mended. It gets one No output at
-  most, which names its first input in the tables.
+- A chain isn't flagged for having no supply or no output until its dead ends are mended. It gets
+  one No output at most, which names its first input in the tables.
 
 ### Pairs
 - A pair is split where one leg reaches a connector without the other, or is paired with something

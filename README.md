@@ -1,7 +1,9 @@
 # Pin to Pin
 
-A wiring table for the terminal. It traces every signal through a chain of cables, adapters and
-splices, flags mistakes as you type, and writes a checklist for the bench.
+Pin to Pin is a wiring table for the terminal. It's for an engineer who has to be sure that her
+connectors agree before the equipment goes to the seabed. You enter the wires of each cable, adapter
+and splice, and say which plugs mate. The program traces every signal through them, flags mistakes
+as you type, and writes a checklist for the bench.
 
 ```
  Lander  Tether  Y  Pigtail  Camera  Lamp
@@ -26,13 +28,69 @@ splices, flags mistakes as you type, and writes a checklist for the bench.
 ```
 
 ## Running it
+Build the program, and open a copy of the example. You'll see the screen above.
 
     stet build
     cp examples/lander.json tmp/lander.json
-    tmp/main tmp/lander.json
+    cd tmp
+    ./main lander.json
 
-The example has two mistakes to find: one in the splice, Y, and one in the Pigtail. To start from
-nothing, name a file that isn't there yet. Every edit is saved as you go.
+Its four problems come from two mistakes. The splice, Y, gives the lamp 24V in place of 12V, and the
+Pigtail crosses TX+ and TX-. These keys mend them. A prompt starts with the pin's present wires, and
+`Ctrl-U` empties it.
+
+1. Press `→` twice to go to Y. The cursor is on A:1, which is wired to B:1 and C:1.
+2. Press `w` and `Ctrl-U`, type `B:1` and press `Enter`. The Wrong power goes, and the cursor moves
+   on to A:2.
+3. Press `↓` five times to go to A:7, which carries the 12V. Press `w`, type `C:1` and press
+   `Enter`. Only the two Crossed pairs are left.
+4. Press `→` to go to the Pigtail, and `↓` twice to go to A:3.
+5. Press `w` and `Ctrl-U`, type `B:1` and press `Enter`. The cursor moves on to A:4.
+6. Press `w` and `Ctrl-U`, type `B:2` and press `Enter`. The list of problems now says "None found."
+   Before you trust that of your own rig, read the [limits](#limits) below.
+7. Press `b` to write the checklist, and `q` to quit. Every edit was saved as you went.
+
+The checklist is in `lander.checklist.txt`. It tests each part by itself, and then all three
+together. Here are a few lines of that last test:
+
+    4. Tether + Y + Pigtail, plugged together
+       Plug Tether.B into Y.A.
+       Plug Y.B into Pigtail.A.
+
+       SHOULD show a connection
+       [ ] Tether.A:1 to Pigtail.B:6  (24V)
+       [ ] Tether.A:2 to Y.C:2  (GND)
+       …
+
+       Should NOT show a connection
+       [ ] Tether.A:1 to Tether.A:2-8, Y.C:3
+       …
+
+To start from nothing, name a file that isn't there yet.
+
+## Limits
+"None found." means that the tables break none of the rules under [Flags](#flags). These mistakes
+can still get past it:
+- Only the first word of a supply's name gives its volts, so `supply 24V RTN` and `supply 24V AC`
+  feed `load 9-36V`. A return is better named `GND` or `RTN 24V`.
+- A supply or an output that reaches only its twin passes, as two `supply 24V` pins do if they're
+  wired together. That's so even through a jumper between unlabeled pins. Two devices that each hear
+  only their own output pass too.
+- A branch that ends in a loop of mated pins isn't a dead end, since a loopback plug looks the same.
+- A label on a cable, an adapter or a splice marks where a chain is meant to end. So a missing wire
+  isn't flagged if its two ends have different labels, such as `output TXD` and `input RXD`, or if
+  each has some other wire.
+- A supply on a cable's pin counts as a source. It feeds the loads that it reaches, even if no
+  equipment that gives power is plugged in.
+- A cable with no pairs marked isn't held to twisting, and a power pair may take unpaired wires.
+
+Take care, too, if something else may change the file while it's open:
+- `b` writes the tables on the screen, even if the file has changed outside. Press `f` first.
+- Quitting keeps no copy of saved tables whose file was deleted or cut short outside.
+- A save checks the file just before it replaces it, so it can miss a change that another program
+  makes in that instant.
+
+## Keys
 
 | Keys | |
 |-|-|
@@ -55,6 +113,7 @@ If something else changes the file, as a pull from version control does, nothing
 until you press `f`. Any edits that couldn't be saved are first kept in `lander-1.unsaved.json`, in
 the working folder, and the screen says so.
 
+## Labels
 Label the equipment's pins as its data sheets do.
 - An input matches an output or a signal that has its name, or its name with every `RX` changed to
   `TX`. One named like `CTS from RTS` matches only what follows the first ` from `. A signal matches
@@ -65,6 +124,12 @@ Label the equipment's pins as its data sheets do.
 - Volts are written like `24V` or `3.3V`, and a range like `9-36V`, with the lower number first. A
   number has up to four digits, and up to three more after a point. Anything else, such as `GND`,
   `-12V`, `3V3` or `36-9V`, is only a name.
+
+You can label the pins of a cable, an adapter or a splice too, as its drawing does. A labeled pin
+with no wire is then a Dead end if another connector of that part has a pin with exactly that label,
+role and name alike. Spares are exempt, and any other label is taken at its word.
+
+## Flags
 
 | Flag | It means that |
 |-|-|
@@ -79,31 +144,24 @@ Label the equipment's pins as its data sheets do.
 | No output | An input reaches no output, signal or supply. |
 | Dead end | A chain stops short, or a labeled pin lacks its wire. If a chain is meant to end there, label that pin. |
 
-You can label the pins of a cable, an adapter or a splice too, as its drawing does. A labeled pin
-with no wire is then a Dead end if another connector of that part has a pin with exactly that label,
-role and name alike. Spares are exempt. Any other label is taken at its word:
-- It marks where a chain is meant to end. So a missing wire isn't flagged if its two ends have
-  different labels, such as `output TXD` and `input RXD`, or if each has some other wire.
-- A supply on a cable's pin counts as a source. It feeds the loads that it reaches, even if no
-  equipment that gives power is plugged in.
-
 ## What's proved
-**Connections**
-- The pins that are found connected to a pin, called its net, are exactly those that a chain of
-  wires and mated contacts joins to it.
+**The three rules of SPEC.md**
+1. The pins that are reported as connected to a pin, called its net, are exactly those that a chain
+   of wires and mated contacts joins to it. Drawing them is only tested.
+2. Whenever differently named supplies are connected, the list of problems has a Short with an
+   unbroken path between supply pins of those two names, on that chain.
+3. Renaming a connector changes nothing but its name, and leaves the same pins connected.
 
-**Flags.** NOTES.md words the rules, and src/rules.stet has them as the proofs read them. They
-take the volts in a name as given, since reading those is only tested.
-- Whenever differently named supplies are connected, the list of problems has a Short with an
-  unbroken path between supply pins of those two names, on that chain. Each output, input, signal or
-  spare that a supply reaches has a Wrong power, from a supply pin of that name, and so does each
-  load that it may not feed.
+**The other flags.** NOTES.md has the details of their rules, and src/rules.stet has them as the
+proofs read them. The proofs take the volts in a name as given, since reading those is only tested.
+- Each output, input, signal or spare that a supply reaches has a Wrong power, from a supply pin of
+  that name, and so does each load that it may not feed.
 - Whenever connected outputs clash, their chain has an Outputs clash, with an unbroken path between
   two that do.
 - A chain with an input but no output, signal or supply has a No output or a Dead end.
 - Every split pair is flagged, at one of the places where it's marked.
-- Every dead end is flagged. But a branch that ends in a loop of mated pins isn't one, and nor is a
-  label that reaches only its twin, such as two `supply 24V` pins that are wired together.
+- Every dead end is flagged. As the [limits](#limits) say, a branch that ends in a loop isn't one,
+  and nor is a label that reaches only its twin.
 - In a cable, an adapter or a splice, each pin with no wire has a Dead end if its label is on
   another connector of that part, unless it's a spare.
 - If two connected labels disagree, on a chain with no supply and no clash, at least one is flagged.
@@ -130,7 +188,6 @@ take the volts in a name as given, since reading those is only tested.
   keeps every wire, mating, label and pair, though contacts come and go with its pins.
 - Adding a part or a connector, or changing a name, a kind, a label or a pair, makes and breaks no
   connection.
-- Renaming a connector changes nothing but its name, and leaves the same pins connected.
 
 **The checklist**
 - Each test covers every pin that's chosen for it. The pins that should show a connection are
@@ -145,41 +202,44 @@ take the volts in a name as given, since reading those is only tested.
 - A save asks to replace only the bytes that the program has on record as last read or written. It
   puts no bytes on that record but its own, even if it fails. `f` finds no change only if the file
   has just the bytes on record.
-- After `f` has read the file, the tables are the file's, with nothing to undo, redo or save. Unsaved
-  edits are replaced only after a copy has been saved under a free name, unless the tables are back
-  as they were last read or saved.
+- After `f` has read the file, the tables are the file's, with nothing to undo, redo or save.
+  Unsaved edits are replaced only after a copy has been saved under a free name, unless the tables
+  are back as they were last read or saved.
 - An `f` that's refused, or finds no change, alters nothing but the message. That the focus stays in
   its pane is only tested.
 
 Three things that these rely on are only tested: that a file or a copy holds your tables and reads
 back the same, telling whether a failed save reached the file, and telling that the tables are back
-as they were. A save checks the file just before it replaces it, so it can miss a change that
-another program makes in that instant.
+as they were.
 
 The proofs are about calls that return, so they don't rule out a panic or running out of memory.
 
 ## What's only tested
-- **Against a plain model, on made-up rigs:** that every pair of unequal plugs is flagged, that no
-  problem is listed twice, that a Short or a Wrong power is listed once for each name and takes the
-  shortest path, which pins an Outputs clash, a No output or a Wrong signal names, that some supply
-  could feed any loads that are let pass, which pins are marked, that a dead end's path starts at a
-  label, and that the screen draws each pin's net and each problem's path.
-- **By examples, and against that model:** reading the volts in a name.
-- **Against a plain model, on made-up nets:** that the path pane lists each connected pin exactly
-  once, and how it lays out the branches.
-- **By following the printed page with a simulated meter:** the checklist's setups, probes and text,
-  on rigs with equipment, harnesses and wrapped lines, built with missing, extra and swapped wires.
-- **Against a fresh copy of the file, after random keys and edits:** that the file reads back as the
-  same design, with the same problems, paths, screens and checklist. Those are also the same for
-  a file that replaces the open design as for that file opened afresh.
-- **On made-up runs of saves, pulls and reads, with a failure at any step of a save:** that nothing
-  is saved over a pull until it's read, and that the program's own failed save isn't taken for one.
-- **After random keys and clicks:** that the cursor is on the highlighted pin whenever the path pane
-  has the focus.
-- **On made-up names that contain or resemble one another:** that `m` mates the plug that's named
-  in full.
-- **By timing the built program:** that wrong names on the largest connector are flagged at once.
-- **By examples:** turning keys into edits, which names, resizes and deletions are refused, setting
-  labels and pairs, undo, and the words of each problem and of a refused file. So are when a save is
-  tried, and saving on a failing disk or with two copies open. So are which reads `f` refuses, what
-  it says and where it leaves the cursor.
+- **The finer points of the flags** are compared with a plain model, on made-up rigs. That checks
+  that every pair of unequal plugs is flagged, that no problem is listed twice, and that a Short or
+  a Wrong power is listed once for each name and takes the shortest path. It checks which pins an
+  Outputs clash, a No output or a Wrong signal names, and which pins are marked. It also checks that
+  some supply could feed any loads that are let pass, and that a dead end's path starts at a label.
+- **Reading the volts in a name** is tested by examples, and against that model.
+- **The path pane** is compared with a plain model too, on made-up rigs and nets. It has to draw
+  each pin's net and each problem's path, list each connected pin exactly once, and lay out the
+  branches as NOTES.md says.
+- **The checklist's setups, probes and text** are tested by following the printed page with a
+  simulated meter. The rigs have equipment, harnesses and wrapped lines, and are built with missing,
+  extra and swapped wires.
+- **The file** has to read back as the same design after random keys and edits, with the same
+  problems, paths, screens and checklist. Those also have to be the same for a file that replaces
+  the open design as for that file opened afresh.
+- **Saving** is tried on made-up runs of saves, pulls and reads, with a failure at any step of a
+  save. Nothing may be saved over a pull until it's read, and the program's own failed save mustn't
+  be taken for one.
+- **The cursor** has to be on the highlighted pin whenever the path pane has the focus, after random
+  keys and clicks.
+- **Mating** is tried on made-up names that contain or resemble one another, where `m` has to mate
+  the plug that's named in full.
+- **Speed** is tested by timing the built program, which has to flag wrong names on the largest
+  connector at once.
+- **The rest** is tested by examples. They cover turning keys into edits, which names, resizes and
+  deletions are refused, setting labels and pairs, undo, and the words of each problem and of a
+  refused file. They cover when a save is tried, and saving on a failing disk or with two copies
+  open. They also cover which reads `f` refuses, what it says and where it leaves the cursor.

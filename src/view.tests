@@ -127,7 +127,32 @@ test "a rig can be entered from nothing" {
   expect shows(desk.press("m\r"), ["B: 2 pins, open", "stops at Lead.B:2"])
 }
 
-test "the example's mistakes can be mended from the keyboard" {
+test "the keys in README.md mend the example, and its checklist has the lines that are shown" {
+  var desk = Desk.new(lander())
+  expect shows(desk.press(right + right), ["Path of Y.A:1", "B:1, C:1"])
+  expect desk.press("w{clear}B:1\r").contains("Path of Y.A:2")
+  expect not desk.press("").contains("Wrong power")
+  expect desk.press(down.repeat(5)).contains("Path of Y.A:7")
+  screen = desk.press("wC:1\r")
+  expect screen.contains("Problems: 2") and screen.count("Crossed pair") == 2
+  expect desk.press(right + down + down).contains("Path of Pigtail.A:3")
+  expect desk.press("w{clear}B:1\r").contains("Path of Pigtail.A:4")
+  expect desk.press("w{clear}B:2\r").contains("None found.")
+
+  page = checklist.write(desk.screen.app.design(), "lander")
+  expect page.contains("""
+    4. Tether + Y + Pigtail, plugged together
+       Plug Tether.B into Y.A.
+       Plug Y.B into Pigtail.A.
+
+       SHOULD show a connection
+       [ ] Tether.A:1 to Pigtail.B:6  (24V)
+       [ ] Tether.A:2 to Y.C:2  (GND)
+    """)
+  expect page.contains("Should NOT show a connection\n   [ ] Tether.A:1 to Tether.A:2-8, Y.C:3\n")
+}
+
+test "the example can be mended with Enter for w, a small letter and bare pin numbers" {
   var desk = Desk.new(lander())
   desk.press(right.repeat(2) + "w{clear}B:1\r" + down.repeat(5) + "\rc:1\r")
   expect desk.press("").contains("Problems: 2")
