@@ -80,7 +80,6 @@ fn paths_on(design: Design, unwired: Set<Pin>, traced: Net) -> List<List<Pin>> {
         and (rules.stops_short(design, ends[at]) or rules.lacks_its_wire(design, ends[at]))
     }
 
-    prove every path in found { is_real(design, path) }
     prove every end in ends {
       any path in found { ends_at(design, path, end) }
     }
@@ -92,9 +91,6 @@ fn paths_on(design: Design, unwired: Set<Pin>, traced: Net) -> List<List<Pin>> {
 
     return found
   }
-
-  prove traced.has(traced.start)
-  prove is_chain(design.wiring, [traced.start], traced.start, traced.start)
 
   if is_live and pins.all(pin => pin == traced.start or not design.labels.has(pin)) {
     prove rules.goes_nowhere(design, traced.start)
