@@ -5,6 +5,9 @@ import ./net { Net, Nets, are_connected, is_chain }
 import ./rules
 import ./wiring { ConnectorId, Pin }
 
+// There's a path to each dead end. `is_on_net` says which nets have any, by their numbers.
+pub data DeadEnds { paths: List<List<Pin>>, is_on_net: List<Bool> }
+
 // Whether this path is unbroken, and ends at this pin.
 spec fn ends_at(design: Design, path: [Pin], to: Pin) -> Bool {
   path.size > 0 and is_chain(design.wiring, path, path[0], to)
@@ -32,11 +35,18 @@ pub spec fn is_listed(paths: [List<Pin>], design: Design, pin: Pin) -> Bool {
   }
 }
 
-// Returns a path to each dead end.
-pub fn paths(design: Design, nets: Nets) -> List<List<Pin>> {
+pub spec fn any_ends_on(paths: [List<Pin>], traced: Net) -> Bool {
+  any path in paths { path.size > 0 and traced.has(path[path.size - 1]) }
+}
+
+pub fn find(design: Design, nets: Nets) -> DeadEnds {
   proved require design.has_nets(nets)
-  claim every path in result { is_real(design, path) }
-  claim every pin: Pin { is_listed(result, design, pin) }
+  claim every path in result.paths { is_real(design, path) }
+  claim every pin: Pin { is_listed(result.paths, design, pin) }
+  claim result.is_on_net.size == nets.all.size
+  claim every number, traced in nets.all {
+    if result.is_on_net[number] { any_ends_on(result.paths, traced) }
+  }
 
   proof net.every_pin_is_in_a_net(design.wiring, nets)
   prove every pin: Pin {
@@ -44,17 +54,24 @@ pub fn paths(design: Design, nets: Nets) -> List<List<Pin>> {
   }
 
   unwired = unwired_pins(design)
-  var found = List<List<Pin>>()
+  var paths = List<List<Pin>>(), is_on_net = List<Bool>()
   for at, traced in nets.all {
-    invariant every path in found { is_real(design, path) }
+    invariant every path in paths { is_real(design, path) }
     invariant every done in nets.all[..at] {
-      every pin: Pin { not done.has(pin) or is_listed(found, design, pin) }
+      every pin: Pin { not done.has(pin) or is_listed(paths, design, pin) }
     }
 
-    found.append(paths_on(design, unwired, traced))
+    invariant is_on_net.size == at
+    invariant every number in 0..at {
+      if is_on_net[number] { any_ends_on(paths, nets.all[number]) }
+    }
+
+    found = paths_on(design, unwired, traced)
+    is_on_net.push(not found.is_empty())
+    paths.append(found)
   }
 
-  found
+  DeadEnds { paths, is_on_net }
 }
 
 // Finds where a net stops short or lacks a wire, or else whether it lacks a second label.
@@ -63,6 +80,7 @@ fn paths_on(design: Design, unwired: Set<Pin>, traced: Net) -> List<List<Pin>> {
   proved require every pin: Pin { unwired.has(pin) == rules.lacks_its_wire(design, pin) }
   claim every path in result { is_real(design, path) }
   claim every pin: Pin { not traced.has(pin) or is_listed(result, design, pin) }
+  claim result.is_empty() or any_ends_on(result, traced)
 
   proof rules.start_tells_what_is_carried(design, traced)
   proof net.members_are_connected(design.wiring, traced)
@@ -89,6 +107,7 @@ fn paths_on(design: Design, unwired: Set<Pin>, traced: Net) -> List<List<Pin>> {
       if traced.has(pin) { ends.has(pin) == is_end }
     }
 
+    prove traced.has(ends[0]) and ends_at(design, found[0], ends[0])
     return found
   }
 

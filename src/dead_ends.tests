@@ -1,7 +1,7 @@
 import ./helpers {
   add, connector, facing, found, label, lander, mate, part, powered, tethered, wire,
 }
-import ./problems { find }
+import ./problems
 
 // Tether has the labels of Top and End on its own pins too, and lacks the wire from A:1 to B:1.
 fn with_a_wire_forgotten(labels: Str) -> Design {
@@ -112,7 +112,8 @@ test "an unwired pin is no dead end if its label has no twin, is a spare or is o
   var design = lander()
   label(edit design, "Y.A", "load 12V", first: 7)
   for end in ["Tether.A", "Tether.B"] { label(edit design, end, "spare", first: 8) }
-  expect find(design).map(problem => problem.kind) == [:wrong_power, :crossed_pair, :crossed_pair]
+  expect problems.find(design).map(problem => problem.kind)
+    == [:wrong_power, :crossed_pair, :crossed_pair]
 
   var boxed = with_a_wire_forgotten("signal CANH")
   boxed.set_kind(part(boxed, "Tether"), :equipment)

@@ -286,7 +286,7 @@ fn split_pairs(design: Design, nets: Nets) -> List<Problem> {
   claim every problem in result { is_real(design, problem) }
   claim every pin, partner in design.partners { flags_split(result, design, pin, partner) }
 
-  pairs.separations(design, nets).map(path => Problem { kind: :split_pair, path })
+  of_kind(:split_pair, pairs.separations(design, nets))
 }
 
 fn loose_ends(design: Design, nets: Nets) -> List<Problem> {
@@ -296,9 +296,27 @@ fn loose_ends(design: Design, nets: Nets) -> List<Problem> {
   claim every pin, _ in design.labels { flags_unfed_load(result, design, pin) }
   claim every pin, _ in design.labels { flags_undriven_input(result, design, pin) }
 
-  stops = dead_ends.paths(design, nets).map(path => Problem { kind: :dead_end, path })
-  missing = sources.missing(design, nets, stops.map(stop => stop.end()))
+  ends = dead_ends.find(design, nets)
+  missing = sources.missing(design, nets, ends.is_on_net)
+  prove every pin, _ in design.labels {
+    sources.is_listed(missing, design, pin)
+      or any path in ends.paths { are_connected(design.wiring, pin, path[path.size - 1]) }
+  } by {
+    net.connection_is_reflexive(design.wiring, pin)
+    prove nets.all[nets.number_of(pin)].has(pin)
+  }
+
+  stops = of_kind(:dead_end, take ends.paths)
   unfed = missing.unfed_loads.map(load => Problem { kind: :no_supply, path: [load] })
   undriven = missing.undriven_inputs.map(input => Problem { kind: :no_output, path: [input] })
   unfed + undriven + stops
+}
+
+// This moves the paths, which `map` would copy.
+fn of_kind(kind: Kind, take paths: List<List<Pin>>) -> List<Problem> {
+  claim result == (old paths).map(path => Problem { kind, path })
+
+  var problems = List<Problem>()
+  for path in take paths { problems.push(Problem { kind, path }) }
+  problems
 }

@@ -17,7 +17,7 @@ pub spec fn is_undriven_input(design: Design, pin: Pin) -> Bool {
 }
 
 // Whether this pin's chain has one of these pins.
-pub spec fn reaches_any(design: Design, pin: Pin, others: [Pin]) -> Bool {
+spec fn reaches_any(design: Design, pin: Pin, others: [Pin]) -> Bool {
   any other in others { are_connected(design.wiring, pin, other) }
 }
 
@@ -28,33 +28,35 @@ pub spec fn is_listed(missing: Missing, design: Design, pin: Pin) -> Bool {
       or reaches_any(design, pin, missing.undriven_inputs))
 }
 
-pub fn missing(design: Design, nets: Nets, dead_ends: [Pin]) -> Missing {
-  proved require design.has_nets(nets)
+// `has_dead_end` goes by the numbers of the nets.
+pub fn missing(design: Design, nets: Nets, has_dead_end: [Bool]) -> Missing {
+  proved require design.has_nets(nets), has_dead_end.size == nets.all.size
   claim every load in result.unfed_loads { is_unfed(design, load) }
   claim every input in result.undriven_inputs { is_undriven_input(design, input) }
-  claim every pin, _ in design.labels {
-    reaches_any(design, pin, dead_ends) or is_listed(result, design, pin)
+  claim every number, traced in nets.all {
+    every pin: Pin {
+      has_dead_end[number] or not traced.has(pin) or is_listed(result, design, pin)
+    }
   }
 
-  proof net.every_pin_is_in_a_net(design.wiring, nets)
-  ends = Set.of(dead_ends)
   var found = Missing { unfed_loads: [], undriven_inputs: [] }
   for at, traced in nets.all {
     invariant every load in found.unfed_loads { is_unfed(design, load) }
     invariant every input in found.undriven_inputs { is_undriven_input(design, input) }
-    invariant every done in nets.all[..at] {
+    invariant every number in 0..at {
       every pin: Pin {
-        not done.has(pin) or reaches_any(design, pin, dead_ends) or is_listed(found, design, pin)
+        has_dead_end[number] or not nets.all[number].has(pin) or is_listed(found, design, pin)
       }
     }
 
     proof rules.start_tells_what_is_carried(design, traced)
     proof net.members_are_connected(design.wiring, traced)
     prove traced.has(traced.start)
-    if traced.visits.any(visit => ends.has(visit.pin)) { continue }
 
-    // A net starts at its supply if it has one.
-    if design.labels.get(traced.start)?.role is some(:load) { found.unfed_loads.push(traced.start) }
+    // A net starts at its supply if it has one, and at an input only if nothing drives that.
+    role = design.labels.get(traced.start)?.role
+    if has_dead_end[at] or role is not some(:load | :input) { continue }
+    if role is some(:load) { found.unfed_loads.push(traced.start) }
     if undriven_input(design, traced) is some(input) { found.undriven_inputs.push(input) }
   }
 
