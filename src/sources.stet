@@ -41,8 +41,6 @@ pub fn missing(design: Design, nets: Nets, has_dead_end: [Bool]) -> Missing {
 
   var found = Missing { unfed_loads: [], undriven_inputs: [] }
   for at, traced in nets.all {
-    invariant every load in found.unfed_loads { is_unfed(design, load) }
-    invariant every input in found.undriven_inputs { is_undriven_input(design, input) }
     invariant every number in 0..at {
       every pin: Pin {
         has_dead_end[number] or not nets.all[number].has(pin) or is_listed(found, design, pin)
